@@ -1,0 +1,87 @@
+// The floodplain: two rivers that run south through meadow and forest, and how sound crosses it.
+import random { Rng }
+import shading
+import vectors { Vec2 }
+import ./spot { Spot }
+import ./voice { Depth, SoundPath }
+
+pub const width = 72
+pub const height = 40
+
+// Where she hatches.
+pub const nest = Spot { x: 36, y: 7 }
+
+const river_width = 3
+
+// Each river winds about one of these columns, and strays from it by at most `meander`.
+const river_columns = [22, 48]
+const meander = 5
+
+// `effort` is the ticks that it takes to step onto it.
+pub table Terrain | foliage: Size | effort: Size {
+  meadow          | 0             | 1
+  woods           | 1             | 1
+  thicket         | 2             | 2
+  river           | 0             | 3
+}
+
+pub type Land { cells: List<Terrain> } where cells.size == width * height
+
+pub fn is_inside(spot: Spot) -> Bool { 0 <= spot.x < width and 0 <= spot.y < height }
+
+pub fn Land.filled_by(terrain_at: fn(Spot) -> Terrain) -> Land {
+  Land {
+    cells: List.filled_by(width * height, at => terrain_at(Spot { x: at % width, y: at / width })),
+  }
+}
+
+pub fn Land.generate(edit rng: Rng) -> Land {
+  shift = rng.below(4096)
+  west_banks = river_columns.map(column => river_course(edit rng, column))
+  Land.filled_by(spot => {
+    if west_banks.any(bank => 0 <= spot.x - bank[spot.y] < river_width) { return :river }
+    if spot.distance(nest) <= 2 { :meadow } else { vegetation(spot, shift) }
+  })
+}
+
+// Returns the river's westernmost column in each row.
+fn river_course(edit rng: Rng, column: Int) -> List<Int> {
+  (long_phase, short_phase) = (rng.float() * 7.0, rng.float() * 7.0)
+  List.filled_by(height, y => {
+    bend = 0.7 * (F64(y) / 6.0 + long_phase).sin() + 0.3 * (F64(y) / 2.7 + short_phase).sin()
+    column + (bend * F64(meander)).round().to_int_clamped(-meander, meander)
+  })
+}
+
+// `shift` chooses which part of the endless noise this floodplain is cut from.
+fn vegetation(spot: Spot, shift: Int) -> Terrain {
+  at = Vec2 { x: F32(spot.x + shift), y: F32(spot.y + shift % 64 * height) }
+  density = 0.7 * shading.noise(at.scale(0.14)) + 0.3 * shading.noise(at.scale(0.37))
+  if density > 0.66 { :thicket } else if density > 0.49 { :woods } else { :meadow }
+}
+
+pub fn Land.at(self, spot: Spot) -> Terrain {
+  require is_inside(spot)
+
+  @cells[spot.y * width + spot.x]
+}
+
+pub fn Land.is_dry(self, spot: Spot) -> Bool { is_inside(spot) and @at(spot) is not :river }
+
+pub fn Land.sound_path(self, from: Spot, to: Spot) -> SoundPath {
+  foliage = from.between(to).sum(cell => @at(cell).foliage)
+  SoundPath { distance: from.distance(to), foliage }
+}
+
+pub fn Land.call_reaches(self, from: Spot, to: Spot, depth: Depth) -> Bool {
+  voice.carries(depth, @sound_path(from, to))
+}
+
+// On any floodplain, a deeper call reaches every place that a higher one does.
+pub proof fn deeper_reaches(land: Land, from: Spot, to: Spot, high: Depth, deep: Depth) {
+  require high <= deep
+
+  claim if land.sound_path(from, to) returns _ and land.call_reaches(from, to, high) {
+    land.call_reaches(from, to, deep)
+  }
+}

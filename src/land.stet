@@ -17,12 +17,12 @@ const river_width = 3
 const river_columns = [22, 48]
 const meander = 5
 
-// `effort` is the ticks that it takes to step onto it.
-pub table Terrain | foliage: Size | effort: Size {
-  meadow          | 0             | 1
-  woods           | 1             | 1
-  thicket         | 2             | 2
-  river           | 0             | 3
+// `hours` is how long it takes to step onto it, and `sight` is how far she sees from it.
+pub table Terrain | foliage: Size | hours: Size | sight: Size {
+  meadow          | 0             | 1           | 6
+  woods           | 1             | 1           | 4
+  thicket         | 2             | 2           | 2
+  river           | 0             | 3           | 6
 }
 
 pub type Land { cells: List<Terrain> } where cells.size == width * height

@@ -1,42 +1,109 @@
 // One year on the floodplain. This module knows nothing about the screen. Time passes only when
 // she acts, and the same seed and actions always give the same year.
-import random
-import ./calendar { Hour, Season, year_end }
+import random { Rng }
+import ./body { Body }
+import ./calendar { Hour, Season, hours_per_day, hours_per_season, year_end }
+import ./forage { Forage }
 import ./land { Land }
+import ./news { Ending, News }
 import ./spot { Direction, Spot }
+import ./voice { Depth }
 
-pub type Action = walk(Direction)
+const hours_to_eat = 2
+
+pub type Action = walk(Direction) | eat | rest
 
 pub type Game {
   pub readonly seed: u32,
   pub readonly land: Land,
+  pub readonly forage: Forage = Forage {},
   pub readonly hour: Hour = 0,
   pub readonly spot: Spot = land.nest,
+  pub readonly body: Body = Body.new(),
+  // What happened in the last turn.
+  pub readonly news: List<News> = [],
+  pub readonly ending: Ending? = none,
+  rng: Rng,
 }
 
 pub fn Game.new(seed: u32) -> Game {
   var rng = random.new(seed)
-  Game { seed, land: Land.generate(edit rng) }
+  ground = Land.generate(edit rng)
+  var game = Game { seed, land: ground, rng }
+
+  // Spring has a double crop, since nothing is left over from an earlier season.
+  for _ in 0..2 { game.forage.sprout(game.land, edit game.rng) }
+  game.look_around()
+  game
 }
 
 pub fn Game.season(self) -> Season { calendar.season_at(@hour) }
+pub fn Game.voice(self) -> Depth { @body.voice() }
 
-pub fn Game.can_see(self, there: Spot) -> Bool { @spot.distance(there) <= @land.at(@spot).sight }
+fn Game.sight(self) -> Size { @land.at(@spot).sight }
+pub fn Game.can_see(self, there: Spot) -> Bool { @spot.distance(there) <= @sight() }
 
 // Takes one turn.
 pub fn Game.play(edit self, action: Action) {
-  if @hour == year_end { return }
+  // Her voice never rises, and a new season always deepens it.
+  claim @voice() >= (old self).voice()
+  claim if @season() != (old self).season() { @voice() > (old self).voice() }
+
+  @news.clear()
+  if @ending is not none { return }
+  earlier_voice = @voice()
   hours = match action {
     :walk(direction) => @walk(direction)
+    :eat => @eat()
+    :rest => 1
   }
 
-  @hour = min(@hour + hours, year_end)
+  for _ in 0..hours {
+    if @ending is none { @pass_an_hour() }
+  }
+
+  if @voice() != earlier_voice { @news.push(:deepened(@voice())) }
+  @look_around()
 }
 
-// Returns the hours that it took.
+// Each action returns the hours that it took, which is 0 if it was refused.
+
+fn Game.refuse(edit self, reason: News) -> Size {
+  @news.push(reason)
+  0
+}
+
 fn Game.walk(edit self, direction: Direction) -> Size {
   next = @spot.next(direction)
   if not @land.is_dry(next) { return 0 }
   @spot = next
   @land.at(next).hours
 }
+
+fn Game.eat(edit self) -> Size {
+  food = @forage.known_at(@spot) else return @refuse(:nothing_to_eat)
+  if not @body.has_room_for(food) { return @refuse(:too_full) }
+  _ = @forage.plants.swap_remove(@spot)
+  @body.eat(food)
+  @news.push(:ate(food))
+  hours_to_eat
+}
+
+fn Game.pass_an_hour(edit self) {
+  @hour += 1
+  earlier_belly = @body.belly
+  @body.digest_an_hour()
+  if @body.belly == hours_per_day { @news.push(:hungry) }
+  if earlier_belly == 1 { @news.push(:starving) }
+
+  if @hour % hours_per_season == 0 and @hour < year_end { @begin_season() }
+  if @body.hearts == 0 { @ending = :starved } else if @hour == year_end { @ending = :left_behind }
+}
+
+fn Game.begin_season(edit self) {
+  @body.grow_a_season()
+  @forage.sprout(@land, edit @rng)
+  @news.push(:new_season(@season()))
+}
+
+fn Game.look_around(edit self) { @forage.notice(@spot, @sight()) }

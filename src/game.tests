@@ -10,7 +10,7 @@ fn clearing() -> Game {
     }
   })
 
-  Game { ..Game.new(1), land: ground }
+  Game { ..Game.new(1), land: ground, forage: Forage {} }
 }
 
 fn Game.repeat(edit self, action: Action, times: Int) {
@@ -38,4 +38,53 @@ test "she sees less from a thicket" {
   expect game.can_see(there)
   game.play(:walk(:north))
   expect not game.can_see(there)
+}
+
+fn Game.plant(edit self, at: Spot, food: body.Food) {
+  @forage.plants[at] = forage.Plant { food }
+  @look_around()
+}
+
+test "she sees ferns from afar, and finds fruit only from close by" {
+  var game = clearing()
+  (ferns, fruit) = (Spot { x: 31, y: 7 }, Spot { x: 36, y: 10 })
+  game.plant(ferns, :ferns)
+  game.plant(fruit, :fruit)
+  expect game.forage.known_at(ferns) == :ferns and game.forage.known_at(fruit) is none
+  game.play(:walk(:south))
+  expect game.forage.known_at(fruit) == :fruit
+}
+
+test "a meal is eaten once, and waits while she's full" {
+  var game = clearing()
+  game.plant(game.spot, :fruit)
+  game.play(:eat)
+  expect game.news == [:ate(:fruit)] and game.body.belly == 142
+  game.play(:eat)
+  expect game.news == [:nothing_to_eat]
+
+  game.plant(game.spot, :fruit)
+  game.play(:eat)
+  expect game.news == [:too_full] and game.hour == 2
+  game.repeat(:rest, 46)
+  game.play(:eat)
+  expect game.news == [:ate(:fruit), :deepened(1)]
+}
+
+test "she starves after three days on an empty belly, and then nothing more happens" {
+  var game = clearing()
+  game.repeat(:rest, 200)
+  expect game.ending == :starved and game.hour == 96 + 72
+}
+
+test "a new season deepens her voice and brings more food" {
+  var game = Game { ..clearing(), hour: 239 }
+  game.play(:rest)
+  expect game.news == [:new_season(:rains), :deepened(1)] and game.forage.plants.size == 44
+}
+
+test "winter ends the year, even in the middle of a step" {
+  var game = Game { ..clearing(), hour: 959 }
+  game.play(:walk(:north))
+  expect game.ending == :left_behind and game.hour == 960
 }

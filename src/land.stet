@@ -29,10 +29,10 @@ pub type Land { cells: List<Terrain> } where cells.size == width * height
 
 pub fn is_inside(spot: Spot) -> Bool { 0 <= spot.x < width and 0 <= spot.y < height }
 
+fn spot_of(index: Int) -> Spot { Spot { x: index % width, y: index / width } }
+
 pub fn Land.filled_by(terrain_at: fn(Spot) -> Terrain) -> Land {
-  Land {
-    cells: List.filled_by(width * height, at => terrain_at(Spot { x: at % width, y: at / width })),
-  }
+  Land { cells: List.filled_by(width * height, index => terrain_at(spot_of(index))) }
 }
 
 pub fn Land.generate(edit rng: Rng) -> Land {
@@ -67,6 +67,10 @@ pub fn Land.at(self, spot: Spot) -> Terrain {
 }
 
 pub fn Land.is_dry(self, spot: Spot) -> Bool { is_inside(spot) and @at(spot) is not :river }
+
+pub fn Land.dry_spots(self) -> List<Spot> {
+  List.filled_by(width * height, spot_of).filter(spot => @is_dry(spot))
+}
 
 pub fn Land.sound_path(self, from: Spot, to: Spot) -> SoundPath {
   foliage = from.between(to).sum(cell => @at(cell).foliage)

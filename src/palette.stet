@@ -7,6 +7,11 @@ pub data Rgb { red: u8, green: u8, blue: u8 }
 
 pub const night = rgb(0x0a0e10)
 pub const gold = rgb(0xffd75f)
+pub const coral = rgb(0xff875f)
+pub const red = rgb(0xff5f5f)
+pub const leaf = rgb(0x87d75f)
+pub const sprout = rgb(0xd7ffd7)
+pub const blossom = rgb(0xff87d7)
 
 pub fn rgb(hex: u32) -> Rgb {
   Rgb { red: u8.wrap(hex >> 16), green: u8.wrap(hex >> 8), blue: u8.wrap(hex) }

@@ -33,7 +33,11 @@ fn tile_at(game: Game, here: Spot) -> Tile {
     return Tile { marks: "@)", ink: palette.night, paper: palette.gold, is_bold: true }
   }
 
-  ground
+  match game.forage.known_at(here) {
+    some(:ferns) => Tile { ..ground, marks: "ψψ", ink: palette.sprout, is_bold: true }
+    some(:fruit) => Tile { ..ground, marks: "●●", ink: palette.blossom, is_bold: true }
+    none => ground
+  }
 }
 
 // What's out of her sight is in shadow.

@@ -1,13 +1,20 @@
 // What the screen shows, and what each key does.
 import extra/term_ui as ui
-import extra/tui { Key, Style }
+import extra/tui { Frame, Key, Style }
 import ./calendar
 import ./game { Action, Game }
+import ./palette
 import ./scene
+import ./sidebar
+import ./words { Line, Tone }
 
-pub type App { game: Game }
+const log_rows = 3
 
-pub fn App.new(seed: u32) -> App { App { game: Game.new(seed) } }
+pub type App { game: Game, log: List<Line> }
+
+pub fn App.new(seed: u32) -> App {
+  App { game: Game.new(seed), log: [Line { text: words.arrival(:spring) }] }
+}
 
 // This runs again after every key or timer, so the state changes only inside a handler.
 pub fn show(edit app: App) {
@@ -15,14 +22,31 @@ pub fn show(edit app: App) {
   if ui.is_pressed(:char('q')) { ui.quit() }
 
   date_line(app.game)
-  ui.canvas((edit frame) => scene.draw(edit frame, app.game))
-  ui.label("arrows walk  q quit", style: Style { dim: true })
+  ui.row(height: :fill, () => {
+    ui.canvas((edit frame) => scene.draw(edit frame, app.game))
+    ui.canvas(width: :fixed(sidebar.width), (edit frame) => sidebar.draw(edit frame, app.game))
+  })
+
+  ui.canvas(height: :fixed(log_rows), (edit frame) => draw_log(edit frame, app.log))
+  ui.label("arrows walk  e eat  . rest  q quit", style: Style { dim: true })
+  if app.game.ending is some(ending) {
+    ui.dialog("ending", "The year is over", () => {
+      ui.text(words.epilogue(ending))
+      if ui.is_pressed(:char('q'), help: "quit") { ui.quit() }
+      ui.key_help()
+    })
+  }
 }
 
 // Returns whether the key means anything.
 fn App.press(edit self, key: Key) -> Bool {
   action = action_for(key) else return false
   @game.play(action)
+  for line in @game.news.map(words.tell) {
+    if @log.last() != line { @log.push(line) }
+  }
+
+  @log = copy @log.last_items(log_rows)
   true
 }
 
@@ -31,6 +55,8 @@ table action_for(key: Key) -> Action? {
   :right or :char('l') => :walk(:east)
   :down or :char('j')  => :walk(:south)
   :left or :char('h')  => :walk(:west)
+  :char('e')           => :eat
+  :char('.')           => :rest
   else                 => none
 }
 
@@ -39,4 +65,19 @@ fn date_line(game: Game) {
   ui.label("{game.season().title}, day {day} of {calendar.days_per_season}", style: Style {
     bold: true,
   })
+}
+
+fn draw_log(edit frame: Frame, log: [Line]) {
+  rows = log.flat_map(line => {
+    tui.wrap([tui.Run { text: line.text, style: style_of(line.tone) }], frame.columns)
+  })
+
+  for row, runs in rows.last_items(frame.rows) { frame.put_row(0, row, runs) }
+}
+
+table style_of(tone: Tone) -> Style {
+  :plain   => Style {}
+  :good    => Style { color: palette.leaf.color() }
+  :warning => Style { color: palette.gold.color() }
+  :bad     => Style { color: palette.red.color() }
 }

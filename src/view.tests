@@ -32,3 +32,9 @@ test "it draws at any size" {
   _ = me.type_keys("j")
   expect me.app.game.hour == 1
 }
+
+test "it says when there's nothing to eat, and when she has starved" {
+  var me = player()
+  expect me.type_keys("e").contains("There's nothing to eat here.")
+  expect me.type_keys(".".repeat(168)).contains("Too weak to call")
+}

@@ -1,0 +1,36 @@
+// What there is to eat, and which of it she knows about. Food stays until she eats it.
+import random { Rng }
+import ./body { Food }
+import ./land { Land }
+import ./spot { Spot }
+
+// Fruit hides under leaves, so by herself she finds it only this close.
+const scent_range = 2
+
+// How many of each sprout in a season.
+table crop(food: Food) -> Size {
+  :ferns => 36
+  :fruit => 8
+}
+
+pub data Plant { food: Food, is_known: Bool = false }
+pub data Forage { plants: Map<Spot, Plant> = Map() }
+
+pub fn Forage.sprout(edit self, ground: Land, edit rng: Rng) {
+  free = ground.dry_spots().filter(at => not @plants.has(at))
+  for index, at in rng.sample(free, crop(:ferns) + crop(:fruit)) {
+    @plants[at] = Plant { food: if index < crop(:ferns) { :ferns } else { :fruit } }
+  }
+}
+
+pub fn Forage.notice(edit self, from: Spot, sight: Size) {
+  for at in from.around(sight) {
+    edit plant = @plants.get(at) else continue
+    if plant.food is :ferns or from.distance(at) <= scent_range { plant.is_known = true }
+  }
+}
+
+pub fn Forage.known_at(self, at: Spot) -> Food? {
+  plant = try @plants.get(at)
+  if plant.is_known { plant.food } else { none }
+}

@@ -1,0 +1,15 @@
+// What can happen in a turn, and how the year can end. words.stet puts these into sentences.
+import ./body { Food }
+import ./calendar { Season }
+import ./voice { Depth }
+
+pub type News =
+  | ate(Food)
+  | nothing_to_eat
+  | too_full
+  | hungry
+  | starving
+  | deepened(Depth)
+  | new_season(Season)
+
+pub type Ending = starved | left_behind

@@ -6,6 +6,7 @@ import ./calendar { Hour, Season, hours_per_day, hours_per_season, year_end }
 import ./forage { Forage }
 import ./land { Land }
 import ./news { Ending, News }
+import ./relative { Name, Relative }
 import ./spot { Direction, Spot }
 import ./voice { Depth }
 
@@ -20,6 +21,7 @@ pub type Game {
   pub readonly hour: Hour = 0,
   pub readonly spot: Spot = land.nest,
   pub readonly body: Body = Body.new(),
+  pub readonly herd: List<Relative>,
   // What happened in the last turn.
   pub readonly news: List<News> = [],
   pub readonly ending: Ending? = none,
@@ -29,7 +31,11 @@ pub type Game {
 pub fn Game.new(seed: u32) -> Game {
   var rng = random.new(seed)
   ground = Land.generate(edit rng)
-  var game = Game { seed, land: ground, rng }
+  herd = Name.all.map(name => {
+    Relative.new(name, relative.choose_feeding_ground(name, ground, edit rng))
+  })
+
+  var game = Game { seed, land: ground, herd, rng }
 
   // Spring has a double crop, since nothing is left over from an earlier season.
   for _ in 0..2 { game.forage.sprout(game.land, edit game.rng) }
@@ -49,6 +55,20 @@ pub fn Game.play(edit self, action: Action) {
   claim @voice() >= (old self).voice()
   claim if @season() != (old self).season() { @voice() > (old self).voice() }
 
+  // A memory changes only when she ends her turn beside that relative, and then to her voice.
+  claim @herd.size == old @herd.size
+  claim every i, kin in @herd {
+    kin.remembered == (old @herd)[i].remembered
+      or (kin.is_beside(@spot) and kin.remembered == @voice())
+  }
+
+  // Whoever is beside her and still knows her does learn her voice.
+  claim every i, kin in @herd {
+    if old @ending is none and kin.is_beside(@spot) and (old @herd)[i].knows(@voice()) {
+      kin.remembered == @voice()
+    }
+  }
+
   @news.clear()
   if @ending is not none { return }
   earlier_voice = @voice()
@@ -62,7 +82,8 @@ pub fn Game.play(edit self, action: Action) {
     if @ending is none { @pass_an_hour() }
   }
 
-  if @voice() != earlier_voice { @news.push(:deepened(@voice())) }
+  @meet_relatives()
+  if @voice() != earlier_voice { @report_deepening(earlier_voice) }
   @look_around()
 }
 
@@ -95,6 +116,7 @@ fn Game.pass_an_hour(edit self) {
   @body.digest_an_hour()
   if @body.belly == hours_per_day { @news.push(:hungry) }
   if earlier_belly == 1 { @news.push(:starving) }
+  for edit kin in @herd { kin.roam(@land, @spot, @body.voice(), edit @rng) }
 
   if @hour % hours_per_season == 0 and @hour < year_end { @begin_season() }
   if @body.hearts == 0 { @ending = :starved } else if @hour == year_end { @ending = :left_behind }
@@ -103,7 +125,39 @@ fn Game.pass_an_hour(edit self) {
 fn Game.begin_season(edit self) {
   @body.grow_a_season()
   @forage.sprout(@land, edit @rng)
+  for edit kin in @herd { kin.move_on(@land, edit @rng) }
   @news.push(:new_season(@season()))
 }
 
-fn Game.look_around(edit self) { @forage.notice(@spot, @sight()) }
+fn Game.meet_relatives(edit self) {
+  for edit kin in @herd {
+    earlier = kin.remembered
+    kin.meet(@spot, @body.voice())
+    if kin.remembered != earlier { @news.push(:met(kin.name)) }
+  }
+}
+
+fn Game.report_deepening(edit self, earlier: Depth) {
+  now = @voice()
+  @news.push(:deepened(now))
+  forgot = @names_where(kin => kin.knows(earlier) and not kin.knows(now))
+  if not forgot.is_empty() { @news.push(:forgot(forgot)) }
+  fading = @names_where(kin => kin.notes_left(now) == 0)
+  if not fading.is_empty() { @news.push(:fading(fading)) }
+}
+
+fn Game.names_where(self, is_wanted: fn(Relative) -> Bool) -> List<Name> {
+  @herd.filter(is_wanted).map(kin => kin.name)
+}
+
+fn Game.look_around(edit self) {
+  sight = @sight()
+  @forage.notice(@spot, sight)
+  for edit kin in @herd {
+    if @spot.distance(kin.spot) <= sight {
+      kin.mark = kin.spot
+    } else if kin.mark is some(mark) and @spot.distance(mark) <= 1 {
+      kin.mark = none
+    }
+  }
+}

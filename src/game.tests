@@ -1,4 +1,5 @@
-// Returns a game on open ground, with a thicket north of the nest and a river from column 40 to 42.
+// Returns a game on empty ground, with a thicket north of the nest and a river from column 40
+// to 42.
 fn clearing() -> Game {
   ground = Land.filled_by(at => {
     if 40 <= at.x <= 42 {
@@ -10,7 +11,7 @@ fn clearing() -> Game {
     }
   })
 
-  Game { ..Game.new(1), land: ground, forage: Forage {} }
+  Game { ..Game.new(1), land: ground, forage: Forage {}, herd: [] }
 }
 
 fn Game.repeat(edit self, action: Action, times: Int) {
@@ -87,4 +88,40 @@ test "winter ends the year, even in the middle of a step" {
   var game = Game { ..clearing(), hour: 959 }
   game.play(:walk(:north))
   expect game.ending == :left_behind and game.hour == 960
+}
+
+fn Game.add(edit self, name: Name, x: Int, y: Int) { @herd.push(Relative.new(name, Spot { x, y })) }
+
+// Deepens her voice without letting any time pass.
+fn Game.deepen(edit self, notes: Int) {
+  for _ in 0..notes { @body.grow_a_season() }
+}
+
+test "a visit brings one relative's memory up to date, and nobody else's" {
+  var game = clearing()
+  game.add(:amma, 36, 12)
+  game.add(:bram, 36, 30)
+  game.deepen(2)
+  game.repeat(:walk(:south), 4)
+  expect game.herd.map(kin => kin.remembered) == [2, 0]
+  expect game.herd.map(kin => kin.mark is not none) == [true, false]
+}
+
+test "she's warned a note before she's forgotten, and told when she is" {
+  var game = Game { ..clearing(), hour: 239 }
+  game.add(:bram, 5, 30)
+  game.deepen(2)
+  game.play(:rest)
+  expect game.news.last() == :fading([:bram])
+  game.hour = 479
+  game.play(:rest)
+  expect game.news.last() == :forgot([:bram])
+}
+
+test "chasing one who has forgotten her does no good" {
+  var game = clearing()
+  game.add(:amma, 39, 7)
+  game.deepen(4)
+  game.repeat(:walk(:east), 3)
+  expect game.herd[0].is_beside(game.spot) and game.herd[0].remembered == 0
 }

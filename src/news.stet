@@ -1,6 +1,7 @@
 // What can happen in a turn, and how the year can end. words.stet puts these into sentences.
 import ./body { Food }
 import ./calendar { Season }
+import ./relative { Name }
 import ./voice { Depth }
 
 pub type News =
@@ -11,5 +12,8 @@ pub type News =
   | starving
   | deepened(Depth)
   | new_season(Season)
+  | met(Name)
+  | fading(List<Name>)
+  | forgot(List<Name>)
 
 pub type Ending = starved | left_behind

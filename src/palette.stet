@@ -47,3 +47,11 @@ table season_colors(season: Season) -> (Rgb, Rgb) {
   :summer => (rgb(0x66642a), rgb(0x9cc043))
   :autumn => (rgb(0x694a26), rgb(0xe08a38))
 }
+
+// The color of a relative that will know her for this many more notes.
+pub table of_bond(notes_left: Int) -> Rgb {
+  2..=3 => leaf
+  1     => gold
+  0     => coral
+  else  => rgb(0xa8a8b8)
+}

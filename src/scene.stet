@@ -33,10 +33,22 @@ fn tile_at(game: Game, here: Spot) -> Tile {
     return Tile { marks: "@)", ink: palette.night, paper: palette.gold, is_bold: true }
   }
 
+  if relative_at(game, here, ground) is some(tile) { return tile }
   match game.forage.known_at(here) {
     some(:ferns) => Tile { ..ground, marks: "ψψ", ink: palette.sprout, is_bold: true }
     some(:fruit) => Tile { ..ground, marks: "●●", ink: palette.blossom, is_bold: true }
     none => ground
+  }
+}
+
+// One that's in sight is a solid tile, and one that she only believes is there is just its letters.
+fn relative_at(game: Game, here: Spot, ground: Tile) -> Tile? {
+  kin = try game.herd.first_where(each => each.mark == here)
+  (marks, bond) = (kin.name.title[..2], palette.of_bond(kin.notes_left(game.voice())))
+  if game.can_see(kin.spot) {
+    Tile { marks, ink: palette.night, paper: bond, is_bold: true }
+  } else {
+    Tile { marks, ink: bond, paper: ground.paper.toward(palette.night, 60), is_bold: true }
   }
 }
 

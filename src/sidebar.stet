@@ -1,9 +1,10 @@
-// The panel beside the map, which shows how she's growing.
+// The panel beside the map, which shows how she's growing and who still knows her.
 import extra/tui { Frame, Style }
 import ./body { Body }
 import ./calendar
 import ./game { Game }
 import ./palette
+import ./relative { Relative }
 import ./voice { Depth }
 
 pub const width = 31
@@ -14,6 +15,8 @@ const faint = Style { dim: true }
 pub fn draw(edit frame: Frame, game: Game) {
   portrait(edit frame, game.voice())
   condition(edit frame, 4, game.body)
+  frame.put(1, 9, "Herd  Heard  Knows you  Where", faint)
+  for index, kin in game.herd { herd_row(edit frame, 10 + index, kin, game) }
 }
 
 // Her crest sweeps back by a column for each note.
@@ -50,4 +53,23 @@ fn gauge(edit frame: Frame, row: Int, amount: Int, full: Int, ink: palette.Rgb) 
   filled = (min(amount, full) * gauge_width).ceil_div(full)
   frame.put(10, row, "·".repeat(gauge_width), faint)
   frame.put(10, row, "■".repeat(filled), Style { color: ink.color() })
+}
+
+// There's a ♪ for each note that it would still answer to, counting the one that she has now.
+fn herd_row(edit frame: Frame, row: Int, kin: Relative, game: Game) {
+  left = kin.notes_left(game.voice())
+  style = Style { color: palette.of_bond(left).color() }
+  frame.put(1, row, kin.name.title, Style { ..style, bold: true })
+  frame.put(7, row, voice.note_name(kin.remembered), style)
+  frame.put(14, row, if left < 0 { "no more" } else { "♪ ".repeat(left + 1) }, style)
+  frame.put(25, row, whereabouts(kin, game), Style { dim: kin.mark is none })
+}
+
+fn whereabouts(kin: Relative, game: Game) -> Text {
+  mark = kin.mark else return "?"
+  if kin.is_beside(game.spot) {
+    "here"
+  } else {
+    "{game.spot.distance(mark)} {game.spot.bearing(mark)}"
+  }
 }

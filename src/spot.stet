@@ -13,6 +13,23 @@ pub fn Spot.next(self, direction: Direction) -> Spot {
   Spot { x: @x + direction.dx, y: @y + direction.dy }
 }
 
+// These take one step, which may be diagonal.
+pub fn Spot.toward(self, other: Spot) -> Spot {
+  Spot { x: @x + (other.x - @x).sign(), y: @y + (other.y - @y).sign() }
+}
+
+pub fn Spot.away_from(self, other: Spot) -> Spot {
+  Spot { x: @x - (other.x - @x).sign(), y: @y - (other.y - @y).sign() }
+}
+
+// Returns the nearest of the eight points of the compass, such as "NE".
+pub fn Spot.bearing(self, other: Spot) -> Text {
+  (dx, dy) = (other.x - @x, other.y - @y)
+  north_south = if 5 * dy.abs() <= 2 * dx.abs() { "" } else if dy < 0 { "N" } else { "S" }
+  east_west = if 5 * dx.abs() <= 2 * dy.abs() { "" } else if dx < 0 { "W" } else { "E" }
+  north_south + east_west
+}
+
 // The distance in a straight line, rounded down.
 pub fn Spot.distance(self, other: Spot) -> Size {
   (dx, dy) = (other.x - @x, other.y - @y)

@@ -38,3 +38,8 @@ test "it says when there's nothing to eat, and when she has starved" {
   expect me.type_keys("e").contains("There's nothing to eat here.")
   expect me.type_keys(".".repeat(168)).contains("Too weak to call")
 }
+
+test "the herd's list shows what each one remembers" {
+  var me = player()
+  expect me.type_keys("").contains("Huld  C5     ♪ ♪ ♪ ♪    ?")
+}

@@ -1,6 +1,7 @@
 // The story as the player reads it.
 import ./calendar { Season }
 import ./news { Ending, News }
+import ./relative { Name }
 import ./voice
 
 pub type Tone = plain | good | warning | bad
@@ -20,13 +21,26 @@ pub fn tell(happened: News) -> Line {
     :starving => bad("You're starving. Each day without food costs a heart.")
     :deepened(depth) => warning("Your voice drops to {voice.note_name(depth)}.")
     :new_season(season) => good(arrival(season))
+    :met(name) =>
+      good("You touch snouts with your {name.kinship} {name.title}, who learns your voice.")
+    :fading(names) => warning("One more note, and {listed(names)} won't know you.")
+    :forgot(names) => bad("Your voice is now a stranger's to {listed(names)}.")
+  }
+}
+
+fn listed(names: [Name]) -> Text {
+  titles = names.map(name => name.title)
+  match titles {
+    [] => "nobody"
+    [only] => only
+    else => "{titles[..titles.size - 1].join(", ")} and {titles[titles.size - 1]}"
   }
 }
 
 pub table arrival(season: Season) -> Str {
   :spring => "You stand in the broken shell of your egg, and the herd has scattered to feed."
-  :rains  => "The rains come."
-  :summer => "Summer settles on the plain."
+  :rains  => "The rains come, and the herd moves to new feeding grounds."
+  :summer => "Summer settles on the plain, and the herd moves again."
   :autumn => "The leaves turn."
 }
 

@@ -1,0 +1,88 @@
+// One of her relatives: where it grazes, and what it remembers of her voice.
+import random { Rng }
+import ./land { Land }
+import ./spot { Direction, Spot }
+import ./voice { Depth }
+
+// Each keeps to its own part of the floodplain, around `range`.
+pub table Name | title: Str | kinship: Str  | range: Spot {
+  amma         | "Amma"     | "mother"      | Spot { x: 36, y: 13 }
+  bram         | "Bram"     | "brother"     | Spot { x: 35, y: 28 }
+  cora         | "Cora"     | "aunt"        | Spot { x: 11, y: 7 }
+  dunn         | "Dunn"     | "uncle"       | Spot { x: 8, y: 20 }
+  edda         | "Edda"     | "grandmother" | Spot { x: 12, y: 33 }
+  fenn         | "Fenn"     | "cousin"      | Spot { x: 61, y: 7 }
+  gale         | "Gale"     | "sister"      | Spot { x: 64, y: 20 }
+  huld         | "Huld"     | "grandfather" | Spot { x: 60, y: 33 }
+}
+
+// How far a feeding ground may be from the middle of the range, and how far one strays from that.
+const range_radius = 7
+const grazing_radius = 2
+
+// From this close, one who knows her comes to greet her, and one who doesn't backs away.
+const greeting_range = 4
+const wary_range = 3
+
+pub type Relative {
+  pub readonly name: Name,
+  pub readonly spot: Spot,
+  // They all heard her hatch.
+  pub readonly remembered: Depth = 0,
+  // Where she believes that it is.
+  pub mark: Spot? = none,
+  feeding_ground: Spot,
+}
+  claim every method except [meet] { @remembered == old @remembered }
+
+pub fn Relative.new(name: Name, at: Spot) -> Relative {
+  Relative { name, spot: at, feeding_ground: at }
+}
+
+pub fn choose_feeding_ground(name: Name, ground: Land, edit rng: Rng) -> Spot {
+  choices = name.range.around(range_radius).filter(at => ground.is_dry(at))
+  rng.choice(choices) else panic("a range is wider than a river")
+}
+
+pub fn Relative.knows(self, call: Depth) -> Bool { voice.is_recognized(call, @remembered) }
+
+// Returns how many more notes her voice can drop before it's a stranger's.
+pub fn Relative.notes_left(self, call: Depth) -> Int { @remembered + voice.tolerance - call }
+
+pub fn Relative.is_beside(self, her: Spot) -> Bool {
+  claim result == (her.x - 1 <= @spot.x <= her.x + 1 and her.y - 1 <= @spot.y <= her.y + 1)
+
+  (@spot.x - her.x).abs() <= 1 and (@spot.y - her.y).abs() <= 1
+}
+
+// Learns her voice, if she's beside it and it lets her come face to face.
+pub fn Relative.meet(edit self, her: Spot, call: Depth) {
+  if @is_beside(her) and @knows(call) { @remembered = call }
+}
+
+pub fn Relative.move_on(edit self, ground: Land, edit rng: Rng) {
+  @feeding_ground = choose_feeding_ground(@name, ground, edit rng)
+  @mark = none
+}
+
+// Spends an hour. A grown one is too big for the crocodiles, so it wades a river that's in its way,
+// but it never stops in one.
+pub fn Relative.roam(edit self, ground: Land, her: Spot, call: Depth, edit rng: Rng) {
+  gap = @spot.distance(her)
+  if not @knows(call) and gap <= wary_range {
+    @step_if_dry(ground, @spot.away_from(her))
+  } else if @knows(call)
+      and @remembered != call
+      and gap <= greeting_range
+      and ground.is_dry(@spot) {
+    if not @is_beside(her) { @step_if_dry(ground, @spot.toward(her)) }
+  } else if @spot.distance(@feeding_ground) > grazing_radius or not ground.is_dry(@spot) {
+    @spot = @spot.toward(@feeding_ground)
+  } else if rng.below(4) == 0 and not @is_beside(her) {
+    @step_if_dry(ground, @spot.next(Direction.all[rng.below(4)]))
+  }
+}
+
+fn Relative.step_if_dry(edit self, ground: Land, next: Spot) {
+  if ground.is_dry(next) { @spot = next }
+}

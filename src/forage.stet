@@ -34,3 +34,16 @@ pub fn Forage.known_at(self, at: Spot) -> Food? {
   plant = try @plants.get(at)
   if plant.is_known { plant.food } else { none }
 }
+
+// Makes known the fruit that's nearest to a relative. Returns where it is, if that's news to her.
+pub fn Forage.reveal_fruit(edit self, near: Spot) -> Spot? {
+  at = try @nearest(near, plant => plant.food is :fruit)
+  if @known_at(at) is not none { return none }
+  @plants[at] = Plant { food: :fruit, is_known: true }
+  at
+}
+
+pub fn Forage.nearest(self, from: Spot, is_wanted: fn(Plant) -> Bool) -> Spot? {
+  spots = @plants.filter_map((at, plant) => if is_wanted(plant) { at } else { none })
+  spots.min_by(at => from.distance(at))
+}

@@ -11,8 +11,12 @@ import ./spot { Direction, Spot }
 import ./voice { Depth }
 
 const hours_to_eat = 2
+const hours_to_call = 2
 
-pub type Action = walk(Direction) | eat | rest
+pub type Action = walk(Direction) | eat | rest | call
+
+// `answers` has each relative that answered, as it was at that moment.
+pub data Call { depth: Depth, answers: List<Relative> }
 
 pub type Game {
   pub readonly seed: u32,
@@ -24,6 +28,7 @@ pub type Game {
   pub readonly herd: List<Relative>,
   // What happened in the last turn.
   pub readonly news: List<News> = [],
+  pub readonly call: Call? = none,
   pub readonly ending: Ending? = none,
   rng: Rng,
 }
@@ -69,13 +74,25 @@ pub fn Game.play(edit self, action: Action) {
     }
   }
 
+  // A call is answered by exactly those that it reaches and whose memory is within three notes.
+  claim (@call is not none) == (action is :call and old @ending is none)
+  claim if @call is some(heard) {
+    heard.depth == (old self).voice()
+      and heard.answers == (old @herd).filter(kin => {
+        (old @land).call_reaches(old @spot, kin.spot, heard.depth)
+          and voice.is_recognized(heard.depth, kin.remembered)
+      })
+  }
+
   @news.clear()
+  @call = none
   if @ending is not none { return }
   earlier_voice = @voice()
   hours = match action {
     :walk(direction) => @walk(direction)
     :eat => @eat()
     :rest => 1
+    :call => @honk()
   }
 
   for _ in 0..hours {
@@ -108,6 +125,26 @@ fn Game.eat(edit self) -> Size {
   @body.eat(food)
   @news.push(:ate(food))
   hours_to_eat
+}
+
+fn Game.honk(edit self) -> Size {
+  depth = @voice()
+  answers = @herd.filter(kin => kin.answers(@land, @spot, depth))
+  @follow_answers(answers)
+  @call = Call { depth, answers }
+  hours_to_call
+}
+
+// An answer tells her where that relative is, and what it knows of the land around it.
+fn Game.follow_answers(edit self, answers: [Relative]) {
+  names = answers.map(kin => kin.name)
+  for edit kin in @herd {
+    if names.has(kin.name) { kin.mark = kin.spot }
+  }
+
+  @news.push(:answered(names))
+  fruit = answers.filter_map(kin => @forage.reveal_fruit(kin.spot))
+  if not fruit.is_empty() { @news.push(:led_to_fruit(fruit)) }
 }
 
 fn Game.pass_an_hour(edit self) {

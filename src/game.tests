@@ -125,3 +125,35 @@ test "chasing one who has forgotten her does no good" {
   game.repeat(:walk(:east), 3)
   expect game.herd[0].is_beside(game.spot) and game.herd[0].remembered == 0
 }
+
+test "a call is answered from the edge of its range, and not from beyond" {
+  var game = clearing()
+  game.add(:amma, 14, 7)
+  game.add(:bram, 13, 7)
+  game.play(:call)
+  expect game.news == [:answered([:amma])]
+  expect game.herd.map(kin => kin.mark) == [Spot { x: 14, y: 7 }, none]
+}
+
+test "answers stop at the fourth note, however often she has called" {
+  var game = clearing()
+  game.add(:amma, 20, 7)
+  for notes in 0..=4 {
+    game.play(:call)
+    expect game.news == [:answered(if notes < 4 { [:amma] } else { [] })]
+    expect game.herd[0].remembered == 0
+    game.deepen(1)
+  }
+}
+
+test "an answer leads to the fruit nearest to that relative, and to no more till it's gone" {
+  var game = clearing()
+  game.add(:amma, 20, 7)
+  (near, far) = (Spot { x: 15, y: 7 }, Spot { x: 30, y: 15 })
+  game.plant(far, :fruit)
+  game.plant(near, :fruit)
+  game.play(:call)
+  expect game.news == [:answered([:amma]), :led_to_fruit([near])]
+  game.play(:call)
+  expect game.forage.known_at(near) == :fruit and game.forage.known_at(far) is none
+}

@@ -2,6 +2,7 @@
 import ./body { Food }
 import ./calendar { Season }
 import ./relative { Name }
+import ./spot { Spot }
 import ./voice { Depth }
 
 pub type News =
@@ -12,6 +13,8 @@ pub type News =
   | starving
   | deepened(Depth)
   | new_season(Season)
+  | answered(List<Name>)
+  | led_to_fruit(List<Spot>)
   | met(Name)
   | fading(List<Name>)
   | forgot(List<Name>)

@@ -55,6 +55,10 @@ pub fn Relative.is_beside(self, her: Spot) -> Bool {
   (@spot.x - her.x).abs() <= 1 and (@spot.y - her.y).abs() <= 1
 }
 
+pub fn Relative.answers(self, ground: Land, her: Spot, call: Depth) -> Bool {
+  ground.call_reaches(her, @spot, call) and @knows(call)
+}
+
 // Learns her voice, if she's beside it and it lets her come face to face.
 pub fn Relative.meet(edit self, her: Spot, call: Depth) {
   if @is_beside(her) and @knows(call) { @remembered = call }

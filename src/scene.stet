@@ -1,25 +1,41 @@
 // Draws the floodplain around her. A cell is two columns wide, so that it looks square.
 import extra/tui { Frame, Style }
+import ./body { Food }
 import ./game { Game }
 import ./land { Terrain }
 import ./palette { Rgb }
+import ./relative { Relative }
 import ./spot { Spot }
 
 data Tile { marks: Text, ink: Rgb, paper: Rgb, is_bold: Bool = false }
 
-pub fn draw(edit frame: Frame, game: Game) {
+// `ripple` is how far the sound of her last call has spread, in cells.
+pub fn draw(edit frame: Frame, game: Game, ripple: Size) {
   (across, down) = (frame.columns / 2, frame.rows)
+  if across == 0 or down == 0 { return }
   left = first_shown(game.spot.x, across, land.width)
   top = first_shown(game.spot.y, down, land.height)
   for row in 0..down {
     for column in 0..across {
       here = Spot { x: left + column, y: top + row }
-      if not land.is_inside(here) { continue }
-      tile = tile_at(game, here)
-      style = Style { color: tile.ink.color(), background: tile.paper.color(), bold: tile.is_bold }
-      frame.put(2 * column, row, tile.marks, style)
+      if land.is_inside(here) {
+        put_tile(edit frame, column, row, tile_at(game, here, ripple))
+      }
     }
   }
+
+  // A relative that's beyond the window is pinned to its edge.
+  for kin in game.herd {
+    mark = kin.mark else continue
+    (column, row) = (mark.x - left, mark.y - top)
+    if 0 <= column < across and 0 <= row < down { continue }
+    put_tile(edit frame, column.clamp(0, across - 1), row.clamp(0, down - 1), rumored(kin, game))
+  }
+}
+
+fn put_tile(edit frame: Frame, column: Int, row: Int, tile: Tile) {
+  style = Style { color: tile.ink.color(), background: tile.paper.color(), bold: tile.is_bold }
+  frame.put(2 * column, row, tile.marks, style)
 }
 
 // Keeps her in the middle of the window, until it meets the floodplain's edge.
@@ -27,28 +43,48 @@ fn first_shown(center: Int, shown: Int, total: Int) -> Int {
   if shown >= total { (total - shown) / 2 } else { (center - shown / 2).clamp(0, total - shown) }
 }
 
-fn tile_at(game: Game, here: Spot) -> Tile {
-  ground = ground_at(game, here)
+fn tile_at(game: Game, here: Spot, ripple: Size) -> Tile {
   if here == game.spot {
     return Tile { marks: "@)", ink: palette.night, paper: palette.gold, is_bold: true }
   }
 
-  if relative_at(game, here, ground) is some(tile) { return tile }
-  match game.forage.known_at(here) {
-    some(:ferns) => Tile { ..ground, marks: "ψψ", ink: palette.sprout, is_bold: true }
-    some(:fruit) => Tile { ..ground, marks: "●●", ink: palette.blossom, is_bold: true }
-    none => ground
+  if game.herd.first_where(kin => kin.mark == here) is some(kin) {
+    tile = rumored(kin, game)
+    return if game.can_see(kin.spot) {
+      Tile { ..tile, ink: tile.paper, paper: tile.ink }
+    } else {
+      tile
+    }
   }
+
+  unlit = ground_at(game, here)
+  ground = Tile { ..unlit, paper: unlit.paper.toward(palette.gold, glow(game, here, ripple)) }
+  food = game.forage.known_at(here) else return ground
+  (marks, ink) = food_look(food)
+  Tile { ..ground, marks, ink, is_bold: true }
 }
 
-// One that's in sight is a solid tile, and one that she only believes is there is just its letters.
-fn relative_at(game: Game, here: Spot, ground: Tile) -> Tile? {
-  kin = try game.herd.first_where(each => each.mark == here)
-  (marks, bond) = (kin.name.title[..2], palette.of_bond(kin.notes_left(game.voice())))
-  if game.can_see(kin.spot) {
-    Tile { marks, ink: palette.night, paper: bond, is_bold: true }
-  } else {
-    Tile { marks, ink: bond, paper: ground.paper.toward(palette.night, 60), is_bold: true }
+// A relative that she only believes is there is its letters on black. One in sight is the reverse.
+fn rumored(kin: Relative, game: Game) -> Tile {
+  ink = palette.of_bond(kin.notes_left(game.voice()))
+  Tile { marks: kin.name.title[..2], ink, paper: palette.night, is_bold: true }
+}
+
+pub table food_look(food: Food) -> (Str, Rgb) {
+  :ferns => ("ψψ", palette.sprout)
+  :fruit => ("●●", palette.blossom)
+}
+
+// A call spreads as bright rings, and leaves a faint light on all that it reached until her next
+// turn. Returns the light on this cell, in percent.
+fn glow(game: Game, here: Spot, ripple: Size) -> Int {
+  call = game.call else return 0
+  behind = ripple - game.spot.distance(here)
+  if behind < 0 or not game.land.call_reaches(game.spot, here, call.depth) { return 0 }
+  match behind {
+    0 => 65
+    1 | 4 => 42
+    else => 16
   }
 }
 

@@ -5,7 +5,9 @@ import ./calendar
 import ./game { Game }
 import ./palette
 import ./relative { Relative }
+import ./scene
 import ./voice { Depth }
+import ./words
 
 pub const width = 31
 
@@ -15,6 +17,7 @@ const faint = Style { dim: true }
 pub fn draw(edit frame: Frame, game: Game) {
   portrait(edit frame, game.voice())
   condition(edit frame, 4, game.body)
+  food_row(edit frame, 7, game)
   frame.put(1, 9, "Herd  Heard  Knows you  Where", faint)
   for index, kin in game.herd { herd_row(edit frame, 10 + index, kin, game) }
 }
@@ -67,9 +70,16 @@ fn herd_row(edit frame: Frame, row: Int, kin: Relative, game: Game) {
 
 fn whereabouts(kin: Relative, game: Game) -> Text {
   mark = kin.mark else return "?"
-  if kin.is_beside(game.spot) {
-    "here"
-  } else {
-    "{game.spot.distance(mark)} {game.spot.bearing(mark)}"
+  if kin.is_beside(game.spot) { "here" } else { words.place(mark, game.spot) }
+}
+
+// Points to the nearest of each food that she knows about.
+fn food_row(edit frame: Frame, row: Int, game: Game) {
+  for column, food in [body.Food.ferns, :fruit] {
+    at = game.forage.nearest(game.spot, plant => plant.is_known and plant.food == food)
+    (marks, ink) = scene.food_look(food)
+    frame.put(1 + 10 * column, row, marks, Style { color: ink.color() })
+    pointer = at.map(there => words.place(there, game.spot)) else "?"
+    frame.put(4 + 10 * column, row, pointer, Style { dim: at is none })
   }
 }

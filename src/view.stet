@@ -6,11 +6,14 @@ import ./game { Action, Game }
 import ./palette
 import ./scene
 import ./sidebar
+import ./voice
 import ./words { Line, Tone }
 
 const log_rows = 3
+const ripple_step = 35ms
 
-pub type App { game: Game, log: List<Line> }
+// `ripple` is how far the sound of the last call has spread on the screen.
+pub type App { game: Game, log: List<Line>, ripple: Size = 0 }
 
 pub fn App.new(seed: u32) -> App {
   App { game: Game.new(seed), log: [Line { text: words.arrival(:spring) }] }
@@ -20,15 +23,16 @@ pub fn App.new(seed: u32) -> App {
 pub fn show(edit app: App) {
   ui.intercept_keys(event => event is :key(key, :plain) and app.press(key))
   if ui.is_pressed(:char('q')) { ui.quit() }
+  if app.is_rippling() and ui.every("ripple", ripple_step) { app.ripple += 1 }
 
   date_line(app.game)
   ui.row(height: :fill, () => {
-    ui.canvas((edit frame) => scene.draw(edit frame, app.game))
+    ui.canvas((edit frame) => scene.draw(edit frame, app.game, app.ripple))
     ui.canvas(width: :fixed(sidebar.width), (edit frame) => sidebar.draw(edit frame, app.game))
   })
 
   ui.canvas(height: :fixed(log_rows), (edit frame) => draw_log(edit frame, app.log))
-  ui.label("arrows walk  e eat  . rest  q quit", style: Style { dim: true })
+  ui.label("arrows walk  space call  e eat  . rest  q quit", style: Style { dim: true })
   if app.game.ending is some(ending) {
     ui.dialog("ending", "The year is over", () => {
       ui.text(words.epilogue(ending))
@@ -38,11 +42,17 @@ pub fn show(edit app: App) {
   }
 }
 
+// The last of the rings is a few cells behind the first.
+fn App.is_rippling(self) -> Bool {
+  @game.call is some(call) and @ripple < voice.open_range(call.depth) + 5
+}
+
 // Returns whether the key means anything.
 fn App.press(edit self, key: Key) -> Bool {
   action = action_for(key) else return false
   @game.play(action)
-  for line in @game.news.map(words.tell) {
+  @ripple = 0
+  for line in @game.news.map(happened => words.tell(happened, @game.spot)) {
     if @log.last() != line { @log.push(line) }
   }
 
@@ -55,6 +65,7 @@ table action_for(key: Key) -> Action? {
   :right or :char('l') => :walk(:east)
   :down or :char('j')  => :walk(:south)
   :left or :char('h')  => :walk(:west)
+  :char(' ')           => :call
   :char('e')           => :eat
   :char('.')           => :rest
   else                 => none

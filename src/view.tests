@@ -43,3 +43,14 @@ test "the herd's list shows what each one remembers" {
   var me = player()
   expect me.type_keys("").contains("Huld  C5     ♪ ♪ ♪ ♪    ?")
 }
+
+test "Space calls, and its ripple spreads and stops while no game time passes" {
+  var me = player()
+  expect me.type_keys(" ").contains("You call, and Amma")
+  for _ in 0..40 {
+    me.session.advance(ripple_step)
+    _ = me.type_keys("")
+  }
+
+  expect me.app.ripple == 27 and me.app.game.hour == 2 and me.session.next_timeout() is none
+}

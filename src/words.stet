@@ -2,6 +2,7 @@
 import ./calendar { Season }
 import ./news { Ending, News }
 import ./relative { Name }
+import ./spot { Spot }
 import ./voice
 
 pub type Tone = plain | good | warning | bad
@@ -11,7 +12,8 @@ fn good(text: Str) -> Line { Line { text, tone: :good } }
 fn warning(text: Str) -> Line { Line { text, tone: :warning } }
 fn bad(text: Str) -> Line { Line { text, tone: :bad } }
 
-pub fn tell(happened: News) -> Line {
+// Directions are given from `her`.
+pub fn tell(happened: News, her: Spot) -> Line {
   match happened {
     :ate(:ferns) => Line { text: "You crop the ferns. They're filling, but you hardly grow." }
     :ate(:fruit) => good("You feast on the fruit, and feel your crest stretch.")
@@ -21,20 +23,28 @@ pub fn tell(happened: News) -> Line {
     :starving => bad("You're starving. Each day without food costs a heart.")
     :deepened(depth) => warning("Your voice drops to {voice.note_name(depth)}.")
     :new_season(season) => good(arrival(season))
+    :answered([]) => Line { text: "You call, and only the frogs reply." }
+    :answered([name]) => good("You call, and {name.title} answers.")
+    :answered(names) => good("You call, and {titles(names)} answer.")
+    :led_to_fruit(spots) => good("The reply leads to fruit: {places(spots, her)}.")
     :met(name) =>
       good("You touch snouts with your {name.kinship} {name.title}, who learns your voice.")
-    :fading(names) => warning("One more note, and {listed(names)} won't know you.")
-    :forgot(names) => bad("Your voice is now a stranger's to {listed(names)}.")
+    :fading(names) => warning("One more note, and {titles(names)} won't know you.")
+    :forgot(names) => bad("Your voice is now a stranger's to {titles(names)}.")
   }
 }
 
-fn listed(names: [Name]) -> Text {
-  titles = names.map(name => name.title)
-  match titles {
-    [] => "nobody"
-    [only] => only
-    else => "{titles[..titles.size - 1].join(", ")} and {titles[titles.size - 1]}"
-  }
+// Returns a distance and a direction, such as "12 NE".
+pub fn place(there: Spot, her: Spot) -> Text {
+  if there == her { "here" } else { "{her.distance(there)} {her.bearing(there)}" }
+}
+
+fn places(spots: [Spot], her: Spot) -> Text { listed(spots.map(there => place(there, her))) }
+fn titles(names: [Name]) -> Text { listed(names.map(name => "{name.title}")) }
+
+fn listed(items: [Text]) -> Text {
+  if items.size < 2 { return items.join("") }
+  "{items[..items.size - 1].join(", ")} and {items[items.size - 1]}"
 }
 
 pub table arrival(season: Season) -> Str {

@@ -4,7 +4,7 @@ import random { Rng }
 import ./body { Body }
 import ./calendar { Hour, Season, hours_per_day, hours_per_season, year_end }
 import ./forage { Forage }
-import ./land { Land }
+import ./land { Ford, Land }
 import ./news { Ending, News }
 import ./relative { Name, Relative }
 import ./spot { Direction, Spot }
@@ -13,7 +13,11 @@ import ./voice { Depth }
 const hours_to_eat = 2
 const hours_to_call = 2
 
-pub type Action = walk(Direction) | eat | rest | call
+// A crocodile bites at one in this many strokes through deep water.
+const bite_odds = 4
+
+// Walking never takes her into deep water, and swimming may.
+pub type Action = walk(Direction) | swim(Direction) | eat | rest | call
 
 // `answers` has each relative that answered, as it was at that moment.
 pub data Call { depth: Depth, answers: List<Relative> }
@@ -22,6 +26,7 @@ pub type Game {
   pub readonly seed: u32,
   pub readonly land: Land,
   pub readonly forage: Forage = Forage {},
+  pub readonly known_fords: List<Ford> = [],
   pub readonly hour: Hour = 0,
   pub readonly spot: Spot = land.nest,
   pub readonly body: Body = Body.new(),
@@ -53,6 +58,9 @@ pub fn Game.voice(self) -> Depth { @body.voice() }
 
 fn Game.sight(self) -> Size { @land.at(@spot).sight }
 pub fn Game.can_see(self, there: Spot) -> Bool { @spot.distance(there) <= @sight() }
+
+pub fn Game.is_ford(self, at: Spot) -> Bool { @known_fords.any(ford => ford.has(at)) }
+pub fn Game.is_deep(self, at: Spot) -> Bool { @land.at(at) is :river and not @is_ford(at) }
 
 // Takes one turn.
 pub fn Game.play(edit self, action: Action) {
@@ -90,6 +98,7 @@ pub fn Game.play(edit self, action: Action) {
   earlier_voice = @voice()
   hours = match action {
     :walk(direction) => @walk(direction)
+    :swim(direction) => @swim(direction)
     :eat => @eat()
     :rest => 1
     :call => @honk()
@@ -112,9 +121,26 @@ fn Game.refuse(edit self, reason: News) -> Size {
 }
 
 fn Game.walk(edit self, direction: Direction) -> Size {
+  // Walking never costs a heart, whether on land or across a ford.
+  claim @body == old @body
+
   next = @spot.next(direction)
-  if not @land.is_dry(next) { return 0 }
+  if not land.is_inside(next) { return 0 }
+  if @is_deep(next) { return @refuse(:deep_water(direction)) }
   @spot = next
+  if @is_ford(next) { 1 } else { @land.at(next).hours }
+}
+
+fn Game.swim(edit self, direction: Direction) -> Size {
+  next = @spot.next(direction)
+  if not land.is_inside(next) or not @is_deep(next) { return @walk(direction) }
+  @spot = next
+  if @rng.below(bite_odds) == 0 {
+    @body.lose_a_heart()
+    @news.push(:bitten)
+    if @body.hearts == 0 { @ending = :taken }
+  }
+
   @land.at(next).hours
 }
 
@@ -145,6 +171,17 @@ fn Game.follow_answers(edit self, answers: [Relative]) {
   @news.push(:answered(names))
   fruit = answers.filter_map(kin => @forage.reveal_fruit(kin.spot))
   if not fruit.is_empty() { @news.push(:led_to_fruit(fruit)) }
+
+  var fords = List<Spot>()
+  for kin in answers {
+    ford = @land.fords.min_by(each => each.middle.distance(kin.spot)) else continue
+    if not @known_fords.has(ford) {
+      @known_fords.push(ford)
+      fords.push(ford.middle)
+    }
+  }
+
+  if not fords.is_empty() { @news.push(:led_to_fords(fords)) }
 }
 
 fn Game.pass_an_hour(edit self) {

@@ -157,3 +157,33 @@ test "an answer leads to the fruit nearest to that relative, and to no more till
   game.play(:call)
   expect game.forage.known_at(near) == :fruit and game.forage.known_at(far) is none
 }
+
+test "an answer shows a ford, which she then wades unharmed" (seed: u32) {
+  var game = Game.new(seed)
+  game.herd = [Relative.new(:amma, game.spot)]
+  game.play(:call)
+  [ford] = game.known_fords else panic("one answer shows one ford")
+  game.spot = Spot { ..ford.middle, x: ford.middle.x - 2 }
+  game.repeat(:walk(:east), 3)
+  expect game.hour == 2 + 3
+  game.play(:walk(:east))
+  expect game.spot.x == ford.middle.x + 2 and game.body.hearts == 3
+}
+
+// Returns the hearts that she has left after swimming the river.
+fn hearts_after_swimming(seed: Int) -> Int {
+  var game = Game { ..clearing(), rng: random.new(seed), spot: Spot { x: 39, y: 7 } }
+  game.repeat(:swim(:east), 4)
+  expect if game.body.hearts == 0 {
+    game.ending == :taken
+  } else {
+    game.hour == 10 and game.spot.x == 43
+  }
+
+  game.body.hearts
+}
+
+test "swimming is slow, often hurts, and now and then kills" {
+  hearts = List.filled_by(300, hearts_after_swimming)
+  expect 100 < hearts.count(left => left == 3) < 155 and 0 < hearts.count(left => left == 0) < 15
+}

@@ -17,6 +17,9 @@ const river_width = 3
 const river_columns = [22, 48]
 const meander = 5
 
+// Each river has a ford within three rows of each of these.
+const ford_rows = [7, 20, 33]
+
 // `hours` is how long it takes to step onto it, and `sight` is how far she sees from it.
 pub table Terrain | foliage: Size | hours: Size | sight: Size {
   meadow          | 0             | 1           | 6
@@ -25,7 +28,15 @@ pub table Terrain | foliage: Size | hours: Size | sight: Size {
   river           | 0             | 3           | 6
 }
 
-pub type Land { cells: List<Terrain> } where cells.size == width * height
+// A shoal across a river, which she can wade once she has been shown it.
+pub data Ford { middle: Spot }
+
+pub fn Ford.has(self, spot: Spot) -> Bool {
+  spot.y == @middle.y and (spot.x - @middle.x).abs() <= river_width / 2
+}
+
+pub type Land { cells: List<Terrain>, pub readonly fords: List<Ford> = [] }
+  where cells.size == width * height
 
 pub fn is_inside(spot: Spot) -> Bool { 0 <= spot.x < width and 0 <= spot.y < height }
 
@@ -38,10 +49,20 @@ pub fn Land.filled_by(terrain_at: fn(Spot) -> Terrain) -> Land {
 pub fn Land.generate(edit rng: Rng) -> Land {
   shift = rng.below(4096)
   west_banks = river_columns.map(column => river_course(edit rng, column))
-  Land.filled_by(spot => {
+  bare = Land.filled_by(spot => {
     if west_banks.any(bank => 0 <= spot.x - bank[spot.y] < river_width) { return :river }
     if spot.distance(nest) <= 2 { :meadow } else { vegetation(spot, shift) }
   })
+
+  var fords = List<Ford>()
+  for bank in west_banks {
+    for row in ford_rows {
+      y = row - 3 + rng.below(7)
+      fords.push(Ford { middle: Spot { x: bank[y] + river_width / 2, y } })
+    }
+  }
+
+  Land { ..bare, fords }
 }
 
 // Returns the river's westernmost column in each row.

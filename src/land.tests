@@ -25,3 +25,13 @@ test "a thicket casts a shadow, which a deeper call gets through" {
   expect land.call_reaches(caller, beside, 0) and not land.call_reaches(caller, behind, 0)
   expect not land.call_reaches(caller, behind, 3) and land.call_reaches(caller, behind, 4)
 }
+
+test "each of the six fords goes from bank to bank" (seed: u32) {
+  land = generated(seed)
+  expect land.fords.size == 6
+  for ford in land.fords {
+    row = [-2, -1, 0, 1, 2].map(dx => Spot { ..ford.middle, x: ford.middle.x + dx })
+    expect row.map(at => land.is_dry(at)) == [true, false, false, false, true]
+    expect row.all(at => ford.has(at) != land.is_dry(at))
+  }
+}

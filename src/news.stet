@@ -2,7 +2,7 @@
 import ./body { Food }
 import ./calendar { Season }
 import ./relative { Name }
-import ./spot { Spot }
+import ./spot { Direction, Spot }
 import ./voice { Depth }
 
 pub type News =
@@ -15,8 +15,11 @@ pub type News =
   | new_season(Season)
   | answered(List<Name>)
   | led_to_fruit(List<Spot>)
+  | led_to_fords(List<Spot>)
+  | deep_water(Direction)
+  | bitten
   | met(Name)
   | fading(List<Name>)
   | forgot(List<Name>)
 
-pub type Ending = starved | left_behind
+pub type Ending = starved | taken | left_behind

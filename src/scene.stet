@@ -7,6 +7,8 @@ import ./palette { Rgb }
 import ./relative { Relative }
 import ./spot { Spot }
 
+pub const ford_look: (Str, Rgb) = ("==", palette.sand)
+
 data Tile { marks: Text, ink: Rgb, paper: Rgb, is_bold: Bool = false }
 
 // `ripple` is how far the sound of her last call has spread, in cells.
@@ -90,6 +92,10 @@ fn glow(game: Game, here: Spot, ripple: Size) -> Int {
 
 // What's out of her sight is in shadow.
 fn ground_at(game: Game, here: Spot) -> Tile {
+  if game.is_ford(here) {
+    return Tile { marks: ford_look.0, ink: palette.night, paper: ford_look.1 }
+  }
+
   terrain = game.land.at(here)
   (ink, paper) = palette.of_terrain(terrain, game.season())
   shadow = if game.can_see(here) { 0 } else { 48 }

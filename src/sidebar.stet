@@ -6,6 +6,7 @@ import ./game { Game }
 import ./palette
 import ./relative { Relative }
 import ./scene
+import ./spot { Spot }
 import ./voice { Depth }
 import ./words
 
@@ -17,7 +18,7 @@ const faint = Style { dim: true }
 pub fn draw(edit frame: Frame, game: Game) {
   portrait(edit frame, game.voice())
   condition(edit frame, 4, game.body)
-  food_row(edit frame, 7, game)
+  leads_row(edit frame, 7, game)
   frame.put(1, 9, "Herd  Heard  Knows you  Where", faint)
   for index, kin in game.herd { herd_row(edit frame, 10 + index, kin, game) }
 }
@@ -73,13 +74,19 @@ fn whereabouts(kin: Relative, game: Game) -> Text {
   if kin.is_beside(game.spot) { "here" } else { words.place(mark, game.spot) }
 }
 
-// Points to the nearest of each food that she knows about.
-fn food_row(edit frame: Frame, row: Int, game: Game) {
+// Points to the nearest ferns, fruit and ford that she knows about.
+fn leads_row(edit frame: Frame, row: Int, game: Game) {
   for column, food in [body.Food.ferns, :fruit] {
     at = game.forage.nearest(game.spot, plant => plant.is_known and plant.food == food)
-    (marks, ink) = scene.food_look(food)
-    frame.put(1 + 10 * column, row, marks, Style { color: ink.color() })
-    pointer = at.map(there => words.place(there, game.spot)) else "?"
-    frame.put(4 + 10 * column, row, pointer, Style { dim: at is none })
+    lead(edit frame, 1 + 10 * column, row, scene.food_look(food), at, game.spot)
   }
+
+  ford = game.known_fords.map(each => each.middle).min_by(at => game.spot.distance(at))
+  lead(edit frame, 21, row, scene.ford_look, ford, game.spot)
+}
+
+fn lead(edit frame: Frame, column: Int, row: Int, look: (Str, palette.Rgb), at: Spot?, her: Spot) {
+  frame.put(column, row, look.0, Style { color: look.1.color() })
+  pointer = at.map(there => words.place(there, her)) else "?"
+  frame.put(column + 3, row, pointer, Style { dim: at is none })
 }

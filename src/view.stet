@@ -49,7 +49,7 @@ fn App.is_rippling(self) -> Bool {
 
 // Returns whether the key means anything.
 fn App.press(edit self, key: Key) -> Bool {
-  action = action_for(key) else return false
+  action = @action_for(key) else return false
   @game.play(action)
   @ripple = 0
   for line in @game.news.map(happened => words.tell(happened, @game.spot)) {
@@ -60,7 +60,18 @@ fn App.press(edit self, key: Key) -> Bool {
   true
 }
 
-table action_for(key: Key) -> Action? {
+// She enters deep water only by Enter, just after the warning, so a key that's held can't drown
+// her. Once she's in, the arrows swim.
+fn App.action_for(self, key: Key) -> Action? {
+  if key is :enter and @game.news.first() is some(:deep_water(direction)) {
+    return :swim(direction)
+  }
+
+  action = try usual_action(key)
+  if action is :walk(direction) and @game.is_deep(@game.spot) { :swim(direction) } else { action }
+}
+
+table usual_action(key: Key) -> Action? {
   :up or :char('k')    => :walk(:north)
   :right or :char('l') => :walk(:east)
   :down or :char('j')  => :walk(:south)

@@ -54,3 +54,12 @@ test "Space calls, and its ripple spreads and stops while no game time passes" {
 
   expect me.app.ripple == 27 and me.app.game.hour == 2 and me.session.next_timeout() is none
 }
+
+test "she swims only after Enter, and then by the arrows" {
+  var me = player()
+  expect me.type_keys("\r" + "l".repeat(30)).contains("press Enter to swim")
+  bank = me.app.game.spot
+  expect me.app.game.land.is_dry(bank)
+  _ = me.type_keys("\rl")
+  expect me.app.game.spot.x == bank.x + 2
+}

@@ -27,6 +27,10 @@ pub fn tell(happened: News, her: Spot) -> Line {
     :answered([name]) => good("You call, and {name.title} answers.")
     :answered(names) => good("You call, and {titles(names)} answer.")
     :led_to_fruit(spots) => good("The reply leads to fruit: {places(spots, her)}.")
+    :led_to_fords(spots) => good("The reply leads to a safe crossing: {places(spots, her)}.")
+    :deep_water(_) =>
+      warning("Deep water, and crocodiles. Call to learn a ford, or press Enter to swim.")
+    :bitten => bad("Jaws close on your tail! You tear free, and lose a heart.")
     :met(name) =>
       good("You touch snouts with your {name.kinship} {name.title}, who learns your voice.")
     :fading(names) => warning("One more note, and {titles(names)} won't know you.")
@@ -56,5 +60,6 @@ pub table arrival(season: Season) -> Str {
 
 pub table epilogue(ending: Ending) -> Str {
   :starved     => "Too weak to call, you lie down among the horsetails."
+  :taken       => "The brown water closes over your crest."
   :left_behind => "Snow falls on an empty plain. The herd has gone south without you."
 }

@@ -17,7 +17,7 @@ const hours_to_call = 2
 const bite_odds = 4
 
 // Walking never takes her into deep water, and swimming may.
-pub type Action = walk(Direction) | swim(Direction) | eat | rest | call
+pub type Action = walk(Direction) | swim(Direction) | eat | rest | call | ask_along
 
 // `answers` has each relative that answered, as it was at that moment.
 pub data Call { depth: Depth, answers: List<Relative> }
@@ -62,6 +62,9 @@ pub fn Game.can_see(self, there: Spot) -> Bool { @spot.distance(there) <= @sight
 pub fn Game.is_ford(self, at: Spot) -> Bool { @known_fords.any(ford => ford.has(at)) }
 pub fn Game.is_deep(self, at: Spot) -> Bool { @land.at(at) is :river and not @is_ford(at) }
 
+// Returns the relative that's walking with her.
+pub fn Game.escort(self) -> Name? { (try @herd.first_where(kin => kin.is_escort())).name }
+
 // Takes one turn.
 pub fn Game.play(edit self, action: Action) {
   // Her voice never rises, and a new season always deepens it.
@@ -79,6 +82,13 @@ pub fn Game.play(edit self, action: Action) {
   claim every i, kin in @herd {
     if old @ending is none and kin.is_beside(@spot) and (old @herd)[i].knows(@voice()) {
       kin.remembered == @voice()
+    }
+  }
+
+  // One that had forgotten her learns it only when one that hadn't is beside her too.
+  claim every i, kin in @herd {
+    if kin.remembered != (old @herd)[i].remembered and not (old @herd)[i].knows(@voice()) {
+      any j in 0..@herd.size { @herd[j].is_beside(@spot) and (old @herd)[j].knows(@voice()) }
     }
   }
 
@@ -102,6 +112,7 @@ pub fn Game.play(edit self, action: Action) {
     :eat => @eat()
     :rest => 1
     :call => @honk()
+    :ask_along => @ask_along()
   }
 
   for _ in 0..hours {
@@ -184,16 +195,49 @@ fn Game.follow_answers(edit self, answers: [Relative]) {
   if not fords.is_empty() { @news.push(:led_to_fords(fords)) }
 }
 
+fn Game.ask_along(edit self) -> Size {
+  friends = @herd.filter(kin => kin.is_beside(@spot) and kin.knows(@voice()))
+  first = friends.first() else return @refuse(:nobody_to_ask)
+  chosen = friends.first_where(kin => kin.is_willing and not kin.is_escort()) else return @refuse(
+    if first.is_escort() { :already_escorting(first.name) } else { :unwilling(first.name) }
+  )
+
+  @dismiss_escort()
+  for edit kin in @herd {
+    if kin.name == chosen.name { kin.start_escort() }
+  }
+
+  @news.push(:escorting(chosen.name))
+  1
+}
+
+fn Game.dismiss_escort(edit self) {
+  name = @escort() else return
+  for edit kin in @herd { kin.end_escort() }
+  @news.push(:escort_left(name))
+}
+
 fn Game.pass_an_hour(edit self) {
+  claim @body.growth >= old @body.growth
+
   @hour += 1
   earlier_belly = @body.belly
   @body.digest_an_hour()
   if @body.belly == hours_per_day { @news.push(:hungry) }
   if earlier_belly == 1 { @news.push(:starving) }
-  for edit kin in @herd { kin.roam(@land, @spot, @body.voice(), edit @rng) }
+  @move_herd()
 
   if @hour % hours_per_season == 0 and @hour < year_end { @begin_season() }
   if @body.hearts == 0 { @ending = :starved } else if @hour == year_end { @ending = :left_behind }
+}
+
+fn Game.move_herd(edit self) {
+  escort = @escort()
+  for edit kin in @herd {
+    kin.roam(@land, @spot, @body.voice(), escort is not none, edit @rng)
+  }
+
+  if escort is some(name) and @escort() is none { @news.push(:escort_left(name)) }
 }
 
 fn Game.begin_season(edit self) {
@@ -203,12 +247,26 @@ fn Game.begin_season(edit self) {
   @news.push(:new_season(@season()))
 }
 
+// This is the one place where a memory changes.
 fn Game.meet_relatives(edit self) {
+  call = @voice()
+  introducer =
+    @herd.first_where(kin => kin.is_escort() and kin.is_beside(@spot) and kin.knows(call))?.name
+  var has_introduced = false
   for edit kin in @herd {
-    earlier = kin.remembered
-    kin.meet(@spot, @body.voice())
-    if kin.remembered != earlier { @news.push(:met(kin.name)) }
+    (was_known, was_stale) = (kin.knows(call), kin.remembered != call)
+    kin.meet(@spot, call, is_introduced: introducer is not none)
+    if was_known {
+      if was_stale and kin.remembered == call { @news.push(:met(kin.name)) }
+    } else if introducer is some(name) and kin.knows(call) {
+      @news.push(:introduced(name, kin.name))
+      has_introduced = true
+    } else if introducer is none and kin.spot.distance(@spot) <= relative.wary_range {
+      @news.push(:shunned(kin.name))
+    }
   }
+
+  if has_introduced { @dismiss_escort() }
 }
 
 fn Game.report_deepening(edit self, earlier: Depth) {
@@ -225,10 +283,11 @@ fn Game.names_where(self, is_wanted: fn(Relative) -> Bool) -> List<Name> {
 }
 
 fn Game.look_around(edit self) {
-  sight = @sight()
+  (sight, call, has_escort) = (@sight(), @voice(), @escort() is not none)
   @forage.notice(@spot, sight)
   for edit kin in @herd {
-    if @spot.distance(kin.spot) <= sight {
+    // An escort knows where the ones that have forgotten her are grazing.
+    if @spot.distance(kin.spot) <= sight or (has_escort and not kin.knows(call)) {
       kin.mark = kin.spot
     } else if kin.mark is some(mark) and @spot.distance(mark) <= 1 {
       kin.mark = none

@@ -124,6 +124,7 @@ test "chasing one who has forgotten her does no good" {
   game.deepen(4)
   game.repeat(:walk(:east), 3)
   expect game.herd[0].is_beside(game.spot) and game.herd[0].remembered == 0
+  expect game.news == [:shunned(:amma)]
 }
 
 test "a call is answered from the edge of its range, and not from beyond" {
@@ -186,4 +187,66 @@ fn hearts_after_swimming(seed: Int) -> Int {
 test "swimming is slow, often hurts, and now and then kills" {
   hearts = List.filled_by(300, hearts_after_swimming)
   expect 100 < hearts.count(left => left == 3) < 155 and 0 < hearts.count(left => left == 0) < 15
+}
+
+// Returns a game in which Amma is beside her and knows her, and Bram, to the south, has forgotten.
+fn half_forgotten() -> Game {
+  var game = clearing()
+  game.add(:amma, 35, 7)
+  game.add(:bram, 36, 25)
+  game.deepen(3)
+  game.play(:rest)
+  game.deepen(2)
+  game.play(:rest)
+  game
+}
+
+test "an escort shows her where a stranger is, introduces her once, and leaves" {
+  var game = half_forgotten()
+  expect game.herd[1].mark is none
+  game.play(:ask_along)
+  expect game.news == [:escorting(:amma)] and game.herd[1].mark == game.herd[1].spot
+  while game.escort() is not none {
+    goal = game.herd[1].spot
+    expect game.herd[1].remembered == 0 and game.herd[0].is_beside(game.spot)
+    game.play(
+      :walk(
+        if goal.x < game.spot.x { :west } else if goal.x > game.spot.x { :east } else { :south }
+      )
+    )
+  }
+
+  expect game.news == [:introduced(:amma, :bram), :escort_left(:amma)]
+  expect game.herd[1].remembered == 5 and game.herd.all(kin => not kin.is_willing)
+}
+
+test "an escort stays four days, and won't come again until the next season" {
+  var game = half_forgotten()
+  game.play(:ask_along)
+  game.play(:ask_along)
+  expect game.news == [:already_escorting(:amma)]
+  game.repeat(:rest, 94)
+  expect game.escort() == :amma
+  game.play(:rest)
+  expect game.news == [:escort_left(:amma)]
+  game.play(:ask_along)
+  expect game.news == [:unwilling(:amma)]
+
+  game.hour = 239
+  game.play(:rest)
+  game.play(:ask_along)
+  expect game.escort() == :amma
+}
+
+test "she has one escort at a time, and a stranger won't be it" {
+  var game = clearing()
+  game.add(:amma, 35, 7)
+  game.add(:bram, 37, 7)
+  game.repeat(:ask_along, 2)
+  expect game.news == [:escort_left(:amma), :escorting(:bram)]
+
+  game.herd = [Relative.new(:cora, game.spot)]
+  game.deepen(4)
+  game.play(:ask_along)
+  expect game.news.first() == :nobody_to_ask
 }

@@ -19,6 +19,13 @@ pub type News =
   | deep_water(Direction)
   | bitten
   | met(Name)
+  | shunned(Name)
+  | nobody_to_ask
+  | unwilling(Name)
+  | escorting(Name)
+  | already_escorting(Name)
+  | escort_left(Name)
+  | introduced(escort: Name, stranger: Name)
   | fading(List<Name>)
   | forgot(List<Name>)
 

@@ -1,5 +1,6 @@
 // One of her relatives: where it grazes, and what it remembers of her voice.
 import random { Rng }
+import ./calendar
 import ./land { Land }
 import ./spot { Direction, Spot }
 import ./voice { Depth }
@@ -22,7 +23,10 @@ const grazing_radius = 2
 
 // From this close, one who knows her comes to greet her, and one who doesn't backs away.
 const greeting_range = 4
-const wary_range = 3
+pub const wary_range = 3
+
+// How long one will walk with her.
+const escort_hours = 4 * calendar.hours_per_day
 
 pub type Relative {
   pub readonly name: Name,
@@ -31,6 +35,9 @@ pub type Relative {
   pub readonly remembered: Depth = 0,
   // Where she believes that it is.
   pub mark: Spot? = none,
+  pub readonly escort_hours_left: Size = 0,
+  // Each will walk with her once a season, but not in the season that it was won back.
+  pub readonly is_willing: Bool = true,
   feeding_ground: Spot,
 }
   claim every method except [meet] { @remembered == old @remembered }
@@ -60,20 +67,46 @@ pub fn Relative.answers(self, ground: Land, her: Spot, call: Depth) -> Bool {
 }
 
 // Learns her voice, if she's beside it and it lets her come face to face.
-pub fn Relative.meet(edit self, her: Spot, call: Depth) {
-  if @is_beside(her) and @knows(call) { @remembered = call }
+pub fn Relative.meet(edit self, her: Spot, call: Depth, is_introduced: Bool) {
+  if not @is_beside(her) { return }
+  if not @knows(call) {
+    if not is_introduced { return }
+    @is_willing = false
+  }
+
+  @remembered = call
 }
+
+pub fn Relative.is_escort(self) -> Bool { @escort_hours_left > 0 }
+
+pub fn Relative.start_escort(edit self) {
+  @escort_hours_left = escort_hours
+  @is_willing = false
+}
+
+pub fn Relative.end_escort(edit self) { @escort_hours_left = 0 }
 
 pub fn Relative.move_on(edit self, ground: Land, edit rng: Rng) {
   @feeding_ground = choose_feeding_ground(@name, ground, edit rng)
   @mark = none
+  @is_willing = true
 }
 
 // Spends an hour. A grown one is too big for the crocodiles, so it wades a river that's in its way,
 // but it never stops in one.
-pub fn Relative.roam(edit self, ground: Land, her: Spot, call: Depth, edit rng: Rng) {
+pub fn Relative.roam(
+  edit self,
+  ground: Land,
+  her: Spot,
+  call: Depth,
+  has_escort: Bool,
+  edit rng: Rng,
+) {
   gap = @spot.distance(her)
-  if not @knows(call) and gap <= wary_range {
+  if @is_escort() {
+    @escort_hours_left -= 1
+    if not @is_beside(her) { @spot = @spot.toward(her) }
+  } else if not @knows(call) and not has_escort and gap <= wary_range {
     @step_if_dry(ground, @spot.away_from(her))
   } else if @knows(call)
       and @remembered != call

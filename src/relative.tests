@@ -3,15 +3,15 @@ const start = Spot { x: 10, y: 10 }
 
 fn Relative.roam_for(edit self, hours: Int, her: Spot, call: Depth) {
   var rng = random.new(1)
-  for _ in 0..hours { @roam(plain, her, call, edit rng) }
+  for _ in 0..hours { @roam(plain, her, call, false, edit rng) }
 }
 
 test "a meeting needs her beside it, with a voice that it knows" {
   var aunt = Relative.new(:cora, start)
-  aunt.meet(Spot { x: 12, y: 10 }, 3)
-  aunt.meet(Spot { x: 11, y: 11 }, 4)
+  aunt.meet(Spot { x: 12, y: 10 }, 3, is_introduced: false)
+  aunt.meet(Spot { x: 11, y: 11 }, 4, is_introduced: false)
   expect aunt.remembered == 0 and aunt.notes_left(3) == 0
-  aunt.meet(Spot { x: 11, y: 11 }, 3)
+  aunt.meet(Spot { x: 11, y: 11 }, 3, is_introduced: false)
   expect aunt.remembered == 3 and aunt.notes_left(3) == 3
 }
 

@@ -70,6 +70,7 @@ fn herd_row(edit frame: Frame, row: Int, kin: Relative, game: Game) {
 }
 
 fn whereabouts(kin: Relative, game: Game) -> Text {
+  if kin.is_escort() { return "escort" }
   mark = kin.mark else return "?"
   if kin.is_beside(game.spot) { "here" } else { words.place(mark, game.spot) }
 }

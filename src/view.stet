@@ -32,7 +32,10 @@ pub fn show(edit app: App) {
   })
 
   ui.canvas(height: :fixed(log_rows), (edit frame) => draw_log(edit frame, app.log))
-  ui.label("arrows walk  space call  e eat  . rest  q quit", style: Style { dim: true })
+  ui.label("arrows walk  space call  e eat  f follow me  . rest  q quit", style: Style {
+    dim: true,
+  })
+
   if app.game.ending is some(ending) {
     ui.dialog("ending", "The year is over", () => {
       ui.text(words.epilogue(ending))
@@ -77,6 +80,7 @@ table usual_action(key: Key) -> Action? {
   :down or :char('j')  => :walk(:south)
   :left or :char('h')  => :walk(:west)
   :char(' ')           => :call
+  :char('f')           => :ask_along
   :char('e')           => :eat
   :char('.')           => :rest
   else                 => none

@@ -33,6 +33,15 @@ pub fn tell(happened: News, her: Spot) -> Line {
     :bitten => bad("Jaws close on your tail! You tear free, and lose a heart.")
     :met(name) =>
       good("You touch snouts with your {name.kinship} {name.title}, who learns your voice.")
+    :shunned(name) =>
+      warning("{name.title} shies from you. Bring one who knows you, to introduce you.")
+    :nobody_to_ask => Line { text: "Stand beside a relative who knows you, and ask again." }
+    :unwilling(name) => Line { text: "{name.title} won't set out with you before next season." }
+    :escorting(name) => good("{name.title} will walk with you for four days, or one introduction.")
+    :already_escorting(name) => Line { text: "{name.title} is already walking with you." }
+    :escort_left(name) => Line { text: "{name.title} leaves your side." }
+    :introduced(escort, stranger) =>
+      good("{escort.title} introduces you, and {stranger.title} learns your voice anew.")
     :fading(names) => warning("One more note, and {titles(names)} won't know you.")
     :forgot(names) => bad("Your voice is now a stranger's to {titles(names)}.")
   }

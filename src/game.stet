@@ -5,6 +5,7 @@ import ./body { Body }
 import ./calendar { Hour, Season, hours_per_day, hours_per_season, year_end }
 import ./forage { Forage }
 import ./land { Ford, Land }
+import ./migration
 import ./news { Ending, News }
 import ./relative { Name, Relative }
 import ./spot { Direction, Spot }
@@ -17,7 +18,7 @@ const hours_to_call = 2
 const bite_odds = 4
 
 // Walking never takes her into deep water, and swimming may.
-pub type Action = walk(Direction) | swim(Direction) | eat | rest | call | ask_along
+pub type Action = walk(Direction) | swim(Direction) | eat | rest | call | ask_along | migrate
 
 // `answers` has each relative that answered, as it was at that moment.
 pub data Call { depth: Depth, answers: List<Relative> }
@@ -113,15 +114,18 @@ pub fn Game.play(edit self, action: Action) {
     :rest => 1
     :call => @honk()
     :ask_along => @ask_along()
+    :migrate => 0
   }
 
   for _ in 0..hours {
-    if @ending is none { @pass_an_hour() }
+    if @ending is none and @hour < year_end { @pass_an_hour() }
   }
 
   @meet_relatives()
+  if @season() is :autumn { @rally_those_met() }
   if @voice() != earlier_voice { @report_deepening(earlier_voice) }
   @look_around()
+  if @ending is none and (action is :migrate or @hour == year_end) { @try_to_migrate() }
 }
 
 // Each action returns the hours that it took, which is 0 if it was refused.
@@ -168,6 +172,7 @@ fn Game.honk(edit self) -> Size {
   depth = @voice()
   answers = @herd.filter(kin => kin.answers(@land, @spot, depth))
   @follow_answers(answers)
+  if @season() is :autumn { @rally(answers.map(kin => kin.name)) }
   @call = Call { depth, answers }
   hours_to_call
 }
@@ -228,7 +233,7 @@ fn Game.pass_an_hour(edit self) {
   @move_herd()
 
   if @hour % hours_per_season == 0 and @hour < year_end { @begin_season() }
-  if @body.hearts == 0 { @ending = :starved } else if @hour == year_end { @ending = :left_behind }
+  if @body.hearts == 0 { @ending = :starved }
 }
 
 fn Game.move_herd(edit self) {
@@ -269,6 +274,29 @@ fn Game.meet_relatives(edit self) {
   if has_introduced { @dismiss_escort() }
 }
 
+// In autumn, each that answers her or meets her sets out for the pass.
+fn Game.rally(edit self, names: [Name]) {
+  leaving = @names_where(kin => names.has(kin.name) and not kin.is_migrating)
+  for edit kin in @herd {
+    if leaving.has(kin.name) { kin.set_out() }
+  }
+
+  if not leaving.is_empty() { @news.push(:set_out(leaving)) }
+}
+
+fn Game.rally_those_met(edit self) {
+  @rally(@names_where(kin => kin.is_beside(@spot) and kin.knows(@voice())))
+}
+
+// Before winter she can try again, so a refusal costs nothing.
+fn Game.try_to_migrate(edit self) {
+  match migration.shortfall(@season(), @spot, @voice(), @herd) {
+    none => @ending = :migrated(@names_where(kin => migration.would_travel(kin, @voice())))
+    some(reason) if @hour == year_end => @ending = :left_behind(reason)
+    some(reason) => @news.push(:cannot_leave(reason))
+  }
+}
+
 fn Game.report_deepening(edit self, earlier: Depth) {
   now = @voice()
   @news.push(:deepened(now))
@@ -289,7 +317,7 @@ fn Game.look_around(edit self) {
     // An escort knows where the ones that have forgotten her are grazing.
     if @spot.distance(kin.spot) <= sight or (has_escort and not kin.knows(call)) {
       kin.mark = kin.spot
-    } else if kin.mark is some(mark) and @spot.distance(mark) <= 1 {
+    } else if kin.is_migrating or (kin.mark is some(mark) and @spot.distance(mark) <= 1) {
       kin.mark = none
     }
   }

@@ -87,7 +87,7 @@ test "a new season deepens her voice and brings more food" {
 test "winter ends the year, even in the middle of a step" {
   var game = Game { ..clearing(), hour: 959 }
   game.play(:walk(:north))
-  expect game.ending == :left_behind and game.hour == 960
+  expect game.ending == :left_behind(:far_from_pass) and game.hour == 960
 }
 
 fn Game.add(edit self, name: Name, x: Int, y: Int) { @herd.push(Relative.new(name, Spot { x, y })) }
@@ -249,4 +249,61 @@ test "she has one escort at a time, and a stranger won't be it" {
   game.deepen(4)
   game.play(:ask_along)
   expect game.news.first() == :nobody_to_ask
+}
+
+// Returns a game at the pass on the first day of autumn, in which this many relatives know her
+// voice, and graze twenty cells to the north.
+fn autumn_with(relatives: Size, notes: Size) -> Game {
+  var game = Game { ..clearing(), hour: 720, spot: land.pass }
+  game.deepen(notes)
+  for name in Name.all[..relatives] {
+    var kin = Relative.new(name, Spot { x: 30 + Int(name), y: 16 })
+    kin.meet(kin.spot, notes, is_introduced: true)
+    game.herd.push(kin)
+  }
+
+  game
+}
+
+fn Game.gather(edit self) {
+  @play(:call)
+  @repeat(:rest, 30)
+}
+
+test "an autumn call gathers the herd, and she leaves with them" {
+  var game = autumn_with(5, notes: 12)
+  game.repeat(:rest, 30)
+  game.play(:migrate)
+  expect game.news == [:cannot_leave(:too_few(0))]
+  game.gather()
+  game.play(:migrate)
+  expect game.ending == :migrated([:amma, :bram, :cora, :dunn, :edda])
+}
+
+test "she can't leave early, small, or with too few" {
+  (relatives, notes, hour, reason) = each(
+    (5, 12, 600, migration.Shortfall.too_early),
+    (5, 11, 720, migration.Shortfall.too_small(1)),
+    (4, 12, 720, migration.Shortfall.too_few(4)),
+  )
+
+  var game = Game { ..autumn_with(relatives, notes), hour }
+  game.gather()
+  game.play(:migrate)
+  expect game.news == [:cannot_leave(reason)] and game.ending is none
+  expect game.herd.all(kin => kin.is_migrating == (hour == 720))
+}
+
+test "those who gathered and then forgot her don't count" {
+  var game = autumn_with(5, notes: 12)
+  game.gather()
+  game.deepen(4)
+  game.play(:migrate)
+  expect game.news.last() == :cannot_leave(:too_few(0))
+}
+
+test "if she's ready at the first snow, she leaves without being told to" {
+  var game = Game { ..autumn_with(6, notes: 12), hour: 928 }
+  game.gather()
+  expect game.ending is some(:migrated(names)) and names.size == 6
 }

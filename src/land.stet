@@ -11,6 +11,9 @@ pub const height = 40
 // Where she hatches.
 pub const nest = Spot { x: 36, y: 7 }
 
+// Where the herd gathers in autumn, to leave for the south.
+pub const pass = Spot { x: 36, y: 36 }
+
 const river_width = 3
 
 // Each river winds about one of these columns, and strays from it by at most `meander`.
@@ -51,7 +54,11 @@ pub fn Land.generate(edit rng: Rng) -> Land {
   west_banks = river_columns.map(column => river_course(edit rng, column))
   bare = Land.filled_by(spot => {
     if west_banks.any(bank => 0 <= spot.x - bank[spot.y] < river_width) { return :river }
-    if spot.distance(nest) <= 2 { :meadow } else { vegetation(spot, shift) }
+    if spot.distance(nest) <= 2 or spot.distance(pass) <= 3 {
+      :meadow
+    } else {
+      vegetation(spot, shift)
+    }
   })
 
   var fords = List<Ford>()

@@ -1,6 +1,7 @@
 // What can happen in a turn, and how the year can end. words.stet puts these into sentences.
 import ./body { Food }
 import ./calendar { Season }
+import ./migration { Shortfall }
 import ./relative { Name }
 import ./spot { Direction, Spot }
 import ./voice { Depth }
@@ -26,7 +27,9 @@ pub type News =
   | already_escorting(Name)
   | escort_left(Name)
   | introduced(escort: Name, stranger: Name)
+  | set_out(List<Name>)
+  | cannot_leave(Shortfall)
   | fading(List<Name>)
   | forgot(List<Name>)
 
-pub type Ending = starved | taken | left_behind
+pub type Ending = starved | taken | left_behind(Shortfall) | migrated(List<Name>)

@@ -11,6 +11,7 @@ pub const coral = rgb(0xff875f)
 pub const red = rgb(0xff5f5f)
 pub const leaf = rgb(0x87d75f)
 pub const sand = rgb(0xb8a878)
+pub const snow = rgb(0xe4e4f0)
 pub const sprout = rgb(0xd7ffd7)
 pub const blossom = rgb(0xff87d7)
 

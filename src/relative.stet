@@ -38,6 +38,7 @@ pub type Relative {
   pub readonly escort_hours_left: Size = 0,
   // Each will walk with her once a season, but not in the season that it was won back.
   pub readonly is_willing: Bool = true,
+  pub readonly is_migrating: Bool = false,
   feeding_ground: Spot,
 }
   claim every method except [meet] { @remembered == old @remembered }
@@ -85,6 +86,11 @@ pub fn Relative.start_escort(edit self) {
 }
 
 pub fn Relative.end_escort(edit self) { @escort_hours_left = 0 }
+
+pub fn Relative.set_out(edit self) {
+  @feeding_ground = land.pass
+  @is_migrating = true
+}
 
 pub fn Relative.move_on(edit self, ground: Land, edit rng: Rng) {
   @feeding_ground = choose_feeding_ground(@name, ground, edit rng)

@@ -8,6 +8,7 @@ import ./relative { Relative }
 import ./spot { Spot }
 
 pub const ford_look: (Str, Rgb) = ("==", palette.sand)
+pub const pass_look: (Str, Rgb) = ("▼▼", palette.snow)
 
 data Tile { marks: Text, ink: Rgb, paper: Rgb, is_bold: Bool = false }
 
@@ -94,6 +95,10 @@ fn glow(game: Game, here: Spot, ripple: Size) -> Int {
 fn ground_at(game: Game, here: Spot) -> Tile {
   if game.is_ford(here) {
     return Tile { marks: ford_look.0, ink: palette.night, paper: ford_look.1 }
+  }
+
+  if here.distance(land.pass) <= 1 and here.y == land.pass.y {
+    return Tile { marks: pass_look.0, ink: palette.night, paper: pass_look.1 }
   }
 
   terrain = game.land.at(here)

@@ -3,6 +3,7 @@ import extra/tui { Frame, Style }
 import ./body { Body }
 import ./calendar
 import ./game { Game }
+import ./migration
 import ./palette
 import ./relative { Relative }
 import ./scene
@@ -18,9 +19,9 @@ const faint = Style { dim: true }
 pub fn draw(edit frame: Frame, game: Game) {
   portrait(edit frame, game.voice())
   condition(edit frame, 4, game.body)
-  leads_row(edit frame, 7, game)
-  frame.put(1, 9, "Herd  Heard  Knows you  Where", faint)
-  for index, kin in game.herd { herd_row(edit frame, 10 + index, kin, game) }
+  leads_row(edit frame, 8, game)
+  frame.put(1, 10, "Herd  Heard  Knows you  Where", faint)
+  for index, kin in game.herd { herd_row(edit frame, 11 + index, kin, game) }
 }
 
 // Her crest sweeps back by a column for each note.
@@ -40,17 +41,27 @@ fn condition(edit frame: Frame, top: Int, her: Body) {
   gauge(edit frame, top, her.growth % body.growth_per_note, body.growth_per_note, palette.coral)
   frame.put(23, top, "to {voice.note_name(her.voice() + 1)}", faint)
 
-  frame.put(1, top + 1, "Belly", Style { bold: true })
+  frame.put(1, top + 1, "Size", Style { bold: true })
+  gauge(edit frame, top + 1, her.voice(), migration.grown_voice, palette.gold)
+  size = if her.voice() < migration.grown_voice {
+    "{her.voice()} of {migration.grown_voice}"
+  } else {
+    "grown"
+  }
+
+  frame.put(23, top + 1, size, faint)
+
+  frame.put(1, top + 2, "Belly", Style { bold: true })
   is_low = her.belly <= calendar.hours_per_day
   gauge(
     edit frame,
-    top + 1,
+    top + 2,
     her.belly,
     body.max_belly,
     if is_low { palette.red } else { palette.leaf },
   )
-  frame.put(23, top + 1, "·".repeat(body.max_hearts), faint)
-  frame.put(23, top + 1, "♥".repeat(her.hearts), Style { color: palette.red.color() })
+  frame.put(23, top + 2, "·".repeat(body.max_hearts), faint)
+  frame.put(23, top + 2, "♥".repeat(her.hearts), Style { color: palette.red.color() })
 }
 
 fn gauge(edit frame: Frame, row: Int, amount: Int, full: Int, ink: palette.Rgb) {
@@ -71,6 +82,7 @@ fn herd_row(edit frame: Frame, row: Int, kin: Relative, game: Game) {
 
 fn whereabouts(kin: Relative, game: Game) -> Text {
   if kin.is_escort() { return "escort" }
+  if kin.is_migrating and not game.can_see(kin.spot) { return "pass" }
   mark = kin.mark else return "?"
   if kin.is_beside(game.spot) { "here" } else { words.place(mark, game.spot) }
 }

@@ -3,6 +3,7 @@ import extra/term_ui as ui
 import extra/tui { Frame, Key, Style }
 import ./calendar
 import ./game { Action, Game }
+import ./news { Ending }
 import ./palette
 import ./scene
 import ./sidebar
@@ -36,13 +37,19 @@ pub fn show(edit app: App) {
     dim: true,
   })
 
-  if app.game.ending is some(ending) {
-    ui.dialog("ending", "The year is over", () => {
-      ui.text(words.epilogue(ending))
-      if ui.is_pressed(:char('q'), help: "quit") { ui.quit() }
-      ui.key_help()
-    })
-  }
+  if app.game.ending is some(ending) { ending_dialog(edit app, copy ending) }
+}
+
+fn ending_dialog(edit app: App, ending: Ending) {
+  title = if ending is :migrated(_) { "South" } else { "The year is over" }
+  ui.dialog("ending", title, width: :fixed(60), gap: 1, () => {
+    ui.text(words.epilogue(ending))
+    ui.label("This was floodplain {app.game.seed}.", style: Style { dim: true })
+    if ui.is_pressed(:char('r'), help: "try it again") { app = App.new(app.game.seed) }
+    if ui.is_pressed(:char('n'), help: "next floodplain") { app = App.new(app.game.seed +% 1) }
+    if ui.is_pressed(:char('q'), help: "quit") { ui.quit() }
+    ui.key_help()
+  })
 }
 
 // The last of the rings is a few cells behind the first.
@@ -81,15 +88,19 @@ table usual_action(key: Key) -> Action? {
   :left or :char('h')  => :walk(:west)
   :char(' ')           => :call
   :char('f')           => :ask_along
+  :enter               => :migrate
   :char('e')           => :eat
   :char('.')           => :rest
   else                 => none
 }
 
 fn date_line(game: Game) {
-  day = calendar.day_at(game.hour)
-  ui.label("{game.season().title}, day {day} of {calendar.days_per_season}", style: Style {
-    bold: true,
+  date = "{game.season().title}, day {calendar.day_at(game.hour)} of {calendar.days_per_season}"
+  goal = words.goal(game)
+  ui.row(() => {
+    ui.label(date, style: Style { bold: true })
+    ui.spacer()
+    ui.label(goal.text, style: style_of(goal.tone))
   })
 }
 

@@ -63,3 +63,15 @@ test "she swims only after Enter, and then by the arrows" {
   _ = me.type_keys("\rl")
   expect me.app.game.spot.x == bank.x + 2
 }
+
+test "Enter says why she can't migrate yet" {
+  var me = player()
+  expect me.type_keys("\r").contains("The herd doesn't migrate until autumn.")
+}
+
+test "after the end, r plays the same floodplain again and n plays the next" {
+  (key, seed) = each(("r", 1), ("n", 2))
+  var me = player()
+  _ = me.type_keys(".".repeat(168) + key)
+  expect me.app.game.seed == seed and me.app.game.hour == 0
+}

@@ -1,5 +1,8 @@
 // The story as the player reads it.
 import ./calendar { Season }
+import ./game { Game }
+import ./land
+import ./migration { Shortfall }
 import ./news { Ending, News }
 import ./relative { Name }
 import ./spot { Spot }
@@ -42,6 +45,9 @@ pub fn tell(happened: News, her: Spot) -> Line {
     :escort_left(name) => Line { text: "{name.title} leaves your side." }
     :introduced(escort, stranger) =>
       good("{escort.title} introduces you, and {stranger.title} learns your voice anew.")
+    :set_out([name]) => good("{name.title} sets out for the pass.")
+    :set_out(names) => good("{titles(names)} set out for the pass.")
+    :cannot_leave(reason) => warning(explain(reason))
     :fading(names) => warning("One more note, and {titles(names)} won't know you.")
     :forgot(names) => bad("Your voice is now a stranger's to {titles(names)}.")
   }
@@ -64,11 +70,52 @@ pub table arrival(season: Season) -> Str {
   :spring => "You stand in the broken shell of your egg, and the herd has scattered to feed."
   :rains  => "The rains come, and the herd moves to new feeding grounds."
   :summer => "Summer settles on the plain, and the herd moves again."
-  :autumn => "The leaves turn."
+  :autumn => "The leaves turn. Call to send the herd to the pass, and join them there."
 }
 
-pub table epilogue(ending: Ending) -> Str {
-  :starved     => "Too weak to call, you lie down among the horsetails."
-  :taken       => "The brown water closes over your crest."
-  :left_behind => "Snow falls on an empty plain. The herd has gone south without you."
+// Says how she stands for the migration.
+pub fn goal(game: Game) -> Line {
+  (call, needed) = (game.voice(), migration.herd_needed)
+  known = game.herd.count(kin => kin.knows(call))
+  standing = "Known to {known}, and the migration needs {needed}"
+  if known < needed { return bad(standing) }
+  match migration.shortfall(game.season(), game.spot, call, game.herd) {
+    none => good("The herd is ready. Press Enter to migrate.")
+    some(:too_early) => Line { text: standing }
+    some(:far_from_pass) =>
+      warning("Gather {needed} of the herd at the pass, {place(land.pass, game.spot)}")
+    some(:too_small(_)) => warning("You're too small to migrate. Find fruit.")
+    some(:too_few(gathered)) => warning("Known to {gathered} at the pass, and it takes {needed}")
+  }
+}
+
+fn explain(reason: Shortfall) -> Text {
+  match reason {
+    :too_early => "The herd doesn't migrate until autumn."
+    :far_from_pass => "The herd leaves from the pass, in the south between the rivers."
+    :too_small(notes) =>
+      "You're {notes.with_noun("note", "notes")} short of being big enough to keep up."
+    :too_few(gathered) =>
+      "It takes {migration.herd_needed} at the pass who know you, and you have {gathered}."
+  }
+}
+
+pub fn epilogue(ending: Ending) -> Text {
+  match ending {
+    :starved => "Too weak to call, you lie down among the horsetails."
+    :taken => "The brown water closes over your crest."
+    :left_behind(reason) => "Snow falls, and you're still on the plain. {explain(reason)}"
+    :migrated(names) => farewell(names)
+  }
+}
+
+fn farewell(names: [Name]) -> Text {
+  missing = Name.all.filter(name => not names.has(name))
+  if missing.is_empty() {
+    return "You call once more, and the whole herd answers. Nothing is left of the voice that "
+      + "you hatched with, and not one of them has lost you. You all go south together."
+  }
+
+  "You call once more, and {titles(names)} fall in around you. "
+    + "You go south together, and leave the plain to {titles(missing)}."
 }

@@ -1,0 +1,28 @@
+// What it takes to leave with the herd in autumn.
+import ./calendar { Season }
+import ./land
+import ./relative { Relative }
+import ./spot { Spot }
+import ./voice { Depth }
+
+pub const herd_needed = 5
+
+// With a voice this deep, she's big enough to keep up.
+pub const grown_voice = 12
+
+pub const gathering_radius = 5
+
+pub type Shortfall = too_early | far_from_pass | too_small(notes: Int) | too_few(gathered: Size)
+
+pub fn is_at_pass(at: Spot) -> Bool { at.distance(land.pass) <= gathering_radius }
+
+pub fn would_travel(kin: Relative, call: Depth) -> Bool { is_at_pass(kin.spot) and kin.knows(call) }
+
+// Returns why she can't set out, or none if she can.
+pub fn shortfall(season: Season, her: Spot, call: Depth, herd: [Relative]) -> Shortfall? {
+  if season is not :autumn { return :too_early }
+  if not is_at_pass(her) { return :far_from_pass }
+  if call < grown_voice { return :too_small(grown_voice - call) }
+  gathered = herd.count(kin => would_travel(kin, call))
+  if gathered < herd_needed { :too_few(gathered) } else { none }
+}

@@ -1,0 +1,109 @@
+// Plays whole years, to check that the game is fair and that its rules hold at every turn.
+import ./game { Action, Game }
+import ./land
+import ./player { Plan, Player, play_year }
+import ./relative { Name, Relative }
+import ./spot { Spot }
+
+const west = Plan { keeps: [:amma, :bram, :cora, :dunn, :edda] }
+const east = Plan { keeps: [:amma, :bram, :fenn, :gale, :huld] }
+
+fn companions(seed: u32, plan: Plan) -> Size {
+  if play_year(seed, plan).ending is some(:migrated(names)) { names.size } else { 0 }
+}
+
+test "keeping up with one side of the plain wins the year" {
+  seed = u32(each(0..40))
+  expect companions(seed, west) >= 5 or companions(seed, east) >= 5
+}
+
+test "only eating loses, and so does only visiting" {
+  plan = each(Plan { keeps: [] }, Plan { keeps: Name.all, eats_fruit: false })
+  expect companions(u32(each(0..10)), plan) == 0
+}
+
+test "the whole herd can be kept" {
+  set_time_limit(120s)
+  expect List
+    .filled_by(30, seed => u32(seed))
+    .any(seed => companions(seed, Plan { keeps: Name.all }) == 8)
+}
+
+// The rules below are written from SPEC.md and README.md, and use none of the game's own.
+
+fn is_heard(game: Game, at: Spot) -> Bool {
+  (dx, dy) = (F64(at.x - game.spot.x), F64(at.y - game.spot.y))
+  steps = max((at.x - game.spot.x).abs(), (at.y - game.spot.y).abs())
+  var trees = 0
+  for step in 1..steps {
+    x = game.spot.x + ((dx * F64(step) / F64(steps) + 0.5).floor().to_int() else panic("finite"))
+    y = game.spot.y + ((dy * F64(step) / F64(steps) + 0.5).floor().to_int() else panic("finite"))
+    trees += match game.land.at(Spot { x, y }) {
+      :woods => 1
+      :thicket => 2
+      else => 0
+    }
+  }
+
+  notes = game.body.growth / 10
+  distance = (dx * dx + dy * dy).sqrt().floor()
+  10.0 * distance + F64(trees * max(12 - notes / 2, 4)) <= F64(220 + 20 * notes)
+}
+
+fn touches(kin: Relative, her: Spot) -> Bool {
+  max((kin.spot.x - her.x).abs(), (kin.spot.y - her.y).abs()) <= 1
+}
+
+fn check_turn(before: Game, action: Action, after: Game) {
+  for i, was in before.herd {
+    now = after.herd[i]
+    should_answer =
+      action is :call and is_heard(before, was.spot) and before.voice() - was.remembered <= 3
+    has_answered = after.news.any(item => item is :answered(names) and names.has(was.name))
+    expect has_answered == should_answer
+    expect now.remembered == was.remembered
+      or (touches(now, after.spot) and now.remembered == after.voice())
+    expect land.is_inside(now.spot)
+    expect not now.is_escort() or touches(now, after.spot) or after.ending is not none
+  }
+
+  for item in after.news {
+    if item is :led_to_fruit(spots) { expect spots.all(at => after.forage.known_at(at) == :fruit) }
+    if item is :led_to_fords(spots) { expect spots.all(at => after.is_ford(at)) }
+    if item is :bitten { expect action is :swim(_) and not after.is_ford(after.spot) }
+  }
+
+  // Food and fords that she has been shown stay where they are.
+  expect before.known_fords.all(ford => after.known_fords.has(ford))
+  expect before.forage.plants.all((at, plant) => {
+    not plant.is_known
+      or after.forage.known_at(at) == plant.food
+      or (action is :eat and at == after.spot)
+  })
+}
+
+fn take_turn(edit game: Game, action: Action) {
+  before = copy game
+  game.play(action)
+  check_turn(before, action, game)
+}
+
+test "the rules hold through a year that's played well, with introductions" {
+  var game = Game.new(u32(each(0..8))), player = Player.new(Plan { keeps: Name.all })
+  while game.ending is none { take_turn(edit game, player.choose(game)) }
+}
+
+test "the rules hold whatever she does" (seed: u32, moves: List<(Action, u8)>) {
+  var game = Game.new(seed)
+  for (action, times) in moves.first_items(40) {
+    for _ in 0..=times % 16 {
+      if game.ending is none { take_turn(edit game, action) }
+    }
+  }
+}
+
+test "the same seed and actions give the same year" {
+  (first, second) = (play_year(7, west), play_year(7, west))
+  expect first.hour == second.hour
+    and first.herd.map(kin => kin.spot) == second.herd.map(kin => kin.spot)
+}

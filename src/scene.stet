@@ -78,12 +78,16 @@ pub table food_look(food: Food) -> (Str, Rgb) {
   :fruit => ("●●", palette.blossom)
 }
 
+// Returns whether she has just called, and the call reached this cell.
+pub fn is_in_earshot(game: Game, here: Spot) -> Bool {
+  game.call is some(call) and game.land.call_reaches(game.spot, here, call.depth)
+}
+
 // A call spreads as bright rings, and leaves a faint light on all that it reached until her next
 // turn. Returns the light on this cell, in percent.
 fn glow(game: Game, here: Spot, ripple: Size) -> Int {
-  call = game.call else return 0
   behind = ripple - game.spot.distance(here)
-  if behind < 0 or not game.land.call_reaches(game.spot, here, call.depth) { return 0 }
+  if behind < 0 or not is_in_earshot(game, here) { return 0 }
   match behind {
     0 => 65
     1 | 4 => 42

@@ -2,6 +2,7 @@
 import extra/term_ui as ui
 import extra/tui { Frame, Key, Style }
 import ./calendar
+import ./chart
 import ./game { Action, Game }
 import ./news { Ending }
 import ./palette
@@ -12,9 +13,10 @@ import ./words { Line, Tone }
 
 const log_rows = 3
 const ripple_step = 35ms
+const key_line = "arrows walk  space call  e eat  f follow me  . rest  m map  q quit"
 
 // `ripple` is how far the sound of the last call has spread on the screen.
-pub type App { game: Game, log: List<Line>, ripple: Size = 0 }
+pub type App { game: Game, log: List<Line>, ripple: Size = 0, shows_chart: Bool = false }
 
 pub fn App.new(seed: u32) -> App {
   App { game: Game.new(seed), log: [Line { text: words.arrival(:spring) }] }
@@ -24,20 +26,30 @@ pub fn App.new(seed: u32) -> App {
 pub fn show(edit app: App) {
   ui.intercept_keys(event => event is :key(key, :plain) and app.press(key))
   if ui.is_pressed(:char('q')) { ui.quit() }
+  if ui.is_pressed(:char('m')) { app.shows_chart = not app.shows_chart }
   if app.is_rippling() and ui.every("ripple", ripple_step) { app.ripple += 1 }
 
   date_line(app.game)
+  if app.shows_chart {
+    ui.canvas((edit frame) => chart.draw(edit frame, app.game))
+  } else {
+    close_up(app)
+  }
+
+  ui.canvas(
+    height: :fixed(if app.shows_chart { log_rows - 1 } else { log_rows }),
+    (edit frame) => draw_log(edit frame, app.log),
+  )
+  ui.label(key_line, style: Style { dim: true })
+
+  if app.game.ending is some(ending) { ending_dialog(edit app, copy ending) }
+}
+
+fn close_up(app: App) {
   ui.row(height: :fill, () => {
     ui.canvas((edit frame) => scene.draw(edit frame, app.game, app.ripple))
     ui.canvas(width: :fixed(sidebar.width), (edit frame) => sidebar.draw(edit frame, app.game))
   })
-
-  ui.canvas(height: :fixed(log_rows), (edit frame) => draw_log(edit frame, app.log))
-  ui.label("arrows walk  space call  e eat  f follow me  . rest  q quit", style: Style {
-    dim: true,
-  })
-
-  if app.game.ending is some(ending) { ending_dialog(edit app, copy ending) }
 }
 
 fn ending_dialog(edit app: App, ending: Ending) {

@@ -29,7 +29,7 @@ test "the arrows and hjkl walk" {
 
 test "it draws at any size" {
   var me = player(each((1, 1), (20, 5), (81, 25), (250, 70)))
-  _ = me.type_keys("j")
+  _ = me.type_keys(each("j", "mj"))
   expect me.app.game.hour == 1
 }
 
@@ -74,4 +74,11 @@ test "after the end, r plays the same floodplain again and n plays the next" {
   var me = player()
   _ = me.type_keys(".".repeat(168) + key)
   expect me.app.game.seed == seed and me.app.game.hour == 0
+}
+
+test "m shows the whole plain, with a guess at where the silent ones are" {
+  var me = player()
+  screen = me.type_keys(" m")
+  expect screen.contains("▼ pass ▼") and screen.contains("Huld?") and not screen.contains("Amma?")
+  expect me.type_keys("m").contains("Belly")
 }

@@ -13,6 +13,7 @@ import ./voice { Depth }
 
 const hours_to_eat = 2
 const hours_to_call = 2
+const season_warning = 3 * hours_per_day
 
 // A crocodile bites at one in this many strokes through deep water.
 const bite_odds = 4
@@ -232,6 +233,7 @@ fn Game.pass_an_hour(edit self) {
   if earlier_belly == 1 { @news.push(:starving) }
   @move_herd()
 
+  if (@hour + season_warning) % hours_per_season == 0 { @news.push(:season_ending(@season())) }
   if @hour % hours_per_season == 0 and @hour < year_end { @begin_season() }
   if @body.hearts == 0 { @ending = :starved }
 }

@@ -307,3 +307,9 @@ test "if she's ready at the first snow, she leaves without being told to" {
   game.gather()
   expect game.ending is some(:migrated(names)) and names.size == 6
 }
+
+test "she has three days' warning of a season's end" {
+  var game = Game { ..clearing(), hour: 167 }
+  game.play(:rest)
+  expect game.news == [:season_ending(:spring)]
+}

@@ -13,6 +13,7 @@ pub type News =
   | hungry
   | starving
   | deepened(Depth)
+  | season_ending(Season)
   | new_season(Season)
   | answered(List<Name>)
   | led_to_fruit(List<Spot>)

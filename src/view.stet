@@ -1,9 +1,10 @@
 // What the screen shows, and what each key does.
 import extra/term_ui as ui
-import extra/tui { Frame, Key, Style }
+import extra/tui { Key, Run, Style }
 import ./calendar
 import ./chart
 import ./game { Action, Game }
+import ./guide
 import ./news { Ending }
 import ./palette
 import ./scene
@@ -13,22 +14,50 @@ import ./words { Line, Tone }
 
 const log_rows = 3
 const ripple_step = 35ms
-const key_line = "arrows walk  space call  e eat  f follow me  . rest  m map  q quit"
+const key_line = "arrows walk  space call  e eat  f follow me  . rest  m map  ? help  q quit"
+const least_columns = 80
+const least_rows = 24
 
-// `ripple` is how far the sound of the last call has spread on the screen.
-pub type App { game: Game, log: List<Line>, ripple: Size = 0, shows_chart: Bool = false }
+type Screen = guide | playing | confirming_quit
+
+pub type App {
+  game: Game,
+  // The news of the last few turns that had any.
+  log: List<List<Line>>,
+  screen: Screen = :guide,
+  shows_chart: Bool = false,
+  // How far the sound of the last call has spread on the screen.
+  ripple: Size = 0,
+}
 
 pub fn App.new(seed: u32) -> App {
-  App { game: Game.new(seed), log: [Line { text: words.arrival(:spring) }] }
+  App { game: Game.new(seed), log: [[Line { text: words.arrival(:spring) }]] }
 }
 
 // This runs again after every key or timer, so the state changes only inside a handler.
 pub fn show(edit app: App) {
-  ui.intercept_keys(event => event is :key(key, :plain) and app.press(key))
-  if ui.is_pressed(:char('q')) { ui.quit() }
-  if ui.is_pressed(:char('m')) { app.shows_chart = not app.shows_chart }
   if app.is_rippling() and ui.every("ripple", ripple_step) { app.ripple += 1 }
 
+  ui.with_size((columns, rows) => {
+    fits = columns >= least_columns and rows >= least_rows
+    ui.intercept_keys(event => event is :key(key, :plain) and app.press(key, is_paused: not fits))
+    if not fits {
+      ui.text("Please make the terminal at least {least_columns} by {least_rows}.")
+    } else if app.screen is :guide {
+      guide.show()
+    } else {
+      floodplain(app, columns)
+    }
+  })
+
+  if app.game.ending is some(ending) {
+    ending_dialog(edit app, copy ending)
+  } else if app.screen is :confirming_quit {
+    quit_dialog(edit app)
+  }
+}
+
+fn floodplain(app: App, columns: Size) {
   date_line(app.game)
   if app.shows_chart {
     ui.canvas((edit frame) => chart.draw(edit frame, app.game))
@@ -36,13 +65,13 @@ pub fn show(edit app: App) {
     close_up(app)
   }
 
-  ui.canvas(
-    height: :fixed(if app.shows_chart { log_rows - 1 } else { log_rows }),
-    (edit frame) => draw_log(edit frame, app.log),
-  )
-  ui.label(key_line, style: Style { dim: true })
-
-  if app.game.ending is some(ending) { ending_dialog(edit app, copy ending) }
+  // The chart needs a row of the log's.
+  show_log(app.log, columns, if app.shows_chart { log_rows - 1 } else { log_rows })
+  if words.meal_advice(app.game) is some(advice) {
+    ui.label(advice.text, style: Style { ..style_of(advice.tone), reverse: true })
+  } else {
+    ui.label(key_line, style: Style { dim: true })
+  }
 }
 
 fn close_up(app: App) {
@@ -57,29 +86,50 @@ fn ending_dialog(edit app: App, ending: Ending) {
   ui.dialog("ending", title, width: :fixed(60), gap: 1, () => {
     ui.text(words.epilogue(ending))
     ui.label("This was floodplain {app.game.seed}.", style: Style { dim: true })
-    if ui.is_pressed(:char('r'), help: "try it again") { app = App.new(app.game.seed) }
-    if ui.is_pressed(:char('n'), help: "next floodplain") { app = App.new(app.game.seed +% 1) }
+    if ui.is_pressed(:char('r'), help: "try it again") { app.restart(app.game.seed) }
+    if ui.is_pressed(:char('n'), help: "next floodplain") { app.restart(app.game.seed +% 1) }
     if ui.is_pressed(:char('q'), help: "quit") { ui.quit() }
     ui.key_help()
   })
 }
+
+fn quit_dialog(edit app: App) {
+  ui.dialog("quit", "Quit?", gap: 1, () => {
+    ui.text("The year isn't saved.")
+    if ui.is_pressed(:char('q'), help: "quit") { ui.quit() }
+    if ui.is_pressed(:escape, help: "play on") { app.screen = :playing }
+    ui.key_help()
+  })
+}
+
+fn App.restart(edit self, seed: u32) { self = App { ..App.new(seed), screen: :playing } }
 
 // The last of the rings is a few cells behind the first.
 fn App.is_rippling(self) -> Bool {
   @game.call is some(call) and @ripple < voice.open_range(call.depth) + 5
 }
 
-// Returns whether the key means anything.
-fn App.press(edit self, key: Key) -> Bool {
-  action = @action_for(key) else return false
-  @game.play(action)
-  @ripple = 0
-  for line in @game.news.map(happened => words.tell(happened, @game.spot)) {
-    if @log.last() != line { @log.push(line) }
+// Returns false if the key is a dialog's to handle.
+fn App.press(edit self, key: Key, is_paused: Bool) -> Bool {
+  if @game.ending is not none or @screen is :confirming_quit { return false }
+  match key {
+    :char('q') => @screen = :confirming_quit
+    _ if is_paused => {}
+    _ if @screen is :guide => @screen = :playing
+    :char('?') => @screen = :guide
+    :char('m') => @shows_chart = not @shows_chart
+    else => if @action_for(key) is some(action) { @take_turn(action) }
   }
 
-  @log = copy @log.last_items(log_rows)
   true
+}
+
+fn App.take_turn(edit self, action: Action) {
+  @game.play(action)
+  @ripple = 0
+  lines = @game.news.map(happened => words.tell(happened, @game.spot))
+  if not lines.is_empty() and @log.last() != lines { @log.push(lines) }
+  if @log.size > log_rows { _ = @log.remove(0) }
 }
 
 // She enters deep water only by Enter, just after the warning, so a key that's held can't drown
@@ -116,12 +166,24 @@ fn date_line(game: Game) {
   })
 }
 
-fn draw_log(edit frame: Frame, log: [Line]) {
-  rows = log.flat_map(line => {
-    tui.wrap([tui.Run { text: line.text, style: style_of(line.tone) }], frame.columns)
-  })
+// Each turn is a paragraph, and the older ones are faint. The log grows if the latest needs it to.
+fn show_log(log: [List<Line>], columns: Size, usual_rows: Size) {
+  var rows = List<List<Run>>(), height = usual_rows
+  for turn, lines in log {
+    is_latest = turn == log.size - 1
+    runs = lines.map(line => Run {
+      text: "{line.text} ",
+      style: Style { ..style_of(line.tone), dim: not is_latest },
+    })
 
-  for row, runs in rows.last_items(frame.rows) { frame.put_row(0, row, runs) }
+    paragraph = tui.wrap(runs, columns)
+    if is_latest { height = max(height, paragraph.size) }
+    rows += paragraph
+  }
+
+  ui.canvas(height: :fixed(height), (edit frame) => {
+    for row, runs in rows.last_items(height) { frame.put_row(0, row, runs) }
+  })
 }
 
 table style_of(tone: Tone) -> Style {

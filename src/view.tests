@@ -1,9 +1,11 @@
 // A Session runs the view with no terminal.
+import ./player as scripted
+import ./relative
 
 type Player { app: App, session: ui.Session }
 
 fn player(size: (Int, Int) = (80, 24)) -> Player {
-  Player { app: App.new(1), session: ui.Session.new(size) }
+  Player { app: App { ..App.new(1), screen: :playing }, session: ui.Session.new(size) }
 }
 
 // Returns the text on the screen after these keys are typed.
@@ -27,10 +29,12 @@ test "the arrows and hjkl walk" {
   expect me.app.game.spot.x == 35 and me.app.game.spot.y == 8
 }
 
-test "it draws at any size" {
-  var me = player(each((1, 1), (20, 5), (81, 25), (250, 70)))
+test "it draws at any size, and play is paused while that's too small" {
+  (size, hours) = each(((1, 1), 0), ((20, 5), 0), ((81, 25), 1), ((250, 70), 1))
+  var me = player(size)
+  _ = me.type_keys("")
   _ = me.type_keys(each("j", "mj"))
-  expect me.app.game.hour == 1
+  expect me.app.game.hour == hours
 }
 
 test "it says when there's nothing to eat, and when she has starved" {
@@ -81,4 +85,68 @@ test "m shows the whole plain, with a guess at where the silent ones are" {
   screen = me.type_keys(" m")
   expect screen.contains("▼ pass ▼") and screen.contains("Huld?") and not screen.contains("Amma?")
   expect me.type_keys("m").contains("Belly")
+}
+
+test "it opens on the guide, which any key closes without taking a turn" {
+  var me = Player { ..player(), app: App.new(1) }
+  page = me.type_keys("")
+  expect page.contains("A VOICE THAT KEEPS CHANGING") and page.contains("Press any key.")
+  expect me.type_keys("j").contains("Spring") and me.app.game.hour == 0
+  expect me.type_keys("?") == page
+}
+
+test "quitting takes a second q, and no turns are taken while it asks" {
+  var me = player()
+  expect me.type_keys("qj").contains("Quit?") and me.app.game.hour == 0
+  me.session.send_event(:key(:escape, :plain))
+  expect not me.type_keys("").contains("Quit?") and not me.session.has_quit()
+  _ = me.type_keys("qq")
+  expect me.session.has_quit()
+}
+
+test "a terminal that's too small is asked to grow" {
+  var me = player(each((79, 24), (80, 23)))
+  expect me.type_keys("").contains("at least 80 by 24")
+}
+
+// Lets the scripted player take a turn, and returns the screen.
+fn Player.watch(edit self, edit script: scripted.Player) -> Text {
+  @app.take_turn(script.choose(@app.game))
+  @type_keys("")
+}
+
+test "through a whole year, each turn's news is on the screen in full" {
+  var me = player(), script = scripted.Player.new(scripted.Plan { keeps: relative.Name.all[..5] })
+  var screen = Text()
+  while me.app.game.ending is none {
+    for line in me.app.game.news.map(happened => words.tell(happened, me.app.game.spot)) {
+      expect screen.words().list().join(" ").contains(line.text)
+    }
+
+    screen = me.watch(edit script)
+  }
+
+  expect screen.contains("You call once more")
+}
+
+// Plays a year without visiting anyone, and returns how many meals lost her a relative.
+fn costly_meals(seed: u32) -> Int {
+  var me = player(), script = scripted.Player.new(scripted.Plan { keeps: [] })
+  me.app.restart(seed)
+  var screen = Text(), count = 0
+  while me.app.game.ending is none {
+    was_warned = screen.contains("will forget you.")
+    screen = me.watch(edit script)
+    told = me.app.game.news
+    if told.first() is some(:ate(_)) {
+      expect was_warned == told.any(item => item is :forgot(_))
+      if was_warned { count += 1 }
+    }
+  }
+
+  count
+}
+
+test "a meal that would lose her relatives says so first, and no other meal does" {
+  expect costly_meals(1) + costly_meals(2) + costly_meals(3) > 0
 }

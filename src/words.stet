@@ -1,4 +1,5 @@
 // The story as the player reads it.
+import ./body
 import ./calendar { Season }
 import ./game { Game }
 import ./land
@@ -25,6 +26,8 @@ pub fn tell(happened: News, her: Spot) -> Line {
     :hungry => warning("Your belly rumbles. You have a day's food left in it.")
     :starving => bad("You're starving. Each day without food costs a heart.")
     :deepened(depth) => warning("Your voice drops to {voice.note_name(depth)}.")
+    :season_ending(:autumn) => bad("The air smells of snow. You have three days to reach the pass.")
+    :season_ending(_) => warning("The season turns in three days, and your voice will drop a note.")
     :new_season(season) => good(arrival(season))
     :answered([]) => Line { text: "You call, and only the frogs reply." }
     :answered([name]) => good("You call, and {name.title} answers.")
@@ -87,6 +90,28 @@ pub fn goal(game: Game) -> Line {
     some(:too_small(_)) => warning("You're too small to migrate. Find fruit.")
     some(:too_few(gathered)) => warning("Known to {gathered} at the pass, and it takes {needed}")
   }
+}
+
+// If she's standing on food, says what eating it would do to her voice.
+pub fn meal_advice(game: Game) -> Line? {
+  food = try game.forage.known_at(game.spot)
+  if not game.body.has_room_for(food) {
+    wait = game.body.belly + food.fills - body.max_belly
+    return Line {
+      text: " You'll have room for the {food.name} in {wait.with_noun("hour", "hours")}.",
+    }
+  }
+
+  (now, later) = (game.voice(), game.body.voice_after(food))
+  offer = " Press e to eat the {food.name}"
+  if later == now { return good("{offer}. Your voice will hold.") }
+  lost = game.herd.filter(kin => kin.knows(now) and not kin.knows(later)).map(kin => kin.name)
+  if lost.is_empty() {
+    return warning("{offer}. Your voice will drop to {voice.note_name(later)}.")
+  }
+
+  who = if lost.size > 4 { "{lost.size} of the herd" } else { titles(lost) }
+  bad("{offer}, and {who} will forget you.")
 }
 
 fn explain(reason: Shortfall) -> Text {

@@ -1,25 +1,28 @@
 // What there is to eat, and which of it she knows about. Food stays until she eats it.
 import random { Rng }
 import ./body { Food }
+import ./calendar { Season }
 import ./land { Land }
 import ./spot { Spot }
 
 // Fruit hides under leaves, so by herself she finds it only this close.
 const scent_range = 2
 
-// How many of each sprout in a season.
-table crop(food: Food) -> Size {
-  :ferns => 36
-  :fruit => 8
+// How many ferns and fruits sprout. Spring has the most, since nothing is left over from before.
+table crop(season: Season) -> (Size, Size) {
+  :spring            => (72, 16)
+  :rains             => (24, 8)
+  :summer or :autumn => (14, 8)
 }
 
 pub data Plant { food: Food, is_known: Bool = false }
 pub data Forage { plants: Map<Spot, Plant> = Map() }
 
-pub fn Forage.sprout(edit self, ground: Land, edit rng: Rng) {
+pub fn Forage.sprout(edit self, ground: Land, season: Season, edit rng: Rng) {
+  (ferns, fruit) = crop(season)
   free = ground.dry_spots().filter(at => not @plants.has(at))
-  for index, at in rng.sample(free, crop(:ferns) + crop(:fruit)) {
-    @plants[at] = Plant { food: if index < crop(:ferns) { :ferns } else { :fruit } }
+  for index, at in rng.sample(free, ferns + fruit) {
+    @plants[at] = Plant { food: if index < ferns { :ferns } else { :fruit } }
   }
 }
 

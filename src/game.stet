@@ -1,7 +1,7 @@
 // One year on the floodplain. This module knows nothing about the screen. Time passes only when
 // she acts, and the same seed and actions always give the same year.
 import random { Rng }
-import ./body { Body }
+import ./body { Body, Food }
 import ./calendar { Hour, Season, hours_per_day, hours_per_season, year_end }
 import ./forage { Forage }
 import ./land { Ford, Land }
@@ -48,15 +48,19 @@ pub fn Game.new(seed: u32) -> Game {
   })
 
   var game = Game { seed, land: ground, herd, rng }
-
-  // Spring has a double crop, since nothing is left over from an earlier season.
-  for _ in 0..2 { game.forage.sprout(game.land, edit game.rng) }
+  game.forage.sprout(game.land, :spring, edit game.rng)
   game.look_around()
   game
 }
 
 pub fn Game.season(self) -> Season { calendar.season_at(@hour) }
 pub fn Game.voice(self) -> Depth { @body.voice() }
+
+// The season may turn while she eats.
+pub fn Game.voice_after_eating(self, food: Food) -> Depth {
+  later = calendar.season_at(min(@hour + hours_to_eat, year_end))
+  @body.voice_after(food) + Int(later) - Int(@season())
+}
 
 fn Game.sight(self) -> Size { @land.at(@spot).sight }
 pub fn Game.can_see(self, there: Spot) -> Bool { @spot.distance(there) <= @sight() }
@@ -122,9 +126,10 @@ pub fn Game.play(edit self, action: Action) {
     if @ending is none and @hour < year_end { @pass_an_hour() }
   }
 
+  if @voice() != earlier_voice { @news.push(:deepened(@voice())) }
   @meet_relatives()
   if @season() is :autumn { @rally_those_met() }
-  if @voice() != earlier_voice { @report_deepening(earlier_voice) }
+  if @voice() != earlier_voice { @report_fading(earlier_voice) }
   @look_around()
   if @ending is none and (action is :migrate or @hour == year_end) { @try_to_migrate() }
 }
@@ -249,7 +254,7 @@ fn Game.move_herd(edit self) {
 
 fn Game.begin_season(edit self) {
   @body.grow_a_season()
-  @forage.sprout(@land, edit @rng)
+  @forage.sprout(@land, @season(), edit @rng)
   for edit kin in @herd { kin.move_on(@land, edit @rng) }
   @news.push(:new_season(@season()))
 }
@@ -259,12 +264,12 @@ fn Game.meet_relatives(edit self) {
   call = @voice()
   introducer =
     @herd.first_where(kin => kin.is_escort() and kin.is_beside(@spot) and kin.knows(call))?.name
-  var has_introduced = false
+  var has_introduced = false, met = List<Name>()
   for edit kin in @herd {
     (was_known, was_stale) = (kin.knows(call), kin.remembered != call)
     kin.meet(@spot, call, is_introduced: introducer is not none)
     if was_known {
-      if was_stale and kin.remembered == call { @news.push(:met(kin.name)) }
+      if was_stale and kin.remembered == call { met.push(kin.name) }
     } else if introducer is some(name) and kin.knows(call) {
       @news.push(:introduced(name, kin.name))
       has_introduced = true
@@ -273,6 +278,7 @@ fn Game.meet_relatives(edit self) {
     }
   }
 
+  if not met.is_empty() { @news.push(:met(met)) }
   if has_introduced { @dismiss_escort() }
 }
 
@@ -299,9 +305,8 @@ fn Game.try_to_migrate(edit self) {
   }
 }
 
-fn Game.report_deepening(edit self, earlier: Depth) {
+fn Game.report_fading(edit self, earlier: Depth) {
   now = @voice()
-  @news.push(:deepened(now))
   forgot = @names_where(kin => kin.knows(earlier) and not kin.knows(now))
   if not forgot.is_empty() { @news.push(:forgot(forgot)) }
   fading = @names_where(kin => kin.notes_left(now) == 0)

@@ -81,7 +81,7 @@ test "she starves after three days on an empty belly, and then nothing more happ
 test "a new season deepens her voice and brings more food" {
   var game = Game { ..clearing(), hour: 239 }
   game.play(:rest)
-  expect game.news == [:new_season(:rains), :deepened(1)] and game.forage.plants.size == 44
+  expect game.news == [:new_season(:rains), :deepened(1)] and game.forage.plants.size == 32
 }
 
 test "winter ends the year, even in the middle of a step" {
@@ -312,4 +312,12 @@ test "she has three days' warning of a season's end" {
   var game = Game { ..clearing(), hour: 167 }
   game.play(:rest)
   expect game.news == [:season_ending(:spring)]
+}
+
+test "the forecast for a meal counts a season that turns during it" {
+  var game = Game { ..clearing(), hour: each(237..=240) }
+  game.plant(game.spot, :ferns)
+  forecast = game.voice_after_eating(:ferns)
+  game.play(:eat)
+  expect game.voice() == forecast
 }

@@ -20,7 +20,7 @@ pub type News =
   | led_to_fords(List<Spot>)
   | deep_water(Direction)
   | bitten
-  | met(Name)
+  | met(List<Name>)
   | shunned(Name)
   | nobody_to_ask
   | unwilling(Name)

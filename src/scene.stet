@@ -64,7 +64,13 @@ fn tile_at(game: Game, here: Spot, ripple: Size) -> Tile {
   ground = Tile { ..unlit, paper: unlit.paper.toward(palette.gold, glow(game, here, ripple)) }
   food = game.forage.known_at(here) else return ground
   (marks, ink) = food_look(food)
-  Tile { ..ground, marks, ink, is_bold: true }
+  is_faded = food is :ferns and not game.can_see(here)
+  Tile {
+    ..ground,
+    marks,
+    ink: if is_faded { ink.toward(ground.paper, 50) } else { ink },
+    is_bold: true,
+  }
 }
 
 // A relative that she only believes is there is its letters on black. One in sight is the reverse.

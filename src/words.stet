@@ -37,8 +37,9 @@ pub fn tell(happened: News, her: Spot) -> Line {
     :deep_water(_) =>
       warning("Deep water, and crocodiles. Call to learn a ford, or press Enter to swim.")
     :bitten => bad("Jaws close on your tail! You tear free, and lose a heart.")
-    :met(name) =>
+    :met([name]) =>
       good("You touch snouts with your {name.kinship} {name.title}, who learns your voice.")
+    :met(names) => good("{titles(names)} crowd around you, and learn your voice.")
     :shunned(name) =>
       warning("{name.title} shies from you. Bring one who knows you, to introduce you.")
     :nobody_to_ask => Line { text: "Stand beside a relative who knows you, and ask again." }
@@ -81,12 +82,15 @@ pub fn goal(game: Game) -> Line {
   (call, needed) = (game.voice(), migration.herd_needed)
   known = game.herd.count(kin => kin.knows(call))
   standing = "Known to {known}, and the migration needs {needed}"
+  if game.ending is not none { return Line { text: "" } }
   if known < needed { return bad(standing) }
+  way = place(land.pass, game.spot)
   match migration.shortfall(game.season(), game.spot, call, game.herd) {
     none => good("The herd is ready. Press Enter to migrate.")
     some(:too_early) => Line { text: standing }
-    some(:far_from_pass) =>
-      warning("Gather {needed} of the herd at the pass, {place(land.pass, game.spot)}")
+    some(:far_from_pass) if call < migration.grown_voice =>
+      warning("Eat fruit, and gather the herd at the pass, {way}")
+    some(:far_from_pass) => warning("Gather {needed} of the herd at the pass, {way}")
     some(:too_small(_)) => warning("You're too small to migrate. Find fruit.")
     some(:too_few(gathered)) => warning("Known to {gathered} at the pass, and it takes {needed}")
   }
@@ -102,7 +106,7 @@ pub fn meal_advice(game: Game) -> Line? {
     }
   }
 
-  (now, later) = (game.voice(), game.body.voice_after(food))
+  (now, later) = (game.voice(), game.voice_after_eating(food))
   offer = " Press e to eat the {food.name}"
   if later == now { return good("{offer}. Your voice will hold.") }
   lost = game.herd.filter(kin => kin.knows(now) and not kin.knows(later)).map(kin => kin.name)

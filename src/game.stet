@@ -71,48 +71,108 @@ pub fn Game.is_deep(self, at: Spot) -> Bool { @land.at(at) is :river and not @is
 // Returns the relative that's walking with her.
 pub fn Game.escort(self) -> Name? { (try @herd.first_where(kin => kin.is_escort())).name }
 
+spec fn same_memories(before: [Relative], after: [Relative]) -> Bool {
+  after.size == before.size
+    and every i in 0..after.size { after[i].remembered == before[i].remembered }
+}
+
+spec fn same_places(before: [Relative], after: [Relative]) -> Bool {
+  after.size == before.size and every i in 0..after.size { after[i].spot == before[i].spot }
+}
+
+spec fn is_within_three(call: Int, remembered: Int) -> Bool {
+  remembered - 3 <= call <= remembered + 3
+}
+
+spec fn touches(a: Spot, b: Spot) -> Bool {
+  b.x - 1 <= a.x <= b.x + 1 and b.y - 1 <= a.y <= b.y + 1
+}
+
+spec fn are_meetings_fair(before: [Relative], after: [Relative], her: Spot, call: Int) -> Bool {
+  after.size == before.size and every i in 0..after.size {
+    if not touches(after[i].spot, her) {
+      // No memory changes at a distance.
+      after[i].remembered == before[i].remembered
+    } else if is_within_three(call, before[i].remembered) {
+      // One beside her that still knows her learns the voice that she has now.
+      after[i].remembered == call
+    } else {
+      // One that had forgotten her learns it only if one that hadn't is beside her too.
+      after[i].remembered == before[i].remembered
+        or (after[i].remembered == call and any j in 0..after.size {
+          touches(after[j].spot, her) and is_within_three(call, before[j].remembered)
+        })
+    }
+  }
+}
+
+fn travelers(game: Game) -> Int {
+  game.herd.count(
+    kin => kin.spot.distance(land.pass) <= 5 and voice.is_recognized(game.voice(), kin.remembered)
+  )
+}
+
+fn is_ready(game: Game) -> Bool {
+  game.hour >= 720
+    and game.spot.distance(land.pass) <= 5
+    and game.voice() >= 12
+    and travelers(game) >= 5
+}
+
 // Takes one turn.
 pub fn Game.play(edit self, action: Action) {
   // Her voice never rises, and a new season always deepens it.
   claim @voice() >= (old self).voice()
   claim if @season() != (old self).season() { @voice() > (old self).voice() }
 
-  // A memory changes only when she ends her turn beside that relative, and then to her voice.
-  claim @herd.size == old @herd.size
-  claim every i, kin in @herd {
-    kin.remembered == (old @herd)[i].remembered
-      or (kin.is_beside(@spot) and kin.remembered == @voice())
+  // See `are_meetings_fair`. A year that's over changes no memory at all.
+  claim if old @ending is none {
+    are_meetings_fair(old @herd, @herd, @spot, @voice())
+  } else {
+    same_memories(old @herd, @herd)
   }
 
-  // Whoever is beside her and still knows her does learn her voice.
-  claim every i, kin in @herd {
-    if old @ending is none and kin.is_beside(@spot) and (old @herd)[i].knows(@voice()) {
-      kin.remembered == @voice()
-    }
+  // Only a call is answered, and by exactly its `answerers`.
+  claim if action is :call and old @ending is none {
+    @call is some(heard) and heard.answers == (old self).answerers()
+  } else {
+    @call is none
   }
 
-  // One that had forgotten her learns it only when one that hadn't is beside her too.
-  claim every i, kin in @herd {
-    if kin.remembered != (old @herd)[i].remembered and not (old @herd)[i].knows(@voice()) {
-      any j in 0..@herd.size { @herd[j].is_beside(@spot) and (old @herd)[j].knows(@voice()) }
-    }
+  // She migrates only when she's ready, and isn't refused when she is.
+  claim if old @ending is none and @ending is some(:migrated(names)) {
+    is_ready(self) and names.size == travelers(self)
   }
 
-  // A call is answered by exactly those that it reaches and whose memory is within three notes.
-  claim (@call is not none) == (action is :call and old @ending is none)
-  claim if @call is some(heard) {
-    heard.depth == (old self).voice()
-      and heard.answers == (old @herd).filter(kin => {
-        (old @land).call_reaches(old @spot, kin.spot, heard.depth)
-          and voice.is_recognized(heard.depth, kin.remembered)
-      })
+  claim if old @ending is none and action is :migrate and is_ready(self) {
+    @ending is some(:migrated(_))
   }
 
   @news.clear()
   @call = none
   if @ending is not none { return }
   earlier_voice = @voice()
-  hours = match action {
+  hours = @act(action)
+  @pass_hours(hours)
+  if @voice() != earlier_voice { @news.push(:deepened(@voice())) }
+  @meet_relatives()
+  @take_stock(earlier_voice)
+  if @ending is none and (action is :migrate or @hour == year_end) { @try_to_migrate() }
+}
+
+// Returns the hours that the action takes, which is 0 if it's refused. So does each action below.
+fn Game.act(edit self, action: Action) -> Size {
+  claim same_memories(old @herd, @herd) and @body.growth >= old @body.growth
+  claim if action is :call {
+    @call is some(heard) and heard.answers == (old self).answerers()
+  } else {
+    identical(@call, old @call)
+  }
+
+  claim @ending == old @ending or (action is :swim(_) and @ending is some(:taken))
+  claim if action is :migrate { result == 0 }
+
+  match action {
     :walk(direction) => @walk(direction)
     :swim(direction) => @swim(direction)
     :eat => @eat()
@@ -121,20 +181,7 @@ pub fn Game.play(edit self, action: Action) {
     :ask_along => @ask_along()
     :migrate => 0
   }
-
-  for _ in 0..hours {
-    if @ending is none and @hour < year_end { @pass_an_hour() }
-  }
-
-  if @voice() != earlier_voice { @news.push(:deepened(@voice())) }
-  @meet_relatives()
-  if @season() is :autumn { @rally_those_met() }
-  if @voice() != earlier_voice { @report_fading(earlier_voice) }
-  @look_around()
-  if @ending is none and (action is :migrate or @hour == year_end) { @try_to_migrate() }
 }
-
-// Each action returns the hours that it took, which is 0 if it was refused.
 
 fn Game.refuse(edit self, reason: News) -> Size {
   @news.push(reason)
@@ -142,7 +189,7 @@ fn Game.refuse(edit self, reason: News) -> Size {
 }
 
 fn Game.walk(edit self, direction: Direction) -> Size {
-  // Walking never costs a heart, whether on land or across a ford.
+  // No crocodile bites her while she walks, whether on land or across a ford.
   claim @body == old @body
 
   next = @spot.next(direction)
@@ -174,9 +221,20 @@ fn Game.eat(edit self) -> Size {
   hours_to_eat
 }
 
+fn Game.answerers(self) -> List<Relative> {
+  // They're the ones that her call reaches, and whose memory is within three notes of it.
+  claim result == @herd.filter(kin => {
+    @land.call_reaches(@spot, kin.spot, @voice()) and is_within_three(@voice(), kin.remembered)
+  })
+
+  @herd.filter(kin => kin.answers(@land, @spot, @voice()))
+}
+
 fn Game.honk(edit self) -> Size {
-  depth = @voice()
-  answers = @herd.filter(kin => kin.answers(@land, @spot, depth))
+  claim same_memories(old @herd, @herd)
+  claim @call is some(heard) and heard.answers == (old self).answerers()
+
+  (depth, answers) = (@voice(), @answerers())
   @follow_answers(answers)
   if @season() is :autumn { @rally(answers.map(kin => kin.name)) }
   @call = Call { depth, answers }
@@ -185,6 +243,8 @@ fn Game.honk(edit self) -> Size {
 
 // An answer tells her where that relative is, and what it knows of the land around it.
 fn Game.follow_answers(edit self, answers: [Relative]) {
+  claim same_memories(old @herd, @herd)
+
   names = answers.map(kin => kin.name)
   for edit kin in @herd {
     if names.has(kin.name) { kin.mark = kin.spot }
@@ -207,6 +267,8 @@ fn Game.follow_answers(edit self, answers: [Relative]) {
 }
 
 fn Game.ask_along(edit self) -> Size {
+  claim same_memories(old @herd, @herd)
+
   friends = @herd.filter(kin => kin.is_beside(@spot) and kin.knows(@voice()))
   first = friends.first() else return @refuse(:nobody_to_ask)
   chosen = friends.first_where(kin => kin.is_willing and not kin.is_escort()) else return @refuse(
@@ -223,13 +285,26 @@ fn Game.ask_along(edit self) -> Size {
 }
 
 fn Game.dismiss_escort(edit self) {
+  claim same_memories(old @herd, @herd) and same_places(old @herd, @herd)
+
   name = @escort() else return
   for edit kin in @herd { kin.end_escort() }
   @news.push(:escort_left(name))
 }
 
+fn Game.pass_hours(edit self, hours: Size) {
+  claim same_memories(old @herd, @herd)
+  claim @voice() - (old self).voice() == Int(@season()) - Int((old self).season()) >= 0
+  claim @ending == old @ending or (hours > 0 and @ending is some(:starved))
+
+  for _ in 0..hours {
+    if @ending is none and @hour < year_end { @pass_an_hour() }
+  }
+}
+
 fn Game.pass_an_hour(edit self) {
-  claim @body.growth >= old @body.growth
+  claim same_memories(old @herd, @herd)
+  claim @voice() - (old self).voice() == Int(@season()) - Int((old self).season()) >= 0
 
   @hour += 1
   earlier_belly = @body.belly
@@ -244,6 +319,8 @@ fn Game.pass_an_hour(edit self) {
 }
 
 fn Game.move_herd(edit self) {
+  claim same_memories(old @herd, @herd)
+
   escort = @escort()
   for edit kin in @herd {
     kin.roam(@land, @spot, @body.voice(), escort is not none, edit @rng)
@@ -261,6 +338,8 @@ fn Game.begin_season(edit self) {
 
 // This is the one place where a memory changes.
 fn Game.meet_relatives(edit self) {
+  claim are_meetings_fair(old @herd, @herd, @spot, @voice())
+
   call = @voice()
   introducer =
     @herd.first_where(kin => kin.is_escort() and kin.is_beside(@spot) and kin.knows(call))?.name
@@ -282,8 +361,21 @@ fn Game.meet_relatives(edit self) {
   if has_introduced { @dismiss_escort() }
 }
 
+fn Game.take_stock(edit self, earlier_voice: Depth) {
+  claim same_memories(old @herd, @herd) and same_places(old @herd, @herd)
+
+  if @season() is :autumn {
+    @rally(@names_where(kin => kin.is_beside(@spot) and kin.knows(@voice())))
+  }
+
+  if @voice() != earlier_voice { @report_fading(earlier_voice) }
+  @look_around()
+}
+
 // In autumn, each that answers her or meets her sets out for the pass.
 fn Game.rally(edit self, names: [Name]) {
+  claim same_memories(old @herd, @herd) and same_places(old @herd, @herd)
+
   leaving = @names_where(kin => names.has(kin.name) and not kin.is_migrating)
   for edit kin in @herd {
     if leaving.has(kin.name) { kin.set_out() }
@@ -292,12 +384,14 @@ fn Game.rally(edit self, names: [Name]) {
   if not leaving.is_empty() { @news.push(:set_out(leaving)) }
 }
 
-fn Game.rally_those_met(edit self) {
-  @rally(@names_where(kin => kin.is_beside(@spot) and kin.knows(@voice())))
-}
-
 // Before winter she can try again, so a refusal costs nothing.
 fn Game.try_to_migrate(edit self) {
+  claim if is_ready(self) {
+    @ending is some(:migrated(names)) and names.size == travelers(self)
+  } else {
+    @ending == old @ending or @ending is some(:left_behind(_))
+  }
+
   match migration.shortfall(@season(), @spot, @voice(), @herd) {
     none => @ending = :migrated(@names_where(kin => migration.would_travel(kin, @voice())))
     some(reason) if @hour == year_end => @ending = :left_behind(reason)
@@ -318,6 +412,8 @@ fn Game.names_where(self, is_wanted: fn(Relative) -> Bool) -> List<Name> {
 }
 
 fn Game.look_around(edit self) {
+  claim same_memories(old @herd, @herd) and same_places(old @herd, @herd)
+
   (sight, call, has_escort) = (@sight(), @voice(), @escort() is not none)
   @forage.notice(@spot, sight)
   for edit kin in @herd {

@@ -33,7 +33,7 @@ pub fn tell(happened: News, her: Spot) -> Line {
     :answered([name]) => good("You call, and {name.title} answers.")
     :answered(names) => good("You call, and {titles(names)} answer.")
     :led_to_fruit(spots) => good("The reply leads to fruit: {places(spots, her)}.")
-    :led_to_fords(spots) => good("The reply leads to a safe crossing: {places(spots, her)}.")
+    :led_to_fords(spots) => good("You learn where to cross safely: {places(spots, her)}.")
     :deep_water(_) =>
       warning("Deep water, and crocodiles. Call to learn a ford, or press Enter to swim.")
     :bitten => bad("Jaws close on your tail! You tear free, and lose a heart.")

@@ -1,6 +1,4 @@
 // Types into the built program, PROGRAM, on a terminal of its own, and checks what it draws.
-//
-// Keep this to starting, a key or two and quitting. Test whole screens with a ui.Session.
 import exec
 import net
 import settings
@@ -33,7 +31,13 @@ fn main() {
   wait_for(terminal, edit screen, "Spring, day 1")
   terminal.add("jk".repeat(12).bytes)
   wait_for(terminal, edit screen, "Spring, day 2")
-  terminal.add("qq".bytes)
+  terminal.add(" m".bytes)
+  wait_for(terminal, edit screen, "▼ pass ▼")
+
+  // On any floodplain, a week without food ends the year.
+  terminal.add(".".repeat(168).bytes)
+  wait_for(terminal, edit screen, "Too weak to call")
+  terminal.add("q".bytes)
 
   // Read to the end, since it can't end while the terminal's buffer is full.
   while tasks.limit_waits(10s, () => terminal.next()) is not none {}

@@ -12,4 +12,17 @@
 4. My voice never rises. It deepens every season, and sooner if I eat well.
 5. An answer never misleads me: the food it leads to is there, and the crossing is safe.
 6. I migrate only with enough relatives who still know my voice, and I'm never refused when I have them and am grown.
-7. Every floodplain can be won by planning, and none by only eating or only visiting.
+7. Planning can win the year, and only eating or only visiting doesn't.
+
+## Other rules
+- A call's range is 22 cells plus 2 for each note. Each cell of woods on the straight line takes 1.2 cells off it, and a thicket twice that. That loss falls by 0.1 for every two notes, down to 0.4.
+- Face to face means on the same cell or one of the eight around it, when a turn ends. Every relative starts out knowing her hatching voice.
+- Within four cells, a relative who knows her comes to greet a changed voice. Within three, one who has forgotten her backs away, unless she has an escort.
+- Each relative escorts her at most once a season, and not in the season that it was won back. She has one escort at a time. An escort shows where all who have forgotten her are.
+- Relatives move to new feeding grounds each season, which clears their marks on the map. They wade rivers unharmed.
+- An answer reveals the fruit and the ford nearest to that relative. Fords stay known, and food stays until it's eaten. Without an answer, she finds fruit only from two cells away, and never finds a ford.
+- A step takes an hour, or two into a thicket, or three in deep water. Calling and eating take two, and asking for an escort takes one. An action that's refused takes none.
+- Her belly holds 144 hours of food. Ferns give 36 hours and a tenth of a note, and fruit gives 48 hours and seven tenths. She can't eat what doesn't fit.
+- She has three hearts. A day on an empty belly costs one, and so does a bite, which comes at one stroke in four through deep water. Each new season heals one.
+- In autumn, meeting a relative sends it to the pass, as its answer does. "At the pass" is within five cells. If she's ready when winter comes, she migrates without Enter.
+- The game pauses while the terminal is smaller than 80 by 24.

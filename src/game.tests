@@ -171,6 +171,28 @@ test "an answer shows a ford, which she then wades unharmed" (seed: u32) {
   expect game.spot.x == ford.middle.x + 2 and game.body.hearts == 3
 }
 
+test "a call shows the ford nearest to the one that answers, and nothing of a silent one" {
+  var game = Game { ..Game.new(1), forage: Forage {}, herd: [], hour: 480 }
+  [north_west, _, south_west, _, _, south_east] = copy game.land.fords else panic("six fords")
+
+  // Her call reaches both, but only Amma knows it. Amma's ford is far from her.
+  game.add(:amma, north_west.middle.x + 2, north_west.middle.y)
+  game.add(:bram, south_east.middle.x - 2, south_east.middle.y)
+  game.deepen(20)
+  game.herd[0].meet(game.herd[0].spot, 20, is_introduced: true)
+  game.plant(game.herd[1].spot, :fruit)
+  game.plant(game.herd[0].spot, :fruit)
+  game.spot = Spot { x: 36, y: south_west.middle.y }
+  expect game.herd.all(kin => game.land.call_reaches(game.spot, kin.spot, 20))
+
+  (amma, bram) = (game.herd[0].spot, game.herd[1].spot)
+  game.play(:call)
+  expect game.news
+    == [:answered([:amma]), :led_to_fruit([amma]), :led_to_fords([north_west.middle])]
+  expect game.known_fords == [north_west] and game.forage.known_at(bram) is none
+  expect game.herd.map(kin => kin.mark) == [amma, none]
+}
+
 // Returns the hearts that she has left after swimming the river.
 fn hearts_after_swimming(seed: Int) -> Int {
   var game = Game { ..clearing(), rng: random.new(seed), spot: Spot { x: 39, y: 7 } }
@@ -278,6 +300,27 @@ test "an autumn call gathers the herd, and she leaves with them" {
   game.gather()
   game.play(:migrate)
   expect game.ending == :migrated([:amma, :bram, :cora, :dunn, :edda])
+}
+
+test "an autumn call leaves behind one that it doesn't reach, and one that has forgotten her" {
+  var game = Game { ..clearing(), hour: 720, spot: Spot { x: 2, y: 7 } }
+  game.add(:amma, 20, 7)
+  game.add(:bram, 70, 7)
+  game.add(:cora, 20, 9)
+  game.deepen(4)
+  for edit kin in game.herd[..2] { kin.meet(kin.spot, 4, is_introduced: true) }
+  game.play(:call)
+  expect game.news == [:answered([:amma]), :set_out([:amma])]
+  expect game.herd.map(kin => kin.is_migrating) == [true, false, false]
+}
+
+test "meeting a relative sends it to the pass in autumn, and not before" {
+  (hour, sets_out) = each((718, false), (720, true))
+  var game = Game { ..clearing(), hour }
+  game.add(:amma, 35, 7)
+  game.add(:bram, 33, 7)
+  game.play(:rest)
+  expect game.herd.map(kin => kin.is_migrating) == [sets_out, false]
 }
 
 test "she can't leave early, small, or with too few" {

@@ -54,24 +54,69 @@ fn touches(kin: Relative, her: Spot) -> Bool {
   max((kin.spot.x - her.x).abs(), (kin.spot.y - her.y).abs()) <= 1
 }
 
-fn check_turn(before: Game, action: Action, after: Game) {
+fn should_answer(before: Game, action: Action, kin: Relative) -> Bool {
+  action is :call and is_heard(before, kin.spot) and before.voice() - kin.remembered <= 3
+}
+
+fn cells_apart(a: Spot, b: Spot) -> F64 {
+  F64((a.x - b.x).pow(2) + (a.y - b.y).pow(2)).sqrt().floor()
+}
+
+// Any of those that tie counts as the nearest.
+fn is_nearest(at: Spot, places: [Spot], kin: Relative) -> Bool {
+  places.has(at) and places.all(other => cells_apart(at, kin.spot) <= cells_apart(other, kin.spot))
+}
+
+// Of these `places`, she now knows the nearest to each that answered, and was told of no others.
+fn check_leads(answered: [Relative], places: [Spot], told: [Spot], is_known: fn(Spot) -> Bool) {
+  expect told.all(at => is_known(at) and answered.any(kin => is_nearest(at, places, kin)))
+  expect places.is_empty()
+    or answered.all(kin => places.any(at => is_known(at) and is_nearest(at, places, kin)))
+}
+
+fn check_answers(before: Game, action: Action, after: Game) {
+  answered = before.herd.filter(kin => should_answer(before, action, kin))
+  var told_fruit = List<Spot>(), told_fords = List<Spot>()
+  for item in after.news {
+    if item is :led_to_fruit(spots) { told_fruit.extend(spots) }
+    if item is :led_to_fords(spots) { told_fords.extend(spots) }
+  }
+
+  fords = before.land.fords.map(ford => ford.middle)
+  check_leads(answered, fords, told_fords, at => after.is_ford(at))
+  expect after.known_fords.map(ford => ford.middle)
+    == before.known_fords.map(ford => ford.middle) + told_fords
+
+  fruit =
+    before.forage.plants.filter_map((at, plant) => if plant.food is :fruit { at } else { none })
+  check_leads(answered, fruit, told_fruit, at => after.forage.known_at(at) == :fruit)
+  for at, plant in after.forage.plants {
+    if plant.food is :fruit and plant.is_known and before.forage.known_at(at) is none {
+      expect told_fruit.has(at) or cells_apart(at, after.spot) <= 2.0
+    }
+  }
+
   for i, was in before.herd {
     now = after.herd[i]
-    should_answer =
-      action is :call and is_heard(before, was.spot) and before.voice() - was.remembered <= 3
+    is_called = before.hour >= 720 and should_answer(before, action, was)
+    is_met = after.hour >= 720 and touches(now, after.spot) and now.remembered == after.voice()
+    expect now.is_migrating == (was.is_migrating or is_called or is_met)
+  }
+}
+
+fn check_turn(before: Game, action: Action, after: Game) {
+  check_answers(before, action, after)
+  for i, was in before.herd {
+    now = after.herd[i]
     has_answered = after.news.any(item => item is :answered(names) and names.has(was.name))
-    expect has_answered == should_answer
+    expect has_answered == should_answer(before, action, was)
     expect now.remembered == was.remembered
       or (touches(now, after.spot) and now.remembered == after.voice())
     expect land.is_inside(now.spot)
     expect not now.is_escort() or touches(now, after.spot) or after.ending is not none
   }
 
-  for item in after.news {
-    if item is :led_to_fruit(spots) { expect spots.all(at => after.forage.known_at(at) == :fruit) }
-    if item is :led_to_fords(spots) { expect spots.all(at => after.is_ford(at)) }
-    if item is :bitten { expect action is :swim(_) and not after.is_ford(after.spot) }
-  }
+  if after.news.has(:bitten) { expect action is :swim(_) and not after.is_ford(after.spot) }
 
   // Food and fords that she has been shown stay where they are.
   expect before.known_fords.all(ford => after.known_fords.has(ford))

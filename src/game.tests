@@ -242,6 +242,39 @@ test "an escort shows her where a stranger is, introduces her once, and leaves" 
   expect game.herd[1].remembered == 5 and game.herd.all(kin => not kin.is_willing)
 }
 
+// Returns a game in which Amma, who knows her, and Bram, who doesn't, are both beside her. Bram has
+// the river at his back, so he stays.
+fn between_friend_and_stranger() -> Game {
+  var game = Game { ..clearing(), spot: Spot { x: 38, y: 7 } }
+  game.add(:amma, 37, 7)
+  game.add(:bram, 39, 7)
+  game.deepen(4)
+  for notes in [3, 4] { game.herd[0].meet(game.spot, notes, is_introduced: false) }
+  game
+}
+
+test "one who only happens to be beside her introduces nobody, until it's asked along" {
+  var game = between_friend_and_stranger()
+  game.play(:rest)
+  expect game.herd.all(kin => kin.is_beside(game.spot)) and game.herd[0].knows(game.voice())
+  expect game.news == [:shunned(:bram)] and game.herd[1].remembered == 0
+  game.play(:ask_along)
+  expect game.news == [:escorting(:amma), :introduced(:amma, :bram), :escort_left(:amma)]
+  expect game.herd[1].remembered == 4
+}
+
+test "an escort whose four days end in this turn introduces nobody" {
+  (hours, remembered) = each((94, 4), (95, 0))
+  var game = between_friend_and_stranger()
+  game.herd[0].start_escort()
+  for _ in 0..hours {
+    game.herd[0].roam(game.land, game.spot, 4, true, edit game.rng)
+  }
+
+  game.play(:rest)
+  expect game.herd[1].remembered == remembered
+}
+
 test "an escort stays four days, and won't come again until the next season" {
   var game = half_forgotten()
   game.play(:ask_along)

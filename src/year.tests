@@ -104,14 +104,38 @@ fn check_answers(before: Game, action: Action, after: Game) {
   }
 }
 
+// It takes one that knows her, ends the turn beside her, and still has time left to walk with her.
+fn has_introducer(before: Game, after: Game) -> Bool {
+  asked = before.herd.first_where(kin => after.news.has(:escorting(kin.name)))?.name
+  any i, was in before.herd {
+    (if asked is none {
+      was.escort_hours_left > after.hour - before.hour
+    } else {
+      asked == was.name
+    })
+      and touches(after.herd[i], after.spot)
+      and after.voice() - was.remembered <= 3
+  }
+}
+
+fn check_meetings(before: Game, after: Game) {
+  for i, was in before.herd {
+    now = after.herd[i]
+    is_welcome = after.voice() - was.remembered <= 3 or has_introducer(before, after)
+    expect now.remembered
+      == if touches(now, after.spot) and is_welcome { after.voice() } else { was.remembered }
+  }
+
+  expect after.herd.count(kin => kin.is_escort()) <= 1
+}
+
 fn check_turn(before: Game, action: Action, after: Game) {
   check_answers(before, action, after)
+  check_meetings(before, after)
   for i, was in before.herd {
     now = after.herd[i]
     has_answered = after.news.any(item => item is :answered(names) and names.has(was.name))
     expect has_answered == should_answer(before, action, was)
-    expect now.remembered == was.remembered
-      or (touches(now, after.spot) and now.remembered == after.voice())
     expect land.is_inside(now.spot)
     expect not now.is_escort() or touches(now, after.spot) or after.ending is not none
   }

@@ -59,6 +59,21 @@ test "Space calls, and its ripple spreads and stops while no game time passes" {
   expect me.app.ripple == 27 and me.app.game.hour == 2 and me.session.next_timeout() is none
 }
 
+test "a deep call's ripple starts again from her, and spreads to the end of its longer range" {
+  var me = player(), script = scripted.Player.new(scripted.Plan { keeps: [] })
+  while me.app.game.voice() < 8 { me.app.take_turn(script.choose(me.app.game)) }
+  for _ in 0..2 {
+    _ = me.type_keys(" ")
+    expect me.app.ripple == 0
+    for _ in 0..60 {
+      me.session.advance(ripple_step)
+      _ = me.type_keys("")
+    }
+
+    expect me.app.ripple == 22 + 2 * 8 + 5
+  }
+}
+
 test "she swims only after Enter, and then by the arrows" {
   var me = player()
   expect me.type_keys("\r" + "l".repeat(30)).contains("press Enter to swim")

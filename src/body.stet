@@ -12,11 +12,14 @@ pub table Food | fills: Size | growth: Size {
   fruit        | 48          | 7
 }
 
+type HourOfDay = Int where 0 <= it < hours_per_day
+
 pub type Body {
   pub readonly belly: Size = 96,
   pub readonly hearts: Size = max_hearts,
   pub readonly growth: Size = 0,
-  hours_starved: Size = 0,
+  // The hours on an empty belly since she last ate, or lost a heart to hunger.
+  hours_starved: HourOfDay = 0,
 }
   claim @belly <= max_belly and @hearts <= max_hearts
   claim every method { @growth >= old @growth }
@@ -45,8 +48,8 @@ pub fn Body.digest_an_hour(edit self) {
     return
   }
 
-  @hours_starved += 1
-  if @hours_starved % hours_per_day == 0 { @lose_a_heart() }
+  @hours_starved = (@hours_starved + 1) % hours_per_day
+  if @hours_starved == 0 { @lose_a_heart() }
 }
 
 pub fn Body.lose_a_heart(edit self) { @hearts = max(@hearts - 1, 0) }

@@ -4,7 +4,7 @@ import random { Rng }
 import ./body { Body, Food }
 import ./calendar { Hour, Season, hours_per_day, hours_per_season, year_end }
 import ./forage { Forage }
-import ./land { Ford, Land }
+import ./land { Ford, Land, Place }
 import ./migration
 import ./news { Ending, News }
 import ./relative { Name, Relative }
@@ -30,7 +30,7 @@ pub type Game {
   pub readonly forage: Forage = Forage {},
   pub readonly known_fords: List<Ford> = [],
   pub readonly hour: Hour = 0,
-  pub readonly spot: Spot = land.nest,
+  pub readonly spot: Place = land.nest,
   pub readonly body: Body = Body.new(),
   pub readonly herd: List<Relative>,
   // What happened in the last turn.
@@ -39,8 +39,18 @@ pub type Game {
   pub readonly ending: Ending? = none,
   rng: Rng,
 }
+  // Each relative has somewhere to feed, and all food is on dry ground.
+  claim every name in Name.all { @land.is_dry(name.range) }
+  claim every at, _ in @forage.plants { @land.is_dry(at) }
+  claim @body.growth <= growth_limit(@body, @hour)
+
+// A meal adds less to her growth than to her belly, and an hour adds at most a note. This only
+// serves to show that the sums about her voice can't overflow.
+spec fn growth_limit(her: Body, hour: Int) -> Int { her.belly + (1 + body.growth_per_note) * hour }
 
 pub fn Game.new(seed: u32) -> Game {
+  claim never panics
+
   var rng = random.new(seed)
   ground = Land.generate(edit rng)
   herd = Name.all.map(name => {
@@ -121,6 +131,9 @@ fn is_ready(game: Game) -> Bool {
 
 // Takes one turn.
 pub fn Game.play(edit self, action: Action) {
+  claim never panics
+  claim terminates
+
   // Her voice never rises, and a new season always deepens it.
   claim @voice() >= (old self).voice()
   claim if @season() != (old self).season() { @voice() > (old self).voice() }
@@ -330,6 +343,8 @@ fn Game.move_herd(edit self) {
 }
 
 fn Game.begin_season(edit self) {
+  proved require @body.growth + body.growth_per_note <= growth_limit(@body, @hour)
+
   @body.grow_a_season()
   @forage.sprout(@land, @season(), edit @rng)
   for edit kin in @herd { kin.move_on(@land, edit @rng) }

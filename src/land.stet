@@ -32,7 +32,7 @@ pub table Terrain | foliage: Size | hours: Size | sight: Size {
 }
 
 // A shoal across a river, which she can wade once she has been shown it.
-pub data Ford { middle: Spot }
+pub data Ford { middle: Place }
 
 pub fn Ford.has(self, spot: Spot) -> Bool {
   spot.y == @middle.y and (spot.x - @middle.x).abs() <= river_width / 2
@@ -43,13 +43,25 @@ pub type Land { cells: List<Terrain>, pub readonly fords: List<Ford> = [] }
 
 pub fn is_inside(spot: Spot) -> Bool { 0 <= spot.x < width and 0 <= spot.y < height }
 
+// A spot that's on the floodplain.
+pub type Place = Spot where is_inside(it)
+
 fn spot_of(index: Int) -> Spot { Spot { x: index % width, y: index / width } }
 
 pub fn Land.filled_by(terrain_at: fn(Spot) -> Terrain) -> Land {
   Land { cells: List.filled_by(width * height, index => terrain_at(spot_of(index))) }
 }
 
+// No river strays into these columns.
+pub spec fn is_upland(x: Int) -> Bool {
+  every column in river_columns { x < column - meander or x >= column + meander + river_width }
+}
+
 pub fn Land.generate(edit rng: Rng) -> Land {
+  claim every at: Place {
+    if is_upland(at.x) { result.is_dry(at) }
+  }
+
   shift = rng.below(4096)
   west_banks = river_columns.map(column => river_course(edit rng, column))
   bare = Land.filled_by(spot => {
@@ -74,6 +86,8 @@ pub fn Land.generate(edit rng: Rng) -> Land {
 
 // Returns the river's westernmost column in each row.
 fn river_course(edit rng: Rng, column: Int) -> List<Int> {
+  claim result.size == height and every x in result { column - meander <= x <= column + meander }
+
   (long_phase, short_phase) = (rng.float() * 7.0, rng.float() * 7.0)
   List.filled_by(height, y => {
     bend = 0.7 * (F64(y) / 6.0 + long_phase).sin() + 0.3 * (F64(y) / 2.7 + short_phase).sin()
@@ -100,20 +114,21 @@ pub fn Land.dry_spots(self) -> List<Spot> {
   List.filled_by(width * height, spot_of).filter(spot => @is_dry(spot))
 }
 
-pub fn Land.sound_path(self, from: Spot, to: Spot) -> SoundPath {
+pub fn Land.sound_path(self, from: Place, to: Place) -> SoundPath {
+  claim never panics
+  claim result.distance == from.distance(to) and result.foliage <= 2 * width
+
   foliage = from.between(to).sum(cell => @at(cell).foliage)
   SoundPath { distance: from.distance(to), foliage }
 }
 
-pub fn Land.call_reaches(self, from: Spot, to: Spot, depth: Depth) -> Bool {
+pub fn Land.call_reaches(self, from: Place, to: Place, depth: Depth) -> Bool {
   voice.carries(depth, @sound_path(from, to))
 }
 
 // On any floodplain, a deeper call reaches every place that a higher one does.
-pub proof fn deeper_reaches(land: Land, from: Spot, to: Spot, high: Depth, deep: Depth) {
+pub proof fn deeper_reaches(land: Land, from: Place, to: Place, high: Depth, deep: Depth) {
   require high <= deep
 
-  claim if land.sound_path(from, to) returns _ and land.call_reaches(from, to, high) {
-    land.call_reaches(from, to, deep)
-  }
+  claim if land.call_reaches(from, to, high) { land.call_reaches(from, to, deep) }
 }

@@ -1,7 +1,7 @@
 // One of her relatives: where it grazes, and what it remembers of her voice.
 import random { Rng }
 import ./calendar
-import ./land { Land }
+import ./land { Land, Place }
 import ./spot { Direction, Spot }
 import ./voice { Depth }
 
@@ -30,24 +30,26 @@ const escort_hours = 4 * calendar.hours_per_day
 
 pub type Relative {
   pub readonly name: Name,
-  pub readonly spot: Spot,
+  pub readonly spot: Place,
   // They all heard her hatch.
   pub readonly remembered: Depth = 0,
   // Where she believes that it is.
-  pub mark: Spot? = none,
+  pub mark: Place? = none,
   pub readonly escort_hours_left: Size = 0,
   // Each will walk with her once a season, but not in the season that it was won back.
   pub readonly is_willing: Bool = true,
   pub readonly is_migrating: Bool = false,
-  feeding_ground: Spot,
+  feeding_ground: Place,
 }
   claim every method except [meet] { @remembered == old @remembered }
 
-pub fn Relative.new(name: Name, at: Spot) -> Relative {
+pub fn Relative.new(name: Name, at: Place) -> Relative {
   Relative { name, spot: at, feeding_ground: at }
 }
 
-pub fn choose_feeding_ground(name: Name, ground: Land, edit rng: Rng) -> Spot {
+pub fn choose_feeding_ground(name: Name, ground: Land, edit rng: Rng) -> Place {
+  require ground.is_dry(name.range)
+
   choices = name.range.around(range_radius).filter(at => ground.is_dry(at))
   rng.choice(choices) else panic("a range is wider than a river")
 }
@@ -57,18 +59,18 @@ pub fn Relative.knows(self, call: Depth) -> Bool { voice.is_recognized(call, @re
 // Returns how many more notes her voice can drop before it's a stranger's.
 pub fn Relative.notes_left(self, call: Depth) -> Int { @remembered + voice.tolerance - call }
 
-pub fn Relative.is_beside(self, her: Spot) -> Bool {
+pub fn Relative.is_beside(self, her: Place) -> Bool {
   claim result == (her.x - 1 <= @spot.x <= her.x + 1 and her.y - 1 <= @spot.y <= her.y + 1)
 
   (@spot.x - her.x).abs() <= 1 and (@spot.y - her.y).abs() <= 1
 }
 
-pub fn Relative.answers(self, ground: Land, her: Spot, call: Depth) -> Bool {
+pub fn Relative.answers(self, ground: Land, her: Place, call: Depth) -> Bool {
   ground.call_reaches(her, @spot, call) and @knows(call)
 }
 
 // Learns her voice, if she's beside it and it lets her come face to face.
-pub fn Relative.meet(edit self, her: Spot, call: Depth, is_introduced: Bool) {
+pub fn Relative.meet(edit self, her: Place, call: Depth, is_introduced: Bool) {
   if not @is_beside(her) { return }
   if not @knows(call) {
     if not is_introduced { return }
@@ -103,7 +105,7 @@ pub fn Relative.move_on(edit self, ground: Land, edit rng: Rng) {
 pub fn Relative.roam(
   edit self,
   ground: Land,
-  her: Spot,
+  her: Place,
   call: Depth,
   has_escort: Bool,
   edit rng: Rng,

@@ -9,6 +9,17 @@ pub table Direction | dx: Int | dy: Int {
   west              | -1      | 0
 }
 
+// This is far beyond any floodplain, and near enough that no distance overflows.
+const far = 1_000_000
+
+fn Spot.is_within(self, limit: Int) -> Bool { -limit <= @x <= limit and -limit <= @y <= limit }
+
+spec fn squared_distance(a: Spot, b: Spot) -> Int {
+  (b.x - a.x) * (b.x - a.x) + (b.y - a.y) * (b.y - a.y)
+}
+
+spec fn lies_between(n: Int, a: Int, b: Int) -> Bool { min(a, b) <= n <= max(a, b) }
+
 pub fn Spot.next(self, direction: Direction) -> Spot {
   Spot { x: @x + direction.dx, y: @y + direction.dy }
 }
@@ -32,16 +43,29 @@ pub fn Spot.bearing(self, other: Spot) -> Text {
 
 // The distance in a straight line, rounded down.
 pub fn Spot.distance(self, other: Spot) -> Size {
+  require @is_within(far), other.is_within(far)
+  claim never panics
+  claim result * result <= squared_distance(self, other) < (result + 1) * (result + 1)
+
   (dx, dy) = (other.x - @x, other.y - @y)
   (dx * dx + dy * dy).isqrt()
 }
 
 // Returns the cells that a straight line to `end` passes through, without either of its ends.
 pub fn Spot.between(self, end: Spot) -> List<Spot> {
+  require @is_within(far), end.is_within(far)
+  claim never panics
+  claim result.size <= max((end.x - @x).abs(), (end.y - @y).abs())
+  claim every cell in result {
+    lies_between(cell.x, @x, end.x) and lies_between(cell.y, @y, end.y)
+  }
+
   (dx, dy) = (end.x - @x, end.y - @y)
   steps = max(dx.abs(), dy.abs())
   var cells = List<Spot>()
   for step in 1..steps {
+    proof stays_between(dx, step, steps)
+    proof stays_between(dy, step, steps)
     cells.push(Spot { x: @x + nearest(dx * step, steps), y: @y + nearest(dy * step, steps) })
   }
 
@@ -52,11 +76,28 @@ fn nearest(numerator: Int, denominator: Int) -> Int {
   (2 * numerator + denominator).floor_div(2 * denominator)
 }
 
+proof fn stays_between(length: Int, step: Int, steps: Int) {
+  require 0 < step < steps
+
+  claim lies_between((2 * (length * step) + steps).floor_div(2 * steps), 0, length)
+}
+
 // Returns the cells whose `distance` from here is at most `radius`.
 pub fn Spot.around(self, radius: Size) -> List<Spot> {
+  require @is_within(far - radius)
+  claim never panics
+  claim result.has(self)
+  claim every cell in result {
+    (cell.x - @x).abs() <= radius and (cell.y - @y).abs() <= radius
+  }
+
   var cells = List<Spot>()
   for y in @y - radius..=@y + radius {
+    invariant y <= @y or cells.has(self)
+
     for x in @x - radius..=@x + radius {
+      invariant y < @y or (y == @y and x <= @x) or cells.has(self)
+
       if @distance(Spot { x, y }) <= radius { cells.push(Spot { x, y }) }
     }
   }

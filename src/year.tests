@@ -84,8 +84,7 @@ fn check_answers(before: Game, action: Action, after: Game) {
 
   fords = before.land.fords.map(ford => ford.middle)
   check_leads(answered, fords, told_fords, at => after.is_ford(at))
-  expect after.known_fords.map(ford => ford.middle)
-    == before.known_fords.map(ford => ford.middle) + told_fords
+  expect after.known_fords == before.known_fords + told_fords.map(middle => land.Ford { middle })
 
   fruit =
     before.forage.plants.filter_map((at, plant) => if plant.food is :fruit { at } else { none })

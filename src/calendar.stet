@@ -18,7 +18,11 @@ pub table Season | title: Str {
 }
 
 // The year's last hour still counts as autumn.
-pub fn season_at(hour: Hour) -> Season { Season.all[min(hour / hours_per_season, 3)] }
+pub fn season_at(hour: Hour) -> Season {
+  claim 240 * Int(result) <= hour and (hour < 240 * (Int(result) + 1) or result is :autumn)
+
+  Season.all[min(hour / hours_per_season, 3)]
+}
 
 // Returns the day of the season, from 1.
 pub fn day_at(hour: Hour) -> Int {

@@ -1,5 +1,7 @@
 // One year on the floodplain. This module knows nothing about the screen. Time passes only when
 // she acts, and the same seed and actions always give the same year.
+part rules
+
 import random { Rng }
 import ./body { Body, Food }
 import ./calendar { Hour, Season, hours_per_day, hours_per_season, year_end }
@@ -44,10 +46,6 @@ pub type Game {
   claim every at, _ in @forage.plants { @land.is_dry(at) }
   claim @body.growth <= growth_limit(@body, @hour)
 
-// A meal adds less to her growth than to her belly, and an hour adds at most a note. This only
-// serves to show that the sums about her voice can't overflow.
-spec fn growth_limit(her: Body, hour: Int) -> Int { her.belly + (1 + body.growth_per_note) * hour }
-
 pub fn Game.new(seed: u32) -> Game {
   claim never panics
 
@@ -81,54 +79,6 @@ pub fn Game.is_deep(self, at: Spot) -> Bool { @land.at(at) is :river and not @is
 // Returns the relative that's walking with her.
 pub fn Game.escort(self) -> Name? { (try @herd.first_where(kin => kin.is_escort())).name }
 
-spec fn same_memories(before: [Relative], after: [Relative]) -> Bool {
-  after.size == before.size
-    and every i in 0..after.size { after[i].remembered == before[i].remembered }
-}
-
-spec fn same_places(before: [Relative], after: [Relative]) -> Bool {
-  after.size == before.size and every i in 0..after.size { after[i].spot == before[i].spot }
-}
-
-spec fn is_within_three(call: Int, remembered: Int) -> Bool {
-  remembered - 3 <= call <= remembered + 3
-}
-
-spec fn touches(a: Spot, b: Spot) -> Bool {
-  b.x - 1 <= a.x <= b.x + 1 and b.y - 1 <= a.y <= b.y + 1
-}
-
-spec fn are_meetings_fair(before: [Relative], after: [Relative], her: Spot, call: Int) -> Bool {
-  after.size == before.size and every i in 0..after.size {
-    if not touches(after[i].spot, her) {
-      // No memory changes at a distance.
-      after[i].remembered == before[i].remembered
-    } else if is_within_three(call, before[i].remembered) {
-      // One beside her that still knows her learns the voice that she has now.
-      after[i].remembered == call
-    } else {
-      // One that had forgotten her learns it only if one that hadn't is beside her too.
-      after[i].remembered == before[i].remembered
-        or (after[i].remembered == call and any j in 0..after.size {
-          touches(after[j].spot, her) and is_within_three(call, before[j].remembered)
-        })
-    }
-  }
-}
-
-fn travelers(game: Game) -> Int {
-  game.herd.count(
-    kin => kin.spot.distance(land.pass) <= 5 and voice.is_recognized(game.voice(), kin.remembered)
-  )
-}
-
-fn is_ready(game: Game) -> Bool {
-  game.hour >= 720
-    and game.spot.distance(land.pass) <= 5
-    and game.voice() >= 12
-    and travelers(game) >= 5
-}
-
 // Takes one turn.
 pub fn Game.play(edit self, action: Action) {
   claim never panics
@@ -154,11 +104,17 @@ pub fn Game.play(edit self, action: Action) {
 
   // She migrates only when she's ready, and isn't refused when she is.
   claim if old @ending is none and @ending is some(:migrated(names)) {
-    is_ready(self) and names.size == travelers(self)
+    is_ready(self) and names == travelers(self)
   }
 
-  claim if old @ending is none and action is :migrate and is_ready(self) {
+  claim if old @ending is none and action is :migrate and (is_ready(old self) or is_ready(self)) {
     @ending is some(:migrated(_))
+  }
+
+  // Winter ends the year, and doesn't leave her behind if she's ready.
+  claim if old @ending is none and @hour == 960 { @ending is not none }
+  claim if old @ending is none and @ending is some(:left_behind(_)) {
+    @hour == 960 and not is_ready(self)
   }
 
   @news.clear()
@@ -170,6 +126,10 @@ pub fn Game.play(edit self, action: Action) {
   if @voice() != earlier_voice { @news.push(:deepened(@voice())) }
   @meet_relatives()
   @take_stock(earlier_voice)
+  prove if action is :migrate and is_ready(old self) { is_ready(self) } by {
+    travelers_stay(old @herd, @herd, @voice())
+  }
+
   if @ending is none and (action is :migrate or @hour == year_end) { @try_to_migrate() }
 }
 
@@ -183,7 +143,7 @@ fn Game.act(edit self, action: Action) -> Size {
   }
 
   claim @ending == old @ending or (action is :swim(_) and @ending is some(:taken))
-  claim if action is :migrate { result == 0 }
+  claim if action is :migrate { result == 0 and identical(self, old self) }
 
   match action {
     :walk(direction) => @walk(direction)
@@ -309,6 +269,7 @@ fn Game.pass_hours(edit self, hours: Size) {
   claim same_memories(old @herd, @herd)
   claim @voice() - (old self).voice() == Int(@season()) - Int((old self).season()) >= 0
   claim @ending == old @ending or (hours > 0 and @ending is some(:starved))
+  claim if hours == 0 { identical(self, old self) }
 
   for _ in 0..hours {
     if @ending is none and @hour < year_end { @pass_an_hour() }
@@ -353,7 +314,7 @@ fn Game.begin_season(edit self) {
 
 // This is the one place where a memory changes.
 fn Game.meet_relatives(edit self) {
-  claim are_meetings_fair(old @herd, @herd, @spot, @voice())
+  claim are_meetings_fair(old @herd, @herd, @spot, @voice()) and same_places(old @herd, @herd)
 
   call = @voice()
   introducer =
@@ -402,9 +363,9 @@ fn Game.rally(edit self, names: [Name]) {
 // Before winter she can try again, so a refusal costs nothing.
 fn Game.try_to_migrate(edit self) {
   claim if is_ready(self) {
-    @ending is some(:migrated(names)) and names.size == travelers(self)
+    @ending is some(:migrated(names)) and names == travelers(self)
   } else {
-    @ending == old @ending or @ending is some(:left_behind(_))
+    if @hour == year_end { @ending is some(:left_behind(_)) } else { @ending == old @ending }
   }
 
   match migration.shortfall(@season(), @spot, @voice(), @herd) {

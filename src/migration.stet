@@ -1,8 +1,8 @@
 // What it takes to leave with the herd in autumn.
 import ./calendar { Season }
-import ./land
+import ./land { Place }
 import ./relative { Relative }
-import ./spot { Spot }
+import ./spot
 import ./voice { Depth }
 
 pub const herd_needed = 5
@@ -14,12 +14,16 @@ pub const gathering_radius = 5
 
 pub type Shortfall = too_early | far_from_pass | too_small(notes: Int) | too_few(gathered: Size)
 
-pub fn is_at_pass(at: Spot) -> Bool { at.distance(land.pass) <= gathering_radius }
+pub fn is_at_pass(at: Place) -> Bool {
+  claim result == (spot.squared_distance(at, land.pass) < 6 * 6)
+
+  at.distance(land.pass) <= gathering_radius
+}
 
 pub fn would_travel(kin: Relative, call: Depth) -> Bool { is_at_pass(kin.spot) and kin.knows(call) }
 
 // Returns why she can't set out, or none if she can.
-pub fn shortfall(season: Season, her: Spot, call: Depth, herd: [Relative]) -> Shortfall? {
+pub fn shortfall(season: Season, her: Place, call: Depth, herd: [Relative]) -> Shortfall? {
   if season is not :autumn { return :too_early }
   if not is_at_pass(her) { return :far_from_pass }
   if call < grown_voice { return :too_small(grown_voice - call) }

@@ -14,7 +14,7 @@ const far = 1_000_000
 
 fn Spot.is_within(self, limit: Int) -> Bool { -limit <= @x <= limit and -limit <= @y <= limit }
 
-spec fn squared_distance(a: Spot, b: Spot) -> Int {
+pub spec fn squared_distance(a: Spot, b: Spot) -> Int {
   (b.x - a.x) * (b.x - a.x) + (b.y - a.y) * (b.y - a.y)
 }
 

@@ -1,0 +1,69 @@
+// The terms that the claims in game.stet are stated in. They're written from SPEC.md and NOTES.md,
+// with their own numbers, so that a slip in the game's code or constants doesn't change them too.
+part of game
+
+// A meal adds less to her growth than to her belly, and an hour adds at most a note. This only
+// serves to show that the sums about her voice can't overflow.
+spec fn growth_limit(her: Body, hour: Int) -> Int { her.belly + (1 + body.growth_per_note) * hour }
+
+spec fn same_memories(before: [Relative], after: [Relative]) -> Bool {
+  after.size == before.size
+    and every i in 0..after.size { after[i].remembered == before[i].remembered }
+}
+
+spec fn same_places(before: [Relative], after: [Relative]) -> Bool {
+  after.size == before.size and every i in 0..after.size { after[i].spot == before[i].spot }
+}
+
+spec fn is_within_three(call: Int, remembered: Int) -> Bool {
+  remembered - 3 <= call <= remembered + 3
+}
+
+spec fn touches(a: Spot, b: Spot) -> Bool {
+  b.x - 1 <= a.x <= b.x + 1 and b.y - 1 <= a.y <= b.y + 1
+}
+
+spec fn are_meetings_fair(before: [Relative], after: [Relative], her: Spot, call: Int) -> Bool {
+  after.size == before.size and every i in 0..after.size {
+    if not touches(after[i].spot, her) {
+      // No memory changes at a distance.
+      after[i].remembered == before[i].remembered
+    } else if is_within_three(call, before[i].remembered) {
+      // One beside her that still knows her learns the voice that she has now.
+      after[i].remembered == call
+    } else {
+      // One that had forgotten her learns it only if one that hadn't is beside her too.
+      after[i].remembered == before[i].remembered
+        or (after[i].remembered == call and any j in 0..after.size {
+          touches(after[j].spot, her) and is_within_three(call, before[j].remembered)
+        })
+    }
+  }
+}
+
+// Within five cells, when the distance is rounded down.
+spec fn is_by_the_pass(at: Spot) -> Bool { spot.squared_distance(at, land.pass) < 6 * 6 }
+
+spec fn is_traveler(kin: Relative, call: Int) -> Bool {
+  is_by_the_pass(kin.spot) and is_within_three(call, kin.remembered)
+}
+
+spec fn travelers(game: Game) -> [Name] {
+  game.herd.filter(kin => is_traveler(kin, game.voice())).map(kin => kin.name)
+}
+
+spec fn is_ready(game: Game) -> Bool {
+  game.hour >= 720
+    and is_by_the_pass(game.spot)
+    and game.voice() >= 12
+    and game.herd.count(kin => is_traveler(kin, game.voice())) >= 5
+}
+
+proof fn travelers_stay(before: [Relative], after: [Relative], call: Int) {
+  require after.size == before.size
+  require every i in 0..after.size {
+    not is_traveler(before[i], call) or is_traveler(after[i], call)
+  }
+
+  claim after.count(kin => is_traveler(kin, call)) >= before.count(kin => is_traveler(kin, call))
+}

@@ -44,10 +44,19 @@ pub type Game {
   // Each relative has somewhere to feed, and all food is on dry ground.
   claim every name in Name.all { @land.is_dry(name.range) }
   claim every at, _ in @forage.plants { @land.is_dry(at) }
+  // No two relatives share a name, and she has one escort at a time.
+  claim every j in 0..@herd.size {
+    every i in 0..j {
+      @herd[i].name != @herd[j].name and not (@herd[i].is_escort() and @herd[j].is_escort())
+    }
+  }
   claim @body.growth <= growth_limit(@body, @hour)
 
 pub fn Game.new(seed: u32) -> Game {
   claim never panics
+  claim terminates
+  claim result.herd.map(kin => kin.name) == Name.all
+  claim every kin in result.herd { kin.remembered == 0 } and result.voice() == 0
 
   var rng = random.new(seed)
   ground = Land.generate(edit rng)
@@ -88,11 +97,19 @@ pub fn Game.play(edit self, action: Action) {
   claim @voice() >= (old self).voice()
   claim if @season() != (old self).season() { @voice() > (old self).voice() }
 
-  // See `are_meetings_fair`. A year that's over changes no memory at all.
-  claim if old @ending is none {
-    are_meetings_fair(old @herd, @herd, @spot, @voice())
-  } else {
+  // A memory changes only beside her, and to the voice that she has now. It always does if that
+  // relative still knows her, and otherwise exactly when her escort introduces her. If she asks for
+  // an escort in this turn, that may be the one that she asked. A year that's over changes none.
+  claim if old @ending is not none {
     same_memories(old @herd, @herd)
+  } else if action is :ask_along {
+    are_meetings_fair(old @herd, @herd, @spot, @voice(), false)
+      or (are_meetings_fair(old @herd, @herd, @spot, @voice(), true)
+        and (has_introducer(old @herd, @herd, @spot, @voice(), @hour - old @hour)
+          or has_volunteer(old @herd, @herd, @spot, @voice())))
+  } else {
+    is_introduced = has_introducer(old @herd, @herd, @spot, @voice(), @hour - old @hour)
+    are_meetings_fair(old @herd, @herd, @spot, @voice(), is_introduced)
   }
 
   // Only a call is answered, and by exactly its `answerers`.
@@ -143,6 +160,12 @@ fn Game.act(edit self, action: Action) -> Size {
   }
 
   claim @ending == old @ending or (action is :swim(_) and @ending is some(:taken))
+  claim if action is :ask_along {
+    @spot == old @spot and escorts_have_agreed(old @herd, @herd, @spot)
+  } else {
+    escorts_have_walked(old @herd, @herd, 0)
+  }
+
   claim if action is :migrate { result == 0 and identical(self, old self) }
 
   match action {
@@ -204,7 +227,7 @@ fn Game.answerers(self) -> List<Relative> {
 }
 
 fn Game.honk(edit self) -> Size {
-  claim same_memories(old @herd, @herd)
+  claim same_memories(old @herd, @herd) and escorts_have_walked(old @herd, @herd, 0)
   claim @call is some(heard) and heard.answers == (old self).answerers()
 
   (depth, answers) = (@voice(), @answerers())
@@ -240,7 +263,7 @@ fn Game.follow_answers(edit self, answers: [Relative]) {
 }
 
 fn Game.ask_along(edit self) -> Size {
-  claim same_memories(old @herd, @herd)
+  claim same_memories(old @herd, @herd) and escorts_have_agreed(old @herd, @herd, @spot)
 
   friends = @herd.filter(kin => kin.is_beside(@spot) and kin.knows(@voice()))
   first = friends.first() else return @refuse(:nobody_to_ask)
@@ -248,7 +271,13 @@ fn Game.ask_along(edit self) -> Size {
     if first.is_escort() { :already_escorting(first.name) } else { :unwilling(first.name) }
   )
 
+  prove @herd.has(chosen) and chosen.is_willing and touches(chosen.spot, @spot)
+  prove every kin in @herd { kin.name != chosen.name or kin == chosen }
   @dismiss_escort()
+  prove every i in 0..@herd.size {
+    @herd[i].name == (old @herd)[i].name and not @herd[i].is_escort()
+  }
+
   for edit kin in @herd {
     if kin.name == chosen.name { kin.start_escort() }
   }
@@ -267,6 +296,7 @@ fn Game.dismiss_escort(edit self) {
 
 fn Game.pass_hours(edit self, hours: Size) {
   claim same_memories(old @herd, @herd)
+  claim @hour >= old @hour and escorts_have_walked(old @herd, @herd, @hour - old @hour)
   claim @voice() - (old self).voice() == Int(@season()) - Int((old self).season()) >= 0
   claim @ending == old @ending or (hours > 0 and @ending is some(:starved))
   claim if hours == 0 { identical(self, old self) }
@@ -277,7 +307,7 @@ fn Game.pass_hours(edit self, hours: Size) {
 }
 
 fn Game.pass_an_hour(edit self) {
-  claim same_memories(old @herd, @herd)
+  claim same_memories(old @herd, @herd) and escorts_have_walked(old @herd, @herd, 1)
   claim @voice() - (old self).voice() == Int(@season()) - Int((old self).season()) >= 0
 
   @hour += 1
@@ -293,7 +323,7 @@ fn Game.pass_an_hour(edit self) {
 }
 
 fn Game.move_herd(edit self) {
-  claim same_memories(old @herd, @herd)
+  claim same_memories(old @herd, @herd) and escorts_have_walked(old @herd, @herd, 1)
 
   escort = @escort()
   for edit kin in @herd {
@@ -314,7 +344,14 @@ fn Game.begin_season(edit self) {
 
 // This is the one place where a memory changes.
 fn Game.meet_relatives(edit self) {
-  claim are_meetings_fair(old @herd, @herd, @spot, @voice()) and same_places(old @herd, @herd)
+  claim are_meetings_fair(
+    old @herd,
+    @herd,
+    @spot,
+    @voice(),
+    has_introducer(old @herd, @herd, @spot, @voice(), 0),
+  )
+  claim same_places(old @herd, @herd)
 
   call = @voice()
   introducer =

@@ -41,6 +41,7 @@ pub type Relative {
   pub readonly is_migrating: Bool = false,
   feeding_ground: Place,
 }
+  claim every method { @name == old @name }
   claim every method except [meet] { @remembered == old @remembered }
 
 pub fn Relative.new(name: Name, at: Place) -> Relative {

@@ -23,21 +23,62 @@ spec fn touches(a: Spot, b: Spot) -> Bool {
   b.x - 1 <= a.x <= b.x + 1 and b.y - 1 <= a.y <= b.y + 1
 }
 
-spec fn are_meetings_fair(before: [Relative], after: [Relative], her: Spot, call: Int) -> Bool {
+// Returns whether this relative ends a turn beside her, and knew her voice already.
+spec fn is_friend_beside(before: Relative, after: Relative, her: Spot, call: Int) -> Bool {
+  touches(after.spot, her) and is_within_three(call, before.remembered)
+}
+
+// Returns whether one such friend was her escort, with more than these hours left to walk.
+spec fn has_introducer(
+  before: [Relative],
+  after: [Relative],
+  her: Spot,
+  call: Int,
+  hours: Int,
+) -> Bool {
+  after.size == before.size and any j in 0..after.size {
+    before[j].escort_hours_left > hours and is_friend_beside(before[j], after[j], her, call)
+  }
+}
+
+// Returns whether one such friend was beside her already, and free to be asked along.
+spec fn has_volunteer(before: [Relative], after: [Relative], her: Spot, call: Int) -> Bool {
+  after.size == before.size and any j in 0..after.size {
+    before[j].is_willing
+      and touches(before[j].spot, her)
+      and is_friend_beside(before[j], after[j], her, call)
+  }
+}
+
+spec fn are_meetings_fair(
+  before: [Relative],
+  after: [Relative],
+  her: Spot,
+  call: Int,
+  is_introduced: Bool,
+) -> Bool {
   after.size == before.size and every i in 0..after.size {
-    if not touches(after[i].spot, her) {
-      // No memory changes at a distance.
-      after[i].remembered == before[i].remembered
-    } else if is_within_three(call, before[i].remembered) {
-      // One beside her that still knows her learns the voice that she has now.
+    if touches(after[i].spot, her)
+        and (is_introduced or is_within_three(call, before[i].remembered)) {
       after[i].remembered == call
     } else {
-      // One that had forgotten her learns it only if one that hadn't is beside her too.
       after[i].remembered == before[i].remembered
-        or (after[i].remembered == call and any j in 0..after.size {
-          touches(after[j].spot, her) and is_within_three(call, before[j].remembered)
-        })
     }
+  }
+}
+
+// Each escort has this many fewer hours left to walk, and there's no new one.
+spec fn escorts_have_walked(before: [Relative], after: [Relative], hours: Int) -> Bool {
+  after.size == before.size and every i in 0..after.size {
+    after[i].escort_hours_left == max(before[i].escort_hours_left - hours, 0)
+  }
+}
+
+// Any escort was one before, or else was beside her and willing.
+spec fn escorts_have_agreed(before: [Relative], after: [Relative], her: Spot) -> Bool {
+  after.size == before.size and every i in 0..after.size {
+    after[i].escort_hours_left <= before[i].escort_hours_left
+      or (before[i].is_willing and touches(before[i].spot, her))
   }
 }
 

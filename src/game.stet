@@ -44,6 +44,15 @@ pub type Game {
   // Each relative has somewhere to feed, and all food is on dry ground.
   claim every name in Name.all { @land.is_dry(name.range) }
   claim every at, _ in @forage.plants { @land.is_dry(at) }
+  // The fords that she knows are real, and she knows each that she has just been told of.
+  claim every ford in @known_fords { @land.fords.has(ford) }
+  claim every item in @news {
+    if item is :led_to_fords(spots) {
+      every at in spots {
+        any ford in @known_fords { ford.middle == at }
+      }
+    }
+  }
   // No two relatives share a name, and she has one escort at a time.
   claim every j in 0..@herd.size {
     every i in 0..j {
@@ -119,6 +128,20 @@ pub fn Game.play(edit self, action: Action) {
     @call is none
   }
 
+  // She learns the ford nearest to each that answers and no other, and never forgets one.
+  claim identical(@land, old @land)
+  claim are_fords_revealed(@land, answers_heard(self), old @known_fords, @known_fords)
+
+  // A step onto dry ground or a known ford is always taken. Only hunger or a swim through deep
+  // water costs her a heart.
+  claim if old @ending is none and action is :walk(way) | :swim(way) {
+    if is_safe(old self, (old @spot).next(way)) { @spot == (old @spot).next(way) }
+  }
+
+  claim if @body.hearts < old @body.hearts {
+    @body.belly == 0 or (action is :swim(_) and not is_safe(self, @spot))
+  }
+
   // She migrates only when she's ready, and isn't refused when she is.
   claim if old @ending is none and @ending is some(:migrated(names)) {
     is_ready(self) and names == travelers(self)
@@ -180,6 +203,8 @@ fn Game.act(edit self, action: Action) -> Size {
 }
 
 fn Game.refuse(edit self, reason: News) -> Size {
+  proved require reason is not :led_to_fords(_)
+
   @news.push(reason)
   0
 }
@@ -240,6 +265,7 @@ fn Game.honk(edit self) -> Size {
 // An answer tells her where that relative is, and what it knows of the land around it.
 fn Game.follow_answers(edit self, answers: [Relative]) {
   claim same_memories(old @herd, @herd)
+  claim are_fords_revealed(@land, answers, old @known_fords, @known_fords)
 
   names = answers.map(kin => kin.name)
   for edit kin in @herd {
@@ -252,7 +278,7 @@ fn Game.follow_answers(edit self, answers: [Relative]) {
 
   var fords = List<Spot>()
   for kin in answers {
-    ford = @land.fords.min_by(each => each.middle.distance(kin.spot)) else continue
+    ford = @land.nearest_ford(kin.spot) else continue
     if not @known_fords.has(ford) {
       @known_fords.push(ford)
       fords.push(ford.middle)
@@ -299,6 +325,7 @@ fn Game.pass_hours(edit self, hours: Size) {
   claim @hour >= old @hour and escorts_have_walked(old @herd, @herd, @hour - old @hour)
   claim @voice() - (old self).voice() == Int(@season()) - Int((old self).season()) >= 0
   claim @ending == old @ending or (hours > 0 and @ending is some(:starved))
+  claim @body.hearts >= old @body.hearts or @body.belly == 0
   claim if hours == 0 { identical(self, old self) }
 
   for _ in 0..hours {

@@ -35,11 +35,26 @@ pub table Terrain | foliage: Size | hours: Size | sight: Size {
 pub data Ford { middle: Place }
 
 pub fn Ford.has(self, spot: Spot) -> Bool {
+  claim result == (spot.y == @middle.y and @middle.x - 1 <= spot.x <= @middle.x + 1)
+
   spot.y == @middle.y and (spot.x - @middle.x).abs() <= river_width / 2
 }
 
 pub type Land { cells: List<Terrain>, pub readonly fords: List<Ford> = [] }
   where cells.size == width * height
+  claim every ford in @fords { spans_a_river(@cells, ford.middle) }
+
+// Three cells of river, with dry ground to the west and the east of them.
+spec fn spans_a_river(cells: [Terrain], middle: Spot) -> Bool {
+  at = middle.y * width + middle.x
+  2 <= middle.x < width - 2
+    and 2 <= at < cells.size - 2
+    and cells[at - 2] is not :river
+    and cells[at - 1] is :river
+    and cells[at] is :river
+    and cells[at + 1] is :river
+    and cells[at + 2] is not :river
+}
 
 pub fn is_inside(spot: Spot) -> Bool { 0 <= spot.x < width and 0 <= spot.y < height }
 
@@ -61,6 +76,8 @@ pub fn Land.generate(edit rng: Rng) -> Land {
   claim every at: Place {
     if is_upland(at.x) { result.is_dry(at) }
   }
+
+  claim result.fords.size == 6
 
   shift = rng.below(4096)
   west_banks = river_columns.map(column => river_course(edit rng, column))
@@ -112,6 +129,18 @@ pub fn Land.is_dry(self, spot: Spot) -> Bool { is_inside(spot) and @at(spot) is 
 
 pub fn Land.dry_spots(self) -> List<Spot> {
   List.filled_by(width * height, spot_of).filter(spot => @is_dry(spot))
+}
+
+pub fn Land.nearest_ford(self, near: Place) -> Ford? {
+  claim (result is none) == @fords.is_empty()
+  claim if result is some(ford) { @is_nearest_ford(ford, near) }
+
+  @fords.min_by(ford => ford.middle.distance(near))
+}
+
+pub spec fn Land.is_nearest_ford(self, ford: Ford, near: Place) -> Bool {
+  @fords.has(ford)
+    and every other in @fords { ford.middle.distance(near) <= other.middle.distance(near) }
 }
 
 pub fn Land.sound_path(self, from: Place, to: Place) -> SoundPath {

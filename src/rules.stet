@@ -82,6 +82,31 @@ spec fn escorts_have_agreed(before: [Relative], after: [Relative], her: Spot) ->
   }
 }
 
+spec fn answers_heard(game: Game) -> [Relative] {
+  if game.call is some(heard) { heard.answers } else { [] }
+}
+
+spec fn are_fords_revealed(
+  ground: Land,
+  answers: [Relative],
+  before: [Ford],
+  after: [Ford],
+) -> Bool {
+  every ford in before { after.has(ford) }
+    and every ford in after {
+      before.has(ford) or any kin in answers { ground.is_nearest_ford(ford, kin.spot) }
+    }
+    and every kin in answers {
+      ground.fords.is_empty() or any ford in after { ground.is_nearest_ford(ford, kin.spot) }
+    }
+}
+
+spec fn is_safe(game: Game, at: Spot) -> Bool {
+  game.land.is_dry(at) or any ford in game.known_fords {
+    at.y == ford.middle.y and ford.middle.x - 1 <= at.x <= ford.middle.x + 1
+  }
+}
+
 // Within five cells, when the distance is rounded down.
 spec fn is_by_the_pass(at: Spot) -> Bool { spot.squared_distance(at, land.pass) < 6 * 6 }
 

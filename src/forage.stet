@@ -18,7 +18,62 @@ table crop(season: Season) -> (Size, Size) {
 pub data Plant { food: Food, is_known: Bool = false }
 pub data Forage { plants: Map<Spot, Plant> = Map() }
 
+pub spec fn Forage.food_at(self, at: Spot) -> Food? { @plants.get(at)?.food }
+
+pub spec fn Forage.is_known(self, at: Spot) -> Bool {
+  @plants.get(at) is some(plant) and plant.is_known
+}
+
+pub spec fn Forage.is_known_fruit(self, at: Spot) -> Bool {
+  @is_known(at) and @food_at(at) == :fruit
+}
+
+pub spec fn Forage.has_no_fruit(self) -> Bool {
+  every at: Spot { @food_at(at) != :fruit }
+}
+
+pub spec fn Forage.is_nearest_fruit(self, at: Spot, near: Spot) -> Bool {
+  @food_at(at) == :fruit and every other: Spot {
+    @food_at(other) != :fruit or spot.cells_apart(near, at) <= spot.cells_apart(near, other)
+  }
+}
+
+// She knows the fruit that's nearest to this spot, if there's any fruit at all.
+pub spec fn Forage.has_shown_fruit(self, near: Spot) -> Bool {
+  @has_no_fruit() or any at: Spot { @is_known(at) and @is_nearest_fruit(at, near) }
+}
+
+// The same food is in the same places, and she has forgotten none of it.
+pub spec fn is_only_learned(before: Forage, after: Forage) -> Bool {
+  every at: Spot {
+    after.food_at(at) == before.food_at(at) and (after.is_known(at) or not before.is_known(at))
+  }
+}
+
+// Learning where fruit is doesn't change which is the nearest.
+pub proof fn same_food(before: Forage, after: Forage, near: Spot) {
+  require is_only_learned(before, after)
+
+  claim before.has_no_fruit() == after.has_no_fruit()
+  claim every at: Spot {
+    before.is_nearest_fruit(at, near) == after.is_nearest_fruit(at, near)
+  }
+}
+
+// Whatever has sprouted is in a new place, and she doesn't know of it yet.
+pub spec fn is_only_grown(before: Forage, after: Forage) -> Bool {
+  every at: Spot {
+    if before.plants.has(at) {
+      after.plants.get(at) == before.plants.get(at)
+    } else {
+      not after.is_known(at)
+    }
+  }
+}
+
 pub fn Forage.sprout(edit self, ground: Land, season: Season, edit rng: Rng) {
+  claim is_only_grown(old self, self)
+
   (ferns, fruit) = crop(season)
   free = ground.dry_spots().filter(at => not @plants.has(at))
   for index, at in rng.sample(free, ferns + fruit) {
@@ -27,6 +82,13 @@ pub fn Forage.sprout(edit self, ground: Land, season: Season, edit rng: Rng) {
 }
 
 pub fn Forage.notice(edit self, from: Spot, sight: Size) {
+  claim is_only_learned(old self, self)
+  claim every at: Spot {
+    if @is_known_fruit(at) and not (old self).is_known(at) {
+      spot.squared_distance(from, at) < 3 * 3
+    }
+  }
+
   for at in from.around(sight) {
     edit plant = @plants.get(at) else continue
     if plant.food is :ferns or from.distance(at) <= scent_range { plant.is_known = true }
@@ -40,6 +102,14 @@ pub fn Forage.known_at(self, at: Spot) -> Food? {
 
 // Makes known the fruit that's nearest to a relative. Returns where it is, if that's news to her.
 pub fn Forage.reveal_fruit(edit self, near: Spot) -> Spot? {
+  claim is_only_learned(old self, self)
+  claim every at: Spot {
+    (@is_known(at) and not (old self).is_known(at)) == (result == at)
+  }
+
+  claim if result is some(at) { @is_nearest_fruit(at, near) }
+  claim @has_shown_fruit(near)
+
   at = try @nearest(near, plant => plant.food is :fruit)
   if @known_at(at) is not none { return none }
   @plants[at] = Plant { food: :fruit, is_known: true }

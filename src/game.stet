@@ -44,15 +44,9 @@ pub type Game {
   // Each relative has somewhere to feed, and all food is on dry ground.
   claim every name in Name.all { @land.is_dry(name.range) }
   claim every at, _ in @forage.plants { @land.is_dry(at) }
-  // The fords that she knows are real, and she knows each that she has just been told of.
+  // The fords that she knows are real, and so is each lead that she has just been given.
   claim every ford in @known_fords { @land.fords.has(ford) }
-  claim every item in @news {
-    if item is :led_to_fords(spots) {
-      every at in spots {
-        any ford in @known_fords { ford.middle == at }
-      }
-    }
-  }
+  claim every item in @news { is_true_lead(item, @known_fords, @forage) }
   // No two relatives share a name, and she has one escort at a time.
   claim every j in 0..@herd.size {
     every i in 0..j {
@@ -132,6 +126,23 @@ pub fn Game.play(edit self, action: Action) {
   claim identical(@land, old @land)
   claim are_fords_revealed(@land, answers_heard(self), old @known_fords, @known_fords)
 
+  // She learns the fruit nearest to each that answers. She finds any other only from close by.
+  claim is_fruit_revealed(answers_heard(self), old @forage, @forage)
+  claim is_fruit_accounted_for(answers_heard(self), @spot, old @forage, @forage)
+
+  // Food stays where it is, and known, until she eats it. She can whenever she stands on it and has
+  // room, and she grows by just her meals and the seasons.
+  claim every at: Spot {
+    stays(old @forage, @forage, at) or (at == old @spot and meal(old self, action) is not none)
+  }
+
+  claim if meal(old self, action) is not none {
+    @forage.food_at(old @spot) is none or @season() != (old self).season()
+  }
+
+  claim @body.growth - old @body.growth
+    == growth_from(meal(old self, action)) + 10 * (Int(@season()) - Int((old self).season()))
+
   // A step onto dry ground or a known ford is always taken. Only hunger or a swim through deep
   // water costs her a heart.
   claim if old @ending is none and action is :walk(way) | :swim(way) {
@@ -175,6 +186,7 @@ pub fn Game.play(edit self, action: Action) {
 
 // Returns the hours that the action takes, which is 0 if it's refused. So does each action below.
 fn Game.act(edit self, action: Action) -> Size {
+  proved require @news.is_empty() and @ending is none
   claim same_memories(old @herd, @herd) and @body.growth >= old @body.growth
   claim if action is :call {
     @call is some(heard) and heard.answers == (old self).answerers()
@@ -189,6 +201,24 @@ fn Game.act(edit self, action: Action) -> Size {
     escorts_have_walked(old @herd, @herd, 0)
   }
 
+  claim if action is :call {
+    are_answers_followed(old self, answers_heard(self), self)
+  } else if meal(old self, action) is not none {
+    @known_fords == old @known_fords and @forage.food_at(@spot) is none and every at: Spot {
+      at == @spot or @forage.plants.get(at) == (old @forage).plants.get(at)
+    }
+  } else {
+    @known_fords == old @known_fords and identical(@forage, old @forage)
+  }
+
+  claim @body.growth == old @body.growth + growth_from(meal(old self, action))
+  claim if action is :walk(way) | :swim(way) {
+    if is_safe(old self, (old @spot).next(way)) { @spot == (old @spot).next(way) }
+  } else {
+    @spot == old @spot
+  }
+
+  claim @body.hearts == old @body.hearts or (action is :swim(_) and not is_safe(self, @spot))
   claim if action is :migrate { result == 0 and identical(self, old self) }
 
   match action {
@@ -203,7 +233,7 @@ fn Game.act(edit self, action: Action) -> Size {
 }
 
 fn Game.refuse(edit self, reason: News) -> Size {
-  proved require reason is not :led_to_fords(_)
+  proved require reason is not :led_to_fords(_) | :led_to_fruit(_)
 
   @news.push(reason)
   0
@@ -234,6 +264,8 @@ fn Game.swim(edit self, direction: Direction) -> Size {
 }
 
 fn Game.eat(edit self) -> Size {
+  proved require @news.is_empty()
+
   food = @forage.known_at(@spot) else return @refuse(:nothing_to_eat)
   if not @body.has_room_for(food) { return @refuse(:too_full) }
   _ = @forage.plants.swap_remove(@spot)
@@ -254,6 +286,7 @@ fn Game.answerers(self) -> List<Relative> {
 fn Game.honk(edit self) -> Size {
   claim same_memories(old @herd, @herd) and escorts_have_walked(old @herd, @herd, 0)
   claim @call is some(heard) and heard.answers == (old self).answerers()
+  claim are_answers_followed(old self, answers_heard(self), self)
 
   (depth, answers) = (@voice(), @answerers())
   @follow_answers(answers)
@@ -265,7 +298,7 @@ fn Game.honk(edit self) -> Size {
 // An answer tells her where that relative is, and what it knows of the land around it.
 fn Game.follow_answers(edit self, answers: [Relative]) {
   claim same_memories(old @herd, @herd)
-  claim are_fords_revealed(@land, answers, old @known_fords, @known_fords)
+  claim are_answers_followed(old self, answers, self)
 
   names = answers.map(kin => kin.name)
   for edit kin in @herd {
@@ -273,8 +306,28 @@ fn Game.follow_answers(edit self, answers: [Relative]) {
   }
 
   @news.push(:answered(names))
-  fruit = answers.filter_map(kin => @forage.reveal_fruit(kin.spot))
+  @learn_fruit(answers)
+  @learn_fords(answers)
+}
+
+fn Game.learn_fruit(edit self, answers: [Relative]) {
+  claim is_fruit_followed(answers, old @forage, @forage)
+
+  var fruit = List<Spot>()
+  for done, kin in answers {
+    invariant is_fruit_followed(answers[..done], old @forage, @forage)
+    invariant every at in fruit { @forage.is_known_fruit(at) }
+
+    spec earlier = @forage
+    if @forage.reveal_fruit(kin.spot) is some(at) { fruit.push(at) }
+    proof one_more_answer(answers, done, old @forage, earlier, @forage)
+  }
+
   if not fruit.is_empty() { @news.push(:led_to_fruit(fruit)) }
+}
+
+fn Game.learn_fords(edit self, answers: [Relative]) {
+  claim are_fords_revealed(@land, answers, old @known_fords, @known_fords)
 
   var fords = List<Spot>()
   for kin in answers {
@@ -326,6 +379,9 @@ fn Game.pass_hours(edit self, hours: Size) {
   claim @voice() - (old self).voice() == Int(@season()) - Int((old self).season()) >= 0
   claim @ending == old @ending or (hours > 0 and @ending is some(:starved))
   claim @body.hearts >= old @body.hearts or @body.belly == 0
+  claim forage.is_only_grown(old @forage, @forage)
+  claim if @season() == (old self).season() { identical(@forage, old @forage) }
+  claim @body.growth - old @body.growth == 10 * (Int(@season()) - Int((old self).season()))
   claim if hours == 0 { identical(self, old self) }
 
   for _ in 0..hours {
@@ -403,6 +459,8 @@ fn Game.meet_relatives(edit self) {
 
 fn Game.take_stock(edit self, earlier_voice: Depth) {
   claim same_memories(old @herd, @herd) and same_places(old @herd, @herd)
+  claim forage.is_only_learned(old @forage, @forage)
+  claim is_fruit_accounted_for([], @spot, old @forage, @forage)
 
   if @season() is :autumn {
     @rally(@names_where(kin => kin.is_beside(@spot) and kin.knows(@voice())))

@@ -101,6 +101,98 @@ spec fn are_fords_revealed(
     }
 }
 
+spec fn is_fruit_revealed(answers: [Relative], before: Forage, after: Forage) -> Bool {
+  every kin in answers {
+    before.has_no_fruit() or any at: Spot {
+      before.is_nearest_fruit(at, kin.spot) and after.is_known_fruit(at)
+    }
+  }
+}
+
+spec fn is_led_to(answers: [Relative], food: Forage, at: Spot) -> Bool {
+  any kin in answers { food.is_nearest_fruit(at, kin.spot) }
+}
+
+spec fn is_fruit_accounted_for(
+  answers: [Relative],
+  her: Spot,
+  before: Forage,
+  after: Forage,
+) -> Bool {
+  every at: Spot {
+    if after.is_known_fruit(at) and not before.is_known(at) {
+      is_led_to(answers, before, at) or spot.squared_distance(her, at) < 3 * 3
+    }
+  }
+}
+
+spec fn is_fruit_followed(answers: [Relative], before: Forage, after: Forage) -> Bool {
+  forage.is_only_learned(before, after)
+    and is_fruit_revealed(answers, before, after)
+    and every at: Spot {
+      before.is_known(at) or not after.is_known(at) or is_led_to(answers, before, at)
+    }
+}
+
+spec fn are_answers_followed(before: Game, answers: [Relative], after: Game) -> Bool {
+  is_fruit_followed(answers, before.forage, after.forage)
+    and are_fords_revealed(before.land, answers, before.known_fords, after.known_fords)
+}
+
+proof fn one_more_answer(
+  answers: [Relative],
+  done: Size,
+  first: Forage,
+  before: Forage,
+  after: Forage,
+) {
+  require done < answers.size, is_fruit_followed(answers[..done], first, before)
+  require forage.is_only_learned(before, after), after.has_shown_fruit(answers[done].spot)
+  require every at: Spot {
+    before.is_known(at) or not after.is_known(at) or after.is_nearest_fruit(at, answers[done].spot)
+  }
+
+  claim is_fruit_followed(answers[..done + 1], first, after)
+
+  forage.same_food(first, after, answers[done].spot)
+}
+
+spec fn is_true_lead(item: News, fords: [Ford], food: Forage) -> Bool {
+  match item {
+    :led_to_fords(spots) => every at in spots {
+      any ford in fords { ford.middle == at }
+    }
+    :led_to_fruit(spots) => every at in spots { food.is_known_fruit(at) }
+    else => true
+  }
+}
+
+// Any food that was here still is, and is still known if it was.
+spec fn stays(before: Forage, after: Forage, at: Spot) -> Bool {
+  before.food_at(at) is none
+    or (after.food_at(at) == before.food_at(at) and (after.is_known(at) or not before.is_known(at)))
+}
+
+// Returns what she'll eat if she takes this action.
+spec fn meal(game: Game, action: Action) -> Food? {
+  food = try game.forage.food_at(game.spot)
+  has_room = game.body.belly + (if food is :fruit { 48 } else { 36 }) <= 144
+  if action is :eat and game.ending is none and game.forage.is_known(game.spot) and has_room {
+    food
+  } else {
+    none
+  }
+}
+
+// In tenths of a note.
+spec fn growth_from(food: Food?) -> Int {
+  match food {
+    none => 0
+    some(:ferns) => 1
+    some(:fruit) => 7
+  }
+}
+
 spec fn is_safe(game: Game, at: Spot) -> Bool {
   game.land.is_dry(at) or any ford in game.known_fords {
     at.y == ford.middle.y and ford.middle.x - 1 <= at.x <= ford.middle.x + 1

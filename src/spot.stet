@@ -18,6 +18,13 @@ pub spec fn squared_distance(a: Spot, b: Spot) -> Int {
   (b.x - a.x) * (b.x - a.x) + (b.y - a.y) * (b.y - a.y)
 }
 
+// What `distance` returns. The limit only gives it a value for spots that `distance` refuses.
+pub spec fn cells_apart(a: Spot, b: Spot) -> Int {
+  opaque
+
+  squared_distance(a, b).clamp(0, 8 * far * far).isqrt()
+}
+
 spec fn lies_between(n: Int, a: Int, b: Int) -> Bool { min(a, b) <= n <= max(a, b) }
 
 pub fn Spot.next(self, direction: Direction) -> Spot {
@@ -46,6 +53,7 @@ pub fn Spot.distance(self, other: Spot) -> Size {
   require @is_within(far), other.is_within(far)
   claim never panics
   claim result * result <= squared_distance(self, other) < (result + 1) * (result + 1)
+  claim result == cells_apart(self, other)
 
   (dx, dy) = (other.x - @x, other.y - @y)
   (dx * dx + dy * dy).isqrt()

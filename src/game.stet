@@ -54,6 +54,8 @@ pub type Game {
     }
   }
   claim @body.growth <= growth_limit(@body, @hour)
+  // Within a turn, no news is lost.
+  claim every method except [play] { (old @news).is_prefix_of(@news) }
 
 pub fn Game.new(seed: u32) -> Game {
   claim never panics
@@ -115,9 +117,9 @@ pub fn Game.play(edit self, action: Action) {
     are_meetings_fair(old @herd, @herd, @spot, @voice(), is_introduced)
   }
 
-  // Only a call is answered, and by exactly its `answerers`.
+  // Only a call is answered, and by exactly its `answerers`, whom the news names.
   claim if action is :call and old @ending is none {
-    @call is some(heard) and heard.answers == (old self).answerers()
+    is_call_of(old self, self)
   } else {
     @call is none
   }
@@ -151,6 +153,16 @@ pub fn Game.play(edit self, action: Action) {
 
   claim if @body.hearts < old @body.hearts {
     @body.belly == 0 or (action is :swim(_) and not is_safe(self, @spot))
+  }
+
+  // A relative sets out for the pass exactly when it answers her or meets her in autumn.
+  claim if old @ending is none {
+    every i, kin in old @herd {
+      @herd[i].is_migrating
+        == (kin.is_migrating
+          or is_called_south(old self, self, kin)
+          or is_met_in_autumn(self, @herd[i]))
+    }
   }
 
   // She migrates only when she's ready, and isn't refused when she is.
@@ -189,9 +201,9 @@ fn Game.act(edit self, action: Action) -> Size {
   proved require @news.is_empty() and @ending is none
   claim same_memories(old @herd, @herd) and @body.growth >= old @body.growth
   claim if action is :call {
-    @call is some(heard) and heard.answers == (old self).answerers()
+    is_call_of(old self, self) and have_answerers_set_out(old self, self)
   } else {
-    identical(@call, old @call)
+    identical(@call, old @call) and same_migrants(old @herd, @herd)
   }
 
   claim @ending == old @ending or (action is :swim(_) and @ending is some(:taken))
@@ -285,7 +297,7 @@ fn Game.answerers(self) -> List<Relative> {
 
 fn Game.honk(edit self) -> Size {
   claim same_memories(old @herd, @herd) and escorts_have_walked(old @herd, @herd, 0)
-  claim @call is some(heard) and heard.answers == (old self).answerers()
+  claim is_call_of(old self, self) and have_answerers_set_out(old self, self)
   claim are_answers_followed(old self, answers_heard(self), self)
 
   (depth, answers) = (@voice(), @answerers())
@@ -297,8 +309,14 @@ fn Game.honk(edit self) -> Size {
 
 // An answer tells her where that relative is, and what it knows of the land around it.
 fn Game.follow_answers(edit self, answers: [Relative]) {
+  claim same_migrants(old @herd, @herd)
   claim same_memories(old @herd, @herd)
   claim are_answers_followed(old self, answers, self)
+  claim any item in @news {
+    item is :answered(names) and names == answers.map(kin => kin.name)
+  }
+
+  claim every i, kin in old @herd { @herd[i].name == kin.name }
 
   names = answers.map(kin => kin.name)
   for edit kin in @herd {
@@ -342,6 +360,7 @@ fn Game.learn_fords(edit self, answers: [Relative]) {
 }
 
 fn Game.ask_along(edit self) -> Size {
+  claim same_migrants(old @herd, @herd)
   claim same_memories(old @herd, @herd) and escorts_have_agreed(old @herd, @herd, @spot)
 
   friends = @herd.filter(kin => kin.is_beside(@spot) and kin.knows(@voice()))
@@ -366,6 +385,7 @@ fn Game.ask_along(edit self) -> Size {
 }
 
 fn Game.dismiss_escort(edit self) {
+  claim same_migrants(old @herd, @herd)
   claim same_memories(old @herd, @herd) and same_places(old @herd, @herd)
 
   name = @escort() else return
@@ -374,6 +394,7 @@ fn Game.dismiss_escort(edit self) {
 }
 
 fn Game.pass_hours(edit self, hours: Size) {
+  claim same_migrants(old @herd, @herd)
   claim same_memories(old @herd, @herd)
   claim @hour >= old @hour and escorts_have_walked(old @herd, @herd, @hour - old @hour)
   claim @voice() - (old self).voice() == Int(@season()) - Int((old self).season()) >= 0
@@ -390,6 +411,7 @@ fn Game.pass_hours(edit self, hours: Size) {
 }
 
 fn Game.pass_an_hour(edit self) {
+  claim same_migrants(old @herd, @herd)
   claim same_memories(old @herd, @herd) and escorts_have_walked(old @herd, @herd, 1)
   claim @voice() - (old self).voice() == Int(@season()) - Int((old self).season()) >= 0
 
@@ -406,6 +428,7 @@ fn Game.pass_an_hour(edit self) {
 }
 
 fn Game.move_herd(edit self) {
+  claim same_migrants(old @herd, @herd)
   claim same_memories(old @herd, @herd) and escorts_have_walked(old @herd, @herd, 1)
 
   escort = @escort()
@@ -427,6 +450,7 @@ fn Game.begin_season(edit self) {
 
 // This is the one place where a memory changes.
 fn Game.meet_relatives(edit self) {
+  claim same_migrants(old @herd, @herd)
   claim are_meetings_fair(
     old @herd,
     @herd,
@@ -459,6 +483,10 @@ fn Game.meet_relatives(edit self) {
 
 fn Game.take_stock(edit self, earlier_voice: Depth) {
   claim same_memories(old @herd, @herd) and same_places(old @herd, @herd)
+  claim every i, kin in old @herd {
+    @herd[i].is_migrating == (kin.is_migrating or is_met_in_autumn(self, kin))
+  }
+
   claim forage.is_only_learned(old @forage, @forage)
   claim is_fruit_accounted_for([], @spot, old @forage, @forage)
 
@@ -473,6 +501,9 @@ fn Game.take_stock(edit self, earlier_voice: Depth) {
 // In autumn, each that answers her or meets her sets out for the pass.
 fn Game.rally(edit self, names: [Name]) {
   claim same_memories(old @herd, @herd) and same_places(old @herd, @herd)
+  claim every i, kin in old @herd {
+    @herd[i].is_migrating == (kin.is_migrating or names.has(kin.name))
+  }
 
   leaving = @names_where(kin => names.has(kin.name) and not kin.is_migrating)
   for edit kin in @herd {
@@ -510,6 +541,7 @@ fn Game.names_where(self, is_wanted: fn(Relative) -> Bool) -> List<Name> {
 }
 
 fn Game.look_around(edit self) {
+  claim same_migrants(old @herd, @herd)
   claim same_memories(old @herd, @herd) and same_places(old @herd, @herd)
 
   (sight, call, has_escort) = (@sight(), @voice(), @escort() is not none)

@@ -42,6 +42,7 @@ pub type Relative {
   feeding_ground: Place,
 }
   claim every method { @name == old @name }
+  claim every method except [set_out] { @is_migrating == old @is_migrating }
   claim every method except [meet] { @remembered == old @remembered }
 
 pub fn Relative.new(name: Name, at: Place) -> Relative {

@@ -82,6 +82,15 @@ spec fn escorts_have_agreed(before: [Relative], after: [Relative], her: Spot) ->
   }
 }
 
+spec fn is_call_of(before: Game, after: Game) -> Bool {
+  after.call is some(heard)
+    and heard.depth == before.voice()
+    and heard.answers == before.answerers()
+    and any item in after.news {
+      item is :answered(names) and names == heard.answers.map(kin => kin.name)
+    }
+}
+
 spec fn answers_heard(game: Game) -> [Relative] {
   if game.call is some(heard) { heard.answers } else { [] }
 }
@@ -197,6 +206,28 @@ spec fn is_safe(game: Game, at: Spot) -> Bool {
   game.land.is_dry(at) or any ford in game.known_fords {
     at.y == ford.middle.y and ford.middle.x - 1 <= at.x <= ford.middle.x + 1
   }
+}
+
+spec fn same_migrants(before: [Relative], after: [Relative]) -> Bool {
+  after.size == before.size
+    and every i in 0..after.size { after[i].is_migrating == before[i].is_migrating }
+}
+
+// Those that answered have set out if it's autumn, and nobody else has.
+spec fn have_answerers_set_out(before: Game, after: Game) -> Bool {
+  after.herd.size == before.herd.size and every i, kin in before.herd {
+    after.herd[i].is_migrating == (kin.is_migrating or is_called_south(before, after, kin))
+  }
+}
+
+spec fn is_called_south(before: Game, after: Game, kin: Relative) -> Bool {
+  before.hour >= 720 and answers_heard(after).has(kin)
+}
+
+spec fn is_met_in_autumn(game: Game, kin: Relative) -> Bool {
+  game.hour >= 720
+    and touches(kin.spot, game.spot)
+    and is_within_three(game.voice(), kin.remembered)
 }
 
 // Within five cells, when the distance is rounded down.

@@ -21,6 +21,14 @@ pub fn play_year(seed: u32, take plan: Plan) -> Game {
   game
 }
 
+// Returns a game that has been played well up to this hour.
+pub fn played_to(hour: Int) -> Game {
+  var game = Game.new(1), player = Player.new(Plan { keeps: Name.all[..5] })
+  while game.hour < hour - 3 { game.play(player.choose(game)) }
+  while game.hour < hour { game.play(:rest) }
+  game
+}
+
 pub fn Player.choose(edit self, game: Game) -> Action {
   if migration.shortfall(game.season(), game.spot, game.voice(), game.herd) is none
       and @to_rally(game).is_empty() {

@@ -1,17 +1,8 @@
-// The light of a call has no marks of its own, so these tests read the colors that are drawn.
+// Compares both maps with the game, cell by cell.
 import ./chart
-import ./player { Plan, Player }
-import ./relative { Name }
+import ./player { played_to }
 
-// Returns a game that has been played well up to this hour.
-fn played_to(hour: Int) -> Game {
-  var game = Game.new(1), player = Player.new(Plan { keeps: Name.all[..5] })
-  while game.hour < hour - 3 { game.play(player.choose(game)) }
-  while game.hour < hour { game.play(:rest) }
-  game
-}
-
-// Returns the style of each character, by row and column.
+// Returns the style of each character, by row and column. The light of a call is only a color.
 fn styles(columns: Size, rows: Size, paint: fn(edit Frame)) -> List<List<Style>> {
   var picture = Frame.new((columns, rows)), frame = Frame.new((columns + 1, rows))
   paint(edit picture)
@@ -72,4 +63,53 @@ test "the map of the whole plain lights just the cells that her call reached" {
 // Returns the color of the upper or lower half of a character. Open water is all background.
 fn half(style: Style, y: Int) -> tui.Color {
   if y % 2 == 0 and style.color is not :cyan { style.color } else { style.background }
+}
+
+// Returns the characters, by row and column.
+fn characters(columns: Size, rows: Size, paint: fn(edit Frame)) -> List<List<Char>> {
+  var frame = Frame.new((columns, rows))
+  paint(edit frame)
+  text = frame.text()
+  lines = text.lines()
+  List.filled_by(rows, row => (lines.get(row) else "").pad_end(columns).char_list())
+}
+
+test "the close-up shows the food, fords and relatives that she knows of, and no others" {
+  game = played_to(each(3, 100, 400, 700))
+  shown = characters(2 * land.width, land.height, (edit frame) => draw(edit frame, game, 0))
+  for at in every_spot() {
+    marks = "{shown[at.y][2 * at.x]}{shown[at.y][2 * at.x + 1]}"
+    if at == game.spot {
+      expect marks == "@)"
+    } else if game.herd.first_where(kin => kin.mark == at) is some(kin) {
+      expect marks == kin.name.title[..2]
+    } else {
+      expect not game.herd.any(kin => kin.name.title.starts_with(marks))
+      expect (marks == "●●") == (game.forage.known_at(at) == :fruit)
+      expect (marks == "ψψ") == (game.forage.known_at(at) == :ferns)
+      expect (marks == "==") == game.is_ford(at)
+    }
+  }
+}
+
+test "the map of the whole plain shows the fruit, fords and relatives that she knows of" {
+  game = played_to(each(3, 100, 400, 700))
+  shown = characters(land.width, land.height / 2, (edit frame) => chart.draw(edit frame, game))
+  for upper in every_spot().filter(at => at.y % 2 == 0) {
+    (mark, cells) = (shown[upper.y / 2][upper.x], [upper, upper.next(:south)])
+    has_fruit = cells.any(at => game.forage.known_at(at) == :fruit)
+    has_ford = cells.any(at => game.is_ford(at))
+
+    // A name, or her own sign, may be written over them.
+    is_covered = mark is 'A'..='Z' | 'a'..='z' | '?' | '@'
+    expect if mark == '●' { has_fruit } else { not has_fruit or is_covered }
+    expect if mark == '=' { has_ford } else { not has_ford or is_covered }
+    expect (mark == '@') == cells.has(game.spot)
+    if mark is 'A'..='Z' {
+      kin = game.herd.first_where(each => each.name.title.starts_with("{mark}"))
+        else panic("a name")
+      believed = kin.mark else kin.name.range
+      expect cells.has(Spot { x: believed.x - 2, y: believed.y })
+    }
+  }
 }

@@ -1,6 +1,7 @@
 // A Session runs the view with no terminal.
 import ./player as scripted
 import ./relative
+import ./spot
 
 type Player { app: App, session: ui.Session }
 
@@ -81,6 +82,29 @@ test "she swims only after Enter, and then by the arrows" {
   expect me.app.game.land.is_dry(bank)
   _ = me.type_keys("\rl")
   expect me.app.game.spot.x == bank.x + 2
+}
+
+test "an arrow never takes her off the side of a ford into deep water" {
+  var me = player(), script = scripted.Player.new(scripted.Plan { keeps: relative.Name.all[..5] })
+  while not me.app.game.known_fords.any(ford => ford.middle == me.app.game.spot) {
+    me.app.take_turn(script.choose(me.app.game))
+  }
+
+  for (key, way) in [("k", spot.Direction.north), ("j", :south)] {
+    on_ford = me.app.game.spot
+    expect me.app.game.is_deep(on_ford.next(way))
+    expect me.type_keys(key).contains("Deep water") and me.app.game.spot == on_ford
+  }
+}
+
+test "f asks the relative beside her along" {
+  var me = player(), script = scripted.Player.new(scripted.Plan { keeps: [:amma] })
+  expect me.type_keys("f").contains("Stand beside a relative who knows you")
+  while not me.app.game.herd[0].is_beside(me.app.game.spot) {
+    me.app.take_turn(script.choose(me.app.game))
+  }
+
+  expect me.type_keys("f").contains("Amma will walk with you") and me.app.game.escort() == :amma
 }
 
 test "Enter says why she can't migrate yet" {

@@ -1,0 +1,70 @@
+// Reads the panel at every turn of a year, and compares it with the game.
+import ./player { Plan, Player }
+import ./relative { Name }
+
+// Returns the words in these columns of a row.
+fn read(panel: Str, row: Int, from: Size, to: Size) -> Text {
+  characters = panel.lines()[row].pad_end(width).char_list()
+  text = characters[from..to].map(each => "{each}").join("")
+  text.trim()
+}
+
+// Returns whether the pointer is to one of the nearest of these spots, or is a ? if there's none.
+fn points_to_nearest(pointer: Str, spots: [Spot], her: Spot) -> Bool {
+  least = spots.map(at => her.distance(at)).min() else return pointer == "?"
+  spots.any(at => her.distance(at) == least and pointer == words.place(at, her))
+}
+
+fn known(game: Game, food: body.Food) -> List<Spot> {
+  game.forage.plants.keys().filter(at => game.forage.known_at(at) == food)
+}
+
+fn check_relative(panel: Str, row: Int, kin: Relative, game: Game) {
+  expect read(panel, row, 1, 7) == kin.name.title
+  expect read(panel, row, 7, 14) == voice.note_name(kin.remembered)
+  notes = ["♪ ♪ ♪ ♪", "♪ ♪ ♪", "♪ ♪", "♪"].get(game.voice() - kin.remembered) else "no more"
+  expect read(panel, row, 14, 25) == notes
+
+  place = read(panel, row, 25, width)
+  if kin.is_escort() {
+    expect place == "escort"
+  } else if kin.is_beside(game.spot) {
+    expect place == "here"
+  } else if kin.is_migrating and not game.can_see(kin.spot) {
+    expect place == "pass"
+  } else {
+    expect place == (kin.mark.map(at => words.place(at, game.spot)) else "?")
+  }
+}
+
+fn check_panel(game: Game) {
+  var frame = Frame.new((width, 19))
+  draw(edit frame, game)
+  panel = frame.text()
+  expect read(panel, 4, 1, 10) == "Voice {voice.note_name(game.voice())}"
+  expect read(panel, 6, 23, width) == ["···", "♥··", "♥♥·", "♥♥♥"][game.body.hearts]
+  expect points_to_nearest(read(panel, 8, 4, 11), known(game, :ferns), game.spot)
+  expect points_to_nearest(read(panel, 8, 14, 21), known(game, :fruit), game.spot)
+  fords = game.known_fords.map(ford => ford.middle)
+  expect points_to_nearest(read(panel, 8, 24, width), fords, game.spot)
+  for index, kin in game.herd { check_relative(panel, 11 + index, kin, game) }
+}
+
+test "the panel points to what she knows of, and says what each relative remembers" {
+  var game = Game.new(1), player = Player.new(Plan { keeps: Name.all }), had_escort = false
+  while game.ending is none {
+    check_panel(game)
+    had_escort = had_escort or game.escort() is not none
+    game.play(player.choose(game))
+  }
+
+  expect had_escort
+}
+
+test "the panel shows her hearts going as she starves" {
+  var game = Game.new(1)
+  while game.ending is none {
+    game.play(:rest)
+    check_panel(game)
+  }
+}

@@ -21,3 +21,21 @@ test "each day on an empty belly costs a heart, and a season heals one" {
   body.grow_a_season()
   expect body.hearts == 2
 }
+
+test "ferns give 36 hours and a tenth of a note, and fruit 48 hours and seven tenths" {
+  (food, hours, tenths) = each((Food.ferns, 36, 1), (Food.fruit, 48, 7))
+  var body = Body { belly: 144 - hours }
+  expect body.has_room_for(food) and not Body { belly: 145 - hours }.has_room_for(food)
+  body.eat(food)
+  expect body.belly == 144 and body.growth == tenths
+}
+
+test "a meal starts the count of hungry hours again" {
+  var body = Body { belly: 0 }
+  for _ in 0..23 { body.digest_an_hour() }
+  body.eat(:ferns)
+  for _ in 0..36 + 23 { body.digest_an_hour() }
+  expect body.hearts == 3
+  body.digest_an_hour()
+  expect body.hearts == 2
+}

@@ -41,6 +41,14 @@ test "she sees less from a thicket" {
   expect not game.can_see(there)
 }
 
+test "she sees six cells from open ground, four from woods and two from a thicket" {
+  (terrain, cells) =
+    each((land.Terrain.meadow, 6), (land.Terrain.woods, 4), (land.Terrain.thicket, 2))
+  game = Game { ..clearing(), land: Land.filled_by(_ => terrain) }
+  expect game.can_see(Spot { x: 36 + cells, y: 7 })
+    and not game.can_see(Spot { x: 37 + cells, y: 7 })
+}
+
 fn Game.plant(edit self, at: Spot, food: body.Food) {
   @forage.plants[at] = forage.Plant { food }
   @look_around()
@@ -76,6 +84,16 @@ test "she starves after three days on an empty belly, and then nothing more happ
   var game = clearing()
   game.repeat(:rest, 200)
   expect game.ending == :starved and game.hour == 96 + 72
+}
+
+test "she's warned when a day's food is left, and when none is" {
+  var game = clearing(), warnings = List<(Int, News)>()
+  for _ in 0..120 {
+    game.play(:rest)
+    for item in game.news { warnings.push((game.hour, item)) }
+  }
+
+  expect warnings == [(72, :hungry), (96, :starving)]
 }
 
 test "a new season deepens her voice and brings more food" {
@@ -134,6 +152,16 @@ test "a call is answered from the edge of its range, and not from beyond" {
   game.play(:call)
   expect game.news == [:answered([:amma])]
   expect game.herd.map(kin => kin.mark) == [Spot { x: 14, y: 7 }, none]
+}
+
+test "a mark stays until she comes to it and finds nobody there" {
+  var game = clearing()
+  game.add(:amma, 10, 30)
+  game.herd[0].mark = Spot { x: 33, y: 7 }
+  game.play(:walk(:west))
+  expect game.herd[0].mark == Spot { x: 33, y: 7 }
+  game.play(:walk(:west))
+  expect game.herd[0].mark is none
 }
 
 test "answers stop at the fourth note, however often she has called" {
@@ -275,6 +303,14 @@ test "an escort whose four days end in this turn introduces nobody" {
   expect game.herd[1].remembered == remembered
 }
 
+test "an escort doesn't show her where those who still know her are" {
+  var game = clearing()
+  game.add(:amma, 35, 7)
+  game.add(:bram, 10, 30)
+  game.play(:ask_along)
+  expect game.escort() == :amma and game.herd[1].mark is none
+}
+
 test "an escort stays four days, and won't come again until the next season" {
   var game = half_forgotten()
   game.play(:ask_along)
@@ -345,6 +381,9 @@ test "an autumn call leaves behind one that it doesn't reach, and one that has f
   game.play(:call)
   expect game.news == [:answered([:amma]), :set_out([:amma])]
   expect game.herd.map(kin => kin.is_migrating) == [true, false, false]
+
+  // Amma is on her way, so the place that she answered from isn't marked.
+  expect game.herd[0].mark is none
 }
 
 test "meeting a relative sends it to the pass in autumn, and not before" {

@@ -28,3 +28,35 @@ test "it wades a river to its feeding ground, and stays there" {
   uncle.roam_for(each(35..60), Spot { x: 0, y: 0 }, 0)
   expect plain.is_dry(uncle.spot) and uncle.spot.distance(uncle.feeding_ground) <= 3
 }
+
+// Returns how many cells it moves east in an hour, for each of many seeds. She's `gap` cells east.
+fn steps_east(gap: Int, call: Depth, has_escort: Bool = false) -> List<Int> {
+  List.filled_by(100, seed => {
+    var kin = Relative.new(:cora, start), rng = random.new(seed)
+    kin.roam(plain, Spot { x: start.x + gap, y: start.y }, call, has_escort, edit rng)
+    kin.spot.x - start.x
+  })
+}
+
+// One that's grazing stays put for most hours, and otherwise strays either way.
+fn is_grazing(steps: [Int]) -> Bool {
+  steps.count(step => step == 0) > 70 and steps.has(1) and steps.has(-1)
+}
+
+test "it greets her from four cells and no farther, and only if her voice has changed" {
+  expect steps_east(4, call: 1).all(step => step == 1)
+  expect is_grazing(steps_east(5, call: 1)) and is_grazing(steps_east(4, call: 0))
+}
+
+test "a stranger backs away from three cells and no farther, unless she has an escort" {
+  expect steps_east(3, call: 4).all(step => step == -1)
+  expect is_grazing(steps_east(4, call: 4)) and is_grazing(steps_east(3, call: 4, has_escort: true))
+}
+
+test "a new season sends it to a dry feeding ground in its range, and clears its mark" (seed: u32) {
+  var kin = Relative.new(each(Name.all), Spot { x: 71, y: 39 }), rng = random.new(seed)
+  kin.mark = kin.spot
+  kin.move_on(plain, edit rng)
+  expect kin.mark is none
+  expect plain.is_dry(kin.feeding_ground) and kin.feeding_ground.distance(kin.name.range) <= 7
+}

@@ -18,3 +18,7 @@ test "a hatchling's call crosses 22 cells of open ground, and 10 of woods" {
 }
 
 test "a grown call goes almost three times as far through woods" { expect range_in_woods(12) == 28 }
+
+test "woods stop muffling a call any less at sixteen notes" {
+  expect [15, 16, 18, 24].map(notes => range_in_woods(notes)) == [34, 38, 41, 50]
+}

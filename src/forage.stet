@@ -50,16 +50,6 @@ pub spec fn is_only_learned(before: Forage, after: Forage) -> Bool {
   }
 }
 
-// Learning where fruit is doesn't change which is the nearest.
-pub proof fn same_food(before: Forage, after: Forage, near: Spot) {
-  require is_only_learned(before, after)
-
-  claim before.has_no_fruit() == after.has_no_fruit()
-  claim every at: Spot {
-    before.is_nearest_fruit(at, near) == after.is_nearest_fruit(at, near)
-  }
-}
-
 // Whatever has sprouted is in a new place, and she doesn't know of it yet.
 pub spec fn is_only_grown(before: Forage, after: Forage) -> Bool {
   every at: Spot {

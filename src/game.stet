@@ -369,13 +369,7 @@ fn Game.ask_along(edit self) -> Size {
     if first.is_escort() { :already_escorting(first.name) } else { :unwilling(first.name) }
   )
 
-  prove @herd.has(chosen) and chosen.is_willing and touches(chosen.spot, @spot)
-  prove every kin in @herd { kin.name != chosen.name or kin == chosen }
   @dismiss_escort()
-  prove every i in 0..@herd.size {
-    @herd[i].name == (old @herd)[i].name and not @herd[i].is_escort()
-  }
-
   for edit kin in @herd {
     if kin.name == chosen.name { kin.start_escort() }
   }

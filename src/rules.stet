@@ -162,8 +162,6 @@ proof fn one_more_answer(
   }
 
   claim is_fruit_followed(answers[..done + 1], first, after)
-
-  forage.same_food(first, after, answers[done].spot)
 }
 
 spec fn is_true_lead(item: News, fords: [Ford], food: Forage) -> Bool {

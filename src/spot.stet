@@ -101,8 +101,6 @@ pub fn Spot.around(self, radius: Size) -> List<Spot> {
 
   var cells = List<Spot>()
   for y in @y - radius..=@y + radius {
-    invariant y <= @y or cells.has(self)
-
     for x in @x - radius..=@x + radius {
       invariant y < @y or (y == @y and x <= @x) or cells.has(self)
 

@@ -76,7 +76,13 @@ pub fn Game.new(seed: u32) -> Game {
 }
 
 pub fn Game.season(self) -> Season { calendar.season_at(@hour) }
-pub fn Game.voice(self) -> Depth { @body.voice() }
+
+pub fn Game.voice(self) -> Depth {
+  // The claims about her voice all read it from here, and those about her growth are in tenths.
+  claim result == @body.growth / 10
+
+  @body.voice()
+}
 
 // The season may turn while she eats.
 pub fn Game.voice_after_eating(self, food: Food) -> Depth {
@@ -155,6 +161,10 @@ pub fn Game.play(edit self, action: Action) {
     @body.belly == 0 or (action is :swim(_) and not is_safe(self, @spot))
   }
 
+  claim if old @ending is none and @ending is some(:taken) {
+    action is :swim(_) and not is_safe(self, @spot)
+  }
+
   // A relative sets out for the pass exactly when it answers her or meets her in autumn.
   claim if old @ending is none {
     every i, kin in old @herd {
@@ -206,7 +216,8 @@ fn Game.act(edit self, action: Action) -> Size {
     identical(@call, old @call) and same_migrants(old @herd, @herd)
   }
 
-  claim @ending == old @ending or (action is :swim(_) and @ending is some(:taken))
+  claim @ending == old @ending
+    or (action is :swim(_) and @ending is some(:taken) and not is_safe(self, @spot))
   claim if action is :ask_along {
     @spot == old @spot and escorts_have_agreed(old @herd, @herd, @spot)
   } else {

@@ -24,15 +24,20 @@ It needs a UTF-8 terminal of at least 80 by 24. Time passes only when you act, a
 The list beside the map has a ♪ for each note that a relative will still answer to. Visit it before the last one goes, or live on ferns until you can. One that has forgotten you shies away, until you bring another to introduce you.
 
 ## What's proved
-These hold for every turn that finishes. That no turn panics is only tested.
-- A call is answered by exactly the relatives that it reaches and whose memory is within three notes of it.
-- A relative's memory changes only when you end a turn beside it, and then to your present voice. That always happens if it still knows you. If it doesn't, it happens only when one who does is beside you too.
+These hold on every floodplain, for every turn. They're about the game's state and its news, and stop before those are put into words or drawn.
+- Starting a year and taking a turn always finish, and never panic, as long as memory doesn't run out.
+- A call is answered by exactly the relatives that it reaches and whose memory is within three notes of it. How far it reaches is only tested.
+- A relative's memory changes only when you end a turn beside it, and then to your present voice. That always happens if it still knows you. If it doesn't, it happens exactly when your escort knows you and is beside you too, and you never have two escorts. For the turn in which you ask for one, it's only proved that an introduction takes your escort, or a relative beside you who was free to be asked.
 - Between the same two places on the same floodplain, a deeper call reaches whenever a higher one does.
-- Your voice never rises, and each new season deepens it. Fruit deepens it at least as much as ferns.
-- You migrate only from the pass, in autumn, twelve notes grown, with at least five there who know your voice. When all of that is so, the order to migrate is never refused.
+- Your voice never rises. It deepens by a note each season, by seven tenths for fruit, by a tenth for ferns, and by nothing else.
+- An answer reveals the fruit and the ford nearest to that relative. You learn of no other ford, and of other fruit only from within two cells.
+- The fruit that an answer leads to is there, on dry ground. Food stays until you eat it, which you can whenever you stand on it, know of it and have room.
+- A ford that an answer leads to spans its river from bank to bank, and stays known. A step onto it or onto dry ground is never refused, and can't cost a heart unless your belly is empty.
+- A relative sets out for the pass exactly when it answers you or meets you in autumn. That it gets there is only tested.
+- You migrate only from the pass, in autumn, twelve notes grown, with at least five there who know your voice, and just those go with you. When all of that is so, the order to migrate is never refused, and winter doesn't leave you behind.
 
 ## What's only tested
 - How far a call carries, and which trees are in its way, against a separate model at every turn of whole years.
-- That answers lead to real fruit and safe fords, and that an escort's introduction works.
-- Hunger, crocodiles, how relatives move, the making of the floodplain, the keys and all that's on the screen.
+- All that's on the screen, and that drawing it doesn't panic. Both maps are compared with the game cell by cell, for the light of a call and for the food, fords and relatives that you know of. The panel's pointers and the herd's list are read at every turn of a year.
+- The keys, how long each action takes, hunger, the odds of a bite, who agrees to escort you, how relatives move and are marked on the map, and the rest of the making of the floodplain.
 - The balance. A scripted player that plans its visits wins each of 40 floodplains by one of two routes. One that only eats, or only visits, loses each of 10.

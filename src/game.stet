@@ -468,6 +468,9 @@ fn Game.meet_relatives(edit self) {
   call = @voice()
   introducer =
     @herd.first_where(kin => kin.is_escort() and kin.is_beside(@spot) and kin.knows(call))?.name
+
+  // Nobody moves in this function, so the introducer can be judged before the meetings.
+  prove (introducer is not none) == has_introducer(@herd, @herd, @spot, call, 0)
   var has_introduced = false, met = List<Name>()
   for edit kin in @herd {
     (was_known, was_stale) = (kin.knows(call), kin.remembered != call)
@@ -482,8 +485,14 @@ fn Game.meet_relatives(edit self) {
     }
   }
 
+  // Without these steps, the search for this function's proof is long, and may miss it.
+  prove are_meetings_fair(old @herd, @herd, @spot, call, introducer is not none)
   if not met.is_empty() { @news.push(:met(met)) }
   if has_introduced { @dismiss_escort() }
+
+  // The same escort is found after the meetings as before them.
+  prove same_places(old @herd, @herd),
+    (introducer is not none) == has_introducer(old @herd, @herd, @spot, call, 0)
 }
 
 fn Game.take_stock(edit self, earlier_voice: Depth) {

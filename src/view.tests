@@ -189,3 +189,13 @@ fn costly_meals(seed: u32) -> Int {
 test "a meal that would lose her relatives says so first, and no other meal does" {
   expect costly_meals(1) + costly_meals(2) + costly_meals(3) > 0
 }
+
+// Returns the last three rows of the log under the close-up, as one line.
+fn log_of(screen: Str) -> Text { screen.lines()[20..23].map(row => "{row.trim()}").join(" ") }
+
+test "a lead in the log points from where she is, after she has walked past it" {
+  var me = player()
+  expect log_of(me.type_keys(" ")).contains("The reply leads to fruit: 4 S.")
+  screen = me.type_keys("jjjjjjjjhhhh")
+  expect screen.contains("●● 5 NE") and log_of(screen).contains("The reply leads to fruit: 5 NE.")
+}

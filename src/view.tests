@@ -199,3 +199,67 @@ test "a lead in the log points from where she is, after she has walked past it" 
   screen = me.type_keys("jjjjjjjjhhhh")
   expect screen.contains("●● 5 NE") and log_of(screen).contains("The reply leads to fruit: 5 NE.")
 }
+
+// Returns the distances and directions that follow each of these headings in the log.
+fn pointers_after(log: Str, heading: Str) -> List<Text> {
+  log.split_text(heading).list()[1..].flat_map(rest => {
+    sentence = rest.cut('.').0.replace(" and ", ", ")
+    sentence.split_text(", ").map(pointer => "{pointer}")
+  })
+}
+
+// Whatever the log tells her to do works now. Returns how many leads it gives.
+fn check_directions(log: Str, app: App) -> Int {
+  (game, her) = (app.game, app.game.spot)
+  to_fruit = pointers_after(log, "leads to fruit: ")
+  fruit = game.forage.plants.keys().filter(at => game.forage.known_at(at) == :fruit)
+  expect to_fruit.all(pointer => fruit.any(at => words.place(at, her) == pointer))
+
+  to_fords = pointers_after(log, "cross safely: ")
+  expect to_fords.all(pointer => {
+    game.known_fords.any(ford => words.place(ford.middle, her) == pointer)
+  })
+
+  expect not log.contains("press Enter to swim") or app.action_for(:enter) is some(:swim(_))
+  to_fruit.size + to_fords.size
+}
+
+// Takes each action a few times, and passes on the app and its log, from before and after each
+// turn.
+fn wander(seed: u32, moves: [(Action, u8)], check: fn(App, Str, App, Str)) {
+  var me = player()
+  me.app.restart(seed)
+  var log = log_of(me.type_keys(""))
+  for (action, times) in moves.first_items(12) {
+    for _ in 0..=times % 12 {
+      (before, earlier_log) = (copy me.app, copy log)
+      me.app.take_turn(action)
+      if me.app.game.ending is not none { return }
+      log = log_of(me.type_keys(""))
+      check(before, earlier_log, me.app, log)
+    }
+  }
+}
+
+test "the log's directions are right at every turn of a year" {
+  var me = player(), script = scripted.Player.new(scripted.Plan { keeps: relative.Name.all })
+  me.app.restart(u32(each(1..=2)))
+  var leads = 0
+  while me.app.game.ending is none {
+    log = log_of(me.watch(edit script))
+    leads += check_directions(log, me.app)
+  }
+
+  expect leads > 20
+}
+
+test "the log's directions are right whatever she does" (seed: u32, moves: List<(Action, u8)>) {
+  wander(seed, moves, (_, _, app, log) => { _ = check_directions(log, app) })
+}
+
+test "the log offers a swim only while Enter would swim" {
+  var me = player()
+  _ = me.type_keys("l".repeat(30))
+  log = log_of(me.type_keys(each("", ".", "h", "m.m")))
+  expect log.contains("press Enter to swim") == (me.app.action_for(:enter) is some(:swim(_)))
+}

@@ -5,12 +5,12 @@ import ./calendar
 import ./chart
 import ./game { Action, Game }
 import ./guide
-import ./news { Ending }
+import ./news { Ending, News }
 import ./palette
 import ./scene
 import ./sidebar
 import ./voice
-import ./words { Line, Tone }
+import ./words { Tone }
 
 const log_rows = 3
 const ripple_step = 35ms
@@ -22,17 +22,16 @@ type Screen = guide | playing | confirming_quit
 
 pub type App {
   game: Game,
-  // The news of the last few turns that had any.
-  log: List<List<Line>>,
+  // The news of the last few turns that had any. It's put into words as it's drawn, since she
+  // moves.
+  log: List<List<News>> = [[:new_season(:spring)]],
   screen: Screen = :guide,
   shows_chart: Bool = false,
   // How far the sound of the last call has spread on the screen.
   ripple: Size = 0,
 }
 
-pub fn App.new(seed: u32) -> App {
-  App { game: Game.new(seed), log: [[Line { text: words.arrival(:spring) }]] }
-}
+pub fn App.new(seed: u32) -> App { App { game: Game.new(seed) } }
 
 // This runs again after every key or timer, so the state changes only inside a handler.
 pub fn show(edit app: App) {
@@ -66,7 +65,7 @@ fn floodplain(app: App, columns: Size) {
   }
 
   // The chart needs a row of the log's.
-  show_log(app.log, columns, if app.shows_chart { log_rows - 1 } else { log_rows })
+  show_log(app, columns, if app.shows_chart { log_rows - 1 } else { log_rows })
   if words.meal_advice(app.game) is some(advice) {
     ui.label(advice.text, style: Style { ..style_of(advice.tone), reverse: true })
   } else {
@@ -127,8 +126,7 @@ fn App.press(edit self, key: Key, is_paused: Bool) -> Bool {
 fn App.take_turn(edit self, action: Action) {
   @game.play(action)
   @ripple = 0
-  lines = @game.news.map(happened => words.tell(happened, @game.spot))
-  if not lines.is_empty() and @log.last() != lines { @log.push(lines) }
+  if not @game.news.is_empty() and @log.last() != @game.news { @log.push(@game.news) }
   if @log.size > log_rows { _ = @log.remove(0) }
 }
 
@@ -167,10 +165,12 @@ fn date_line(game: Game) {
 }
 
 // Each turn is a paragraph, and the older ones are faint. The log grows if the latest needs it to.
-fn show_log(log: [List<Line>], columns: Size, usual_rows: Size) {
+fn show_log(app: App, columns: Size, usual_rows: Size) {
   var rows = List<List<Run>>(), height = usual_rows
-  for turn, lines in log {
-    is_latest = turn == log.size - 1
+  for turn, happenings in app.log {
+    is_latest = turn == app.log.size - 1
+    lines = happenings.filter_map(happened => words.recall(happened, app.game))
+    if lines.is_empty() { continue }
     runs = lines.map(line => Run {
       text: "{line.text} ",
       style: Style { ..style_of(line.tone), dim: not is_latest },

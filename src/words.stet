@@ -57,6 +57,19 @@ pub fn tell(happened: News, her: Spot) -> Line {
   }
 }
 
+// Tells news of this turn or an earlier one, and leaves out what she can no longer act on: a fruit
+// that she has eaten, and an offer to swim that has passed.
+pub fn recall(happened: News, game: Game) -> Line? {
+  match happened {
+    :led_to_fruit(spots) => {
+      uneaten = spots.filter(at => game.forage.known_at(at) == :fruit)
+      if uneaten.is_empty() { none } else { tell(:led_to_fruit(uneaten), game.spot) }
+    }
+    :deep_water(_) if not game.news.has(happened) => none
+    else => tell(happened, game.spot)
+  }
+}
+
 // Returns a distance and a direction, such as "12 NE".
 pub fn place(there: Spot, her: Spot) -> Text {
   if there == her { "here" } else { "{her.distance(there)} {her.bearing(there)}" }
@@ -70,7 +83,7 @@ fn listed(items: [Text]) -> Text {
   "{items[..items.size - 1].join(", ")} and {items[items.size - 1]}"
 }
 
-pub table arrival(season: Season) -> Str {
+table arrival(season: Season) -> Str {
   :spring => "You stand in the broken shell of your egg, and the herd has scattered to feed."
   :rains  => "The rains come, and the herd moves to new feeding grounds."
   :summer => "Summer settles on the plain, and the herd moves again."

@@ -263,3 +263,11 @@ test "the log offers a swim only while Enter would swim" {
   log = log_of(me.type_keys(each("", ".", "h", "m.m")))
   expect log.contains("press Enter to swim") == (me.app.action_for(:enter) is some(:swim(_)))
 }
+
+test "a second bite in a row is told" {
+  var me = player()
+  me.app.restart(7)
+  log = log_of(me.type_keys("l".repeat(22) + "\rll"))
+  expect me.app.game.body.hearts == 1
+  expect log.ends_with("Jaws close on your tail! You tear free, and lose a heart. (2 times)")
+}

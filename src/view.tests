@@ -191,7 +191,7 @@ test "a meal that would lose her relatives says so first, and no other meal does
 }
 
 // Returns the last three rows of the log under the close-up, as one line.
-fn log_of(screen: Str) -> Text { screen.lines()[20..23].map(row => "{row.trim()}").join(" ") }
+fn log_of(screen: Str) -> Text { screen.lines()[20..23].join(" ").words().list().join(" ") }
 
 test "a lead in the log points from where she is, after she has walked past it" {
   var me = player()
@@ -270,4 +270,18 @@ test "a second bite in a row is told" {
   log = log_of(me.type_keys("l".repeat(22) + "\rll"))
   expect me.app.game.body.hearts == 1
   expect log.ends_with("Jaws close on your tail! You tear free, and lose a heart. (2 times)")
+}
+
+// A turn that's refused takes no time, and changes nothing that she needs to hear of.
+fn check_told(before: App, earlier_log: Str, after: App, log: Str) {
+  has_happened = after.game.hour > before.game.hour and not after.game.news.is_empty()
+  expect not has_happened or log != earlier_log
+}
+
+test "whatever happens to her changes the log" (seed: u32, moves: List<(Action, u8)>) {
+  wander(seed, moves, check_told)
+}
+
+test "whatever happens to her in a river changes the log" {
+  wander(u32(each(0..20)), [(:swim(:east), 11), (:swim(:east), 11)], check_told)
 }

@@ -26,4 +26,5 @@
 - She has three hearts. A day on an empty belly costs one, and so does a bite, which comes at one stroke in four through deep water. Each new season heals one.
 - In autumn, meeting a relative sends it to the pass, as its answer does. "At the pass" is within five cells. If she's ready when winter comes, she migrates without Enter.
 - A lead in the log points from where she is now, and a fruit's goes once she has eaten it. The warning of deep water goes at her next turn, when Enter stops swimming.
+- The same news twice in a row is one entry in the log, with a count.
 - The game pauses while the terminal is smaller than 80 by 24.

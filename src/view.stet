@@ -10,7 +10,7 @@ import ./palette
 import ./scene
 import ./sidebar
 import ./voice
-import ./words { Tone }
+import ./words { Line, Tone }
 
 const log_rows = 3
 const ripple_step = 35ms
@@ -20,11 +20,14 @@ const least_rows = 24
 
 type Screen = guide | playing | confirming_quit
 
+// A turn's news, and how many times in a row it has come. It's put into words only as it's drawn,
+// so that its directions are from where she is.
+type Entry { news: List<News>, times: Int = 1 }
+
 pub type App {
   game: Game,
-  // The news of the last few turns that had any. It's put into words as it's drawn, since she
-  // moves.
-  log: List<List<News>> = [[:new_season(:spring)]],
+  // The last few turns that had any news.
+  log: List<Entry> = [Entry { news: [:new_season(:spring)] }],
   screen: Screen = :guide,
   shows_chart: Bool = false,
   // How far the sound of the last call has spread on the screen.
@@ -126,7 +129,13 @@ fn App.press(edit self, key: Key, is_paused: Bool) -> Bool {
 fn App.take_turn(edit self, action: Action) {
   @game.play(action)
   @ripple = 0
-  if not @game.news.is_empty() and @log.last() != @game.news { @log.push(@game.news) }
+  if @game.news.is_empty() { return }
+  if edit @log.last() is some(entry) and entry.news == @game.news {
+    entry.times += 1
+  } else {
+    @log.push(Entry { news: @game.news })
+  }
+
   if @log.size > log_rows { _ = @log.remove(0) }
 }
 
@@ -167,10 +176,11 @@ fn date_line(game: Game) {
 // Each turn is a paragraph, and the older ones are faint. The log grows if the latest needs it to.
 fn show_log(app: App, columns: Size, usual_rows: Size) {
   var rows = List<List<Run>>(), height = usual_rows
-  for turn, happenings in app.log {
+  for turn, entry in app.log {
     is_latest = turn == app.log.size - 1
-    lines = happenings.filter_map(happened => words.recall(happened, app.game))
+    var lines = entry.news.filter_map(happened => words.recall(happened, app.game))
     if lines.is_empty() { continue }
+    if entry.times > 1 { lines.push(Line { text: "({entry.times} times)" }) }
     runs = lines.map(line => Run {
       text: "{line.text} ",
       style: Style { ..style_of(line.tone), dim: not is_latest },

@@ -285,3 +285,13 @@ test "whatever happens to her changes the log" (seed: u32, moves: List<(Action, 
 test "whatever happens to her in a river changes the log" {
   wander(u32(each(0..20)), [(:swim(:east), 11), (:swim(:east), 11)], check_told)
 }
+
+test "the herd's list is whole after a call as the season turns, which crowds the log" {
+  var me = player(), script = scripted.Player.new(scripted.Plan { keeps: [] })
+  me.app.restart(3)
+  while me.app.game.hour < 236 { me.app.take_turn(script.choose(me.app.game)) }
+  while me.app.game.hour < 239 { me.app.take_turn(:rest) }
+  screen = me.type_keys(" ")
+  expect screen.lines()[19].starts_with("You call, and")
+  expect screen.contains("Huld  C5")
+}

@@ -295,3 +295,31 @@ test "the herd's list is whole after a call as the season turns, which crowds th
   expect screen.lines()[19].starts_with("You call, and")
   expect screen.contains("Huld  C5")
 }
+
+// Returns a player who has walked to the plain's edge, under a log that tells of these strangers.
+fn crowded(keys: Str, strangers: Size) -> Player {
+  var me = player()
+  _ = me.type_keys(keys)
+  me.app.log = [Entry { news: relative.Name.all[..strangers].map(name => News.shunned(name)) }]
+  me
+}
+
+test "however crowded the log is, the panel has her condition, her leads and the whole herd" {
+  var me = crowded("", strangers: each(1..=8))
+  screen = me.type_keys("")
+  expect ["Voice C5", "Size", "Belly", "♥♥♥", "== ?", "Knows you"].all(
+    part => screen.contains(part)
+  )
+  expect relative.Name.all.all(name => screen.contains("{name.title}  C5"))
+}
+
+test "however crowded the log is, the whole map has her, the pass and the whole herd" {
+  (key, edge) = each(("k", 0), ("j", 39))
+  var me = crowded("lllll" + key.repeat(40), strangers: each(1..=8))
+  screen = me.type_keys("m")
+  expect me.app.game.spot.y == edge and screen.contains("@") and screen.contains("▼ pass ▼")
+
+  // The log names them too, so only the rows above it count.
+  chart = screen.cut_text("Amma shies").0
+  expect relative.Name.all.all(name => chart.contains(name.title))
+}

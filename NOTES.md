@@ -27,4 +27,5 @@
 - In autumn, meeting a relative sends it to the pass, as its answer does. "At the pass" is within five cells. If she's ready when winter comes, she migrates without Enter.
 - A lead in the log points from where she is now, and a fruit's goes once she has eaten it. The warning of deep water goes at her next turn, when Enter stops swimming.
 - The same news twice in a row is one entry in the log, with a count.
+- The log grows to show a crowded turn in full. To make room, the panel drops its portrait, and the whole map is squeezed.
 - The game pauses while the terminal is smaller than 80 by 24.

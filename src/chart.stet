@@ -6,43 +6,48 @@ import ./palette { Rgb }
 import ./scene
 import ./spot { Spot }
 
+// The part of the frame that the plain is drawn in.
+data Area { left: Int, top: Int, rows: Size }
+
+// When a crowded log takes some of its rows, it squeezes the plain into the rest.
 pub fn draw(edit frame: Frame, game: Game) {
-  corner = Spot { x: (frame.columns - land.width) / 2, y: (frame.rows - land.height / 2) / 2 }
-  for row in 0..land.height / 2 {
+  rows = min(frame.rows, land.height / 2)
+  area = Area { left: (frame.columns - land.width) / 2, top: (frame.rows - rows) / 2, rows }
+  for row in 0..rows {
+    y = row * land.height / rows
     for x in 0..land.width {
-      (upper, lower) =
-        (shade(game, Spot { x, y: 2 * row }), shade(game, Spot { x, y: 2 * row + 1 }))
-      is_water = not game.land.is_dry(Spot { x, y: 2 * row }) and upper == lower
+      (upper, lower) = (shade(game, Spot { x, y }), shade(game, Spot { x, y: y + 1 }))
+      is_water = not game.land.is_dry(Spot { x, y }) and upper == lower
 
       // The ~ shows the rivers on a terminal that has no colors.
       if is_water {
-        frame.put(corner.x + x, corner.y + row, "~", Style {
+        frame.put(area.left + x, area.top + row, "~", Style {
           color: :cyan,
           background: lower.color(),
         })
       } else {
         style = Style { color: upper.color(), background: lower.color() }
-        frame.put(corner.x + x, corner.y + row, if upper == lower { " " } else { "▀" }, style)
+        frame.put(area.left + x, area.top + row, if upper == lower { " " } else { "▀" }, style)
       }
     }
   }
 
-  for ford in game.known_fords { pin(edit frame, corner, ford.middle, "===", palette.sand) }
-  pin(edit frame, corner, land.pass, "▼ pass ▼", palette.snow)
+  for ford in game.known_fords { pin(edit frame, area, ford.middle, "===", palette.sand) }
+  pin(edit frame, area, land.pass, "▼ pass ▼", palette.snow)
   for at, plant in game.forage.plants {
-    if plant.is_known and plant.food is :fruit { pin(edit frame, corner, at, "●", palette.blossom) }
+    if plant.is_known and plant.food is :fruit { pin(edit frame, area, at, "●", palette.blossom) }
   }
 
   for kin in game.herd {
     bond = palette.of_bond(kin.notes_left(game.voice()))
     if kin.mark is some(mark) {
-      pin(edit frame, corner, mark, kin.name.title, bond)
+      pin(edit frame, area, mark, kin.name.title, bond)
     } else if not kin.is_migrating {
-      pin(edit frame, corner, kin.name.range, "{kin.name.title}?", bond.toward(palette.night, 35))
+      pin(edit frame, area, kin.name.range, "{kin.name.title}?", bond.toward(palette.night, 35))
     }
   }
 
-  pin(edit frame, corner, game.spot, "@", palette.gold, is_solid: true)
+  pin(edit frame, area, game.spot, "@", palette.gold, is_solid: true)
 }
 
 fn shade(game: Game, here: Spot) -> Rgb {
@@ -51,7 +56,7 @@ fn shade(game: Game, here: Spot) -> Rgb {
 }
 
 // Writes a label with its middle on this cell.
-fn pin(edit frame: Frame, corner: Spot, at: Spot, label: Str, ink: Rgb, is_solid: Bool = false) {
+fn pin(edit frame: Frame, area: Area, at: Spot, label: Str, ink: Rgb, is_solid: Bool = false) {
   style = Style {
     color: ink.color(),
     background: palette.night.color(),
@@ -59,5 +64,6 @@ fn pin(edit frame: Frame, corner: Spot, at: Spot, label: Str, ink: Rgb, is_solid
     reverse: is_solid,
   }
 
-  frame.put(corner.x + at.x - label.char_count() / 2, corner.y + at.y / 2, label, style)
+  row = at.y * area.rows / land.height
+  frame.put(area.left + at.x - label.char_count() / 2, area.top + row, label, style)
 }

@@ -13,15 +13,19 @@ import ./words
 
 pub const width = 31
 
+const full_height = 19
 const gauge_width = 12
 const faint = Style { dim: true }
 
+// When a crowded log takes some of its rows, it does without the portrait and the gaps.
 pub fn draw(edit frame: Frame, game: Game) {
-  portrait(edit frame, game.voice())
-  condition(edit frame, 4, game.body)
-  leads_row(edit frame, 8, game)
-  frame.put(1, 10, "Herd  Heard  Knows you  Where", faint)
-  for index, kin in game.herd { herd_row(edit frame, 11 + index, kin, game) }
+  is_roomy = frame.rows >= full_height
+  (condition_top, leads_top, herd_top) = if is_roomy { (4, 8, 10) } else { (0, 3, 4) }
+  if is_roomy { portrait(edit frame, game.voice()) }
+  condition(edit frame, condition_top, game.body)
+  leads_row(edit frame, leads_top, game)
+  frame.put(1, herd_top, "Herd  Heard  Knows you  Where", faint)
+  for index, kin in game.herd { herd_row(edit frame, herd_top + 1 + index, kin, game) }
 }
 
 // Her crest sweeps back by a column for each note.

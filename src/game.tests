@@ -436,3 +436,25 @@ test "the forecast for a meal counts a season that turns during it" {
   game.play(:eat)
   expect game.voice() == forecast
 }
+
+// Returns a game in which she has a new voice, and Amma is four cells away, across the river.
+fn across_the_river(hour: Hour) -> Game {
+  var game = Game { ..clearing(), hour, spot: Spot { x: 39, y: 7 } }
+  game.add(:amma, 43, 7)
+  game.deepen(1)
+  game
+}
+
+test "one that's across a river comes to greet her" {
+  var game = across_the_river(hour: 0)
+  game.repeat(:rest, 3)
+  expect game.news == [:met([:amma])]
+}
+
+test "one that sets out for the pass gets there, though she waits across the river from it" {
+  var game = across_the_river(hour: 720)
+  game.play(:call)
+  expect game.news.has(:set_out([:amma]))
+  game.repeat(:rest, 48)
+  expect migration.is_at_pass(game.herd[0].spot)
+}

@@ -112,6 +112,19 @@ pub fn Relative.roam(
   has_escort: Bool,
   edit rng: Rng,
 ) {
+  // From within four cells, one that knows her comes a step nearer to a changed voice.
+  claim if @remembered != call and @knows(call) and spot.squared_distance(old @spot, her) < 5 * 5 {
+    steps_apart(@spot, her) < steps_apart(old @spot, her) or @is_beside(her)
+  }
+
+  // It never stalls on its way or in a river, unless it's beside her, or is a stranger on dry
+  // ground that she's near.
+  claim @spot != old @spot
+    or @is_beside(her)
+    or @spot == @feeding_ground
+    or (ground.is_dry(@spot) and spot.squared_distance(@spot, @feeding_ground) < 3 * 3)
+    or (ground.is_dry(@spot) and not @knows(call) and spot.squared_distance(@spot, her) < 4 * 4)
+
   gap = @spot.distance(her)
   if @is_escort() {
     @escort_hours_left -= 1
@@ -129,6 +142,9 @@ pub fn Relative.roam(
     @step_if_dry(ground, @spot.next(Direction.all[rng.below(4)]))
   }
 }
+
+// A step may be diagonal.
+spec fn steps_apart(a: Spot, b: Spot) -> Int { max((a.x - b.x).abs(), (a.y - b.y).abs()) }
 
 fn Relative.step_if_dry(edit self, ground: Land, next: Spot) {
   if ground.is_dry(next) { @spot = next }

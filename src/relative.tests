@@ -60,3 +60,41 @@ test "a new season sends it to a dry feeding ground in its range, and clears its
   expect kin.mark is none
   expect plain.is_dry(kin.feeding_ground) and kin.feeding_ground.distance(kin.name.range) <= 7
 }
+
+// Returns the cells just west and east of each river, in one row.
+fn banks(ground: Land, y: Int) -> List<Spot> {
+  row = List.filled_by(land.width, x => Spot { x, y })
+  row.filter(
+    at => ground.is_dry(at) and [-1, 1].any(dx => {
+      0 <= at.x + dx < land.width and not ground.is_dry(Spot { x: at.x + dx, y })
+    })
+  )
+}
+
+test "one that knows her reaches the pass in two days, whichever bank she waits on" (seed: u32) {
+  var rng = random.new(seed)
+  ground = Land.generate(edit rng)
+  for name in Name.all {
+    home = choose_feeding_ground(name, ground, edit rng)
+    for her in banks(ground, rng.below(land.height)) {
+      var kin = Relative.new(name, home)
+      kin.set_out()
+      for _ in 0..48 {
+        kin.roam(ground, her, 1, false, edit rng)
+        kin.meet(her, 1, is_introduced: false)
+      }
+
+      expect kin.spot.distance(land.pass) <= 5
+    }
+  }
+}
+
+test "a stranger that's wading when she comes near doesn't stay in the river" {
+  var uncle = Relative {
+    ..Relative.new(:dunn, Spot { x: 40, y: 10 }),
+    feeding_ground: Spot { x: 20, y: 20 },
+  }
+
+  uncle.roam_for(3, Spot { x: 38, y: 10 }, 4)
+  expect plain.is_dry(uncle.spot)
+}

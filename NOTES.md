@@ -17,7 +17,7 @@
 ## Other rules
 - A call's range is 22 cells plus 2 for each note. Each cell of woods on the straight line takes 1.2 cells off it, and a thicket twice that. That loss falls by 0.1 for every two notes, down to 0.4.
 - Face to face means on the same cell or one of the eight around it, when a turn ends. Every relative starts out knowing her hatching voice.
-- Within four cells, a relative who knows her comes to greet a changed voice. Within three, one who has forgotten her backs away, unless she has an escort.
+- Within four cells, a relative who knows her comes to greet a changed voice, even across a river. Within three, one who has forgotten her backs away, unless she has an escort. It doesn't back into a river, and if it's wading, it finishes that first.
 - Each relative escorts her at most once a season, and not in the season that it was won back. She has one escort at a time. An escort shows where all who have forgotten her are.
 - Relatives move to new feeding grounds each season, which clears their marks on the map. They wade rivers unharmed.
 - An answer reveals the fruit and the ford nearest to that relative. Fords stay known, and food stays until it's eaten. Without an answer, she finds fruit only from two cells away, and never finds a ford.

@@ -103,7 +103,7 @@ pub fn Relative.move_on(edit self, ground: Land, edit rng: Rng) {
 }
 
 // Spends an hour. A grown one is too big for the crocodiles, so it wades a river that's in its way,
-// but it never stops in one.
+// but it stops in one only to be beside her.
 pub fn Relative.roam(
   edit self,
   ground: Land,
@@ -129,13 +129,10 @@ pub fn Relative.roam(
   if @is_escort() {
     @escort_hours_left -= 1
     if not @is_beside(her) { @spot = @spot.toward(her) }
-  } else if not @knows(call) and not has_escort and gap <= wary_range {
+  } else if not @knows(call) and not has_escort and gap <= wary_range and ground.is_dry(@spot) {
     @step_if_dry(ground, @spot.away_from(her))
-  } else if @knows(call)
-      and @remembered != call
-      and gap <= greeting_range
-      and ground.is_dry(@spot) {
-    if not @is_beside(her) { @step_if_dry(ground, @spot.toward(her)) }
+  } else if @knows(call) and @remembered != call and gap <= greeting_range {
+    if not @is_beside(her) { @spot = @spot.toward(her) }
   } else if @spot.distance(@feeding_ground) > grazing_radius or not ground.is_dry(@spot) {
     @spot = @spot.toward(@feeding_ground)
   } else if rng.below(4) == 0 and not @is_beside(her) {

@@ -71,23 +71,34 @@ fn banks(ground: Land, y: Int) -> List<Spot> {
   )
 }
 
-test "one that knows her reaches the pass in two days, whichever bank she waits on" (seed: u32) {
+fn check_gathering(seed: u32) {
   var rng = random.new(seed)
   ground = Land.generate(edit rng)
   for name in Name.all {
     home = choose_feeding_ground(name, ground, edit rng)
     for her in banks(ground, rng.below(land.height)) {
-      var kin = Relative.new(name, home)
+      var kin = Relative.new(name, home), has_arrived = false
       kin.set_out()
       for _ in 0..48 {
         kin.roam(ground, her, 1, false, edit rng)
         kin.meet(her, 1, is_introduced: false)
+
+        // Once it's there, it leaves only to greet her.
+        is_there = kin.spot.distance(land.pass) <= 5
+        expect is_there or not has_arrived or kin.spot.distance(her) <= 4
+        has_arrived = has_arrived or is_there
       }
 
-      expect kin.spot.distance(land.pass) <= 5
+      expect has_arrived
     }
   }
 }
+
+test "one that knows her reaches the pass in two days, whichever bank she waits on" (seed: u32) {
+  check_gathering(seed)
+}
+
+test "one that has reached the pass may step out of it to greet her" { check_gathering(64296) }
 
 test "a stranger that's wading when she comes near doesn't stay in the river" {
   var uncle = Relative {

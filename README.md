@@ -34,10 +34,11 @@ These hold on every floodplain, for every turn. They're about the game's state a
 - The fruit that an answer leads to is there, on dry ground. Food stays until you eat it, which you can whenever you stand on it, know of it and have room.
 - A ford that an answer leads to spans its river from bank to bank, and stays known. A step onto it or onto dry ground is never refused, and can't cost a heart unless your belly is empty.
 - A relative sets out for the pass exactly when it answers you or meets you in autumn. That it gets there is only tested.
+- In an hour of roaming, a relative that knows you comes a step nearer to greet a changed voice, from within four cells, even across a river. None stands still on its way somewhere, unless it's beside you, or has forgotten you and is on dry ground within three cells. That each one roams every hour is only tested.
 - You migrate only from the pass, in autumn, twelve notes grown, with at least five there who know your voice, and just those go with you. When all of that is so, the order to migrate is never refused, and winter doesn't leave you behind.
 
 ## What's only tested
 - How far a call carries, and which trees are in its way, against a separate model at every turn of whole years.
-- All that's on the screen, and that drawing it doesn't panic. Both maps are compared with the game cell by cell, for the light of a call and for the food, fords and relatives that you know of. The panel's pointers and the herd's list are read at every turn of a year.
-- The keys, how long each action takes, hunger, the odds of a bite, who agrees to escort you, how relatives move and are marked on the map, and the rest of the making of the floodplain.
+- All that's on the screen, and that drawing it doesn't panic. Both maps are compared with the game cell by cell, for the light of a call and for what they show of food, fords and relatives. The panel's pointers, the herd's list and the log's directions are read at every turn of a year, and both views are tried under a crowded log.
+- The keys, how long each action takes, hunger, the odds of a bite, who agrees to escort you, the rest of how relatives move, how they're marked on the map, and the rest of the making of the floodplain.
 - The balance. A scripted player that plans its visits wins each of 40 floodplains by one of two routes. One that only eats, or only visits, loses each of 10.

@@ -458,3 +458,8 @@ test "one that sets out for the pass gets there, though she waits across the riv
   game.repeat(:rest, 48)
   expect migration.is_at_pass(game.herd[0].spot)
 }
+
+// Returns a game on open meadow with only these relatives, for the tests of the screen too.
+pub fn staged(hour: Hour, her: Place, take herd: List<Relative>) -> Game {
+  Game { ..Game.new(1), land: Land.filled_by(_ => :meadow), forage: Forage {}, hour, spot: her, herd }
+}

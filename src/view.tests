@@ -1,7 +1,9 @@
 // A Session runs the view with no terminal.
+import ./game { staged }
+import ./land
 import ./player as scripted
-import ./relative
-import ./spot
+import ./relative { Relative }
+import ./spot { Spot }
 
 type Player { app: App, session: ui.Session }
 
@@ -322,4 +324,51 @@ test "however crowded the log is, the whole map has her, the pass and the whole 
   // The log names them too, so only the rows above it count.
   chart = screen.cut_text("Amma shies").0
   expect relative.Name.all.all(name => chart.contains(name.title))
+}
+
+fn playing(take year: Game) -> Player {
+  var me = player()
+  me.app.game = year
+  me
+}
+
+// Returns what the herd's list says of where this relative is.
+fn where_is(name: relative.Name, screen: Str) -> Text {
+  row = screen.lines().first_where(line => line.contains("{name.title}  ")) else panic("no row")
+  (row.split_text("  ").last() else panic("no columns")).trim()
+}
+
+test "those who have only just set out are listed as on their way" {
+  var me = player(), script = scripted.Player.new(scripted.Plan { keeps: relative.Name.all[..5] })
+  me.app.restart(301)
+  while me.app.game.hour < 720 { me.app.take_turn(script.choose(me.app.game)) }
+  screen = me.type_keys(" ")
+  expect screen.contains("Amma, Bram, Cora, Dunn and Edda set out for the pass.")
+  expect relative.Name.all[..5].map(name => where_is(name, screen))
+    == ["to pass", "to pass", "here", "to pass", "to pass"]
+}
+
+test "one that answers from afar is listed as on its way, until the turn that it gets there" {
+  edda = Relative.new(:edda, Spot { x: 12, y: 36 })
+  var me = playing(staged(hour: 720, her: Spot { x: 12, y: 20 }, [edda]))
+  expect where_is(:edda, me.type_keys(" ")) == "to pass"
+
+  // Edda walked two of the 24 cells during the call, and walks one more each hour.
+  for cells_left in reverse 3..22 {
+    expect where_is(:edda, me.type_keys(".")) == if cells_left <= 5 { "pass" } else { "to pass" }
+    expect me.app.game.herd[0].spot == Spot { x: 36 - cells_left, y: 36 }
+  }
+}
+
+test "five cells from the pass is there and six isn't, however crowded the log is" {
+  var herd = relative.Name.all.map(name => Relative.new(name, name.range))
+  for (index, cells) in [(0, 5), (7, 6)] {
+    herd[index] = Relative.new(herd[index].name, Spot { x: land.pass.x, y: land.pass.y - cells })
+    herd[index].set_out()
+  }
+
+  var me = crowded("", strangers: each(0..=8))
+  me.app.game = staged(hour: 730, her: land.nest, herd)
+  screen = me.type_keys("")
+  expect where_is(:amma, screen) == "pass" and where_is(:huld, screen) == "to pass"
 }

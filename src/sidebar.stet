@@ -3,6 +3,7 @@ import extra/tui { Frame, Style }
 import ./body { Body }
 import ./calendar
 import ./game { Game }
+import ./land
 import ./migration
 import ./palette
 import ./relative { Relative }
@@ -85,6 +86,9 @@ fn herd_row(edit frame: Frame, row: Int, kin: Relative, game: Game) {
 }
 
 fn whereabouts(kin: Relative, game: Game) -> Text {
+  // It says "pass" only of one that's within five cells of the pass.
+  claim if result == "pass" { spot.squared_distance(kin.spot, land.pass) < 6 * 6 }
+
   if kin.is_escort() { return "escort" }
   if kin.is_migrating and not game.can_see(kin.spot) { return "pass" }
   mark = kin.mark else return "?"

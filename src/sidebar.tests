@@ -1,4 +1,5 @@
 // Reads the panel at every turn of a year, and compares it with the game.
+import ./game { staged }
 import ./player { Plan, Player }
 import ./relative { Name }
 
@@ -23,15 +24,16 @@ fn check_relative(panel: Str, row: Int, kin: Relative, game: Game) {
   expect read(panel, row, 1, 7) == kin.name.title
   expect read(panel, row, 7, 14) == voice.note_name(kin.remembered)
   notes = ["♪ ♪ ♪ ♪", "♪ ♪ ♪", "♪ ♪", "♪"].get(game.voice() - kin.remembered) else "no more"
-  expect read(panel, row, 14, 25) == notes
+  expect read(panel, row, 14, 24) == notes
 
-  place = read(panel, row, 25, width)
+  place = read(panel, row, 24, width)
   if kin.is_escort() {
     expect place == "escort"
   } else if kin.is_beside(game.spot) {
     expect place == "here"
   } else if kin.is_migrating and not game.can_see(kin.spot) {
-    expect place == "pass"
+    (dx, dy) = (kin.spot.x - 36, kin.spot.y - 36)
+    expect place == if dx * dx + dy * dy < 6 * 6 { "pass" } else { "to pass" }
   } else {
     expect place == (kin.mark.map(at => words.place(at, game.spot)) else "?")
   }
@@ -66,5 +68,16 @@ test "the panel shows her hearts going as she starves" {
   while game.ending is none {
     game.play(:rest)
     check_panel(game)
+  }
+}
+
+test "wherever one that has set out is, the list says whether it has reached the pass" {
+  game = staged(hour: 730, her: each(land.nest, land.pass), [])
+  for at in land.pass.around(40).filter(land.is_inside) {
+    var kin = Relative.new(:edda, at), frame = Frame.new((width, 1))
+    kin.set_out()
+    if game.can_see(at) { kin.mark = at }
+    herd_row(edit frame, 0, kin, game)
+    check_relative(frame.text(), 0, kin, game)
   }
 }

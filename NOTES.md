@@ -28,6 +28,7 @@ None.
 - Her belly holds 144 hours of food. Ferns give 36 hours and a tenth of a note, and fruit gives 48 hours and seven tenths. She can't eat what doesn't fit.
 - She has three hearts. A day on an empty belly costs one, and so does a bite, which comes at one stroke in four through deep water. Each new season heals one.
 - In autumn, meeting a relative sends it to the pass, as its answer does. "At the pass" is within five cells. If she's ready when winter comes, she migrates without Enter.
+- One that has set out, is out of her sight and isn't her escort is listed as "pass" while it's at the pass, whether or not she has seen it there, and otherwise as "to pass".
 - A lead in the log points from where she is now, and a fruit's goes once she has eaten it. The warning of deep water goes at her next turn, when Enter stops swimming.
 - The same news twice in a row is one entry in the log, with a count, as in "(2 times)".
 - The log grows to show a crowded turn in full. To make room, the panel drops its portrait, and the whole map is squeezed.

@@ -461,5 +461,12 @@ test "one that sets out for the pass gets there, though she waits across the riv
 
 // Returns a game on open meadow with only these relatives, for the tests of the screen too.
 pub fn staged(hour: Hour, her: Place, take herd: List<Relative>) -> Game {
-  Game { ..Game.new(1), land: Land.filled_by(_ => :meadow), forage: Forage {}, hour, spot: her, herd }
+  Game {
+    ..Game.new(1),
+    land: Land.filled_by(_ => :meadow),
+    forage: Forage {},
+    hour,
+    spot: her,
+    herd,
+  }
 }

@@ -25,7 +25,7 @@ pub fn draw(edit frame: Frame, game: Game) {
   if is_roomy { portrait(edit frame, game.voice()) }
   condition(edit frame, condition_top, game.body)
   leads_row(edit frame, leads_top, game)
-  frame.put(1, herd_top, "Herd  Heard  Knows you  Where", faint)
+  frame.put(1, herd_top, "Herd  Heard  Knows you Where", faint)
   for index, kin in game.herd { herd_row(edit frame, herd_top + 1 + index, kin, game) }
 }
 
@@ -82,7 +82,7 @@ fn herd_row(edit frame: Frame, row: Int, kin: Relative, game: Game) {
   frame.put(1, row, kin.name.title, Style { ..style, bold: true })
   frame.put(7, row, voice.note_name(kin.remembered), style)
   frame.put(14, row, if left < 0 { "no more" } else { "♪ ".repeat(left + 1) }, style)
-  frame.put(25, row, whereabouts(kin, game), Style { dim: kin.mark is none })
+  frame.put(24, row, whereabouts(kin, game), Style { dim: kin.mark is none })
 }
 
 fn whereabouts(kin: Relative, game: Game) -> Text {
@@ -90,7 +90,10 @@ fn whereabouts(kin: Relative, game: Game) -> Text {
   claim if result == "pass" { spot.squared_distance(kin.spot, land.pass) < 6 * 6 }
 
   if kin.is_escort() { return "escort" }
-  if kin.is_migrating and not game.can_see(kin.spot) { return "pass" }
+  if kin.is_migrating and not game.can_see(kin.spot) {
+    return if migration.is_at_pass(kin.spot) { "pass" } else { "to pass" }
+  }
+
   mark = kin.mark else return "?"
   if kin.is_beside(game.spot) { "here" } else { words.place(mark, game.spot) }
 }

@@ -48,7 +48,7 @@ test "it says when there's nothing to eat, and when she has starved" {
 
 test "the herd's list shows what each one remembers" {
   var me = player()
-  expect me.type_keys("").contains("Huld  C5     ♪ ♪ ♪ ♪    ?")
+  expect me.type_keys("").contains("Huld  C5     ♪ ♪ ♪ ♪   ?")
 }
 
 test "Space calls, and its ripple spreads and stops while no game time passes" {

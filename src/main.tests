@@ -2,6 +2,8 @@
 import sockets { FakeSignals }
 import system { FakeEnv, FakeLog, FakeStdin, FakeStdout }
 import unix { FakeTerminal }
+import extra/tui
+import ./scene { Character, Screen, cells }
 
 with Env = FakeEnv.new(),
   Log = FakeLog.new(),
@@ -40,4 +42,61 @@ test "it says so if there's no terminal" {
 test "a seed that isn't a number from 0 to 2^32 - 1 is refused" {
   Env.arguments = ["--seed", each("fern", "-1", "4294967296")]
   expect main() == 2
+}
+
+// Closes the guide and types these keys. Returns what the terminal shows once a call has spread.
+fn screen_after(seed: u32, keys: Str, has_color: Bool = false) -> Screen {
+  run_as_written()
+  Env.arguments = ["--seed", "{seed}"]
+  Env.vars = Map.of_pairs([("TERM", "xterm-256color")])
+  if not has_color { Env.vars["NO_COLOR"] = "1" }
+  Stdout.out = []
+  Stdin.after(1s, "x{keys}")
+  Stdin.after(4s, "\x03")
+  expect main() == 130
+
+  // The screen is wiped as the program leaves it.
+  var pane = tui.Pane.new(Terminal.columns, Terminal.rows, 0)
+  _ = pane.push(Stdout.out.cut_bytes("\x1b[?1049l").0)
+  cells(pane.frame(0))
+}
+
+fn text_of(row: [Character]) -> Text { row.map(each => "{each.mark}").join("") }
+
+// Returns the column and row at which this text begins.
+fn locate(screen: Screen, text: Str) -> (Int, Int) {
+  row = screen.find_where(each => text_of(each).contains(text)) else panic("{text} isn't shown")
+  (text_of(screen[row]).cut_text(text).0.char_count(), row)
+}
+
+test "without color, the close-up sets apart what her call reached, until she rests" {
+  called = screen_after(7, " ")
+  expect text_of(called[12]).contains("Amma") and text_of(called[12]).contains("9 S")
+  (x, y) = locate(called, "@)")
+  expect [(-2, 0), (2, 0), (0, -1), (0, 1)].all(((dx, dy)) => called[y + dy][x + dx].style.reverse)
+  corner = called[19][47]
+  expect corner.mark == '♠' and not corner.style.reverse
+  expect screen_after(7, " .").all(row => row.all(each => not each.style.reverse))
+}
+
+test "without color, the whole map sets apart what her call reached" {
+  screen = screen_after(7, " m")
+  (x, y) = locate(screen, "@")
+  expect screen[y + 1][x].style.reverse
+  for label in ["Cora?", "Fenn?", "▼ pass ▼"] {
+    (column, row) = locate(screen, label)
+    expect [column - 1, column + label.char_count()].all(at => not screen[row][at].style.reverse)
+  }
+}
+
+test "without color, the whole map shows her clearing in the woods, and both rivers" {
+  screen = screen_after(7, " m")
+  (x, y) = locate(screen, "@")
+  (clearing, woods) = (screen[y][x + 1].mark, screen[y - 3][x].mark)
+  expect clearing != woods and screen[y][x - 1].mark == clearing and screen[y][x + 8].mark == woods
+
+  // A ford is written over its river.
+  for row in screen[1..=20] {
+    expect [row[..40], row[40..]].all(half => half.count(each => each.mark is '~' | '=') >= 3)
+  }
 }

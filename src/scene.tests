@@ -2,15 +2,26 @@
 import ./chart
 import ./player { played_to }
 
-// Returns the style of each character, by row and column. The light of a call is only a color.
-fn styles(columns: Size, rows: Size, paint: fn(edit Frame)) -> List<List<Style>> {
-  var picture = Frame.new((columns, rows)), frame = Frame.new((columns + 1, rows))
-  paint(edit picture)
+pub data Character { mark: Char, style: Style }
+pub type Screen = List<List<Character>>
+
+// Returns the characters by row and column.
+pub fn cells(picture: Frame) -> Screen {
+  var frame = Frame.new((picture.columns + 1, picture.rows))
   frame.put_frame(0, 0, picture)
 
   // Without this edge, `runs` would leave out the blank cells at the end of a row.
-  for row in 0..rows { frame.put(columns, row, "|", Style {}) }
-  frame.runs().map(runs => runs.flat_map(run => List.filled(run.text.char_count(), run.style)))
+  for row in 0..picture.rows { frame.put(picture.columns, row, "|", Style {}) }
+  frame.runs().map(runs => runs.flat_map(run => {
+    run.text.char_list().map(mark => Character { mark, style: run.style })
+  }))
+}
+
+// Returns the style of each character, by row and column.
+fn styles(columns: Size, rows: Size, paint: fn(edit Frame)) -> List<List<Style>> {
+  var picture = Frame.new((columns, rows))
+  paint(edit picture)
+  cells(picture).map(row => row.map(each => each.style))
 }
 
 fn close_up(game: Game, ripple: Size) -> List<List<Style>> {

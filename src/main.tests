@@ -3,7 +3,10 @@ import sockets { FakeSignals }
 import system { FakeEnv, FakeLog, FakeStdin, FakeStdout }
 import unix { FakeTerminal }
 import extra/tui
+import ./game { Action, Game }
+import ./land
 import ./scene { Character, Screen, cells }
+import ./spot { Spot }
 
 with Env = FakeEnv.new(),
   Log = FakeLog.new(),
@@ -99,4 +102,77 @@ test "without color, the whole map shows her clearing in the woods, and both riv
   for row in screen[1..=20] {
     expect [row[..40], row[40..]].all(half => half.count(each => each.mark is '~' | '=') >= 3)
   }
+}
+
+table Move | key: Str | action: Action {
+  north    | "k"      | :walk(:north)
+  east     | "l"      | :walk(:east)
+  south    | "j"      | :walk(:south)
+  west     | "h"      | :walk(:west)
+  call     | " "      | :call
+  eat      | "e"      | :eat
+  ask      | "f"      | :ask_along
+  rest     | "."      | :rest
+}
+
+// Makes each move a few times, and then calls. Returns the keys, and the game that they lead to.
+fn wander_and_call(seed: u32, moves: [(Move, u8)]) -> (Text, Game) {
+  var keys = Text(), game = Game.new(seed)
+  for (move, times) in moves.first_items(6) + [(Move.call, u8(0))] {
+    for _ in 0..=times % 8 {
+      keys.add(move.key)
+      game.play(move.action)
+    }
+  }
+
+  (keys, game)
+}
+
+fn is_reached(game: Game, at: Spot) -> Bool { game.land.call_reaches(game.spot, at, game.voice()) }
+
+test "without color, the close-up reads the same, and sets apart just what a call reached" (
+  seed: u32,
+  moves: List<(Move, u8)>,
+) {
+  (keys, game) = wander_and_call(seed, moves)
+  screen = screen_after(seed, keys)
+  expect screen.map(row => text_of(row))
+    == screen_after(seed, keys, has_color: true).map(row => text_of(row))
+  (x, y) = locate(screen, "@)")
+
+  // The log never takes any of these rows.
+  for row in 1..=16 {
+    for column in 0..48 {
+      at = Spot { x: game.spot.x + column / 2 - x / 2, y: game.spot.y + row - y }
+      shown = screen[row][column]
+      is_someone = at == game.spot or shown.mark is 'A'..='Z' | 'a'..='z'
+      expect shown.style.reverse == (is_reached(game, at) and not is_someone)
+    }
+  }
+}
+
+test "without color, the whole map shows each terrain, and just what a call reached" (
+  seed: u32,
+  moves: List<(Move, u8)>,
+) {
+  // This leaves the plain its full height under any log.
+  Terminal.rows = 30
+  (keys, game) = wander_and_call(seed, moves)
+  screen = screen_after(seed, "{keys}m")
+  (x, y) = locate(screen, "@")
+  var looks = Set<(land.Terrain, Char)>()
+  for row in 0..land.height / 2 {
+    for column in 0..land.width {
+      shown = screen[y - game.spot.y / 2 + row][x - game.spot.x + column]
+      is_label = shown.style.bold
+      if is_label { continue }
+      (upper, lower) = (Spot { x: column, y: 2 * row }, Spot { x: column, y: 2 * row + 1 })
+      expect shown.style.reverse == (is_reached(game, upper) or is_reached(game, lower))
+      if game.land.at(upper) == game.land.at(lower) {
+        _ = looks.add((game.land.at(upper), shown.mark))
+      }
+    }
+  }
+
+  expect looks.all(a => looks.all(b => (a.0 == b.0) == (a.1 == b.1)))
 }

@@ -32,4 +32,5 @@ None.
 - A lead in the log points from where she is now, and a fruit's goes once she has eaten it. The warning of deep water goes at her next turn, when Enter stops swimming.
 - The same news twice in a row is one entry in the log, with a count, as in "(2 times)".
 - The log grows to show a crowded turn in full. To make room, the panel drops its portrait, and the whole map is squeezed.
+- Without color, a call's light is reverse video, and her sign on the whole map stops being reversed while it shows. There a character is `~` if either of its two cells is river, or else `♠` for a thicket, `♣` for woods and `.` for meadow.
 - The game pauses while the terminal is smaller than 80 by 24.

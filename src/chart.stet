@@ -1,7 +1,7 @@
 // Draws the whole floodplain at once. A character holds two cells, one above the other.
 import extra/tui { Frame, Style }
 import ./game { Game }
-import ./land
+import ./land { Terrain }
 import ./palette { Rgb }
 import ./scene
 import ./spot { Spot }
@@ -10,25 +10,20 @@ import ./spot { Spot }
 data Area { left: Int, top: Int, rows: Size }
 
 // When a crowded log takes some of its rows, it squeezes the plain into the rest.
-pub fn draw(edit frame: Frame, game: Game) {
+pub fn draw(edit frame: Frame, game: Game, has_color: Bool) {
   rows = min(frame.rows, land.height / 2)
   area = Area { left: (frame.columns - land.width) / 2, top: (frame.rows - rows) / 2, rows }
   for row in 0..rows {
     y = row * land.height / rows
     for x in 0..land.width {
-      (upper, lower) = (shade(game, Spot { x, y }), shade(game, Spot { x, y: y + 1 }))
-      is_water = not game.land.is_dry(Spot { x, y }) and upper == lower
-
-      // The ~ shows the rivers on a terminal that has no colors.
-      if is_water {
-        frame.put(area.left + x, area.top + row, "~", Style {
-          color: :cyan,
-          background: lower.color(),
-        })
+      (upper, lower) = (Spot { x, y }, Spot { x, y: y + 1 })
+      (mark, style) = if has_color {
+        in_color(game, upper, lower)
       } else {
-        style = Style { color: upper.color(), background: lower.color() }
-        frame.put(area.left + x, area.top + row, if upper == lower { " " } else { "▀" }, style)
+        in_marks(game, upper, lower)
       }
+
+      frame.put(area.left + x, area.top + row, mark, style)
     }
   }
 
@@ -47,7 +42,33 @@ pub fn draw(edit frame: Frame, game: Game) {
     }
   }
 
-  pin(edit frame, area, game.spot, "@", palette.gold, is_solid: true)
+  // Without color, a solid sign would be lost in the light of her call.
+  pin(edit frame, area, game.spot, "@", palette.gold, is_solid: has_color or game.call is none)
+}
+
+// Each cell has its own half of the character.
+fn in_color(game: Game, upper: Spot, lower: Spot) -> (Str, Style) {
+  (top, bottom) = (shade(game, upper), shade(game, lower))
+  if not game.land.is_dry(upper) and top == bottom {
+    return ("~", Style { color: :cyan, background: bottom.color() })
+  }
+
+  (if top == bottom { " " } else { "▀" }, Style { color: top.color(), background: bottom.color() })
+}
+
+// Without color, the two cells share a mark, and the light of a call is reverse video.
+fn in_marks(game: Game, upper: Spot, lower: Spot) -> (Str, Style) {
+  (top, bottom) = (game.land.at(upper), game.land.at(lower))
+  is_lit = scene.is_in_earshot(game, upper) or scene.is_in_earshot(game, lower)
+  (shared_mark(top, bottom), Style { reverse: is_lit })
+}
+
+// A river comes first, so that it's never broken, and then the thicker growth.
+fn shared_mark(top: Terrain, bottom: Terrain) -> Str {
+  both = [top, bottom]
+  if both.has(:river) { return "~" }
+  if both.has(:thicket) { return "♠" }
+  if both.has(:woods) { "♣" } else { "." }
 }
 
 fn shade(game: Game, here: Spot) -> Rgb {

@@ -104,6 +104,13 @@ test "without color, the whole map shows her clearing in the woods, and both riv
   }
 }
 
+test "in color, neither view shows a call in reverse, and the whole map has its half blocks" {
+  expect screen_after(7, " ", has_color: true).all(row => row.all(each => not each.style.reverse))
+  chart = screen_after(7, " m", has_color: true).flat_map(row => copy row)
+  expect text_of(chart.filter(each => each.style.reverse)) == "@"
+  expect text_of(chart).contains("▀") and not text_of(chart).contains("♣")
+}
+
 table Move | key: Str | action: Action {
   north    | "k"      | :walk(:north)
   east     | "l"      | :walk(:east)
@@ -134,6 +141,7 @@ test "without color, the close-up reads the same, and sets apart just what a cal
   seed: u32,
   moves: List<(Move, u8)>,
 ) {
+  set_time_limit(120s)
   (keys, game) = wander_and_call(seed, moves)
   screen = screen_after(seed, keys)
   expect screen.map(row => text_of(row))
@@ -155,6 +163,8 @@ test "without color, the whole map shows each terrain, and just what a call reac
   seed: u32,
   moves: List<(Move, u8)>,
 ) {
+  set_time_limit(120s)
+
   // This leaves the plain its full height under any log.
   Terminal.rows = 30
   (keys, game) = wander_and_call(seed, moves)

@@ -10,10 +10,10 @@ import ./spot { Spot }
 pub const ford_look: (Str, Rgb) = ("==", palette.sand)
 pub const pass_look: (Str, Rgb) = ("▼▼", palette.snow)
 
-data Tile { marks: Text, ink: Rgb, paper: Rgb, is_bold: Bool = false }
+data Tile { marks: Text, ink: Rgb, paper: Rgb, is_bold: Bool = false, is_lit: Bool = false }
 
 // `ripple` is how far the sound of her last call has spread, in cells.
-pub fn draw(edit frame: Frame, game: Game, ripple: Size) {
+pub fn draw(edit frame: Frame, game: Game, ripple: Size, has_color: Bool) {
   (across, down) = (frame.columns / 2, frame.rows)
   if across == 0 or down == 0 { return }
   left = first_shown(game.spot.x, across, land.width)
@@ -22,7 +22,7 @@ pub fn draw(edit frame: Frame, game: Game, ripple: Size) {
     for column in 0..across {
       here = Spot { x: left + column, y: top + row }
       if land.is_inside(here) {
-        put_tile(edit frame, column, row, tile_at(game, here, ripple))
+        put_tile(edit frame, column, row, tile_at(game, here, ripple), has_color)
       }
     }
   }
@@ -32,12 +32,20 @@ pub fn draw(edit frame: Frame, game: Game, ripple: Size) {
     mark = kin.mark else continue
     (column, row) = (mark.x - left, mark.y - top)
     if 0 <= column < across and 0 <= row < down { continue }
-    put_tile(edit frame, column.clamp(0, across - 1), row.clamp(0, down - 1), rumored(kin, game))
+    tile = rumored(kin, game)
+    put_tile(edit frame, column.clamp(0, across - 1), row.clamp(0, down - 1), tile, has_color)
   }
 }
 
-fn put_tile(edit frame: Frame, column: Int, row: Int, tile: Tile) {
-  style = Style { color: tile.ink.color(), background: tile.paper.color(), bold: tile.is_bold }
+// Without color, the light of a call is reverse video.
+fn put_tile(edit frame: Frame, column: Int, row: Int, tile: Tile, has_color: Bool) {
+  style = Style {
+    color: tile.ink.color(),
+    background: tile.paper.color(),
+    bold: tile.is_bold,
+    reverse: tile.is_lit and not has_color,
+  }
+
   frame.put(2 * column, row, tile.marks, style)
 }
 
@@ -60,8 +68,8 @@ fn tile_at(game: Game, here: Spot, ripple: Size) -> Tile {
     }
   }
 
-  unlit = ground_at(game, here)
-  ground = Tile { ..unlit, paper: unlit.paper.toward(palette.gold, glow(game, here, ripple)) }
+  (unlit, light) = (ground_at(game, here), glow(game, here, ripple))
+  ground = Tile { ..unlit, paper: unlit.paper.toward(palette.gold, light), is_lit: light > 0 }
   food = game.forage.known_at(here) else return ground
   (marks, ink) = food_look(food)
   is_faded = food is :ferns and not game.can_see(here)

@@ -17,19 +17,27 @@ pub fn cells(picture: Frame) -> Screen {
   }))
 }
 
-// Returns the style of each character, by row and column.
-fn styles(columns: Size, rows: Size, paint: fn(edit Frame)) -> List<List<Style>> {
+fn painted(columns: Size, rows: Size, paint: fn(edit Frame)) -> Screen {
   var picture = Frame.new((columns, rows))
   paint(edit picture)
-  cells(picture).map(row => row.map(each => each.style))
+  cells(picture)
+}
+
+// Returns the style of each character, by row and column.
+fn styles(columns: Size, rows: Size, paint: fn(edit Frame)) -> List<List<Style>> {
+  painted(columns, rows, paint).map(row => row.map(each => each.style))
 }
 
 fn close_up(game: Game, ripple: Size) -> List<List<Style>> {
-  styles(2 * land.width, land.height, (edit frame) => draw(edit frame, game, ripple))
+  styles(
+    2 * land.width,
+    land.height,
+    (edit frame) => draw(edit frame, game, ripple, has_color: true),
+  )
 }
 
 fn whole_plain(game: Game) -> List<List<Style>> {
-  styles(land.width, land.height / 2, (edit frame) => chart.draw(edit frame, game))
+  styles(land.width, land.height / 2, (edit frame) => chart.draw(edit frame, game, has_color: true))
 }
 
 fn every_spot() -> List<Spot> {
@@ -87,7 +95,11 @@ fn characters(columns: Size, rows: Size, paint: fn(edit Frame)) -> List<List<Cha
 
 test "the close-up shows the food, fords and relatives that she knows of, and no others" {
   game = played_to(each(3, 100, 400, 700))
-  shown = characters(2 * land.width, land.height, (edit frame) => draw(edit frame, game, 0))
+  shown = characters(
+    2 * land.width,
+    land.height,
+    (edit frame) => draw(edit frame, game, 0, has_color: true),
+  )
   for at in every_spot() {
     marks = "{shown[at.y][2 * at.x]}{shown[at.y][2 * at.x + 1]}"
     if at == game.spot {
@@ -105,7 +117,11 @@ test "the close-up shows the food, fords and relatives that she knows of, and no
 
 test "the map of the whole plain shows the fruit, fords and relatives that she knows of" {
   game = played_to(each(3, 100, 400, 700))
-  shown = characters(land.width, land.height / 2, (edit frame) => chart.draw(edit frame, game))
+  shown = characters(
+    land.width,
+    land.height / 2,
+    (edit frame) => chart.draw(edit frame, game, has_color: true),
+  )
   for upper in every_spot().filter(at => at.y % 2 == 0) {
     (mark, cells) = (shown[upper.y / 2][upper.x], [upper, upper.next(:south)])
     has_fruit = cells.any(at => game.forage.known_at(at) == :fruit)
@@ -121,6 +137,48 @@ test "the map of the whole plain shows the fruit, fords and relatives that she k
         else panic("a name")
       believed = kin.mark else kin.name.range
       expect cells.has(Spot { x: believed.x - 2, y: believed.y })
+    }
+  }
+}
+
+test "without color, the close-up sets apart the cells that it lights in color, ring by ring" {
+  (game, ripple) = (played_to(each(0, 239, 700)), each(0, 9, 99))
+  (lit, dark) = lit_and_dark(game)
+  (with_light, without) = (close_up(lit, ripple), close_up(dark, ripple))
+  (columns, rows) = (2 * land.width, land.height)
+  called = painted(columns, rows, (edit frame) => draw(edit frame, lit, ripple, has_color: false))
+  after = painted(columns, rows, (edit frame) => draw(edit frame, dark, ripple, has_color: false))
+  for y in 0..rows {
+    for x in 0..columns {
+      expect called[y][x].style.reverse == (with_light[y][x] != without[y][x])
+      expect called[y][x].mark == after[y][x].mark
+      expect not after[y][x].style.reverse and not with_light[y][x].reverse
+    }
+  }
+}
+
+// A crowded log may leave the map only 13 of its 20 rows.
+test "without color, the whole map keeps its labels, its rivers and a call's light, at any height" {
+  (game, rows) = (played_to(each(0, 239, 700)), each(13, 19, 20))
+  (lit, dark) = lit_and_dark(game)
+  in_color = painted(land.width, rows, (edit frame) => chart.draw(edit frame, lit, has_color: true))
+  called = painted(land.width, rows, (edit frame) => chart.draw(edit frame, lit, has_color: false))
+  after = painted(land.width, rows, (edit frame) => chart.draw(edit frame, dark, has_color: false))
+  for row in 0..rows {
+    for x in 0..land.width {
+      (now, later) = (called[row][x], after[row][x])
+      expect now.mark == later.mark and later.style.reverse == (later.mark == '@')
+      is_label = in_color[row][x].style.bold
+      if is_label {
+        expect now.mark == in_color[row][x].mark and now.style.bold and not now.style.reverse
+        continue
+      }
+
+      pair = [0, 1].map(down => Spot { x, y: row * land.height / rows + down })
+      expect now.style.reverse
+        == pair.any(at => game.land.call_reaches(game.spot, at, game.voice()))
+      expect (now.mark == '~') == pair.any(at => not game.land.is_dry(at))
+      expect (now.mark == '.') == pair.all(at => game.land.at(at) is :meadow)
     }
   }
 }

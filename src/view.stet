@@ -37,7 +37,7 @@ pub type App {
 pub fn App.new(seed: u32) -> App { App { game: Game.new(seed) } }
 
 // This runs again after every key or timer, so the state changes only inside a handler.
-pub fn show(edit app: App) {
+pub fn show(edit app: App, has_color: Bool) {
   if app.is_rippling() and ui.every("ripple", ripple_step) { app.ripple += 1 }
 
   ui.with_size((columns, rows) => {
@@ -48,7 +48,7 @@ pub fn show(edit app: App) {
     } else if app.screen is :guide {
       guide.show()
     } else {
-      floodplain(app, columns)
+      floodplain(app, columns, has_color)
     }
   })
 
@@ -59,12 +59,12 @@ pub fn show(edit app: App) {
   }
 }
 
-fn floodplain(app: App, columns: Size) {
+fn floodplain(app: App, columns: Size, has_color: Bool) {
   date_line(app.game)
   if app.shows_chart {
-    ui.canvas((edit frame) => chart.draw(edit frame, app.game))
+    ui.canvas((edit frame) => chart.draw(edit frame, app.game, has_color))
   } else {
-    close_up(app)
+    close_up(app, has_color)
   }
 
   // The chart needs a row of the log's.
@@ -76,9 +76,9 @@ fn floodplain(app: App, columns: Size) {
   }
 }
 
-fn close_up(app: App) {
+fn close_up(app: App, has_color: Bool) {
   ui.row(height: :fill, () => {
-    ui.canvas((edit frame) => scene.draw(edit frame, app.game, app.ripple))
+    ui.canvas((edit frame) => scene.draw(edit frame, app.game, app.ripple, has_color))
     ui.canvas(width: :fixed(sidebar.width), (edit frame) => sidebar.draw(edit frame, app.game))
   })
 }

@@ -14,7 +14,10 @@ fn player(size: (Int, Int) = (80, 24)) -> Player {
 // Returns the text on the screen after these keys are typed.
 fn Player.type_keys(edit self, keys: Str) -> Text {
   @session.send_keys(keys)
-  frame = @session.render((edit provider) => with ui.View = edit provider { show(edit @app) })
+  frame = @session.render((edit provider) => with ui.View = edit provider {
+    show(edit @app, has_color: true)
+  })
+
   frame.text()
 }
 

@@ -10,7 +10,7 @@ import ./land { Ford, Land, Place }
 import ./migration
 import ./news { Ending, News }
 import ./relative { Name, Relative }
-import ./spot { Direction, Spot }
+import ./spot { Direction, Spot, steps_apart }
 import ./voice { Depth }
 
 const hours_to_eat = 2
@@ -52,6 +52,10 @@ pub type Game {
     every i in 0..j {
       @herd[i].name != @herd[j].name and not (@herd[i].is_escort() and @herd[j].is_escort())
     }
+  }
+  // One that has set out stays bound for the pass.
+  claim every kin in @herd {
+    if kin.is_migrating { @hour >= 720 and kin.feeding_ground == land.pass }
   }
   claim @body.growth <= growth_limit(@body, @hour)
   // Within a turn, no news is lost.
@@ -175,6 +179,16 @@ pub fn Game.play(edit self, action: Action) {
     }
   }
 
+  // From then on it heads there, however far it is from her, unless she asks it along.
+  claim if old @ending is none {
+    every i, kin in old @herd {
+      if (kin.is_migrating or is_called_south(old self, self, kin))
+          and not (action is :ask_along and touches(kin.spot, @spot)) {
+        heads_for_the_pass(kin, @herd[i], @spot, @voice(), @hour - old @hour)
+      }
+    }
+  }
+
   // She migrates only when she's ready, and isn't refused when she is.
   claim if old @ending is none and @ending is some(:migrated(names)) {
     is_ready(self) and names == travelers(self)
@@ -209,6 +223,7 @@ pub fn Game.play(edit self, action: Action) {
 // Returns the hours that the action takes, which is 0 if it's refused. So does each action below.
 fn Game.act(edit self, action: Action) -> Size {
   proved require @news.is_empty() and @ending is none
+  claim same_places(old @herd, @herd)
   claim same_memories(old @herd, @herd) and @body.growth >= old @body.growth
   claim if action is :call {
     is_call_of(old self, self) and have_answerers_set_out(old self, self)
@@ -307,6 +322,7 @@ fn Game.answerers(self) -> List<Relative> {
 }
 
 fn Game.honk(edit self) -> Size {
+  claim same_places(old @herd, @herd)
   claim same_memories(old @herd, @herd) and escorts_have_walked(old @herd, @herd, 0)
   claim is_call_of(old self, self) and have_answerers_set_out(old self, self)
   claim are_answers_followed(old self, answers_heard(self), self)
@@ -321,7 +337,7 @@ fn Game.honk(edit self) -> Size {
 // An answer tells her where that relative is, and what it knows of the land around it.
 fn Game.follow_answers(edit self, answers: [Relative]) {
   claim same_migrants(old @herd, @herd)
-  claim same_memories(old @herd, @herd)
+  claim same_memories(old @herd, @herd) and same_places(old @herd, @herd)
   claim are_answers_followed(old self, answers, self)
   claim any item in @news {
     item is :answered(names) and names == answers.map(kin => kin.name)
@@ -371,7 +387,7 @@ fn Game.learn_fords(edit self, answers: [Relative]) {
 }
 
 fn Game.ask_along(edit self) -> Size {
-  claim same_migrants(old @herd, @herd)
+  claim same_migrants(old @herd, @herd) and same_places(old @herd, @herd)
   claim same_memories(old @herd, @herd) and escorts_have_agreed(old @herd, @herd, @spot)
 
   friends = @herd.filter(kin => kin.is_beside(@spot) and kin.knows(@voice()))
@@ -409,8 +425,26 @@ fn Game.pass_hours(edit self, hours: Size) {
   claim if @season() == (old self).season() { identical(@forage, old @forage) }
   claim @body.growth - old @body.growth == 10 * (Int(@season()) - Int((old self).season()))
   claim if hours == 0 { identical(self, old self) }
+  claim every i, kin in old @herd {
+    if kin.is_migrating {
+      heads_for_the_pass(kin, @herd[i], @spot, @voice(), @hour - old @hour)
+    }
+  }
 
   for _ in 0..hours {
+    invariant @body.hearts >= old @body.hearts or @body.belly == 0
+    invariant forage.is_only_grown(old @forage, @forage)
+    invariant @body.growth - old @body.growth == 10 * (Int(@season()) - Int((old self).season()))
+    invariant same_migrants(old @herd, @herd) and same_memories(old @herd, @herd)
+    invariant escorts_have_walked(old @herd, @herd, @hour - old @hour)
+    invariant @herd.size == (old @herd).size
+      and every i, kin in old @herd { steps_apart(kin.spot, @herd[i].spot) <= @hour - old @hour }
+    invariant every i, kin in old @herd {
+      if kin.is_migrating {
+        heads_for_the_pass(kin, @herd[i], @spot, @voice(), @hour - old @hour)
+      }
+    }
+
     if @ending is none and @hour < year_end { @pass_an_hour() }
   }
 }
@@ -419,6 +453,10 @@ fn Game.pass_an_hour(edit self) {
   claim same_migrants(old @herd, @herd)
   claim same_memories(old @herd, @herd) and escorts_have_walked(old @herd, @herd, 1)
   claim @voice() - (old self).voice() == Int(@season()) - Int((old self).season()) >= 0
+  claim have_all_roamed(old self, @herd)
+  claim every i, kin in old @herd {
+    if kin.is_migrating { heads_for_the_pass(kin, @herd[i], @spot, @voice(), 1) }
+  }
 
   @hour += 1
   earlier_belly = @body.belly
@@ -435,6 +473,7 @@ fn Game.pass_an_hour(edit self) {
 fn Game.move_herd(edit self) {
   claim same_migrants(old @herd, @herd)
   claim same_memories(old @herd, @herd) and escorts_have_walked(old @herd, @herd, 1)
+  claim have_all_roamed(old self, @herd)
 
   escort = @escort()
   for edit kin in @herd {
@@ -445,6 +484,7 @@ fn Game.move_herd(edit self) {
 }
 
 fn Game.begin_season(edit self) {
+  proved require @herd.all(kin => not kin.is_migrating)
   proved require @body.growth + body.growth_per_note <= growth_limit(@body, @hour)
 
   @body.grow_a_season()
@@ -514,6 +554,7 @@ fn Game.take_stock(edit self, earlier_voice: Depth) {
 
 // In autumn, each that answers her or meets her sets out for the pass.
 fn Game.rally(edit self, names: [Name]) {
+  proved require @hour >= 720
   claim same_memories(old @herd, @herd) and same_places(old @herd, @herd)
   claim every i, kin in old @herd {
     @herd[i].is_migrating == (kin.is_migrating or names.has(kin.name))

@@ -470,3 +470,27 @@ pub fn staged(hour: Hour, her: Place, take herd: List<Relative>) -> Game {
     herd,
   }
 }
+
+// Returns the hours that Cora takes to reach the pass while she rests, or none after two days.
+fn hours_to_the_pass(seed: u32, her: Place, from: Place, notes: Int) -> Int? {
+  var game = Game { ..Game.new(seed), hour: 730, spot: her, herd: [Relative.new(:cora, from)] }
+  game.herd[0].set_out()
+  game.deepen(notes)
+  for hours in 0..=48 {
+    if game.herd[0].spot.distance(land.pass) <= 5 { return hours }
+    game.play(:rest)
+  }
+
+  none
+}
+
+test "one that sets out from 44 cells away reaches the pass, where she rests" {
+  expect hours_to_the_pass(1, her: land.pass, from: Spot { x: 6, y: 3 }, notes: each(0..=3)) == 28
+}
+
+test "one that knows her reaches the pass in two days, wherever they both are" (seed: u32) {
+  var rng = random.new(seed)
+  [her, from] = List.filled_by(2, _ => Spot { x: rng.below(land.width), y: rng.below(land.height) })
+    else panic("two spots")
+  expect hours_to_the_pass(seed, her, from, notes: rng.below(4)) is not none
+}

@@ -2,7 +2,7 @@
 import random { Rng }
 import ./calendar
 import ./land { Land, Place }
-import ./spot { Direction, Spot }
+import ./spot { Direction, Spot, steps_apart }
 import ./voice { Depth }
 
 // Each keeps to its own part of the floodplain, around `range`.
@@ -39,7 +39,7 @@ pub type Relative {
   // Each will walk with her once a season, but not in the season that it was won back.
   pub readonly is_willing: Bool = true,
   pub readonly is_migrating: Bool = false,
-  feeding_ground: Place,
+  pub readonly feeding_ground: Place,
 }
   claim every method { @name == old @name }
   claim every method except [set_out] { @is_migrating == old @is_migrating }
@@ -112,20 +112,11 @@ pub fn Relative.roam(
   has_escort: Bool,
   edit rng: Rng,
 ) {
-  // From within four cells, one that knows her comes a step nearer to a changed voice.
-  claim if @remembered != call and @knows(call) and spot.squared_distance(old @spot, her) < 5 * 5 {
-    steps_apart(@spot, her) < steps_apart(old @spot, her) or @is_beside(her)
-  }
-
-  // It never stalls on its way or in a river, unless it's beside her, or is a stranger on dry
-  // ground that she's near.
-  claim @spot != old @spot
-    or @is_beside(her)
-    or @spot == @feeding_ground
-    or (ground.is_dry(@spot) and spot.squared_distance(@spot, @feeding_ground) < 3 * 3)
-    or (ground.is_dry(@spot) and not @knows(call) and spot.squared_distance(@spot, her) < 4 * 4)
+  claim has_roamed(old self, @spot, ground, her, call)
 
   gap = @spot.distance(her)
+  proof spot.no_more_steps_than_cells(@spot, her, gap)
+  proof spot.no_more_steps_than_cells(@spot, @feeding_ground, @spot.distance(@feeding_ground))
   if @is_escort() {
     @escort_hours_left -= 1
     if not @is_beside(her) { @spot = @spot.toward(her) }
@@ -140,8 +131,41 @@ pub fn Relative.roam(
   }
 }
 
-// A step may be diagonal.
-spec fn steps_apart(a: Spot, b: Spot) -> Int { max((a.x - b.x).abs(), (a.y - b.y).abs()) }
+// Returns whether an hour may take it to `next`.
+pub spec fn has_roamed(kin: Relative, next: Spot, ground: Land, her: Place, call: Depth) -> Bool {
+  steps_apart(kin.spot, next) <= 1
+    and comes_to_greet(kin, next, her, call)
+    and keeps_moving(kin, next, ground, her, call)
+    and (kin.is_escort() or not is_undisturbed(kin, her, call, 1) or heads_home(kin, next))
+}
+
+// From within four cells, one that knows her comes a step nearer to a changed voice.
+spec fn comes_to_greet(kin: Relative, next: Spot, her: Place, call: Depth) -> Bool {
+  if kin.remembered != call and kin.knows(call) and spot.squared_distance(kin.spot, her) < 5 * 5 {
+    steps_apart(next, her) < steps_apart(kin.spot, her) or steps_apart(next, her) <= 1
+  }
+}
+
+// It never stalls on its way or in a river, unless it's beside her, or is a stranger on dry ground
+// that she's near.
+spec fn keeps_moving(kin: Relative, next: Spot, ground: Land, her: Place, call: Depth) -> Bool {
+  next != kin.spot
+    or steps_apart(next, her) <= 1
+    or next == kin.feeding_ground
+    or (ground.is_dry(next) and spot.squared_distance(next, kin.feeding_ground) < 3 * 3)
+    or (ground.is_dry(next) and not kin.knows(call) and spot.squared_distance(next, her) < 4 * 4)
+}
+
+// For these hours it has no reason to greet her or to back away, since it has her present voice, or
+// can't come within four steps of her before the last of them.
+pub spec fn is_undisturbed(kin: Relative, her: Spot, call: Int, hours: Int) -> Bool {
+  kin.remembered == call or steps_apart(kin.spot, her) >= 4 + hours
+}
+
+// It comes a step nearer to its feeding ground, or is within three steps of it.
+spec fn heads_home(kin: Relative, next: Spot) -> Bool {
+  steps_apart(next, kin.feeding_ground) <= max(steps_apart(kin.spot, kin.feeding_ground) - 1, 3)
+}
 
 fn Relative.step_if_dry(edit self, ground: Land, next: Spot) {
   if ground.is_dry(next) { @spot = next }

@@ -254,3 +254,23 @@ proof fn travelers_stay(before: [Relative], after: [Relative], call: Int) {
 
   claim after.count(kin => is_traveler(kin, call)) >= before.count(kin => is_traveler(kin, call))
 }
+
+spec fn have_all_roamed(before: Game, after: [Relative]) -> Bool {
+  after.size == before.herd.size and every i, kin in before.herd {
+    relative.has_roamed(kin, after[i].spot, before.land, before.spot, before.voice())
+  }
+}
+
+// In these hours, it has come as many steps nearer to the pass, or is within three steps of it.
+// Only she can hold it up: by having it as her escort, or by being near it with a changed voice.
+spec fn heads_for_the_pass(
+  before: Relative,
+  after: Relative,
+  her: Spot,
+  call: Int,
+  hours: Int,
+) -> Bool {
+  if not before.is_escort() and relative.is_undisturbed(before, her, call, hours) {
+    steps_apart(after.spot, land.pass) <= max(steps_apart(before.spot, land.pass) - hours, 3)
+  }
+}

@@ -60,6 +60,8 @@ pub type Game {
   claim @body.growth <= growth_limit(@body, @hour)
   // Within a turn, no news is lost.
   claim every method except [play] { (old @news).is_prefix_of(@news) }
+  // Only asking brings the news that a relative will walk with her.
+  claim every method except [play, act, ask_along] { same_promises(old @news, @news) }
 
 pub fn Game.new(seed: u32) -> Game {
   claim never panics
@@ -113,18 +115,44 @@ pub fn Game.play(edit self, action: Action) {
   claim if @season() != (old self).season() { @voice() > (old self).voice() }
 
   // A memory changes only beside her, and to the voice that she has now. It always does if that
-  // relative still knows her, and otherwise exactly when her escort introduces her. If she asks for
-  // an escort in this turn, that may be the one that she asked. A year that's over changes none.
+  // relative still knows her, and otherwise exactly when her escort introduces her, even one that
+  // agreed in this turn. A year that's over changes none.
   claim if old @ending is not none {
     same_memories(old @herd, @herd)
-  } else if action is :ask_along {
-    are_meetings_fair(old @herd, @herd, @spot, @voice(), false)
-      or (are_meetings_fair(old @herd, @herd, @spot, @voice(), true)
-        and (has_introducer(old @herd, @herd, @spot, @voice(), @hour - old @hour)
-          or has_volunteer(old @herd, @herd, @spot, @voice())))
   } else {
-    is_introduced = has_introducer(old @herd, @herd, @spot, @voice(), @hour - old @hour)
-    are_meetings_fair(old @herd, @herd, @spot, @voice(), is_introduced)
+    are_meetings_fair(old @herd, @herd, @spot, @voice(), is_escorted(old self, self))
+  }
+
+  // A relative agrees to walk with her only when she asks, and one does if any is free to.
+  claim is_request_answered(old self, action is :ask_along and old @ending is none, @news)
+
+  // It's her escort from that turn, for four days, or until an introduction or her next escort.
+  claim if old @ending is none {
+    every i, kin in old @herd {
+      @herd[i].escort_hours_left
+        == if is_any_won_back(old @herd, @herd, @voice()) {
+          0
+        } else {
+          max(hours_promised(kin, @news, old @herd) - (@hour - old @hour), 0)
+        }
+    }
+  }
+
+  // As the hours pass, her escort stays at her side.
+  claim every i, kin in old @herd {
+    if @hour > old @hour and @herd[i].is_escort() and touches(kin.spot, old @spot) {
+      touches(@herd[i].spot, @spot)
+    }
+  }
+
+  // She never loses an introduction that she was promised: if one that has her present voice
+  // agrees, all who end that turn beside her have her voice.
+  claim if any kin in old @herd {
+    has_agreed(@news, kin) and kin.remembered == (old self).voice()
+  } {
+    every kin in @herd {
+      if touches(kin.spot, @spot) { kin.remembered == @voice() }
+    }
   }
 
   // Only a call is answered, and by exactly its `answerers`, whom the news names.
@@ -233,11 +261,10 @@ fn Game.act(edit self, action: Action) -> Size {
 
   claim @ending == old @ending
     or (action is :swim(_) and @ending is some(:taken) and not is_safe(self, @spot))
-  claim if action is :ask_along {
-    @spot == old @spot and escorts_have_agreed(old @herd, @herd, @spot)
-  } else {
-    escorts_have_walked(old @herd, @herd, 0)
-  }
+  claim is_request_answered(old self, action is :ask_along, @news)
+  claim are_promises_kept(old @herd, @herd, @news)
+  claim if action is :ask_along { result <= 1 }
+  claim steps_apart(@spot, old @spot) <= 1
 
   claim if action is :call {
     are_answers_followed(old self, answers_heard(self), self)
@@ -271,7 +298,7 @@ fn Game.act(edit self, action: Action) -> Size {
 }
 
 fn Game.refuse(edit self, reason: News) -> Size {
-  proved require reason is not :led_to_fords(_) | :led_to_fruit(_)
+  proved require reason is not :led_to_fords(_) | :led_to_fruit(_) | :escorting(_)
 
   @news.push(reason)
   0
@@ -387,8 +414,10 @@ fn Game.learn_fords(edit self, answers: [Relative]) {
 }
 
 fn Game.ask_along(edit self) -> Size {
+  proved require @news.is_empty()
   claim same_migrants(old @herd, @herd) and same_places(old @herd, @herd)
-  claim same_memories(old @herd, @herd) and escorts_have_agreed(old @herd, @herd, @spot)
+  claim same_memories(old @herd, @herd)
+  claim is_request_answered(old self, true, @news) and are_promises_kept(old @herd, @herd, @news)
 
   friends = @herd.filter(kin => kin.is_beside(@spot) and kin.knows(@voice()))
   first = friends.first() else return @refuse(:nobody_to_ask)
@@ -408,6 +437,7 @@ fn Game.ask_along(edit self) -> Size {
 fn Game.dismiss_escort(edit self) {
   claim same_migrants(old @herd, @herd)
   claim same_memories(old @herd, @herd) and same_places(old @herd, @herd)
+  claim every kin in @herd { not kin.is_escort() }
 
   name = @escort() else return
   for edit kin in @herd { kin.end_escort() }
@@ -425,6 +455,9 @@ fn Game.pass_hours(edit self, hours: Size) {
   claim if @season() == (old self).season() { identical(@forage, old @forage) }
   claim @body.growth - old @body.growth == 10 * (Int(@season()) - Int((old self).season()))
   claim if hours == 0 { identical(self, old self) }
+  claim @hour <= old @hour + hours
+  claim every i, kin in old @herd { follows_her(kin, @herd[i], @spot, @hour - old @hour) }
+
   claim every i, kin in old @herd {
     if kin.is_migrating {
       heads_for_the_pass(kin, @herd[i], @spot, @voice(), @hour - old @hour)
@@ -432,6 +465,8 @@ fn Game.pass_hours(edit self, hours: Size) {
   }
 
   for _ in 0..hours {
+    invariant every i, kin in old @herd { follows_her(kin, @herd[i], @spot, @hour - old @hour) }
+
     invariant @body.hearts >= old @body.hearts or @body.belly == 0
     invariant forage.is_only_grown(old @forage, @forage)
     invariant @body.growth - old @body.growth == 10 * (Int(@season()) - Int((old self).season()))
@@ -504,6 +539,10 @@ fn Game.meet_relatives(edit self) {
     has_introducer(old @herd, @herd, @spot, @voice(), 0),
   )
   claim same_places(old @herd, @herd)
+  claim every i, kin in old @herd {
+    @herd[i].escort_hours_left
+      == if is_any_won_back(old @herd, @herd, @voice()) { 0 } else { kin.escort_hours_left }
+  }
 
   call = @voice()
   introducer =
@@ -512,7 +551,13 @@ fn Game.meet_relatives(edit self) {
   // Nobody moves in this function, so the introducer can be judged before the meetings.
   prove (introducer is not none) == has_introducer(@herd, @herd, @spot, call, 0)
   var has_introduced = false, met = List<Name>()
-  for edit kin in @herd {
+  for done, edit kin in @herd {
+    invariant has_introduced == any was in (old @herd)[..done] {
+      introducer is not none
+        and touches(was.spot, @spot)
+        and not is_within_three(call, was.remembered)
+    }
+
     (was_known, was_stale) = (kin.knows(call), kin.remembered != call)
     kin.meet(@spot, call, is_introduced: introducer is not none)
     if was_known {
@@ -537,6 +582,7 @@ fn Game.meet_relatives(edit self) {
 
 fn Game.take_stock(edit self, earlier_voice: Depth) {
   claim same_memories(old @herd, @herd) and same_places(old @herd, @herd)
+  claim escorts_have_walked(old @herd, @herd, 0)
   claim every i, kin in old @herd {
     @herd[i].is_migrating == (kin.is_migrating or is_met_in_autumn(self, kin))
   }

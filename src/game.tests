@@ -460,15 +460,10 @@ test "one that sets out for the pass gets there, though she waits across the riv
 }
 
 // Returns a game on open meadow with only these relatives, for the tests of the screen too.
-pub fn staged(hour: Hour, her: Place, take herd: List<Relative>) -> Game {
-  Game {
-    ..Game.new(1),
-    land: Land.filled_by(_ => :meadow),
-    forage: Forage {},
-    hour,
-    spot: her,
-    herd,
-  }
+pub fn staged(hour: Hour, her: Place, take herd: List<Relative>, notes: Int = 0) -> Game {
+  var game = Game { ..clearing(), land: Land.filled_by(_ => :meadow), hour, spot: her, herd }
+  game.deepen(notes)
+  game
 }
 
 // Returns the hours that Cora takes to reach the pass while she rests, or none after two days.
@@ -493,4 +488,15 @@ test "one that knows her reaches the pass in two days, wherever they both are" (
   [her, from] = List.filled_by(2, _ => Spot { x: rng.below(land.width), y: rng.below(land.height) })
     else panic("two spots")
   expect hours_to_the_pass(seed, her, from, notes: rng.below(4)) is not none
+}
+
+test "one that agrees introduces a stranger beside her at once, at any hour of the year" {
+  start = between_friend_and_stranger()
+  for hour in 0..year_end {
+    var game = Game { ..start, hour }
+    if hour > 720 { game.herd[0].set_out() }
+    game.play(:ask_along)
+    expect game.news.has(:escorting(:amma)) and game.news.has(:introduced(:amma, :bram))
+    expect game.herd[1].remembered == game.voice()
+  }
 }

@@ -131,12 +131,16 @@ pub fn Relative.roam(
   }
 }
 
-// Returns whether an hour may take it to `next`.
+// Returns whether an hour may take it to `next`. An escort makes for her side.
 pub spec fn has_roamed(kin: Relative, next: Spot, ground: Land, her: Place, call: Depth) -> Bool {
   steps_apart(kin.spot, next) <= 1
     and comes_to_greet(kin, next, her, call)
     and keeps_moving(kin, next, ground, her, call)
-    and (kin.is_escort() or not is_undisturbed(kin, her, call, 1) or heads_home(kin, next))
+    and if kin.is_escort() {
+      steps_apart(next, her) <= max(steps_apart(kin.spot, her) - 1, 1)
+    } else {
+      not is_undisturbed(kin, her, call, 1) or heads_home(kin, next)
+    }
 }
 
 // From within four cells, one that knows her comes a step nearer to a changed voice.

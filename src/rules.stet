@@ -41,13 +41,62 @@ spec fn has_introducer(
   }
 }
 
-// Returns whether one such friend was beside her already, and free to be asked along.
-spec fn has_volunteer(before: [Relative], after: [Relative], her: Spot, call: Int) -> Bool {
-  after.size == before.size and any j in 0..after.size {
-    before[j].is_willing
-      and touches(before[j].spot, her)
-      and is_friend_beside(before[j], after[j], her, call)
+// Returns whether the news says that this relative will walk with her.
+spec fn has_agreed(told: [News], kin: Relative) -> Bool { told.has(:escorting(kin.name)) }
+
+spec fn has_any_agreed(told: [News], herd: [Relative]) -> Bool {
+  any kin in herd { has_agreed(told, kin) }
+}
+
+spec fn is_free_to_ask(kin: Relative, her: Spot, call: Int) -> Bool {
+  touches(kin.spot, her)
+    and is_within_three(call, kin.remembered)
+    and kin.is_willing
+    and kin.escort_hours_left == 0
+}
+
+// If she asks, and any is free to be asked, then one of those agrees. Otherwise none does.
+spec fn is_request_answered(before: Game, is_asking: Bool, told: [News]) -> Bool {
+  every name in Name.all {
+    if told.has(:escorting(name)) {
+      is_asking and any kin in before.herd {
+        kin.name == name and is_free_to_ask(kin, before.spot, before.voice())
+      }
+    }
   }
+    and every kin in before.herd {
+      if is_asking and is_free_to_ask(kin, before.spot, before.voice()) {
+        has_any_agreed(told, before.herd)
+      }
+    }
+}
+
+// The hours that it has left to walk with her, counted from the start of the turn with this news.
+// One that agrees has four days, and takes the place of any other.
+spec fn hours_promised(kin: Relative, told: [News], herd: [Relative]) -> Int {
+  if has_agreed(told, kin) {
+    96
+  } else if has_any_agreed(told, herd) {
+    0
+  } else {
+    kin.escort_hours_left
+  }
+}
+
+// Returns whether a turn ends with her escort beside her, still knowing her voice.
+spec fn is_escorted(before: Game, after: Game) -> Bool {
+  after.herd.size == before.herd.size and any j, kin in before.herd {
+    hours_promised(kin, after.news, before.herd) > after.hour - before.hour
+      and is_friend_beside(kin, after.herd[j], after.spot, after.voice())
+  }
+}
+
+spec fn is_won_back(before: Relative, after: Relative, call: Int) -> Bool {
+  not is_within_three(call, before.remembered) and after.remembered == call
+}
+
+spec fn is_any_won_back(before: [Relative], after: [Relative], call: Int) -> Bool {
+  after.size == before.size and any i in 0..after.size { is_won_back(before[i], after[i], call) }
 }
 
 spec fn are_meetings_fair(
@@ -74,12 +123,14 @@ spec fn escorts_have_walked(before: [Relative], after: [Relative], hours: Int) -
   }
 }
 
-// Any escort was one before, or else was beside her and willing.
-spec fn escorts_have_agreed(before: [Relative], after: [Relative], her: Spot) -> Bool {
-  after.size == before.size and every i in 0..after.size {
-    after[i].escort_hours_left <= before[i].escort_hours_left
-      or (before[i].is_willing and touches(before[i].spot, her))
+spec fn are_promises_kept(before: [Relative], after: [Relative], told: [News]) -> Bool {
+  after.size == before.size and every i, kin in before {
+    after[i].escort_hours_left == hours_promised(kin, told, before)
   }
+}
+
+spec fn same_promises(before: [News], after: [News]) -> Bool {
+  every name in Name.all { after.has(:escorting(name)) == before.has(:escorting(name)) }
 }
 
 spec fn is_call_of(before: Game, after: Game) -> Bool {
@@ -272,5 +323,12 @@ spec fn heads_for_the_pass(
 ) -> Bool {
   if not before.is_escort() and relative.is_undisturbed(before, her, call, hours) {
     steps_apart(after.spot, land.pass) <= max(steps_apart(before.spot, land.pass) - hours, 3)
+  }
+}
+
+// An escort comes a step nearer to her in each of these hours, until it's beside her.
+spec fn follows_her(before: Relative, after: Relative, her: Spot, hours: Int) -> Bool {
+  if before.escort_hours_left >= hours {
+    steps_apart(after.spot, her) <= max(steps_apart(before.spot, her) - hours, 1)
   }
 }

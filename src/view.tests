@@ -375,3 +375,34 @@ test "five cells from the pass is there and six isn't, however crowded the log i
   screen = me.type_keys("")
   expect where_is(:amma, screen) == "pass" and where_is(:huld, screen) == "to pass"
 }
+
+fn beside_bram(hour: Int) -> Player {
+  playing(staged(hour, her: land.nest, [Relative.new(:bram, land.nest.next(:west))]))
+}
+
+test "one that agrees in the last hour of spring is her escort for four days" {
+  var me = beside_bram(hour: 239)
+  screen = me.type_keys("f")
+  expect screen.contains("Bram will walk with you") and screen.contains("The rains come")
+  expect where_is(:bram, screen) == "escort"
+  expect where_is(:bram, me.type_keys(".".repeat(94))) == "escort"
+  expect me.type_keys(".").contains("Bram leaves your side") and me.app.game.hour == 335
+}
+
+test "one that has set out for the pass still walks with her, and introduces her" {
+  var amma = Relative.new(:amma, land.nest.next(:west))
+  for notes in [3, 4] { amma.meet(land.nest, notes, is_introduced: false) }
+  amma.set_out()
+  bram = Relative.new(:bram, Spot { x: 36, y: 15 })
+  var me = playing(staged(hour: 810, her: land.nest, [amma, bram], notes: 4))
+  expect where_is(:amma, me.type_keys("f")) == "escort"
+
+  var screen = Text()
+  while not me.app.game.herd[1].is_beside(me.app.game.spot) {
+    expect me.app.game.herd[1].remembered == 0 and me.app.game.escort() == :amma
+    (her, him) = (me.app.game.spot, me.app.game.herd[1].spot)
+    screen = me.type_keys(if him.x < her.x { "h" } else if him.x > her.x { "l" } else { "j" })
+  }
+
+  expect screen.contains("Amma introduces you") and me.app.game.herd[1].remembered == 4
+}

@@ -138,6 +138,14 @@ pub fn Game.play(edit self, action: Action) {
     }
   }
 
+  // Agreeing uses up a relative's escort for that season, and so does being won back. Each new
+  // season gives it another, even while it's walking with her.
+  claim every i, kin in old @herd {
+    @herd[i].is_willing
+      == (not is_won_back(kin, @herd[i], @voice())
+        and (@season() != (old self).season() or (kin.is_willing and not has_agreed(@news, kin))))
+  }
+
   // As the hours pass, her escort stays at her side.
   claim every i, kin in old @herd {
     if @hour > old @hour and @herd[i].is_escort() and touches(kin.spot, old @spot) {
@@ -349,7 +357,7 @@ fn Game.answerers(self) -> List<Relative> {
 }
 
 fn Game.honk(edit self) -> Size {
-  claim same_places(old @herd, @herd)
+  claim same_places(old @herd, @herd) and same_willingness(old @herd, @herd)
   claim same_memories(old @herd, @herd) and escorts_have_walked(old @herd, @herd, 0)
   claim is_call_of(old self, self) and have_answerers_set_out(old self, self)
   claim are_answers_followed(old self, answers_heard(self), self)
@@ -363,7 +371,7 @@ fn Game.honk(edit self) -> Size {
 
 // An answer tells her where that relative is, and what it knows of the land around it.
 fn Game.follow_answers(edit self, answers: [Relative]) {
-  claim same_migrants(old @herd, @herd)
+  claim same_migrants(old @herd, @herd) and same_willingness(old @herd, @herd)
   claim same_memories(old @herd, @herd) and same_places(old @herd, @herd)
   claim are_answers_followed(old self, answers, self)
   claim any item in @news {
@@ -435,7 +443,7 @@ fn Game.ask_along(edit self) -> Size {
 }
 
 fn Game.dismiss_escort(edit self) {
-  claim same_migrants(old @herd, @herd)
+  claim same_migrants(old @herd, @herd) and same_willingness(old @herd, @herd)
   claim same_memories(old @herd, @herd) and same_places(old @herd, @herd)
   claim every kin in @herd { not kin.is_escort() }
 
@@ -445,7 +453,7 @@ fn Game.dismiss_escort(edit self) {
 }
 
 fn Game.pass_hours(edit self, hours: Size) {
-  claim same_migrants(old @herd, @herd)
+  claim same_migrants(old @herd, @herd) and is_willingness_renewed(old self, self)
   claim same_memories(old @herd, @herd)
   claim @hour >= old @hour and escorts_have_walked(old @herd, @herd, @hour - old @hour)
   claim @voice() - (old self).voice() == Int(@season()) - Int((old self).season()) >= 0
@@ -467,6 +475,7 @@ fn Game.pass_hours(edit self, hours: Size) {
   for _ in 0..hours {
     invariant every i, kin in old @herd { follows_her(kin, @herd[i], @spot, @hour - old @hour) }
 
+    invariant is_willingness_renewed(old self, self)
     invariant @body.hearts >= old @body.hearts or @body.belly == 0
     invariant forage.is_only_grown(old @forage, @forage)
     invariant @body.growth - old @body.growth == 10 * (Int(@season()) - Int((old self).season()))
@@ -485,7 +494,7 @@ fn Game.pass_hours(edit self, hours: Size) {
 }
 
 fn Game.pass_an_hour(edit self) {
-  claim same_migrants(old @herd, @herd)
+  claim same_migrants(old @herd, @herd) and is_willingness_renewed(old self, self)
   claim same_memories(old @herd, @herd) and escorts_have_walked(old @herd, @herd, 1)
   claim @voice() - (old self).voice() == Int(@season()) - Int((old self).season()) >= 0
   claim have_all_roamed(old self, @herd)
@@ -506,7 +515,7 @@ fn Game.pass_an_hour(edit self) {
 }
 
 fn Game.move_herd(edit self) {
-  claim same_migrants(old @herd, @herd)
+  claim same_migrants(old @herd, @herd) and same_willingness(old @herd, @herd)
   claim same_memories(old @herd, @herd) and escorts_have_walked(old @herd, @herd, 1)
   claim have_all_roamed(old self, @herd)
 
@@ -521,6 +530,7 @@ fn Game.move_herd(edit self) {
 fn Game.begin_season(edit self) {
   proved require @herd.all(kin => not kin.is_migrating)
   proved require @body.growth + body.growth_per_note <= growth_limit(@body, @hour)
+  claim every kin in @herd { kin.is_willing }
 
   @body.grow_a_season()
   @forage.sprout(@land, @season(), edit @rng)
@@ -542,6 +552,10 @@ fn Game.meet_relatives(edit self) {
   claim every i, kin in old @herd {
     @herd[i].escort_hours_left
       == if is_any_won_back(old @herd, @herd, @voice()) { 0 } else { kin.escort_hours_left }
+  }
+
+  claim every i, kin in old @herd {
+    @herd[i].is_willing == (kin.is_willing and not is_won_back(kin, @herd[i], @voice()))
   }
 
   call = @voice()
@@ -582,7 +596,7 @@ fn Game.meet_relatives(edit self) {
 
 fn Game.take_stock(edit self, earlier_voice: Depth) {
   claim same_memories(old @herd, @herd) and same_places(old @herd, @herd)
-  claim escorts_have_walked(old @herd, @herd, 0)
+  claim escorts_have_walked(old @herd, @herd, 0) and same_willingness(old @herd, @herd)
   claim every i, kin in old @herd {
     @herd[i].is_migrating == (kin.is_migrating or is_met_in_autumn(self, kin))
   }
@@ -601,6 +615,7 @@ fn Game.take_stock(edit self, earlier_voice: Depth) {
 // In autumn, each that answers her or meets her sets out for the pass.
 fn Game.rally(edit self, names: [Name]) {
   proved require @hour >= 720
+  claim same_willingness(old @herd, @herd)
   claim same_memories(old @herd, @herd) and same_places(old @herd, @herd)
   claim every i, kin in old @herd {
     @herd[i].is_migrating == (kin.is_migrating or names.has(kin.name))
@@ -642,7 +657,7 @@ fn Game.names_where(self, is_wanted: fn(Relative) -> Bool) -> List<Name> {
 }
 
 fn Game.look_around(edit self) {
-  claim same_migrants(old @herd, @herd)
+  claim same_migrants(old @herd, @herd) and same_willingness(old @herd, @herd)
   claim same_memories(old @herd, @herd) and same_places(old @herd, @herd)
 
   (sight, call, has_escort) = (@sight(), @voice(), @escort() is not none)

@@ -126,6 +126,7 @@ spec fn escorts_have_walked(before: [Relative], after: [Relative], hours: Int) -
 spec fn are_promises_kept(before: [Relative], after: [Relative], told: [News]) -> Bool {
   after.size == before.size and every i, kin in before {
     after[i].escort_hours_left == hours_promised(kin, told, before)
+      and after[i].is_willing == (kin.is_willing and not has_agreed(told, kin))
   }
 }
 
@@ -330,5 +331,17 @@ spec fn heads_for_the_pass(
 spec fn follows_her(before: Relative, after: Relative, her: Spot, hours: Int) -> Bool {
   if before.escort_hours_left >= hours {
     steps_apart(after.spot, her) <= max(steps_apart(before.spot, her) - hours, 1)
+  }
+}
+
+spec fn same_willingness(before: [Relative], after: [Relative]) -> Bool {
+  after.size == before.size
+    and every i in 0..after.size { after[i].is_willing == before[i].is_willing }
+}
+
+// A new season makes each one willing, and nothing else changes that as the hours pass.
+spec fn is_willingness_renewed(before: Game, after: Game) -> Bool {
+  after.herd.size == before.herd.size and every i, kin in before.herd {
+    after.herd[i].is_willing == (kin.is_willing or after.season() != before.season())
   }
 }

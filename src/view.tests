@@ -389,6 +389,15 @@ test "one that agrees in the last hour of spring is her escort for four days" {
   expect me.type_keys(".").contains("Bram leaves your side") and me.app.game.hour == 335
 }
 
+test "an escort that runs into a new season doesn't use up that season's" {
+  var me = beside_bram(hour: each(145, 200, 239))
+  expect me.type_keys("f" + ".".repeat(95)).contains("Bram leaves your side")
+  expect where_is(:bram, me.type_keys("f")) == "escort"
+
+  // The second escort is this season's own.
+  expect not me.app.game.herd[0].is_willing
+}
+
 test "one that has set out for the pass still walks with her, and introduces her" {
   var amma = Relative.new(:amma, land.nest.next(:west))
   for notes in [3, 4] { amma.meet(land.nest, notes, is_introduced: false) }

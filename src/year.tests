@@ -175,3 +175,13 @@ test "the same seed and actions give the same year" {
   expect first.hour == second.hour
     and first.herd.map(kin => kin.spot) == second.herd.map(kin => kin.spot)
 }
+
+// Any change to how a year unfolds moves these, so change them only when that's intended.
+test "a floodplain gives the year that it always has" {
+  (seed, hour, spots) = each(
+    (7, 853, "36,37 36,37 34,36 36,35 35,34 60,0 61,22 62,31"),
+    (301, 960, "36,35 37,37 36,34 36,37 33,36 64,3 38,36 34,34"),
+  )
+  game = play_year(u32(seed), Plan { keeps: Name.all })
+  expect (game.hour, game.herd.map(kin => "{kin.spot.x},{kin.spot.y}").join(" ")) == (hour, spots)
+}

@@ -465,7 +465,6 @@ fn Game.pass_hours(edit self, hours: Size) {
   claim if hours == 0 { identical(self, old self) }
   claim @hour <= old @hour + hours
   claim every i, kin in old @herd { follows_her(kin, @herd[i], @spot, @hour - old @hour) }
-
   claim every i, kin in old @herd {
     if kin.is_migrating {
       heads_for_the_pass(kin, @herd[i], @spot, @voice(), @hour - old @hour)
@@ -474,7 +473,6 @@ fn Game.pass_hours(edit self, hours: Size) {
 
   for _ in 0..hours {
     invariant every i, kin in old @herd { follows_her(kin, @herd[i], @spot, @hour - old @hour) }
-
     invariant is_willingness_renewed(old self, self)
     invariant @body.hearts >= old @body.hearts or @body.belly == 0
     invariant forage.is_only_grown(old @forage, @forage)
@@ -497,6 +495,10 @@ fn Game.pass_an_hour(edit self) {
   claim same_migrants(old @herd, @herd) and is_willingness_renewed(old self, self)
   claim same_memories(old @herd, @herd) and escorts_have_walked(old @herd, @herd, 1)
   claim @voice() - (old self).voice() == Int(@season()) - Int((old self).season()) >= 0
+  claim @body.belly <= old @body.belly and (@body.hearts >= old @body.hearts or @body.belly == 0)
+  claim forage.is_only_grown(old @forage, @forage)
+  claim if @season() == (old self).season() { identical(@forage, old @forage) }
+  claim @body.growth - old @body.growth == 10 * (Int(@season()) - Int((old self).season()))
   claim have_all_roamed(old self, @herd)
   claim every i, kin in old @herd {
     if kin.is_migrating { heads_for_the_pass(kin, @herd[i], @spot, @voice(), 1) }

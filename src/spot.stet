@@ -32,15 +32,6 @@ pub proof fn no_more_steps_than_cells(a: Spot, b: Spot, cells: Int) {
   require cells >= 0, squared_distance(a, b) < (cells + 1) * (cells + 1)
 
   claim steps_apart(a, b) <= cells
-
-  is_below_root((b.x - a.x).abs(), cells + 1)
-  is_below_root((b.y - a.y).abs(), cells + 1)
-}
-
-proof fn is_below_root(n: Int, root: Int) {
-  require n >= 0, root >= 0, n * n < root * root
-
-  claim n < root
 }
 
 spec fn lies_between(n: Int, a: Int, b: Int) -> Bool { min(a, b) <= n <= max(a, b) }

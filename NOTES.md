@@ -27,7 +27,7 @@ None.
 - A step takes an hour, or two into a thicket, or three in deep water. Calling and eating take two, and asking for an escort takes one. An action that's refused takes none.
 - Her belly holds 144 hours of food. Ferns give 36 hours and a tenth of a note, and fruit gives 48 hours and seven tenths. She can't eat what doesn't fit.
 - She has three hearts. A day on an empty belly costs one, and so does a bite, which comes at one stroke in four through deep water. Each new season heals one.
-- In autumn, meeting a relative sends it to the pass, as its answer does. "At the pass" is within five cells. If she's ready when winter comes, she migrates without Enter.
+- In autumn, meeting a relative sends it to the pass, as its answer does. "At the pass" is within five cells. On its way it still greets her, escorts her or backs away from her, so she can hold it up. If she's ready when winter comes, she migrates without Enter.
 - One that has set out, is out of her sight and isn't her escort is listed as "pass" while it's at the pass, whether or not she has seen it there, and otherwise as "to pass".
 - A lead in the log points from where she is now, and a fruit's goes once she has eaten it. The warning of deep water goes at her next turn, when Enter stops swimming.
 - The same news twice in a row is one entry in the log, with a count, as in "(2 times)".

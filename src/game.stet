@@ -102,6 +102,16 @@ pub fn Game.can_see(self, there: Spot) -> Bool { @spot.distance(there) <= @sight
 pub fn Game.is_ford(self, at: Spot) -> Bool { @known_fords.any(ford => ford.has(at)) }
 pub fn Game.is_deep(self, at: Spot) -> Bool { @land.at(at) is :river and not @is_ford(at) }
 
+// Returns the hours that a step onto this cell takes, or none if she can't walk there.
+pub fn Game.hours_onto(self, at: Spot) -> Size? {
+  if not land.is_inside(at) or @is_deep(at) { return none }
+  if @is_ford(at) { 1 } else { @land.at(at).hours }
+}
+
+pub fn Game.relative(self, name: Name) -> Relative {
+  @herd.first_where(kin => kin.name == name) else panic("nobody leaves the herd")
+}
+
 // Returns the relative that's walking with her.
 pub fn Game.escort(self) -> Name? { (try @herd.first_where(kin => kin.is_escort())).name }
 
@@ -318,9 +328,9 @@ fn Game.walk(edit self, direction: Direction) -> Size {
 
   next = @spot.next(direction)
   if not land.is_inside(next) { return 0 }
-  if @is_deep(next) { return @refuse(:deep_water(direction)) }
+  hours = @hours_onto(next) else return @refuse(:deep_water(direction))
   @spot = next
-  if @is_ford(next) { 1 } else { @land.at(next).hours }
+  hours
 }
 
 fn Game.swim(edit self, direction: Direction) -> Size {

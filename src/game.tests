@@ -466,6 +466,34 @@ pub fn staged(hour: Hour, her: Place, take herd: List<Relative>, notes: Int = 0)
   game
 }
 
+// These change a staged game, for the tests of other modules.
+pub fn moved(game: Game, her: Place) -> Game { Game { ..game, spot: her } }
+
+pub fn on_ground(game: Game, terrain_at: fn(Spot) -> land.Terrain) -> Game {
+  Game { ..game, land: Land.filled_by(terrain_at) }
+}
+
+pub fn with_plant(take game: Game, at: Spot, food: Food, is_known: Bool = true) -> Game {
+  game.forage.plants[at] = forage.Plant { food, is_known }
+  game
+}
+
+// Returns a game that looks the same to her, with no hidden fords or food, and with each relative
+// that she can't see somewhere else.
+pub fn without_secrets(game: Game) -> Game {
+  var other = on_ground(game, at => game.land.at(at))
+  other.forage.plants.retain((_, plant) => plant.is_known)
+  for edit kin in other.herd {
+    if game.can_see(kin.spot) { continue }
+    var elsewhere = Relative.new(kin.name, Spot { x: (game.spot.x + 36) % 72, y: kin.spot.y })
+    elsewhere.mark = kin.mark
+    if kin.is_migrating { elsewhere.set_out() }
+    kin = elsewhere
+  }
+
+  other
+}
+
 // Returns the hours that Cora takes to reach the pass while she rests, or none after two days.
 fn hours_to_the_pass(seed: u32, her: Place, from: Place, notes: Int) -> Int? {
   var game = Game { ..Game.new(seed), hour: 730, spot: her, herd: [Relative.new(:cora, from)] }

@@ -61,7 +61,9 @@ pub fn is_inside(spot: Spot) -> Bool { 0 <= spot.x < width and 0 <= spot.y < hei
 // A spot that's on the floodplain.
 pub type Place = Spot where is_inside(it)
 
-fn spot_of(index: Int) -> Spot { Spot { x: index % width, y: index / width } }
+// The cells are numbered row by row.
+pub fn spot_of(index: Int) -> Spot { Spot { x: index % width, y: index / width } }
+pub fn index_of(at: Place) -> Size { at.y * width + at.x }
 
 pub fn Land.filled_by(terrain_at: fn(Spot) -> Terrain) -> Land {
   Land { cells: List.filled_by(width * height, index => terrain_at(spot_of(index))) }

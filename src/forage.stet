@@ -90,6 +90,10 @@ pub fn Forage.known_at(self, at: Spot) -> Food? {
   if plant.is_known { plant.food } else { none }
 }
 
+pub fn Forage.known_fruit(self) -> List<Spot> {
+  @plants.keys().filter(at => @known_at(at) == :fruit)
+}
+
 // Makes known the fruit that's nearest to a relative. Returns where it is, if that's news to her.
 pub fn Forage.reveal_fruit(edit self, near: Spot) -> Spot? {
   claim is_only_learned(old self, self)

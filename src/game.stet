@@ -108,6 +108,9 @@ pub fn Game.hours_onto(self, at: Spot) -> Size? {
   if @is_ford(at) { 1 } else { @land.at(at).hours }
 }
 
+// Returns whether hunger would spare her hearts in a turn this long, which winter may cut short.
+pub fn Game.can_last(self, hours: Size) -> Bool { @body.can_last(min(hours, year_end - @hour)) }
+
 pub fn Game.relative(self, name: Name) -> Relative {
   @herd.first_where(kin => kin.name == name) else panic("nobody leaves the herd")
 }

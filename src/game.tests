@@ -478,6 +478,21 @@ pub fn with_plant(take game: Game, at: Spot, food: Food, is_known: Bool = true) 
   game
 }
 
+// She has this many hours in her belly, or has starved for that many if it's negative.
+pub fn with_belly(take game: Game, hours: Int) -> Game {
+  if hours > game.body.belly { game.body.eat(:fruit) }
+  for _ in hours..game.body.belly { game.body.digest_an_hour() }
+  game
+}
+
+pub fn is_same_year(a: Game, b: Game) -> Bool {
+  var a_rng = copy a.rng, b_rng = copy b.rng
+  (a.seed, a.land, a.forage, a.known_fords, a.hour, a.spot)
+      == (b.seed, b.land, b.forage, b.known_fords, b.hour, b.spot)
+    and (a.body, a.herd, a.news, a.call, a.ending) == (b.body, b.herd, b.news, b.call, b.ending)
+    and a_rng.float() == b_rng.float()
+}
+
 // Returns a game that looks the same to her, with no hidden fords or food, and with each relative
 // that she can't see somewhere else.
 pub fn without_secrets(game: Game) -> Game {

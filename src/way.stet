@@ -18,7 +18,7 @@ const cell_count = land.width * land.height
 pub fn find(game: Game, goal: Goal) -> Way { quickest(survey(game, goal), game.spot) }
 
 // Returns where she believes that it is.
-pub fn place_of(kin: Relative) -> Spot {
+fn place_of(kin: Relative) -> Spot {
   kin.mark else (if kin.is_migrating { land.pass } else { kin.name.range })
 }
 
@@ -29,7 +29,8 @@ fn survey(game: Game, goal: Goal) -> List<Cell> {
   })
 }
 
-fn is_end(game: Game, goal: Goal, at: Spot) -> Bool {
+// Returns whether a way to this goal may end on this cell.
+pub fn is_end(game: Game, goal: Goal, at: Spot) -> Bool {
   match goal {
     :relative(name) => at.distance(place_of(game.relative(name))) <= 1
     :food(food) => game.forage.known_at(at) == food

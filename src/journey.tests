@@ -1,0 +1,168 @@
+import ./game { Action, is_same_year, moved, on_ground, staged, with_belly, with_plant }
+import ./land
+import ./player { Plan, Player }
+import ./relative { Name, Relative }
+import ./spot { Direction }
+import ./way { all_goals, modeled_cost, modeled_ends }
+
+fn meadow(hour: Int = 0) -> Game { staged(hour, her: land.nest, []) }
+
+fn marked(name: Name, at: Spot, mark: Spot) -> Relative {
+  var kin = Relative.new(name, at)
+  kin.mark = mark
+  kin
+}
+
+test "she follows Gale's mark across the ford, and the year is as it would be by hand" {
+  var game = Game.new(7)
+  game.play(:call)
+  var by_hand = copy game
+  for key in "lllljjjjjjjjjjljlllllllllljlllll".chars {
+    by_hand.play(:walk(if key == 'l' { :east } else { :south }))
+  }
+
+  trip = go(edit game, :relative(:gale))
+  expect trip.stop == :arrived(:relative(:gale)) and trip.hours == 37 and game.body.hearts == 3
+  expect is_same_year(game, by_hand)
+}
+
+test "she stops beside a mark that turns out to be empty, and doesn't go on to the range" {
+  var game = staged(0, land.nest, [marked(:cora, Name.cora.range, Spot { x: 46, y: 7 })])
+  trip = go(edit game, :relative(:cora))
+  expect trip.stop == :out_of_sight(:relative(:cora)) and game.spot == Spot { x: 45, y: 7 }
+  expect game.herd[0].mark is none
+}
+
+test "she goes on from beside its place if she can see the relative from there" {
+  // From the thickets she sees only two cells, until she steps out of them beside the mark.
+  var game = staged(0, land.nest, [marked(:cora, Spot { x: 44, y: 7 }, Spot { x: 40, y: 7 })])
+  game = on_ground(game, at => if at.x < 39 { :thicket } else { :meadow })
+  trip = go(edit game, :relative(:cora))
+  expect trip.stop == :arrived(:relative(:cora)) and trip.crossed.has(Spot { x: 39, y: 7 })
+}
+
+test "she stops when the one that she's following wades out of her reach" {
+  var cora = marked(:cora, Spot { x: 25, y: 36 }, Spot { x: 25, y: 36 })
+  cora.set_out()
+  var game = staged(730, Spot { x: 21, y: 36 }, [cora])
+  game = on_ground(game, at => if 26 <= at.x <= 28 { :river } else { :meadow })
+  trip = go(edit game, :relative(:cora))
+  expect trip.stop == :no_safe_way(:relative(:cora)) and trip.hours == 2
+}
+
+test "fruit that she finds in the step that arrives is reported too" {
+  fruit = Spot { x: 36, y: 38 }
+  var game = with_plant(meadow(), fruit, :fruit, is_known: false)
+  trip = go(edit game, :pass)
+  expect trip.stop == :arrived(:pass) and trip.fruit == [fruit] and trip.hours == 29
+}
+
+fn in_thickets(hour: Int, starved: Int) -> Game {
+  with_belly(on_ground(meadow(hour), _ => :thicket), -starved)
+}
+
+test "she stops before a step that hunger would cost a heart in, however long that step is" {
+  (starved, hours) = each((19, 4), (20, 2), (21, 2), (22, 0), (23, 0))
+  var game = in_thickets(hour: 0, starved)
+  trip = go(edit game, :pass)
+  expect trip.stop == :hunger and trip.hours == hours and game.body.hearts == 3
+}
+
+test "she stops for hunger though the new season would heal the heart" {
+  var game = in_thickets(hour: each(238, 239), starved: 22)
+  expect go(edit game, :pass) == Trip { stop: :hunger }
+}
+
+test "hunger doesn't stop a step that winter cuts short before it costs a heart" {
+  var game = in_thickets(hour: 959, starved: 22)
+  trip = go(edit game, :pass)
+  expect trip.stop == :year_over and trip.hours == 1 and game.body.hearts == 3
+}
+
+test "a journey from deep water is refused, though the bank is a step away" {
+  var game = on_ground(meadow(), at => if at == land.nest { :river } else { :meadow })
+  expect go(edit game, :pass) == Trip { stop: :deep_water } and game.hour == 0
+}
+
+test "a journey of no hours leaves the year alone" {
+  var game = moved(meadow(), land.pass)
+  game.play(:call)
+  before = copy game
+  expect go(edit game, :pass) == Trip { stop: :arrived(:pass) } and is_same_year(game, before)
+}
+
+// The checks below are written from the ticket.
+
+fn is_there(game: Game, goal: Goal) -> Bool {
+  if goal is :relative(name) { return game.herd[Int(name)].is_beside(game.spot) }
+
+  modeled_ends(game, goal).has(game.spot)
+}
+
+// An empty belly costs a heart every 24 hours, and she tries the turn on a copy to see.
+fn would_cost_a_heart(game: Game, action: Action) -> Bool {
+  var trial = copy game, her = copy game.body
+  trial.play(action)
+  for _ in game.hour..trial.hour { her.digest_an_hour() }
+  her.hearts < game.body.hearts
+}
+
+// Takes the journey by hand, and returns the cells that she stepped off.
+fn walk_by_hand(edit game: Game, goal: Goal) -> List<Spot> {
+  var crossed = List<Spot>()
+  while modeled_cost(game, game.spot) is not none and way.find(game, goal) is :ahead(step, _) {
+    if would_cost_a_heart(game, :walk(step)) { break }
+    before = copy game
+    crossed.push(game.spot)
+    game.play(:walk(step))
+    expect modeled_cost(before, game.spot) is not none and game.spot == before.spot.next(step)
+    is_lost = goal is :relative(name)
+      and modeled_ends(before, goal).has(game.spot)
+      and not game.can_see(game.herd[Int(name)].spot)
+    has_found_fruit = game.forage.plants.any((at, plant) => {
+      plant.food is :fruit and plant.is_known and before.forage.known_at(at) is none
+    })
+
+    if is_there(game, goal) or is_lost or has_found_fruit { break }
+    if not game.news.is_empty() or game.ending is not none { break }
+  }
+
+  crossed
+}
+
+fn check_journey(edit game: Game, goal: Goal) {
+  before = copy game
+  var by_hand = copy game
+  trip = go(edit game, goal)
+  expect trip.crossed == walk_by_hand(edit by_hand, goal) and is_same_year(game, by_hand)
+  expect trip.hours == game.hour - before.hour and game.body.hearts >= before.body.hearts
+  expect (trip.stop is :year_over) == (game.ending is not none)
+  if trip.stop is not :year_over | :deep_water {
+    expect (trip.stop is :arrived(_)) == is_there(game, goal)
+  }
+}
+
+test "any journey is the steps that she'd take by hand, whatever she did before it" (
+  seed: u32,
+  moves: List<(Action, u8, Goal)>,
+) {
+  var game = Game.new(seed)
+  for (action, times, goal) in moves.first_items(8) {
+    for _ in 0..times % 16 { game.play(action) }
+    if game.ending is none { check_journey(edit game, goal) }
+  }
+}
+
+test "so is each journey that she could take in a year that's played well" {
+  var game = Game.new(u32(each(7, 301))), player = Player.new(Plan { keeps: Name.all })
+  var turns = 0
+  while game.ending is none {
+    if turns % 5 == 0 {
+      var trial = copy game
+      check_journey(edit trial, all_goals()[turns % 11])
+    }
+
+    game.play(player.choose(game))
+    turns += 1
+  }
+}

@@ -42,7 +42,7 @@ None.
 - The log gives the hours of a journey or a wait, why it ended, any fruit that she found, and its last turn's news. Until her next turn, the close-up marks the ground that she crossed, apart from cells that show food, a ford, a relative or the pass.
 - A journey or a wait that takes no time isn't a turn. The log says why, and her tracks, a call's light and an offer to swim all stay. The log repeats that offer, so that it stays in view.
 - A lead in the log, or fruit that a journey found, points from where she is now, and a fruit's goes once she has eaten it. The warning of deep water goes at her next turn, when Enter stops swimming.
-- The same news twice in a row, or the same account of a journey or a wait, is one entry in the log, with a count, as in "(2 times)".
+- The same news twice in a row, or the same wait or refusal, is one entry in the log, with a count, as in "(2 times)".
 - The log grows to show a crowded turn in full. To make room, the panel drops its portrait, and the whole map is squeezed.
 - Without color, a call's light is reverse video, and her sign on the whole map stops being reversed while it shows. There a character is `~` if either of its two cells is river, or else `♠` for a thicket, `♣` for woods and `.` for meadow.
 - The game pauses while the terminal is smaller than 80 by 24.

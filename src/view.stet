@@ -3,8 +3,10 @@ import extra/term_ui as ui
 import extra/tui { Key, Run, Style }
 import ./calendar
 import ./chart
+import ./choices
 import ./game { Action, Game }
 import ./guide
+import ./journey { Trip }
 import ./news { Ending, News }
 import ./palette
 import ./scene
@@ -18,15 +20,15 @@ const key_line = "arrows walk  space call  e eat  f follow me  . rest  m map  ? 
 const least_columns = 80
 const least_rows = 24
 
-type Screen = guide | playing | confirming_quit
+type Screen = guide | playing | choosing | confirming_quit
 
 // A turn's news, and how many times in a row it has come. It's put into words only as it's drawn,
-// so that its directions are from where she is.
-type Entry { news: List<News>, times: Int = 1 }
+// so that its directions are from where she is. `trip` is the one that ended with that turn.
+type Entry { news: List<News>, trip: Trip? = none, times: Int = 1 }
 
 pub type App {
   game: Game,
-  // The last few turns that had any news.
+  // The last few trips, and turns that had any news.
   log: List<Entry> = [Entry { news: [:new_season(:spring)] }],
   screen: Screen = :guide,
   shows_chart: Bool = false,
@@ -49,6 +51,7 @@ pub fn show(edit app: App, has_color: Bool) {
       guide.show()
     } else {
       floodplain(app, columns, has_color)
+      if app.screen is :choosing { choices.show(app.game) }
     }
   })
 
@@ -115,25 +118,46 @@ fn App.is_rippling(self) -> Bool {
 fn App.press(edit self, key: Key, is_paused: Bool) -> Bool {
   if @game.ending is not none or @screen is :confirming_quit { return false }
   match key {
+    _ if @screen is :choosing and not is_paused => @choose(key)
     :char('q') => @screen = :confirming_quit
     _ if is_paused => {}
     _ if @screen is :guide => @screen = :playing
     :char('?') => @screen = :guide
     :char('m') => @shows_chart = not @shows_chart
+    :char('g') if @game.is_deep(@game.spot) => @report(Trip { stop: :deep_water })
+    :char('g') => @screen = :choosing
     else => if @action_for(key) is some(action) { @take_turn(action) }
   }
 
   true
 }
 
+fn App.choose(edit self, key: Key) {
+  if key is :escape { @screen = :playing }
+  goal = choices.goal_for(key, @game) else return
+  @screen = :playing
+  trip = journey.go(edit @game, goal)
+  @report(trip)
+}
+
 fn App.take_turn(edit self, action: Action) {
   @game.play(action)
   @ripple = 0
-  if @game.news.is_empty() { return }
-  if edit @log.last() is some(entry) and entry.news == @game.news {
+  if not @game.news.is_empty() { @add_to_log(Entry { news: @game.news }) }
+}
+
+// A trip that took no turn has no news of its own. It leaves an offer to swim standing, so that's
+// repeated, or it could scroll away while Enter still swims.
+fn App.report(edit self, trip: Trip) {
+  told = @game.news.filter(item => trip.hours > 0 or item is :deep_water(_))
+  @add_to_log(Entry { news: told, trip })
+}
+
+fn App.add_to_log(edit self, take latest: Entry) {
+  if edit @log.last() is some(entry) and entry.news == latest.news and entry.trip == latest.trip {
     entry.times += 1
   } else {
-    @log.push(Entry { news: @game.news })
+    @log.push(latest)
   }
 
   if @log.size > log_rows { _ = @log.remove(0) }
@@ -178,7 +202,8 @@ fn show_log(app: App, columns: Size, usual_rows: Size) {
   var rows = List<List<Run>>(), height = usual_rows
   for turn, entry in app.log {
     is_latest = turn == app.log.size - 1
-    var lines = entry.news.filter_map(happened => words.recall(happened, app.game))
+    var lines = entry.trip.map(trip => words.recount(trip, app.game)) else []
+    lines += entry.news.filter_map(happened => words.recall(happened, app.game))
     if lines.is_empty() { continue }
     if entry.times > 1 { lines.push(Line { text: "({entry.times} times)" }) }
     runs = lines.map(line => Run {

@@ -1,5 +1,5 @@
 // A Session runs the view with no terminal.
-import ./game { staged }
+import ./game { is_same_year, moved, staged, with_belly, with_plant, without_secrets }
 import ./land
 import ./player as scripted
 import ./relative { Relative }
@@ -13,7 +13,7 @@ fn player(size: (Int, Int) = (80, 24)) -> Player {
 
 // Returns the text on the screen after these keys are typed.
 fn Player.type_keys(edit self, keys: Str) -> Text {
-  @session.send_keys(keys)
+  @session.send_keys(keys, uses_alt: false)
   frame = @session.render((edit provider) => with ui.View = edit provider {
     show(edit @app, has_color: true)
   })
@@ -414,4 +414,171 @@ test "one that has set out for the pass still walks with her, and introduces her
   }
 
   expect screen.contains("Amma introduces you") and me.app.game.herd[1].remembered == 4
+}
+
+fn on_floodplain(seed: u32) -> Player { playing(Game.new(seed)) }
+
+fn Player.escape(edit self) -> Text {
+  @session.send_event(:key(:escape, :plain))
+  @type_keys("")
+}
+
+// Returns the rows of the list of places, with single spaces.
+fn rows_of(screen: Str) -> List<Text> {
+  inside = screen.lines().filter_map(line => line.split_text("│").get(1))
+  inside.map(row => row.words().list().join(" ")).filter(row => row.get(1) == ' ')
+}
+
+test "g lists each place with its hours, and a call opens more ways" {
+  var me = on_floodplain(7)
+  screen = me.type_keys(each("g", "mg"))
+  expect rows_of(screen) == [
+    "1 Amma 5 hours", "2 Bram 20 hours", "3 Cora no safe way", "4 Dunn no safe way",
+    "5 Edda no safe way", "6 Fenn no safe way", "7 Gale no safe way", "8 Huld no safe way",
+    "f fruit none known", "e ferns 6 hours", "p pass 29 hours",
+  ]
+
+  closed = me.type_keys("3")
+  expect rows_of(closed).is_empty() and closed.contains("You know no safe way to Cora.")
+  expect is_same_year(me.app.game, Game.new(7))
+  rows = rows_of(me.type_keys(" g"))
+  expect ["1 Amma 8 hours", "6 Fenn 52 hours", "7 Gale 44 hours", "8 Huld 53 hours"].all(
+    row => rows.has(row)
+  )
+  expect rows[8] == "f fruit 24 hours" and rows[2..5].all(row => row.ends_with("no safe way"))
+}
+
+test "other keys do nothing in the list, and Esc closes it" {
+  var me = on_floodplain(7)
+  before = me.type_keys("")
+  list = me.type_keys("g")
+  expect me.type_keys("09gwqm?hjkl. \r\t\x1b[A\x1b[6~FP") == list
+  expect me.escape() == before and is_same_year(me.app.game, Game.new(7))
+}
+
+test "the list is put by while the terminal is too small" {
+  var me = on_floodplain(7)
+  list = me.type_keys("g")
+  me.session.resize((79, 24))
+  _ = me.type_keys("")
+  expect rows_of(me.type_keys("1")).is_empty() and me.app.game.hour == 0
+  me.session.resize((80, 24))
+  expect me.type_keys("") == list
+}
+
+test "the list doesn't depend on what's hidden from her" {
+  year = scripted.played_to(each(0, 3, 241, 760))
+  var me = playing(year), other = playing(without_secrets(year))
+  rows = rows_of(me.type_keys("g"))
+  expect rows.size == 11 and rows == rows_of(other.type_keys("g"))
+}
+
+test "she walks onto the fruit without eating it, and keys typed meanwhile come after" {
+  var me = on_floodplain(7), by_hand = on_floodplain(7), hasty = on_floodplain(7)
+  expect log_of(me.type_keys(" gf")).ends_with("You walk for 24 hours. You reach the fruit.")
+  _ = by_hand.type_keys(" " + "j".repeat(17) + "h".repeat(7))
+  expect is_same_year(me.app.game, by_hand.app.game) and me.app.game.hour == 26
+  expect me.app.game.forage.known_at(me.app.game.spot) == :fruit
+  expect hasty.type_keys(" gfe") == me.type_keys("e") and me.app.game.hour == 28
+}
+
+test "she stops beside Gale, as the same keys would by hand" {
+  var me = on_floodplain(7), by_hand = on_floodplain(7)
+  expect log_of(me.type_keys(" g7")).ends_with("You walk for 37 hours. You reach Gale.")
+  _ = by_hand.type_keys(" lllljjjjjjjjjjljlllllllllljlllll")
+  expect is_same_year(me.app.game, by_hand.app.game)
+  expect me.app.game.hour == 39 and me.app.game.body.hearts == 3
+  expect log_of(me.type_keys("g7")).ends_with("You're already beside Gale.")
+}
+
+test "she stops for fruit that she finds, and the log points to it until it's eaten" {
+  var me = on_floodplain(7)
+  expect log_of(me.type_keys("gp"))
+    .ends_with("You walk for 26 hours. You stop at the scent of fruit. You've found fruit 2 S.")
+  expect me.app.game.hour == 26 and me.app.game.spot == Spot { x: 36, y: 33 }
+  expect log_of(me.type_keys("j")).ends_with("You've found fruit 1 S.")
+  expect not log_of(me.type_keys("je")).contains("You've found")
+}
+
+test "she stops beside the middle of Bram's range, where she can't see him" {
+  var me = on_floodplain(13)
+  expect log_of(me.type_keys("g2"))
+    .ends_with("21 hours. You reach the place, but can't see Bram there.")
+  expect me.app.game.hour == 21 and me.app.game.spot.distance(relative.Name.bram.range) == 1
+  expect log_of(me.type_keys("g2")).ends_with("already at the place, but can't see Bram there.")
+  expect me.app.game.hour == 21
+}
+
+// Amma is 9 hours away, Bram 10, the pass 29 and the ferns 30.
+fn late_in_season(hour: Int, belly: Int) -> Player {
+  herd = [(relative.Name.amma, 10), (:bram, 11)].map(((name, cells)) => {
+    var kin = Relative.new(name, Spot { x: 0, y: 39 })
+    kin.mark = Spot { x: 36 - cells, y: 7 }
+    kin
+  })
+
+  year = with_plant(staged(hour, her: land.nest, herd), Spot { x: 66, y: 7 }, :ferns)
+  playing(with_belly(year, belly))
+}
+
+test "a row warns of her belly and of the season, and can still be chosen" {
+  var me = late_in_season(hour: 230, belly: 30)
+  screen = me.type_keys("g")
+  expect rows_of(screen) == [
+    "1 Amma 9 hours",
+    "2 Bram 10 hours reaches the next season",
+    "f fruit none known",
+    "e ferns 30 hours empties your belly, reaches the next season",
+    "p pass 29 hours reaches the next season",
+  ]
+
+  expect log_of(me.type_keys("e"))
+    .contains("You walk for 6 hours. You stop for news: Your belly rumbles.")
+  expect me.app.game.hour == 236
+  expect log_of(me.type_keys("ge"))
+    .contains("You walk for 4 hours. You stop for news: The rains come")
+  expect me.app.game.hour == 240
+}
+
+test "in autumn a row warns of winter, and a journey into it ends the year" {
+  var me = late_in_season(hour: 950, belly: 90)
+  expect rows_of(me.type_keys("g"))[..2] == ["1 Amma 9 hours", "2 Bram 10 hours reaches winter"]
+  screen = me.type_keys("p")
+  expect screen.contains("Snow falls")
+    and screen.contains("You walk for 10 hours. The year is over.")
+}
+
+test "on an empty belly, only a row of an hour or more warns" {
+  var me = playing(moved(late_in_season(hour: 0, belly: 0).app.game, land.pass))
+  expect rows_of(me.type_keys("g"))[2..]
+    == ["f fruit none known", "e ferns 59 hours empties your belly", "p pass 0 hours"]
+}
+
+fn in_deep_water() -> Player {
+  var me = player()
+  _ = me.type_keys("l".repeat(30) + "\r")
+  expect me.app.game.is_deep(me.app.game.spot)
+  me
+}
+
+test "g is refused in deep water" {
+  var me = in_deep_water()
+  before = copy me.app.game
+  screen = me.type_keys("g")
+  expect rows_of(screen).is_empty() and screen.contains("You can't go or wait in deep water.")
+  expect is_same_year(me.app.game, before)
+}
+
+test "an offer to swim stays in view through journeys that take no time" {
+  var me = player()
+  screen = me.type_keys("l".repeat(30) + each("", "m") + "g3g4g5gf")
+  expect screen.words().list().join(" ").contains("press Enter to swim")
+  expect me.app.action_for(:enter) is some(:swim(_))
+}
+
+test "a journey that takes no time doesn't tell the last turn's news again, or put out a call" {
+  var me = on_floodplain(7)
+  _ = me.type_keys(" g3g3")
+  expect me.app.log.last()?.news == [] and me.app.game.call is not none
+  expect log_of(me.type_keys("")).ends_with("You know no safe way to Cora. (2 times)")
 }

@@ -2,12 +2,14 @@
 import ./body
 import ./calendar { Season }
 import ./game { Game }
+import ./journey { Stop, Trip }
 import ./land
 import ./migration { Shortfall }
 import ./news { Ending, News }
 import ./relative { Name }
 import ./spot { Spot }
 import ./voice
+import ./way { Goal }
 
 pub type Tone = plain | good | warning | bad
 pub data Line { text: Text, tone: Tone = :plain }
@@ -62,13 +64,59 @@ pub fn tell(happened: News, her: Spot) -> Line {
 pub fn recall(happened: News, game: Game) -> Line? {
   match happened {
     :led_to_fruit(spots) => {
-      uneaten = spots.filter(at => game.forage.known_at(at) == :fruit)
-      if uneaten.is_empty() { none } else { tell(:led_to_fruit(uneaten), game.spot) }
+      left = uneaten(spots, game)
+      if left.is_empty() { none } else { tell(:led_to_fruit(left), game.spot) }
     }
     :deep_water(_) if not game.news.has(happened) => none
     else => tell(happened, game.spot)
   }
 }
+
+fn uneaten(fruit: [Spot], game: Game) -> List<Spot> {
+  fruit.filter(at => game.forage.known_at(at) == :fruit)
+}
+
+// Tells how long a trip took and why it ended, and points to the fruit that it found.
+pub fn recount(trip: Trip, game: Game) -> List<Line> {
+  var lines = List<Line>()
+  if trip.hours > 0 {
+    lines.push(Line { text: "You walk for {duration(trip.hours)}." })
+  }
+
+  lines.push(why(trip.stop, has_started: trip.hours > 0))
+  fruit = uneaten(trip.fruit, game)
+  if not fruit.is_empty() {
+    lines.push(good("You've found fruit {places(fruit, game.spot)}."))
+  }
+
+  lines
+}
+
+fn why(stop: Stop, has_started: Bool) -> Line {
+  reach = if has_started { "You reach" } else { "You're already at" }
+  match stop {
+    :arrived(:relative(name)) if not has_started => good("You're already beside {name.title}.")
+    :arrived(end) => good("{reach} {destination(end)}.")
+    :out_of_sight(end) => warning("{reach} the place, but can't see {destination(end)} there.")
+    :no_safe_way(end) => warning("You know no safe way to {destination(end)}.")
+    :none_known(end) => Line { text: "You don't know where to find {destination(end)}." }
+    :news => Line { text: "You stop for news:" }
+    :found_fruit => Line { text: "You stop at the scent of fruit." }
+    :hunger => bad("Hunger is about to cost a heart. The arrows and . still work.")
+    :year_over => Line { text: "The year is over." }
+    :deep_water => warning("You can't go or wait in deep water. Swim to a bank first.")
+  }
+}
+
+fn destination(end: Goal) -> Text {
+  match end {
+    :relative(name) => name.title
+    :food(food) => "the {food.name}"
+    :pass => "the pass"
+  }
+}
+
+pub fn duration(hours: Int) -> Text { hours.with_noun("hour", "hours") }
 
 // Returns a distance and a direction, such as "12 NE".
 pub fn place(there: Spot, her: Spot) -> Text {
@@ -97,13 +145,13 @@ pub fn goal(game: Game) -> Line {
   standing = "Known to {known}, and the migration needs {needed}"
   if game.ending is not none { return Line { text: "" } }
   if known < needed { return bad(standing) }
-  way = place(land.pass, game.spot)
+  pointer = place(land.pass, game.spot)
   match migration.shortfall(game.season(), game.spot, call, game.herd) {
     none => good("The herd is ready. Press Enter to migrate.")
     some(:too_early) => Line { text: standing }
     some(:far_from_pass) if call < migration.grown_voice =>
-      warning("Eat fruit, and gather the herd at the pass, {way}")
-    some(:far_from_pass) => warning("Gather {needed} of the herd at the pass, {way}")
+      warning("Eat fruit, and gather the herd at the pass, {pointer}")
+    some(:far_from_pass) => warning("Gather {needed} of the herd at the pass, {pointer}")
     some(:too_small(_)) => warning("You're too small to migrate. Find fruit.")
     some(:too_few(gathered)) => warning("Known to {gathered} at the pass, and it takes {needed}")
   }
@@ -114,9 +162,7 @@ pub fn meal_advice(game: Game) -> Line? {
   food = try game.forage.known_at(game.spot)
   if not game.body.has_room_for(food) {
     wait = game.body.belly + food.fills - body.max_belly
-    return Line {
-      text: " You'll have room for the {food.name} in {wait.with_noun("hour", "hours")}.",
-    }
+    return Line { text: " You'll have room for the {food.name} in {duration(wait)}." }
   }
 
   (now, later) = (game.voice(), game.voice_after_eating(food))

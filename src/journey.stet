@@ -1,8 +1,13 @@
-// Many turns in one move. Each is an ordinary turn of the game, so a journey leaves the year just
-// as the same steps would.
+// Many turns in one move. Each is an ordinary turn of the game, so a journey or a wait leaves the
+// year just as the same steps and rests would.
+import ./body { Food }
+import ./calendar
 import ./game { Game }
+import ./migration
 import ./spot { Spot }
 import ./way { Goal }
+
+const longest_wait = calendar.hours_per_day
 
 // Why a trip ended, or didn't start.
 pub type Stop =
@@ -15,7 +20,11 @@ pub type Stop =
   | hunger
   | year_over
   | deep_water
+  | room_for(Food)
+  | ready_to_migrate
+  | day_over
 
+// A journey or a wait.
 pub data Trip {
   stop: Stop,
   hours: Size = 0,
@@ -25,20 +34,35 @@ pub data Trip {
   fruit: List<Spot> = [],
 }
 
+// Returns why she can neither go nor wait.
+pub fn refusal(game: Game) -> Stop? {
+  if game.ending is not none { return :year_over }
+  if game.is_deep(game.spot) { :deep_water } else { none }
+}
+
 pub fn go(edit game: Game, goal: Goal) -> Trip {
-  if game.is_deep(game.spot) { return Trip { stop: :deep_water } }
-  (start, known) = (game.hour, game.forage.known_fruit())
+  if refusal(game) is some(reason) { return Trip { stop: reason } }
+  start = copy game
   var crossed = List<Spot>()
   loop {
     stop = step_toward(edit game, goal, edit crossed) else continue
-    fruit = game.forage.known_fruit().filter(at => not known.has(at))
-    return Trip { stop, hours: game.hour - start, crossed, fruit }
+    return Trip { stop, hours: game.hour - start.hour, crossed, fruit: fruit_found(start, game) }
   }
+}
+
+pub fn wait(edit game: Game) -> Trip {
+  if refusal(game) is some(reason) { return Trip { stop: reason } }
+  start = copy game
+  stop = rest_until_stopped(edit game)
+  Trip { stop, hours: game.hour - start.hour, fruit: fruit_found(start, game) }
+}
+
+fn fruit_found(before: Game, after: Game) -> List<Spot> {
+  after.forage.known_fruit().filter(at => before.forage.known_at(at) is none)
 }
 
 // Takes the next step if she can. Returns why the journey ends, if it does.
 fn step_toward(edit game: Game, goal: Goal, edit crossed: List<Spot>) -> Stop? {
-  if game.ending is not none { return :year_over }
   step = match way.find(game, goal) {
     :ahead(direction, _) => direction
     :here => return if has_arrived(game, goal) { :arrived(goal) } else { :out_of_sight(goal) }
@@ -66,8 +90,7 @@ fn stop_after_step(before: Game, after: Game, goal: Goal) -> Stop? {
   }
 
   if not after.news.is_empty() { return :news }
-  has_found_fruit = after.forage.known_fruit().size > before.forage.known_fruit().size
-  if has_found_fruit { :found_fruit } else { none }
+  if fruit_found(before, after).is_empty() { none } else { :found_fruit }
 }
 
 fn has_arrived(game: Game, goal: Goal) -> Bool {
@@ -75,4 +98,31 @@ fn has_arrived(game: Game, goal: Goal) -> Bool {
     :relative(name) => game.relative(name).is_beside(game.spot)
     :food(_) | :pass => way.is_end(game, goal, game.spot)
   }
+}
+
+fn rest_until_stopped(edit game: Game) -> Stop {
+  for _ in 0..longest_wait {
+    if not game.can_last(1) { return :hunger }
+    before = copy game
+    game.play(:rest)
+    if stop_after_rest(before, game) is some(stop) { return stop }
+  }
+
+  :day_over
+}
+
+fn stop_after_rest(before: Game, after: Game) -> Stop? {
+  if after.ending is not none { return :year_over }
+  if can_migrate(after) and not can_migrate(before) { return :ready_to_migrate }
+  if after.forage.known_at(after.spot) is some(food)
+      and after.body.has_room_for(food)
+      and not before.body.has_room_for(food) {
+    return :room_for(food)
+  }
+
+  if after.news.is_empty() { none } else { :news }
+}
+
+fn can_migrate(game: Game) -> Bool {
+  migration.shortfall(game.season(), game.spot, game.voice(), game.herd) is none
 }

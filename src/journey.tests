@@ -91,6 +91,21 @@ test "a journey of no hours leaves the year alone" {
   expect go(edit game, :pass) == Trip { stop: :arrived(:pass) } and is_same_year(game, before)
 }
 
+test "a wait doesn't stop for food that fitted already" {
+  var game = with_plant(meadow(), land.nest, :ferns)
+  expect wait(edit game) == Trip { stop: :day_over, hours: 24 }
+}
+
+test "a wait stops for winter" {
+  var game = meadow(hour: 955)
+  expect wait(edit game) == Trip { stop: :year_over, hours: 5 }
+}
+
+test "a wait stops for hunger though the new season would heal the heart" {
+  var game = in_thickets(hour: 236, starved: 20)
+  expect wait(edit game) == Trip { stop: :hunger, hours: 3 }
+}
+
 // The checks below are written from the ticket.
 
 fn is_there(game: Game, goal: Goal) -> Bool {
@@ -142,24 +157,48 @@ fn check_journey(edit game: Game, goal: Goal) {
   }
 }
 
-test "any journey is the steps that she'd take by hand, whatever she did before it" (
+fn could_take(game: Game, action: Action) -> Bool {
+  var trial = copy game
+  trial.play(action)
+  trial.ending is some(:migrated(_)) or trial.news.any(item => item is :ate(_))
+}
+
+fn check_wait(edit game: Game) {
+  before = copy game
+  var by_hand = copy game
+  while modeled_cost(by_hand, by_hand.spot) is not none and by_hand.hour < before.hour + 24 {
+    if would_cost_a_heart(by_hand, :rest) { break }
+    out_of_reach = [Action.eat, :migrate].filter(action => not could_take(by_hand, action))
+    by_hand.play(:rest)
+    if not by_hand.news.is_empty() or by_hand.ending is not none { break }
+    if out_of_reach.any(action => could_take(by_hand, action)) { break }
+  }
+
+  trip = wait(edit game)
+  expect is_same_year(game, by_hand) and game.spot == before.spot
+  expect trip.hours == game.hour - before.hour and game.body.hearts >= before.body.hearts
+}
+
+test "any journey or wait is the turns that she'd take by hand, whatever she did before it" (
   seed: u32,
-  moves: List<(Action, u8, Goal)>,
+  moves: List<(Action, u8, Goal?)>,
 ) {
   var game = Game.new(seed)
   for (action, times, goal) in moves.first_items(8) {
     for _ in 0..times % 16 { game.play(action) }
-    if game.ending is none { check_journey(edit game, goal) }
+    if game.ending is not none { return }
+    if goal is some(end) { check_journey(edit game, end) } else { check_wait(edit game) }
   }
 }
 
-test "so is each journey that she could take in a year that's played well" {
+test "so is each journey or wait that she could take in a year that's played well" {
   var game = Game.new(u32(each(7, 301))), player = Player.new(Plan { keeps: Name.all })
   var turns = 0
   while game.ending is none {
     if turns % 5 == 0 {
       var trial = copy game
       check_journey(edit trial, all_goals()[turns % 11])
+      if trial.ending is none { check_wait(edit trial) }
     }
 
     game.play(player.choose(game))

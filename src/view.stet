@@ -124,8 +124,9 @@ fn App.press(edit self, key: Key, is_paused: Bool) -> Bool {
     _ if @screen is :guide => @screen = :playing
     :char('?') => @screen = :guide
     :char('m') => @shows_chart = not @shows_chart
-    :char('g') if @game.is_deep(@game.spot) => @report(Trip { stop: :deep_water })
+    :char('g') if journey.refusal(@game) is some(stop) => @report(Trip { stop })
     :char('g') => @screen = :choosing
+    :char('w') => @report(journey.wait(edit @game))
     else => if @action_for(key) is some(action) { @take_turn(action) }
   }
 
@@ -136,8 +137,7 @@ fn App.choose(edit self, key: Key) {
   if key is :escape { @screen = :playing }
   goal = choices.goal_for(key, @game) else return
   @screen = :playing
-  trip = journey.go(edit @game, goal)
-  @report(trip)
+  @report(journey.go(edit @game, goal))
 }
 
 fn App.take_turn(edit self, action: Action) {

@@ -561,10 +561,10 @@ fn in_deep_water() -> Player {
   me
 }
 
-test "g is refused in deep water" {
+test "g and w are refused in deep water" {
   var me = in_deep_water()
   before = copy me.app.game
-  screen = me.type_keys("g")
+  screen = me.type_keys(each("g", "w"))
   expect rows_of(screen).is_empty() and screen.contains("You can't go or wait in deep water.")
   expect is_same_year(me.app.game, before)
 }
@@ -581,4 +581,49 @@ test "a journey that takes no time doesn't tell the last turn's news again, or p
   _ = me.type_keys(" g3g3")
   expect me.app.log.last()?.news == [] and me.app.game.call is not none
   expect log_of(me.type_keys("")).ends_with("You know no safe way to Cora. (2 times)")
+}
+
+test "w waits until the fern that she's standing on fits" {
+  var me = on_floodplain(7)
+  expect me.type_keys("geege").contains("You'll have room for the ferns in 15 hours.")
+  expect me.app.game.hour == 9 and me.app.game.body.growth == 1
+  expect log_of(me.type_keys("w"))
+    .ends_with("You wait for 15 hours. You have room for the ferns now.")
+  expect me.app.game.hour == 24
+}
+
+test "w waits a day at a time, and stops for her belly and before hunger costs a heart" {
+  var me = on_floodplain(7)
+  expect log_of(me.type_keys("w")).ends_with("You wait for 24 hours. A whole day has passed.")
+  expect log_of(me.type_keys("w")).ends_with("(2 times)") and me.app.game.hour == 48
+  expect log_of(me.type_keys("w")).contains("Your belly rumbles.") and me.app.game.hour == 72
+  rows = rows_of(me.type_keys("g"))
+  expect rows[1] == "2 Bram 20 hours" and rows[10] == "p pass 29 hours empties your belly"
+  _ = me.escape()
+  expect log_of(me.type_keys("w")).contains("You're starving.") and me.app.game.hour == 96
+  expect log_of(me.type_keys("w"))
+    .contains("You wait for 23 hours. Hunger is about to cost a heart.")
+  expect log_of(me.type_keys("wge")).ends_with("The arrows and . still work. (2 times)")
+  expect me.app.game.hour == 119 and me.app.game.body.hearts == 3
+  _ = me.type_keys(".")
+  expect me.app.game.body.hearts == 2
+}
+
+test "w waits until the herd is ready, and leaves it to her to migrate" {
+  herd = relative.Name.all[..5].map(name => {
+    var kin = Relative.new(name, Spot { x: if name is :edda { 25 } else { 38 }, y: 36 })
+    for notes in 1..=12 { kin.meet(kin.spot, notes, is_introduced: false) }
+    kin.set_out()
+    kin
+  })
+
+  var me = playing(staged(hour: 800, her: land.pass, herd, notes: 12))
+  screen = me.type_keys("w")
+  expect screen.contains("The herd is ready. Press Enter to migrate.")
+  expect log_of(screen).ends_with("You wait for 6 hours. The herd is ready to migrate.")
+  expect me.app.game.hour == 806 and me.app.game.ending is none
+
+  // Being ready already doesn't cut the next wait short.
+  expect log_of(me.type_keys("w")).ends_with("You wait for 24 hours. A whole day has passed.")
+  expect me.type_keys("\r").contains("You call once more")
 }

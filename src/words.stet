@@ -79,8 +79,9 @@ fn uneaten(fruit: [Spot], game: Game) -> List<Spot> {
 // Tells how long a trip took and why it ended, and points to the fruit that it found.
 pub fn recount(trip: Trip, game: Game) -> List<Line> {
   var lines = List<Line>()
+  verb = if trip.crossed.is_empty() { "wait" } else { "walk" }
   if trip.hours > 0 {
-    lines.push(Line { text: "You walk for {duration(trip.hours)}." })
+    lines.push(Line { text: "You {verb} for {duration(trip.hours)}." })
   }
 
   lines.push(why(trip.stop, has_started: trip.hours > 0))
@@ -105,6 +106,9 @@ fn why(stop: Stop, has_started: Bool) -> Line {
     :hunger => bad("Hunger is about to cost a heart. The arrows and . still work.")
     :year_over => Line { text: "The year is over." }
     :deep_water => warning("You can't go or wait in deep water. Swim to a bank first.")
+    :room_for(food) => good("You have room for the {food.name} now.")
+    :ready_to_migrate => good("The herd is ready to migrate.")
+    :day_over => Line { text: "A whole day has passed." }
   }
 }
 

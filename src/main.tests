@@ -111,6 +111,20 @@ test "in color, neither view shows a call in reverse, and the whole map has its 
   expect text_of(chart).contains("▀") and not text_of(chart).contains("♣")
 }
 
+test "the close-up marks the way that she came, with color or without, until she eats" {
+  has_color = each(true, false)
+  screen = screen_after(7, " gf", has_color)
+  (x, y) = locate(screen, "@)")
+  expect text_of(screen[y][x..x + 16]) == "@)::::::ψψ::::::"
+  expect screen[1..y].all(row => text_of(row[x + 14..x + 16]) == "::")
+  expect screen_after(7, " gfe", has_color).all(row => not text_of(row).contains("::"))
+}
+
+test "Esc closes the list, even with a key close behind it" {
+  screen = screen_after(7, "g\x1bw")
+  expect screen.any(row => text_of(row).contains("You wait for 24 hours."))
+}
+
 table Move | key: Str | action: Action {
   north    | "k"      | :walk(:north)
   east     | "l"      | :walk(:east)

@@ -9,11 +9,13 @@ import ./spot { Spot }
 
 pub const ford_look: (Str, Rgb) = ("==", palette.sand)
 pub const pass_look: (Str, Rgb) = ("▼▼", palette.snow)
+pub const track_look: (Str, Rgb) = ("::", palette.gold)
 
 data Tile { marks: Text, ink: Rgb, paper: Rgb, is_bold: Bool = false, is_lit: Bool = false }
 
-// `ripple` is how far the sound of her last call has spread, in cells.
-pub fn draw(edit frame: Frame, game: Game, ripple: Size, has_color: Bool) {
+// `ripple` is how far the sound of her last call has spread, in cells. `tracks` is the ground that
+// she has just crossed on a journey.
+pub fn draw(edit frame: Frame, game: Game, ripple: Size, has_color: Bool, tracks: [Spot] = []) {
   (across, down) = (frame.columns / 2, frame.rows)
   if across == 0 or down == 0 { return }
   left = first_shown(game.spot.x, across, land.width)
@@ -22,7 +24,7 @@ pub fn draw(edit frame: Frame, game: Game, ripple: Size, has_color: Bool) {
     for column in 0..across {
       here = Spot { x: left + column, y: top + row }
       if land.is_inside(here) {
-        put_tile(edit frame, column, row, tile_at(game, here, ripple), has_color)
+        put_tile(edit frame, column, row, tile_at(game, here, ripple, tracks), has_color)
       }
     }
   }
@@ -54,7 +56,7 @@ fn first_shown(center: Int, shown: Int, total: Int) -> Int {
   if shown >= total { (total - shown) / 2 } else { (center - shown / 2).clamp(0, total - shown) }
 }
 
-fn tile_at(game: Game, here: Spot, ripple: Size) -> Tile {
+fn tile_at(game: Game, here: Spot, ripple: Size, tracks: [Spot]) -> Tile {
   if here == game.spot {
     return Tile { marks: "@)", ink: palette.night, paper: palette.gold, is_bold: true }
   }
@@ -68,7 +70,7 @@ fn tile_at(game: Game, here: Spot, ripple: Size) -> Tile {
     }
   }
 
-  (unlit, light) = (ground_at(game, here), glow(game, here, ripple))
+  (unlit, light) = (ground_at(game, here, tracks), glow(game, here, ripple))
   ground = Tile { ..unlit, paper: unlit.paper.toward(palette.gold, light), is_lit: light > 0 }
   food = game.forage.known_at(here) else return ground
   (marks, ink) = food_look(food)
@@ -110,7 +112,7 @@ fn glow(game: Game, here: Spot, ripple: Size) -> Int {
 }
 
 // What's out of her sight is in shadow.
-fn ground_at(game: Game, here: Spot) -> Tile {
+fn ground_at(game: Game, here: Spot, tracks: [Spot]) -> Tile {
   if game.is_ford(here) {
     return Tile { marks: ford_look.0, ink: palette.night, paper: ford_look.1 }
   }
@@ -125,11 +127,13 @@ fn ground_at(game: Game, here: Spot) -> Tile {
 
   // The river's pattern slides south as the hours pass.
   y = if terrain is :river { here.y - game.hour } else { here.y }
-  Tile {
+  bare = Tile {
     marks: terrain_marks(terrain, (here.x * here.x * 7 + y * y * 3 + here.x * y).floor_mod(11)),
     ink: ink.toward(palette.night, shadow),
     paper: paper.toward(palette.night, shadow),
   }
+
+  if tracks.has(here) { Tile { ..bare, marks: track_look.0, ink: track_look.1 } } else { bare }
 }
 
 // `grain` varies from cell to cell, so that the ground doesn't look ruled.

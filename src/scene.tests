@@ -182,3 +182,16 @@ test "without color, the whole map keeps its labels, its rivers and a call's lig
     }
   }
 }
+
+test "tracks mark the ground that she crossed, and hide no food, ford, relative or pass" {
+  (game, has_color) = (played_to(each(3, 400, 700)), each(true, false))
+  tracks = every_spot().filter(at => at.x % 3 != 1)
+  (columns, rows) = (2 * land.width, land.height)
+  bare = characters(columns, rows, (edit frame) => draw(edit frame, game, 0, has_color))
+  shown = characters(columns, rows, (edit frame) => draw(edit frame, game, 0, has_color, tracks))
+  for at in every_spot() {
+    (before, now) = (bare[at.y][2 * at.x], shown[at.y][2 * at.x])
+    is_ground = before is ' ' | '.' | '♣' | '♠' | '~'
+    expect now == if is_ground and at.x % 3 != 1 { ':' } else { before }
+  }
+}

@@ -11,6 +11,7 @@ import ./news { Ending, News }
 import ./palette
 import ./scene
 import ./sidebar
+import ./spot { Spot }
 import ./voice
 import ./words { Line, Tone }
 
@@ -34,6 +35,8 @@ pub type App {
   shows_chart: Bool = false,
   // How far the sound of the last call has spread on the screen.
   ripple: Size = 0,
+  // The ground that she crossed, if her last turn ended a journey.
+  tracks: List<Spot> = [],
 }
 
 pub fn App.new(seed: u32) -> App { App { game: Game.new(seed) } }
@@ -81,7 +84,7 @@ fn floodplain(app: App, columns: Size, has_color: Bool) {
 
 fn close_up(app: App, has_color: Bool) {
   ui.row(height: :fill, () => {
-    ui.canvas((edit frame) => scene.draw(edit frame, app.game, app.ripple, has_color))
+    ui.canvas((edit frame) => scene.draw(edit frame, app.game, app.ripple, has_color, app.tracks))
     ui.canvas(width: :fixed(sidebar.width), (edit frame) => sidebar.draw(edit frame, app.game))
   })
 }
@@ -143,12 +146,14 @@ fn App.choose(edit self, key: Key) {
 fn App.take_turn(edit self, action: Action) {
   @game.play(action)
   @ripple = 0
+  @tracks.clear()
   if not @game.news.is_empty() { @add_to_log(Entry { news: @game.news }) }
 }
 
 // A trip that took no turn has no news of its own. It leaves an offer to swim standing, so that's
 // repeated, or it could scroll away while Enter still swims.
 fn App.report(edit self, trip: Trip) {
+  if trip.hours > 0 { @tracks = trip.crossed }
   told = @game.news.filter(item => trip.hours > 0 or item is :deep_water(_))
   @add_to_log(Entry { news: told, trip })
 }

@@ -3,7 +3,6 @@ import ./game { is_same_year, moved, staged, with_belly, with_plant, without_sec
 import ./land
 import ./player as scripted
 import ./relative { Relative }
-import ./spot { Spot }
 
 type Player { app: App, session: ui.Session }
 
@@ -626,4 +625,18 @@ test "w waits until the herd is ready, and leaves it to her to migrate" {
   // Being ready already doesn't cut the next wait short.
   expect log_of(me.type_keys("w")).ends_with("You wait for 24 hours. A whole day has passed.")
   expect me.type_keys("\r").contains("You call once more")
+}
+
+test "her tracks stay until her next turn, which a list or a journey that takes no time isn't" {
+  (keys, is_turn) =
+    each(("mm?x", false), ("gf", false), ("g3", false), (".", true), ("w", true), ("f", true))
+  var me = on_floodplain(7)
+  expect me.type_keys(" gf").contains("::")
+  expect me.type_keys(keys).contains("::") != is_turn
+}
+
+test "a second journey leaves only its own tracks" {
+  var me = on_floodplain(7)
+  _ = me.type_keys("gp")
+  expect me.type_keys("gf").count("::") == 2
 }

@@ -14,14 +14,18 @@ It needs a UTF-8 terminal of at least 80 by 24. Time passes only when you act, a
 | Key | What it does |
 |-|-|
 | arrows, or `h` `j` `k` `l` | Walk. Step beside a relative to meet it. |
+| `g` | Go somewhere. The list gives the hours to each place: `1` to `8` for a relative, `f` for fruit, `e` for ferns and `p` for the pass. Esc closes it. |
 | Space | Call. The light shows how far it carried. |
 | `e` | Eat what you're standing on. Ferns keep you alive, and fruit makes you grow. |
 | `f` | Ask the relative beside you to follow, for four days or one introduction. |
 | `.` | Rest for an hour. |
+| `w` | Wait for up to a day, or until the food you're on fits, or you can migrate. |
 | Enter | Migrate from the pass. Just after a warning of deep water, swim. |
 | `m`, `?`, `q` | Show the whole map, show the guide, and quit. |
 
 The list beside the map has a ♪ for each note that a relative will still answer to. Visit it before the last one goes, or live on ferns until you can. One that has forgotten you shies away, until you bring another to introduce you. In autumn the list says "to pass" for one that's on its way out of your sight, and "pass" once it's there.
+
+A journey takes the quickest way over dry ground and the fords that you know, and leaves tracks (`::`) until your next turn. It stops when you arrive, hear news or find fruit, or can't see a relative where you expected it. A wait stops for news too. Both stop before hunger costs a heart, and the log says how long they took and why they ended.
 
 ## What's proved
 These hold on every floodplain, for every turn. Apart from the last, they're about the game's state and its news, and stop before those are put into words or drawn.

@@ -36,10 +36,12 @@ pub fn show() {
 
 fn keys() {
   entry("arrows", palette.snow, "walk (or h j k l)")
+  entry("g     ", palette.snow, "choose a place, and go")
   entry("space ", palette.snow, "call")
   entry("e     ", palette.snow, "eat what you stand on")
   entry("f     ", palette.snow, "ask a relative to follow")
   entry(".     ", palette.snow, "rest for an hour")
+  entry("w     ", palette.snow, "wait for up to a day")
   entry("m     ", palette.snow, "map of the whole plain")
   entry("enter ", palette.snow, "migrate, or dare to swim")
 }
@@ -53,6 +55,7 @@ fn legend() {
   entry("♣♠", palette.leaf, "woods, and slow thickets")
   entry(scene.ford_look.0, scene.ford_look.1, "a ford, safe from crocodiles")
   entry(scene.pass_look.0, scene.pass_look.1, "the pass")
+  entry(scene.track_look.0, scene.track_look.1, "the way that you came")
 }
 
 fn entry(sign: Str, ink: Rgb, meaning: Str) {

@@ -17,7 +17,7 @@ import ./words { Line, Tone }
 
 const log_rows = 3
 const ripple_step = 35ms
-const key_line = "arrows walk  space call  e eat  f follow me  . rest  m map  ? help  q quit"
+const key_line = "←↑↓→ walk  g go  space call  e eat  f ask  . rest  w wait  m map  ? help  q quit"
 const least_columns = 80
 const least_rows = 24
 

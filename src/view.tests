@@ -640,3 +640,13 @@ test "a second journey leaves only its own tracks" {
   _ = me.type_keys("gp")
   expect me.type_keys("gf").count("::") == 2
 }
+
+test "the guide and the line of keys give g and w, and are whole at 80 by 24" {
+  var me = player()
+  keys = me.type_keys(each("", "m")).lines()[23]
+  expect keys == key_line and keys.contains("g go") and keys.contains("w wait")
+  page = me.type_keys("?")
+  expect page.contains("g       choose a place, and go")
+    and page.contains("w       wait for up to a day")
+  expect page.contains("Press any key.") and not page.contains("…")
+}

@@ -33,6 +33,12 @@ fn main() {
   wait_for(terminal, edit screen, "Spring, day 2")
   terminal.add(" m".bytes)
   wait_for(terminal, edit screen, "▼ pass ▼")
+  terminal.add("g".bytes)
+  wait_for(terminal, edit screen, "Go where?")
+  terminal.add("p".bytes)
+  wait_for(terminal, edit screen, "You walk for")
+  terminal.add("w".bytes)
+  wait_for(terminal, edit screen, "You wait for")
 
   // On any floodplain, a week without food ends the year.
   terminal.add(".".repeat(168).bytes)

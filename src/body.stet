@@ -52,8 +52,8 @@ pub fn Body.digest_an_hour(edit self) {
   if @hours_starved == 0 { @lose_a_heart() }
 }
 
-// Returns whether she can go these hours without food, and not lose a heart.
-pub fn Body.can_last(self, hours: Size) -> Bool { hours < @belly + hours_per_day - @hours_starved }
+// Returns the hours that she can go without food, and not lose a heart.
+pub fn Body.hours_to_spare(self) -> Int { @belly + hours_per_day - 1 - @hours_starved }
 
 pub fn Body.lose_a_heart(edit self) { @hearts = max(@hearts - 1, 0) }
 

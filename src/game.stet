@@ -109,7 +109,9 @@ pub fn Game.hours_onto(self, at: Spot) -> Size? {
 }
 
 // Returns whether hunger would spare her hearts in a turn this long, which winter may cut short.
-pub fn Game.can_last(self, hours: Size) -> Bool { @body.can_last(min(hours, year_end - @hour)) }
+pub fn Game.can_last(self, hours: Size) -> Bool {
+  min(hours, year_end - @hour) <= @body.hours_to_spare()
+}
 
 pub fn Game.relative(self, name: Name) -> Relative {
   @herd.first_where(kin => kin.name == name) else panic("nobody leaves the herd")
@@ -214,6 +216,14 @@ pub fn Game.play(edit self, action: Action) {
     @body.belly == 0 or (action is :swim(_) and not is_safe(self, @spot))
   }
 
+  // A rest or a safe step takes time, and costs no heart if she can last that long.
+  claim if old @ending is none and calm_hours(old self, action) is some(hours) {
+    (@hour > old @hour or @ending is not none)
+      and if (old self).can_last(hours) { keeps_her_hearts(old self, self) }
+  }
+
+  claim if action is :rest { @spot == old @spot }
+
   claim if old @ending is none and @ending is some(:taken) {
     action is :swim(_) and not is_safe(self, @spot)
   }
@@ -305,6 +315,10 @@ fn Game.act(edit self, action: Action) -> Size {
   }
 
   claim @body.hearts == old @body.hearts or (action is :swim(_) and not is_safe(self, @spot))
+  claim if calm_hours(old self, action) is some(hours) {
+    result == hours and identical(@body, old @body)
+  }
+
   claim if action is :migrate { result == 0 and identical(self, old self) }
 
   match action {
@@ -477,6 +491,8 @@ fn Game.pass_hours(edit self, hours: Size) {
   claim @body.growth - old @body.growth == 10 * (Int(@season()) - Int((old self).season()))
   claim if hours == 0 { identical(self, old self) }
   claim @hour <= old @hour + hours
+  claim if hours > 0 and old @ending is none and old @hour < year_end { @hour > old @hour }
+  claim if (old self).can_last(hours) { keeps_her_hearts(old self, self) }
   claim every i, kin in old @herd { follows_her(kin, @herd[i], @spot, @hour - old @hour) }
   claim every i, kin in old @herd {
     if kin.is_migrating {
@@ -484,7 +500,11 @@ fn Game.pass_hours(edit self, hours: Size) {
     }
   }
 
-  for _ in 0..hours {
+  for done in 0..hours {
+    invariant @hour <= old @hour + done
+    invariant if done > 0 and old @ending is none and old @hour < year_end { @hour > old @hour }
+    invariant @body.hours_to_spare() >= (old @body).hours_to_spare() - (@hour - old @hour)
+    invariant if (old self).can_last(hours) { keeps_her_hearts(old self, self) }
     invariant every i, kin in old @herd { follows_her(kin, @herd[i], @spot, @hour - old @hour) }
     invariant is_willingness_renewed(old self, self)
     invariant @body.hearts >= old @body.hearts or @body.belly == 0
@@ -512,6 +532,8 @@ fn Game.pass_an_hour(edit self) {
   claim forage.is_only_grown(old @forage, @forage)
   claim if @season() == (old self).season() { identical(@forage, old @forage) }
   claim @body.growth - old @body.growth == 10 * (Int(@season()) - Int((old self).season()))
+  claim @body.hours_to_spare() >= (old @body).hours_to_spare() - 1
+  claim if (old @body).hours_to_spare() >= 1 { keeps_her_hearts(old self, self) }
   claim have_all_roamed(old self, @herd)
   claim every i, kin in old @herd {
     if kin.is_migrating { heads_for_the_pass(kin, @herd[i], @spot, @voice(), 1) }

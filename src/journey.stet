@@ -2,7 +2,7 @@
 // year just as the same steps and rests would.
 import ./body { Food }
 import ./calendar
-import ./game { Game }
+import ./game { Game, is_safe, keeps_her_hearts }
 import ./migration
 import ./spot { Spot }
 import ./way { Goal }
@@ -41,16 +41,38 @@ pub fn refusal(game: Game) -> Stop? {
 }
 
 pub fn go(edit game: Game, goal: Goal) -> Trip {
+  claim terminates
+  claim keeps_her_hearts(old game, game)
+
+  // She keeps to dry ground and to fords that she knew when she set out.
+  claim every at in result.crossed { is_safe(old game, at) }
+  claim game.spot == old game.spot or is_safe(old game, game.spot)
+
+  // The only turns that it takes are steps on foot, and if it takes none, nothing changes.
+  claim before Game.play(_, action) { action is :walk(_) }
+  claim if result.crossed.is_empty() { identical(game, old game) }
+
   if refusal(game) is some(reason) { return Trip { stop: reason } }
   start = copy game
   var crossed = List<Spot>()
   loop {
+    invariant game.ending is none and game.hour >= start.hour and keeps_her_hearts(start, game)
+    invariant identical(game.land, start.land) and is_safe(start, game.spot)
+    invariant every ford in game.known_fords { start.known_fords.has(ford) }
+    invariant every at in crossed { is_safe(start, at) }
+    invariant if crossed.is_empty() { identical(game, start) }
+    decreases calendar.year_end - game.hour
+
     stop = step_toward(edit game, goal, edit crossed) else continue
     return Trip { stop, hours: game.hour - start.hour, crossed, fruit: fruit_found(start, game) }
   }
 }
 
 pub fn wait(edit game: Game) -> Trip {
+  claim terminates
+  claim keeps_her_hearts(old game, game) and game.spot == old game.spot
+  claim before Game.play(_, action) { action is :rest }
+
   if refusal(game) is some(reason) { return Trip { stop: reason } }
   start = copy game
   stop = rest_until_stopped(edit game)
@@ -101,7 +123,12 @@ fn has_arrived(game: Game, goal: Goal) -> Bool {
 }
 
 fn rest_until_stopped(edit game: Game) -> Stop {
+  proved require game.ending is none
+
   for _ in 0..longest_wait {
+    invariant game.ending is none and game.spot == old game.spot
+    invariant keeps_her_hearts(old game, game)
+
     if not game.can_last(1) { return :hunger }
     before = copy game
     game.play(:rest)

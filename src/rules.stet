@@ -252,10 +252,25 @@ spec fn growth_from(food: Food?) -> Int {
   }
 }
 
-spec fn is_safe(game: Game, at: Spot) -> Bool {
+pub spec fn is_safe(game: Game, at: Spot) -> Bool {
   game.land.is_dry(at) or any ford in game.known_fords {
     at.y == ford.middle.y and ford.middle.x - 1 <= at.x <= ford.middle.x + 1
   }
+}
+
+// Returns the hours that a rest or a safe step takes, or none for any other action.
+spec fn calm_hours(game: Game, action: Action) -> Size? {
+  match action {
+    :rest => 1
+    :walk(way) => game.hours_onto(game.spot.next(way))
+    else => none
+  }
+}
+
+// She has lost no heart, not even one that a new season then gave back while she was hurt.
+pub spec fn keeps_her_hearts(before: Game, after: Game) -> Bool {
+  Int(after.season()) >= Int(before.season())
+    and after.body.hearts == min(before.body.hearts + Int(after.season()) - Int(before.season()), 3)
 }
 
 spec fn same_migrants(before: [Relative], after: [Relative]) -> Bool {

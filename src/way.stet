@@ -23,6 +23,12 @@ fn place_of(kin: Relative) -> Spot {
 }
 
 fn survey(game: Game, goal: Goal) -> List<Cell> {
+  claim result.size == cell_count
+  claim every index, cell in result {
+    cell.hours == known_hours(game, land.spot_of(index))
+      and cell.is_end == is_known_end(game, goal, land.spot_of(index))
+  }
+
   List.filled_by(cell_count, index => {
     at = land.spot_of(index)
     Cell { hours: game.hours_onto(at), is_end: is_end(game, goal, at) }
@@ -31,8 +37,13 @@ fn survey(game: Game, goal: Goal) -> List<Cell> {
 
 // Returns whether a way to this goal may end on this cell.
 pub fn is_end(game: Game, goal: Goal, at: Spot) -> Bool {
+  claim result == is_known_end(game, goal, at)
+
   match goal {
-    :relative(name) => at.distance(place_of(game.relative(name))) <= 1
+    :relative(name) => {
+      place = place_of(game.relative(name))
+      (at.x - place.x).abs() <= 1 and (at.y - place.y).abs() <= 1
+    }
     :food(food) => game.forage.known_at(at) == food
     :pass => at == land.pass
   }
@@ -78,4 +89,49 @@ fn hours_left(cells: [Cell], her: Place) -> graph.ShortestPaths {
 
 fn hours_onto(cells: [Cell], at: Spot) -> Size? {
   if land.is_inside(at) { cells[land.index_of(at)].hours } else { none }
+}
+
+// The way doesn't depend on any ford or food that's hidden from her, or on where a relative really
+// is.
+pub proof fn gives_nothing_away(a: Game, b: Game, goal: Goal) {
+  require look_the_same(a, b)
+
+  claim if find(a, goal) returns first {
+    if find(b, goal) returns second { first == second }
+  }
+
+  prove if survey(a, goal) returns first {
+    if survey(b, goal) returns second { first == second }
+  }
+}
+
+// She's in the same place on the same terrain, and has learned the same.
+spec fn look_the_same(a: Game, b: Game) -> Bool {
+  a.spot == b.spot
+    and a.known_fords == b.known_fords
+    and every at: Place { a.land.at(at) == b.land.at(at) }
+    and every at: Spot {
+      a.forage.is_known(at) == b.forage.is_known(at)
+        and (not a.forage.is_known(at) or a.forage.food_at(at) == b.forage.food_at(at))
+    }
+    and a.herd.size == b.herd.size
+    and every i, kin in a.herd {
+      (kin.name, kin.mark, kin.is_migrating)
+        == (b.herd[i].name, b.herd[i].mark, b.herd[i].is_migrating)
+    }
+}
+
+spec fn known_hours(game: Game, at: Spot) -> Int? {
+  if not land.is_inside(at) { return none }
+  if game.is_ford(at) { 1 } else if game.land.is_dry(at) { game.land.at(at).hours } else { none }
+}
+
+spec fn is_known_end(game: Game, goal: Goal, at: Spot) -> Bool {
+  match goal {
+    :relative(name) => any kin in game.herd {
+      kin.name == name and spot.steps_apart(at, place_of(kin)) <= 1
+    }
+    :food(food) => game.forage.is_known(at) and game.forage.food_at(at) == food
+    :pass => at == land.pass
+  }
 }

@@ -501,6 +501,7 @@ fn Game.pass_hours(edit self, hours: Size) {
   }
 
   for done in 0..hours {
+    // Each hour uses up at most one of those that she can spare.
     invariant @hour <= old @hour + done
     invariant if done > 0 and old @ending is none and old @hour < year_end { @hour > old @hour }
     invariant @body.hours_to_spare() >= (old @body).hours_to_spare() - (@hour - old @hour)

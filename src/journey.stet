@@ -48,8 +48,11 @@ pub fn go(edit game: Game, goal: Goal) -> Trip {
   claim every at in result.crossed { is_safe(old game, at) }
   claim game.spot == old game.spot or is_safe(old game, game.spot)
 
-  // The only turns that it takes are steps on foot, and if it takes none, nothing changes.
-  claim before Game.play(_, action) { action is :walk(_) }
+  // The only turns that it takes are safe steps on foot, and if it takes none, nothing changes.
+  claim before Game.play(year, action) {
+    action is :walk(step) and is_safe(year, year.spot.next(step))
+  }
+
   claim if result.crossed.is_empty() { identical(game, old game) }
 
   if refusal(game) is some(reason) { return Trip { stop: reason } }
@@ -59,8 +62,6 @@ pub fn go(edit game: Game, goal: Goal) -> Trip {
     invariant game.ending is none and game.hour >= start.hour and keeps_her_hearts(start, game)
     invariant identical(game.land, start.land) and is_safe(start, game.spot)
     invariant every ford in game.known_fords { start.known_fords.has(ford) }
-    invariant every at in crossed { is_safe(start, at) }
-    invariant if crossed.is_empty() { identical(game, start) }
     decreases calendar.year_end - game.hour
 
     stop = step_toward(edit game, goal, edit crossed) else continue

@@ -16,8 +16,9 @@ None.
 10. A relative who agrees to walk with me becomes my escort in that turn, and introduces any stranger who is beside me when it ends.
 11. The same floodplain and keys always give the same year, with color or without.
 12. A journey or a wait never costs me a heart, and never takes me into deep water.
-13. A journey or a wait leaves the year exactly as the same steps and rests would, taken by hand.
+13. A journey or a wait leaves the year exactly as the same steps, rests and call would, taken by hand.
 14. The list of places and the way use only what I know. They never give away a hidden ford, fruit or relative.
+15. A journey calls at most once, never in autumn, and never for one who has forgotten me.
 
 ## Other rules
 - A call's range is 22 cells plus 2 for each note. Each cell of woods on the straight line takes 1.2 cells off it, and a thicket twice that. That loss falls by 0.1 for every two notes, down to 0.4.
@@ -36,13 +37,16 @@ None.
 - A relative's place is its mark on the map. Unmarked, it's the pass once it has set out, and otherwise the middle of its range. She goes beside that place or onto it, onto whichever known fruit or fern takes the fewest hours, or onto the middle of the pass's sign.
 - A safe way uses only dry ground and fords that she knows. Among equally quick ways, even to different food, each step is the first that serves of north, east, south and west. Her place and way are worked out afresh after each step.
 - A row of an hour or more warns if its hours would leave her belly empty, and if they'd reach the next season or winter. It can still be chosen.
-- A journey stops on arriving (beside a relative), beside the place that she was making for if she can't see that relative from there, after a turn that has news or finds new fruit, when there's no longer a safe way, and when the year ends.
+- A journey stops on arriving (beside a relative), beside the place that she was making for if she can't see that relative from there and doesn't call, after a step that has news or finds new fruit, when there's no longer a safe way, and when the year ends.
+- Beside that place, or on choosing a row of 0 hours, she calls for a relative that she can't see, just as Space does. She doesn't where rule 15 forbids it, or if this journey's step to there had news or found fruit. A call that starts in summer's last two hours is summer's, and sends nobody to the pass.
+- If the call ends with her beside that relative, she has arrived. Otherwise the journey ends if that one didn't answer, or if the turn has any news but the answers and their leads. If not, it goes on to the new mark. The list's hours and warnings leave a call out.
 - A wait stops for news and the year's end, and after 24 hours. It stops for room to eat, or for being able to migrate, only in the hour when that becomes so.
-- Both stop before a turn in which hunger would cost a heart, even the first, and even if a new season would heal it in that turn. In deep water, `g` and `w` are refused.
-- The log gives the hours of a journey or a wait, why it ended, any fruit that she found, and its last turn's news. Until her next turn, the close-up marks the ground that she crossed, apart from cells that show food, a ford, a relative or the pass.
+- Both stop before a turn in which hunger would cost a heart, even the first, even a journey's call, and even if a new season would heal it in that turn. In deep water, `g` and `w` are refused.
+- The log gives the hours of a journey or a wait, why it ended, any fruit that she found, and its last turn's news. If she called, the hours include that, and it tells the answers and their leads once, before why it ended. It names the one that she called for if that one didn't answer. The call's light shows only if the call was her last turn.
+- Until her next turn, the close-up marks the ground that a journey crossed, before a call and after it, apart from cells that show food, a ford, a relative or the pass.
 - A journey or a wait that takes no time isn't a turn. The log says why, and her tracks, a call's light and an offer to swim all stay. The log repeats that offer, so that it stays in view.
 - A lead in the log, or fruit that a journey found, points from where she is now, and a fruit's goes once she has eaten it. The warning of deep water goes at her next turn, when Enter stops swimming.
-- The same news twice in a row, or the same wait or refusal, is one entry in the log, with a count, as in "(2 times)".
+- The same news twice in a row, or the same wait, refusal or journey of only a call, is one entry in the log, with a count, as in "(2 times)".
 - The log grows to show a crowded turn in full. To make room, the panel drops its portrait, and the whole map is squeezed.
 - Without color, a call's light is reverse video, and her sign on the whole map stops being reversed while it shows. There a character is `~` if either of its two cells is river, or else `♠` for a thicket, `♣` for woods and `.` for meadow.
 - The game pauses while the terminal is smaller than 80 by 24.

@@ -14,7 +14,7 @@ import ./spot { Direction, Spot, steps_apart }
 import ./voice { Depth }
 
 const hours_to_eat = 2
-const hours_to_call = 2
+pub const hours_to_call = 2
 const season_warning = 3 * hours_per_day
 
 // A crocodile bites at one in this many strokes through deep water.

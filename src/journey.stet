@@ -1,9 +1,11 @@
 // Many turns in one move. Each is an ordinary turn of the game, so a journey or a wait leaves the
-// year just as the same steps and rests would.
+// year just as the same steps, rests and call would.
 import ./body { Food }
 import ./calendar
-import ./game { Game, is_safe, keeps_her_hearts }
+import ./game { Game, hours_to_call, is_safe, keeps_her_hearts }
 import ./migration
+import ./news { News }
+import ./relative { Name }
 import ./spot { Spot }
 import ./way { Goal }
 
@@ -13,6 +15,7 @@ const longest_wait = calendar.hours_per_day
 pub type Stop =
   | arrived(Goal)
   | out_of_sight(Goal)
+  | no_answer(Name)
   | no_safe_way(Goal)
   | none_known(Goal)
   | news
@@ -30,6 +33,8 @@ pub data Trip {
   hours: Size = 0,
   // Each cell that she stepped off, in order.
   crossed: List<Spot> = [],
+  // If she called, the news of who answered and of what they led to.
+  replies: List<News> = [],
   // The fruit that she found in the last turn, even if she stopped for something else too.
   fruit: List<Spot> = [],
 }
@@ -44,29 +49,36 @@ pub fn go(edit game: Game, goal: Goal) -> Trip {
   claim terminates
   claim keeps_her_hearts(old game, game)
 
-  // She keeps to dry ground and to fords that she knew when she set out.
-  claim every at in result.crossed { is_safe(old game, at) }
-  claim game.spot == old game.spot or is_safe(old game, game.spot)
-
-  // The only turns that it takes are safe steps on foot, and if it takes none, nothing changes.
-  claim before Game.play(year, action) {
-    action is :walk(step) and is_safe(year, year.spot.next(step))
+  // She keeps to dry ground and to fords that she knows. Unless she calls, those are the ones that
+  // she knew when she set out.
+  claim every at in result.crossed { is_safe(game, at) }
+  claim game.spot == old game.spot or is_safe(game, game.spot)
+  claim if result.replies.is_empty() {
+    every at in result.crossed { is_safe(old game, at) }
+      and (game.spot == old game.spot or is_safe(old game, game.spot))
   }
 
-  claim if result.crossed.is_empty() { identical(game, old game) }
+  // The only turns that it takes are safe steps on foot and a call, and if it takes none, nothing
+  // changes.
+  claim before Game.play(year, action) {
+    action is :call or (action is :walk(step) and is_safe(year, year.spot.next(step)))
+  }
+
+  claim if result.crossed.is_empty() and result.replies.is_empty() { identical(game, old game) }
 
   if refusal(game) is some(reason) { return Trip { stop: reason } }
   start = copy game
-  var crossed = List<Spot>()
-  loop {
-    invariant game.ending is none and game.hour >= start.hour and keeps_her_hearts(start, game)
-    invariant identical(game.land, start.land) and is_safe(start, game.spot)
-    invariant every ford in game.known_fords { start.known_fords.has(ford) }
-    decreases calendar.year_end - game.hour
-
-    stop = step_toward(edit game, goal, edit crossed) else continue
-    return Trip { stop, hours: game.hour - start.hour, crossed, fruit: fruit_found(start, game) }
+  var crossed = List<Spot>(), replies = List<News>()
+  var stop = walk_until_stopped(edit game, goal, edit crossed)
+  was_eventful =
+    not crossed.is_empty() and not (game.news.is_empty() and fruit_found(start, game).is_empty())
+  if stop is :out_of_sight(:relative(name)) and not was_eventful and is_worth_calling(game, name) {
+    stop =
+      call_for(edit game, name, edit replies) else walk_until_stopped(edit game, goal, edit crossed)
   }
+
+  fruit = fruit_found(start, game).filter(at => not leads_to(replies, at))
+  Trip { stop, hours: game.hour - start.hour, crossed, replies, fruit }
 }
 
 pub fn wait(edit game: Game) -> Trip {
@@ -82,6 +94,22 @@ pub fn wait(edit game: Game) -> Trip {
 
 fn fruit_found(before: Game, after: Game) -> List<Spot> {
   after.forage.known_fruit().filter(at => before.forage.known_at(at) is none)
+}
+
+fn leads_to(replies: [News], fruit: Spot) -> Bool {
+  replies.any(item => item is :led_to_fruit(spots) and spots.has(fruit))
+}
+
+fn walk_until_stopped(edit game: Game, goal: Goal, edit crossed: List<Spot>) -> Stop {
+  loop {
+    invariant game.ending is none and game.hour >= old game.hour
+    invariant keeps_her_hearts(old game, game)
+    invariant identical(game.land, old game.land) and is_safe(old game, game.spot)
+    invariant every ford in game.known_fords { (old game).known_fords.has(ford) }
+    decreases calendar.year_end - game.hour
+
+    if step_toward(edit game, goal, edit crossed) is some(stop) { return stop }
+  }
 }
 
 // Takes the next step if she can. Returns why the journey ends, if it does.
@@ -115,6 +143,26 @@ fn stop_after_step(before: Game, after: Game, goal: Goal) -> Stop? {
   if not after.news.is_empty() { return :news }
   if fruit_found(before, after).is_empty() { none } else { :found_fruit }
 }
+
+// In autumn a call would send the herd to the pass, so that's left to the player.
+fn is_worth_calling(game: Game, name: Name) -> Bool {
+  game.season() is not :autumn and game.relative(name).knows(game.voice())
+}
+
+// Calls if she can last that long. Returns why the journey ends, if it does.
+fn call_for(edit game: Game, name: Name, edit replies: List<News>) -> Stop? {
+  if not game.can_last(hours_to_call) { return :hunger }
+  game.play(:call)
+  replies = game.news.filter(is_reply)
+  if has_arrived(game, :relative(name)) { return :arrived(:relative(name)) }
+  if not replies.any(item => item is :answered(names) and names.has(name)) {
+    return :no_answer(name)
+  }
+
+  if game.news.all(is_reply) { none } else { :news }
+}
+
+fn is_reply(item: News) -> Bool { item is :answered(_) | :led_to_fruit(_) | :led_to_fords(_) }
 
 fn has_arrived(game: Game, goal: Goal) -> Bool {
   match goal {

@@ -29,7 +29,7 @@ test "she follows Gale's mark across the ford, and the year is as it would be by
 test "she stops beside a mark that turns out to be empty, and doesn't go on to the range" {
   var game = staged(0, land.nest, [marked(:cora, Name.cora.range, Spot { x: 46, y: 7 })])
   trip = go(edit game, :relative(:cora))
-  expect trip.stop == :out_of_sight(:relative(:cora)) and game.spot == Spot { x: 45, y: 7 }
+  expect trip.stop == :no_answer(:cora) and game.spot == Spot { x: 45, y: 7 }
   expect game.herd[0].mark is none
 }
 
@@ -91,6 +91,86 @@ test "a journey of no hours leaves the year alone" {
   expect go(edit game, :pass) == Trip { stop: :arrived(:pass) } and is_same_year(game, before)
 }
 
+// She's beside Cora's mark, and Cora is really this many cells east of her.
+fn missing_cora(hour: Int, cells: Int, others: [Relative] = []) -> Game {
+  cora = marked(:cora, Spot { x: 36 + cells, y: 7 }, land.nest.next(:east))
+  staged(hour, her: land.nest, [cora] + others)
+}
+
+test "she calls up to summer's last hour, which sends nobody to the pass, and not after it" {
+  (hour, hours) = each((718, 2), (719, 2), (720, 0), (959, 0))
+  var game = missing_cora(hour, cells: 15)
+  trip = go(edit game, :relative(:cora))
+  expect trip.hours == hours and not game.herd[0].is_migrating
+  expect trip.stop == if hours == 0 { :out_of_sight(:relative(:cora)) } else { :news }
+}
+
+test "she calls for one that's three notes behind, and not for one that's four" {
+  notes = each(3, 4)
+  var game = staged(0, land.nest, missing_cora(0, cells: 15).herd, notes)
+  expect go(edit game, :relative(:cora)).replies.is_empty() == (notes == 4)
+}
+
+test "she doesn't call if hunger would cost a heart in those two hours" {
+  (starved, hours) = each((21, 2), (22, 0), (23, 0))
+  var game = with_belly(missing_cora(hour: 0, cells: 15), -starved)
+  trip = go(edit game, :relative(:cora))
+  expect trip.stop == :hunger and trip.hours == hours and game.body.hearts == 3
+}
+
+test "she doesn't call if the step to the place finds fruit" {
+  fruit = Spot { x: 38, y: 7 }
+  var game = moved(missing_cora(hour: 0, cells: 15), land.nest.next(:west))
+  game = with_plant(game, fruit, :fruit, is_known: false)
+  expect go(edit game, :relative(:cora)) == Trip {
+    stop: :out_of_sight(:relative(:cora)),
+    hours: 1,
+    crossed: [land.nest.next(:west)],
+    fruit: [fruit],
+  }
+}
+
+test "the news of a turn before the journey doesn't keep her from calling" {
+  var game = moved(missing_cora(hour: 0, cells: 15), land.nest.next(:west))
+  game.play(:eat)
+  game = moved(game, land.nest)
+  expect game.news == [:nothing_to_eat]
+  expect go(edit game, :relative(:cora)).stop == :arrived(:relative(:cora))
+}
+
+test "she has arrived if the call brings that relative to her side, though the meeting is news" {
+  var game = staged(0, land.nest, missing_cora(0, cells: 3).herd, notes: 1)
+  game = on_ground(game, _ => :thicket)
+  trip = go(edit game, :relative(:cora))
+  expect trip.stop == :arrived(:relative(:cora))
+    and trip.hours == 2
+    and game.news.has(:met([:cora]))
+}
+
+test "another's answer doesn't keep the journey going" {
+  var game = missing_cora(hour: 0, cells: 30, [Relative.new(:dunn, Spot { x: 26, y: 7 })])
+  expect go(edit game, :relative(:cora))
+    == Trip { stop: :no_answer(:cora), hours: 2, replies: [:answered([:dunn])] }
+}
+
+test "she stops after an answer from where she has no safe way to go" {
+  var game = on_ground(missing_cora(0, cells: 15), at => if at.x == 45 { :river } else { :meadow })
+  trip = go(edit game, :relative(:cora))
+  expect trip.stop == :no_safe_way(:relative(:cora)) and trip.hours == 2
+}
+
+test "fruit that an answer led to doesn't stop her as she crosses it, and other fruit does" {
+  (lead, other) = (Spot { x: 44, y: 7 }, Spot { x: 41, y: 5 })
+  var game = with_plant(missing_cora(hour: 0, cells: 15), lead, :fruit, is_known: false)
+  var richer = with_plant(game, other, :fruit, is_known: false)
+  trip = go(edit game, :relative(:cora))
+  expect trip.stop == :arrived(:relative(:cora)) and trip.crossed.has(lead) and trip.fruit == []
+
+  shorter = go(edit richer, :relative(:cora))
+  expect shorter.replies == [:answered([:cora]), :led_to_fruit([lead])]
+  expect shorter.stop == :found_fruit and shorter.fruit == [other]
+}
+
 test "a wait doesn't stop for food that fitted already" {
   var game = with_plant(meadow(), land.nest, :ferns)
   expect wait(edit game) == Trip { stop: :day_over, hours: 24 }
@@ -122,39 +202,67 @@ fn would_cost_a_heart(game: Game, action: Action) -> Bool {
   her.hearts < game.body.hearts
 }
 
-// Takes the journey by hand, and returns the cells that she stepped off.
-fn walk_by_hand(edit game: Game, goal: Goal) -> List<Spot> {
-  var crossed = List<Spot>()
-  while modeled_cost(game, game.spot) is not none and way.find(game, goal) is :ahead(step, _) {
+fn is_lost(game: Game, goal: Goal, ends: [Spot]) -> Bool {
+  goal is :relative(name) and ends.has(game.spot) and not game.can_see(game.herd[Int(name)].spot)
+}
+
+fn would_call(game: Game, name: Name) -> Bool {
+  game.voice() - game.herd[Int(name)].remembered <= 3
+    and game.hour < 720
+    and not would_cost_a_heart(game, :call)
+}
+
+// Presses Space, and returns whether she goes on.
+fn call_by_hand(edit game: Game, name: Name) -> Bool {
+  game.play(:call)
+  call = game.call else panic("she has just called")
+  call.answers.any(kin => kin.name == name)
+    and not is_there(game, :relative(name))
+    and game.news.all(item => item is :answered(_) | :led_to_fruit(_) | :led_to_fords(_))
+}
+
+// Takes the journey by hand. Returns the cells that she stepped off, and whether she called.
+fn go_by_hand(edit game: Game, goal: Goal) -> (List<Spot>, Bool) {
+  var crossed = List<Spot>(), has_called = false, ends = modeled_ends(game, goal)
+  while modeled_cost(game, game.spot) is not none {
+    if goal is :relative(name) and is_lost(game, goal, ends) {
+      if has_called or not would_call(game, name) { break }
+      has_called = true
+      if not call_by_hand(edit game, name) { break }
+    }
+
+    :ahead(step, _) = way.find(game, goal) else break
     if would_cost_a_heart(game, :walk(step)) { break }
     before = copy game
+    ends = modeled_ends(game, goal)
     crossed.push(game.spot)
     game.play(:walk(step))
     expect modeled_cost(before, game.spot) is not none and game.spot == before.spot.next(step)
-    is_lost = goal is :relative(name)
-      and modeled_ends(before, goal).has(game.spot)
-      and not game.can_see(game.herd[Int(name)].spot)
     has_found_fruit = game.forage.plants.any((at, plant) => {
       plant.food is :fruit and plant.is_known and before.forage.known_at(at) is none
     })
 
-    if is_there(game, goal) or is_lost or has_found_fruit { break }
+    if is_there(game, goal) or has_found_fruit { break }
     if not game.news.is_empty() or game.ending is not none { break }
   }
 
-  crossed
+  (crossed, has_called)
 }
 
-fn check_journey(edit game: Game, goal: Goal) {
+fn check_journey(edit game: Game, goal: Goal) -> Trip {
   before = copy game
   var by_hand = copy game
   trip = go(edit game, goal)
-  expect trip.crossed == walk_by_hand(edit by_hand, goal) and is_same_year(game, by_hand)
+  (crossed, has_called) = go_by_hand(edit by_hand, goal)
+  expect trip.crossed == crossed and is_same_year(game, by_hand)
+  expect trip.replies.is_empty() != has_called
   expect trip.hours == game.hour - before.hour and game.body.hearts >= before.body.hearts
   expect (trip.stop is :year_over) == (game.ending is not none)
   if trip.stop is not :year_over | :deep_water {
     expect (trip.stop is :arrived(_)) == is_there(game, goal)
   }
+
+  trip
 }
 
 fn could_take(game: Game, action: Action) -> Bool {
@@ -187,7 +295,7 @@ test "any journey or wait is the turns that she'd take by hand, whatever she did
   for (action, times, goal) in moves.first_items(8) {
     for _ in 0..times % 16 { game.play(action) }
     if game.ending is not none { return }
-    if goal is some(end) { check_journey(edit game, end) } else { check_wait(edit game) }
+    if goal is some(end) { _ = check_journey(edit game, end) } else { check_wait(edit game) }
   }
 }
 
@@ -197,11 +305,25 @@ test "so is each journey or wait that she could take in a year that's played wel
   while game.ending is none {
     if turns % 5 == 0 {
       var trial = copy game
-      check_journey(edit trial, all_goals()[turns % 11])
+      _ = check_journey(edit trial, all_goals()[turns % 11])
       if trial.ending is none { check_wait(edit trial) }
     }
 
     game.play(player.choose(game))
     turns += 1
   }
+}
+
+test "so is each journey of a year in which she goes from one relative to the next" {
+  var game = Game.new(u32(each(4, 13, 17))), calls = 0, journeys = 0
+  while game.ending is none {
+    game = with_belly(game, max(game.body.belly, 60))
+    hour = game.hour
+    goal = Goal.relative(Name.all[journeys / 2 % 8])
+    if not check_journey(edit game, goal).replies.is_empty() { calls += 1 }
+    if game.hour == hour { game.play(:rest) }
+    journeys += 1
+  }
+
+  expect calls > 0
 }

@@ -499,13 +499,38 @@ test "she stops for fruit that she finds, and the log points to it until it's ea
   expect not log_of(me.type_keys("je")).contains("You've found")
 }
 
-test "she stops beside the middle of Bram's range, where she can't see him" {
+test "she calls for a relative that isn't at the place, and goes on as the same keys would by hand" {
+  (seed, keys, same_keys, name, hour) = each(
+    (13, "g2", "j".repeat(20) + " jjjj", relative.Name.bram, 31),
+    (4, "g1", "jjjjj jljjjjjjj", :amma, 16),
+    (4, "jjjjjg1", "jjjjj jljjjjjjj", :amma, 16),
+  )
+
+  var me = on_floodplain(u32(seed)), by_hand = on_floodplain(u32(seed))
+  _ = me.type_keys(keys)
+  _ = by_hand.type_keys(same_keys)
+  expect is_same_year(me.app.game, by_hand.app.game) and me.app.game.hour == hour
+  expect me.app.game.relative(name).is_beside(me.app.game.spot)
+}
+
+test "she doesn't call when her belly rumbles on the step that reaches the place" {
   var me = on_floodplain(13)
-  expect log_of(me.type_keys("g2"))
-    .ends_with("21 hours. You reach the place, but can't see Bram there.")
-  expect me.app.game.hour == 21 and me.app.game.spot.distance(relative.Name.bram.range) == 1
-  expect log_of(me.type_keys("g2")).ends_with("already at the place, but can't see Bram there.")
-  expect me.app.game.hour == 21
+  expect log_of(me.type_keys("ww...g2")).contains(
+    "You walk for 21 hours. You reach the place, but can't see Bram there. Your belly rumbles."
+  )
+  expect me.app.game.hour == 72 and me.app.game.spot.distance(relative.Name.bram.range) == 1
+  expect me.app.game.call is none and me.app.game.relative(:bram).mark is none
+}
+
+test "she doesn't call for one who has forgotten her, or in autumn" {
+  (hour, notes) = each((500, 4), (730, 0))
+  cora = Relative.new(:cora, Spot { x: 11, y: 16 })
+  var me = playing(staged(hour, her: Spot { x: 17, y: 7 }, [cora], notes))
+  expect log_of(me.type_keys("g3"))
+    .ends_with("You walk for 5 hours. You reach the place, but can't see Cora there.")
+  expect me.app.game.call is none and me.app.game.spot == Spot { x: 12, y: 7 }
+  expect log_of(me.type_keys("g3")).ends_with("already at the place, but can't see Cora there.")
+  expect me.app.game.hour == hour + 5 and not me.app.game.herd[0].is_migrating
 }
 
 // Amma is 9 hours away, Bram 10, the pass 29 and the ferns 30.

@@ -99,6 +99,7 @@ fn why(stop: Stop, has_started: Bool) -> Line {
     :arrived(:relative(name)) if not has_started => good("You're already beside {name.title}.")
     :arrived(end) => good("{reach} {destination(end)}.")
     :out_of_sight(end) => warning("{reach} the place, but can't see {destination(end)} there.")
+    :no_answer(name) => warning("You stop, since {name.title} didn't answer.")
     :no_safe_way(end) => warning("You know no safe way to {destination(end)}.")
     :none_known(end) => Line { text: "You don't know where to find {destination(end)}." }
     :news => Line { text: "You stop for news:" }

@@ -151,10 +151,18 @@ fn App.take_turn(edit self, action: Action) {
 }
 
 // A trip that took no turn has no news of its own. It leaves an offer to swim standing, so that's
-// repeated, or it could scroll away while Enter still swims.
+// repeated, or it could scroll away while Enter still swims. A trip tells its own call's
+// replies, even if that call was the last turn.
 fn App.report(edit self, trip: Trip) {
-  if trip.hours > 0 { @tracks = trip.crossed }
-  told = @game.news.filter(item => trip.hours > 0 or item is :deep_water(_))
+  if trip.hours > 0 {
+    @ripple = 0
+    @tracks = trip.crossed
+  }
+
+  told = @game.news.filter(item => {
+    if trip.hours > 0 { not trip.replies.has(item) } else { item is :deep_water(_) }
+  })
+
   @add_to_log(Entry { news: told, trip })
 }
 

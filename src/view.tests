@@ -1,4 +1,5 @@
 // A Session runs the view with no terminal.
+import random
 import ./game { is_same_year, moved, staged, with_belly, with_plant, without_secrets }
 import ./land
 import ./player as scripted
@@ -511,6 +512,109 @@ test "she calls for a relative that isn't at the place, and goes on as the same 
   _ = by_hand.type_keys(same_keys)
   expect is_same_year(me.app.game, by_hand.app.game) and me.app.game.hour == hour
   expect me.app.game.relative(name).is_beside(me.app.game.spot)
+}
+
+// Returns all the text above the line of keys, however far the log has grown, as one line.
+fn text_of(screen: Str) -> Text { screen.lines()[..23].join(" ").words().list().join(" ") }
+
+test "the log tells a journey's call from where she ends, and her tracks cover both parts" {
+  var me = on_floodplain(13)
+  expect rows_of(me.type_keys("g"))[1] == "2 Bram 21 hours"
+  screen = me.type_keys("2")
+  expect text_of(screen).ends_with(
+    "Your journey takes 31 hours, with a call. You call, and Amma and Bram answer. "
+      + "The reply leads to fruit: 17 NW and 6 S. You learn where to cross safely: 16 NW and 12 E. "
+      + "You reach Bram."
+  )
+  expect me.app.tracks == List.filled_by(24, steps => Spot { x: 36, y: 7 + steps })
+  expect screen.count("::") > 4 and me.app.game.call is none and not me.app.is_rippling()
+}
+
+test "a row of 0 hours calls at once, and the log counts from there" {
+  var me = on_floodplain(4)
+  expect rows_of(me.type_keys("jjjjjg"))[0] == "1 Amma 0 hours"
+  expect text_of(me.type_keys("1")).contains("Your journey takes 11 hours, with a call.")
+}
+
+fn Player.let_ripple_spread(edit self) {
+  for _ in 0..40 {
+    @session.advance(ripple_step)
+    _ = @type_keys("")
+  }
+}
+
+test "a call that isn't answered ends the journey in its light, and the next journey calls again" {
+  var me = on_floodplain(17)
+  _ = me.type_keys(" ")
+  me.let_ripple_spread()
+  silence = "You call, and only the frogs reply. You stop, since Edda didn't answer."
+  expect text_of(me.type_keys("g5"))
+    .ends_with("Your journey takes 61 hours, with a call. {silence}")
+  expect me.app.game.hour == 63 and me.app.ripple == 0 and me.app.is_rippling()
+
+  me.let_ripple_spread()
+  place = me.app.game.spot
+  log = log_of(me.type_keys("g5"))
+  expect log.ends_with("Your call takes 2 hours. {silence}")
+  expect not log.contains("walk") and not log.contains("wait")
+  expect me.app.game.hour == 65 and me.app.game.spot == place and me.app.tracks.is_empty()
+  expect me.app.ripple == 0 and me.app.is_rippling()
+}
+
+test "the log names the one that didn't answer, even when another did" {
+  cora = Relative.new(:cora, Spot { x: 50, y: 7 })
+  dunn = Relative.new(:dunn, relative.Name.dunn.range)
+  var me = playing(staged(hour: 0, her: relative.Name.cora.range, [cora, dunn]))
+  expect log_of(me.type_keys("g3"))
+    .ends_with("You call, and Dunn answers. You stop, since Cora didn't answer.")
+}
+
+test "other news in the call's turn stops her, and the log tells the answers once" {
+  var me = on_floodplain(13)
+  screen = me.type_keys("ww.g2")
+  text = text_of(screen)
+  expect text.contains(
+    "Your journey takes 23 hours, with a call. You call, and Amma and Bram answer."
+  )
+  expect text.ends_with("You stop for news: Your belly rumbles. You have a day's food left in it.")
+  expect ["You call", "leads to fruit", "cross safely"].all(part => text.count(part) == 1)
+  expect me.app.game.hour == 72 and where_is(:bram, screen) == "4 S" and me.app.is_rippling()
+}
+
+test "she doesn't call a second time for one that has moved on since it answered" {
+  // Bram is on his way to his range, which is farther from her.
+  var bram = Relative.new(:bram, Spot { x: 15, y: 15 })
+  var rng = random.new(1)
+  bram.move_on(land.Land.filled_by(_ => :meadow), edit rng)
+  bram.mark = Spot { x: 5, y: 10 }
+  var me = playing(staged(hour: 0, her: Spot { x: 5, y: 5 }, [bram]))
+  text = text_of(me.type_keys("g2"))
+  expect text.contains("with a call. You call, and Bram answers.") and text.count("You call") == 1
+  expect text.ends_with("You reach the place, but can't see Bram there.")
+  expect me.app.game.hour == me.app.tracks.size + 2 and me.app.game.call is none
+}
+
+test "the whole herd's answers and a new season's news are whole at 80 by 24, in either view" {
+  her = Spot { x: 36, y: 24 }
+  var herd = relative.Name.all.map(name => {
+    Relative.new(name, Spot { x: 22 + 4 * Int(name), y: 32 - 16 * (Int(name) % 2) })
+  })
+
+  herd[1].mark = her.next(:east)
+  var year = staged(hour: 238, her, herd, notes: 3)
+  for kin in herd {
+    year = with_plant(year, kin.spot.next(:east), :fruit, is_known: false)
+  }
+
+  var me = playing(with_belly(year, 25))
+  screen = me.type_keys(each("g2", "mg2"))
+  entry = me.app.log.last() else panic("the journey is in the log")
+  trip = entry.trip else panic("it's a journey")
+  expect trip.replies[0] == :answered(relative.Name.all) and entry.news.size == 4
+  told =
+    words.recount(trip, me.app.game) + entry.news.map(item => words.tell(item, me.app.game.spot))
+  expect text_of(screen).ends_with(told.map(line => line.text).join(" "))
+  expect relative.Name.all.all(name => screen.cut_text("Your call takes").0.contains(name.title))
 }
 
 test "she doesn't call when her belly rumbles on the step that reaches the place" {

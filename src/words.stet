@@ -76,14 +76,12 @@ fn uneaten(fruit: [Spot], game: Game) -> List<Spot> {
   fruit.filter(at => game.forage.known_at(at) == :fruit)
 }
 
-// Tells how long a trip took and why it ended, and points to the fruit that it found.
+// Tells how long a trip took, what its call brought and why it ended, and points to the fruit that
+// it found.
 pub fn recount(trip: Trip, game: Game) -> List<Line> {
   var lines = List<Line>()
-  verb = if trip.crossed.is_empty() { "wait" } else { "walk" }
-  if trip.hours > 0 {
-    lines.push(Line { text: "You {verb} for {duration(trip.hours)}." })
-  }
-
+  if trip.hours > 0 { lines.push(Line { text: how_long(trip) }) }
+  lines += trip.replies.filter_map(reply => recall(reply, game))
   lines.push(why(trip.stop, has_started: trip.hours > 0))
   fruit = uneaten(trip.fruit, game)
   if not fruit.is_empty() {
@@ -91,6 +89,16 @@ pub fn recount(trip: Trip, game: Game) -> List<Line> {
   }
 
   lines
+}
+
+fn how_long(trip: Trip) -> Text {
+  hours = duration(trip.hours)
+  match (trip.crossed.is_empty(), trip.replies.is_empty()) {
+    (true, true) => "You wait for {hours}."
+    (false, true) => "You walk for {hours}."
+    (true, false) => "Your call takes {hours}."
+    (false, false) => "Your journey takes {hours}, with a call."
+  }
 }
 
 fn why(stop: Stop, has_started: Bool) -> Line {

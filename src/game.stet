@@ -216,13 +216,13 @@ pub fn Game.play(edit self, action: Action) {
     @body.belly == 0 or (action is :swim(_) and not is_safe(self, @spot))
   }
 
-  // A rest or a safe step takes time, and costs no heart if she can last that long.
+  // A rest, a call or a safe step takes time, and costs no heart if she can last that long.
   claim if old @ending is none and calm_hours(old self, action) is some(hours) {
     (@hour > old @hour or @ending is not none)
       and if (old self).can_last(hours) { keeps_her_hearts(old self, self) }
   }
 
-  claim if action is :rest { @spot == old @spot }
+  claim if action is :rest | :call { @spot == old @spot }
 
   claim if old @ending is none and @ending is some(:taken) {
     action is :swim(_) and not is_safe(self, @spot)

@@ -66,6 +66,16 @@ pub fn go(edit game: Game, goal: Goal) -> Trip {
 
   claim if result.crossed.is_empty() and result.replies.is_empty() { identical(game, old game) }
 
+  // She calls at most once, before autumn, and only for a relative who still knows her voice.
+  claim Game.play(action: :call).calls.size <= 1
+  claim before Game.play(year, action) {
+    if action is :call {
+      year.hour < 720
+        and goal is :relative(name)
+        and any kin in year.herd { kin.name == name and year.voice() - kin.remembered <= 3 }
+    }
+  }
+
   if refusal(game) is some(reason) { return Trip { stop: reason } }
   start = copy game
   var crossed = List<Spot>(), replies = List<News>()
@@ -101,15 +111,36 @@ fn leads_to(replies: [News], fruit: Spot) -> Bool {
 }
 
 fn walk_until_stopped(edit game: Game, goal: Goal, edit crossed: List<Spot>) -> Stop {
+  proved require game.ending is none and is_safe(game, game.spot)
+  proved require every at in crossed { is_safe(game, at) }
+  claim terminates
+  claim keeps_her_hearts(old game, game) and has_same_ground(old game, game)
+  claim is_safe(game, game.spot) and every at in crossed { is_safe(game, at) }
+  claim if result is :out_of_sight(_) { game.ending is none }
+  claim crossed.size > (old crossed).size or (crossed == old crossed and identical(game, old game))
+
   loop {
     invariant game.ending is none and game.hour >= old game.hour
     invariant keeps_her_hearts(old game, game)
-    invariant identical(game.land, old game.land) and is_safe(old game, game.spot)
-    invariant every ford in game.known_fords { (old game).known_fords.has(ford) }
+    invariant has_same_ground(old game, game) and is_safe(old game, game.spot)
+    invariant every at in crossed { is_safe(old game, at) }
+    invariant crossed.size > (old crossed).size
+      or (crossed == old crossed and identical(game, old game))
     decreases calendar.year_end - game.hour
 
     if step_toward(edit game, goal, edit crossed) is some(stop) { return stop }
   }
+}
+
+spec fn has_same_ground(before: Game, after: Game) -> Bool {
+  keeps_her_ground(before, after)
+    and every ford in after.known_fords { before.known_fords.has(ford) }
+}
+
+// All that was safe still is.
+spec fn keeps_her_ground(before: Game, after: Game) -> Bool {
+  identical(after.land, before.land)
+    and every ford in before.known_fords { after.known_fords.has(ford) }
 }
 
 // Takes the next step if she can. Returns why the journey ends, if it does.
@@ -151,9 +182,15 @@ fn is_worth_calling(game: Game, name: Name) -> Bool {
 
 // Calls if she can last that long. Returns why the journey ends, if it does.
 fn call_for(edit game: Game, name: Name, edit replies: List<News>) -> Stop? {
+  proved require game.ending is none
+  claim keeps_her_hearts(old game, game) and keeps_her_ground(old game, game)
+  claim game.spot == old game.spot and (result is not none or game.ending is none)
+  claim not replies.is_empty() or (result is some(:hunger) and identical(game, old game))
+
   if not game.can_last(hours_to_call) { return :hunger }
   game.play(:call)
   replies = game.news.filter(is_reply)
+  if game.ending is not none { return :year_over }
   if has_arrived(game, :relative(name)) { return :arrived(:relative(name)) }
   if not replies.any(item => item is :answered(names) and names.has(name)) {
     return :no_answer(name)

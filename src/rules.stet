@@ -258,10 +258,11 @@ pub spec fn is_safe(game: Game, at: Spot) -> Bool {
   }
 }
 
-// Returns the hours that a rest or a safe step takes, or none for any other action.
+// Returns the hours that a rest, a call or a safe step takes, or none for any other action.
 spec fn calm_hours(game: Game, action: Action) -> Size? {
   match action {
     :rest => 1
+    :call => 2
     :walk(way) => game.hours_onto(game.spot.next(way))
     else => none
   }

@@ -120,6 +120,13 @@ test "the close-up marks the way that she came, with color or without, until she
   expect screen_after(7, " gfe", has_color).all(row => not text_of(row).contains("::"))
 }
 
+test "without color, a journey's call shows its light only if it was her last turn" {
+  (keys, is_lit) = each(("ww.g2m", true), ("g2m", false))
+  screen = screen_after(13, keys)
+  (x, y) = locate(screen, "@")
+  expect screen[y - 1][x].style.reverse == is_lit
+}
+
 test "Esc closes the list, even with a key close behind it" {
   screen = screen_after(7, "g\x1bw")
   expect screen.any(row => text_of(row).contains("You wait for 24 hours."))

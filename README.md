@@ -30,24 +30,41 @@ A journey takes the quickest way over dry ground and the fords that you know, an
 If you can't see a relative where you expected it, the journey calls, just as Space does, for two hours that the list doesn't count. So does choosing its row of 0 hours. If it answers, you go on to its new mark, unless something else happened during the call. If it doesn't, you stop. A journey calls only once, and stops without calling in autumn, for one that has forgotten you, if the step to the place had news or found fruit, or if hunger would cost a heart.
 
 ## What's proved
-These hold on every floodplain, for every turn. Apart from the last, they're about the game's state and its news, and stop before those are put into words or drawn.
-- Starting a year and taking a turn always finish, and never panic, as long as memory doesn't run out.
-- A call is answered by exactly the relatives that it reaches and whose memory is within three notes of it. How far it reaches is only tested.
-- A relative's memory changes only when you end a turn beside it, and then to your present voice. That always happens if it still knows you. If it doesn't, it happens exactly when your escort knows you and is beside you too, and you never have two escorts.
-- When you ask, a relative agrees exactly if one beside you knows you, isn't your escort already, and has this season's escort left. The news names it. It's your escort from that turn, for four days or until an introduction or your next escort, and stays beside you as the hours pass. If it had your present voice, it introduces every stranger that ends that turn beside you.
-- A relative's escort for a season is used up only by agreeing in that season, or by being won back in it. One that runs into a new season doesn't use up that season's.
-- Between the same two places on the same floodplain, a deeper call reaches whenever a higher one does.
-- Your voice never rises. It deepens by a note each season, by seven tenths for fruit, by a tenth for ferns, and by nothing else.
-- An answer reveals the fruit and the ford nearest to that relative. You learn of no other ford, and of other fruit only from within two cells.
-- The fruit that an answer leads to is there, on dry ground. Food stays until you eat it, which you can whenever you stand on it, know of it and have room.
-- A ford that an answer leads to spans its river from bank to bank, and stays known. A step onto it or onto dry ground is never refused, and can't cost a heart unless your belly is empty.
-- A relative sets out for the pass exactly when it answers you or meets you in autumn. From then on it comes a step nearer each hour, however far it is from you, until it's within three steps, and there it stays. That leaves out your escort, one that's beside you as you ask for an escort, and one that lacks your present voice and starts a turn within four steps of you, or six for the longest turn. That one who stops to greet you still gets there is only tested.
-- In every hour, a relative that knows you comes a step nearer to greet a changed voice, from within four cells, even across a river. None stands still on its way somewhere, unless it's beside you, or has forgotten you and is on dry ground within three cells.
-- You migrate only from the pass, in autumn, twelve notes grown, with at least five there who know your voice, and just those go with you. When all of that is so, the order to migrate is never refused, and winter doesn't leave you behind.
-- A journey or a wait never runs forever, and leaves you with all your hearts and any that a new season heals. The only turns that a journey takes are a call, and steps on foot onto dry ground or a ford that you know by then. A wait only rests. Where they stop, and that they don't panic, are only tested.
-- A journey calls at most once, never starts a call in autumn, and calls only on the way to a relative who hasn't forgotten you. That it does call when it should, and what it does next, are only tested.
-- The hours to a place and the next step toward it depend only on where you are, the terrain, the fords and food that you know, the relatives' marks, and which of them have set out. That the way is the quickest is only tested.
-- The word that's chosen for the herd's list is "pass" only for a relative within five cells of the pass. When it's "to pass", and how it's drawn, are only tested.
+These hold on every floodplain, at every turn. They're about what happens in the game. Which key does what, and how things are worded and drawn, are only tested. A relative *knows* you while your voice is within three notes of the one that it remembers.
+
+Starting a year and taking a single turn always finish, and never crash, as long as memory doesn't run out.
+
+**Your voice and your calls**
+- Your voice never rises. It deepens by a note at each new season, by seven tenths of a note for fruit, by a tenth for ferns, and by nothing else.
+- A call is answered by exactly the relatives that it reaches and that know you. How far it reaches is only tested.
+- Between the same two places, a deeper call reaches whenever a higher one does.
+
+**Food and fords**
+- An answer reveals the fruit and the ford that are nearest to that relative. You learn of no other ford, and of other fruit only from within two cells.
+- That fruit is really there, on dry ground, though you may know no safe way to it.
+- Food stays until you eat it. You can eat it whenever you stand on it, know of it and have room.
+- A ford that you learn of spans its river from bank to bank, and stays known.
+- A step onto a known ford or dry ground is never refused, and can't cost a heart unless your belly is empty.
+
+**Meetings and escorts**
+- A relative's memory changes only when you end a turn beside it, and then to your present voice. One that knows you always learns it then. One that has forgotten you learns it exactly when your escort, who knows you, is beside you too.
+- One that knows you, and hasn't met your present voice, comes to greet you from within four cells, a step each hour, even across a river.
+- When you ask for an escort, you get one exactly if a relative beside you knows you, isn't your escort already, and is still free this season. It stops being free only by agreeing, or by being won back, and each new season frees it again, even while it's your escort.
+- The news names the one that agrees. It's your escort from that turn, and stays beside you for four days, or until an introduction or your next escort. You never have two. If it had your present voice, it introduces every stranger who ends that same turn beside you.
+
+**The migration**
+- In autumn, a relative sets out for the pass exactly when it answers you or meets you. None sets out earlier, not even by answering a call that starts in summer and ends in autumn.
+- It then comes a step nearer to the pass each hour, however far it is from you, and stays once it's within three steps. That isn't proved while you could be holding it up: when it's your escort, when it's beside you as you ask for one, or when it hasn't met your present voice and starts a turn within four steps of you (six, for the longest turn). That it still gets there after greeting you is only tested.
+- A relative never stands still on its way somewhere, unless it's beside you, or has forgotten you and is on dry ground within three cells of you.
+- You migrate only in autumn, twelve notes grown, when you and at least five who know you are within five cells of the pass. Just those go with you. When all of that is so, you're never refused, and winter doesn't leave you behind.
+- The herd's list chooses the word "pass" only for a relative within five cells of the pass. That it does say "pass" or "to pass" when it should is only tested.
+
+**Journeys and waits**
+- Neither ever leaves you a heart worse off. A wait only rests. A journey only calls, and steps onto dry ground or a ford that you know by then.
+- A journey calls at most once, never starts a call in autumn, and calls only on the way to a relative who knows you.
+- The hours to a place, and the next step toward it, give away nothing that's hidden. They depend only on where you are, the terrain, the fords and food that you know, the relatives' marks, and which relatives have set out.
+- A journey or a wait always ends, if only when the year does. It isn't proved that a journey gets you there, or takes the hours that the list gave, and one to a relative can take far longer (see REVIEWS.md).
+- The rest is only tested: that the way is the quickest, when a journey calls, where a journey or a wait stops, and that neither crashes.
 
 ## What's only tested
 - How far a call carries, and which trees are in its way, against a separate model at every turn of whole years.

@@ -24,3 +24,24 @@ README.md or NOTES.md names each of these, or allows it.
 - In the built program, on a terminal: the ticket's cases 1 to 6; keys typed all at once against the same keys one by one, through the list, the guide and both dialogs; Esc with a key close behind it; starving, and then `r` and `n`; the largest seed and the one after it; a paste and stray bytes; resizing with the list open, down to 1 by 1; 500 by 200; Ctrl-Z, Ctrl-C and a hang-up; and 3,000 keys at once, which took 3 seconds.
 - Through the view, 400 years of random keys, with 41,000 journeys and 665 calls by them. None panicked. The latest log entry and the herd's list were always whole, no journey to food or the pass took longer than its row said, and none said that she couldn't see one that she could.
 - 98,000 journeys from the scripted player's years. In autumn a few doubled back for up to seven steps, on the way to a relative, and then went on.
+
+## 2027-01-09, a second look, at 5e8c77e
+I found one more bug, a small one, and none in the rules. The code is as it was for the review above, and keys are given in the same way.
+
+### Bug
+**3. On a terminal of 16 colors, the close-up loses the rivers in the rains.** Set `TERM=xterm` (or `screen`, or `linux`), with `COLORTERM` and `TMUX` unset. On floodplain 1, type `"gewe"` 12 times, and then `"gp"`. It's the first day of the rains, and both rivers are in the window.
+- *The right answer:* a river looks different from dry ground, as it does in spring, in 256 colors and with `NO_COLOR`. The owner asked for that of the whole map without color, and README.md asks only for a UTF-8 terminal of 80 by 24.
+- *What it did:* all 55 cells of river are plain cyan, since their `~` is cyan on cyan. So are all 174 cells of meadow, and 47 of the 147 cells of woods. Neither river can be seen. A river shows only once it's within her sight, or on the whole map.
+- This takes no call, so it's apart from bug 2. In summer, a call's light also hides the woods, thickets and ferns under it, as yellow on yellow.
+
+### Gaps for the owner to decide
+- **A row of 1 hour can take more than a day, with no call and no pacing.** README.md says that it can take far longer, and the ticket had her follow a mark that moves. But nothing stops her when the way suddenly grows, as when a relative wades off across a river. On floodplain 653, `"g1gfffg1g2 g5geeg4geeg"` lists Amma at "1 hour". `1` walks for 35 hours, and stops for her belly with Amma 20 cells off. In autumn she follows one that has set out all the way to the pass, which on floodplain 4745 made 1 hour into 56. In 219 of 6,000 generated years, such a journey ran at least 25 hours over its row. Should she stop and say so?
+- **The text assumes a dark terminal.** The guide's keys are near white, and the warnings pale gold, on the terminal's own background. On white, that's a contrast of about 1.3 to 1, and with `TERM=xterm` the keys are white itself. I read this from the colors that the built program sends, and had no light terminal to look at. Should it paint its own background, or README.md ask for a dark one?
+- **Hunger takes hearts without a word, and the whole map doesn't show them.** On floodplain 7, press `m`, and rest with `.`. The log says "You're starving" at hour 96, with what that will cost. Nothing tells of the hearts that go at hours 120 and 144, and she dies at 168.
+- **Near one who has forgotten her, `w` can last only two hours.** It backs away and comes back, and each "shies from you" is news. At the pass in autumn, that made a day's wait take 12 presses or more in 111 of 2,800 generated years.
+- **On the whole map, a name can hide the lead that it has just given.** On floodplain 2, `" m"` says "The reply leads to fruit: 4 SE", and the map has no fruit, since "Amma" covers it. On floodplain 5375, `"g1m"` hides the only ford that she knows in the same way.
+
+### What I tried, and found right
+- In the built program, on a terminal: marks drawn in their background's color, in both views from spring to summer; `TERM=vt100` and `dumb`; the arrows' other encoding, and Ctrl-L; an offer to swim across the guide, the list and the question of quitting, where Enter doesn't swim; drowning, and then `r`, which gave the same screen for the same keys; and bad arguments, and no terminal.
+- 6,000 generated years of journeys, calls, meals and escorts, with both maps drawn after each move. None panicked, and the close-up always showed her. A meal's advice was always right about her voice, and about whether anyone would forget her, but for one warning that didn't come true. Bug 1 came up again, in four autumns.
+- The balance, on 4,000 floodplains in place of the tests' 40 and 10. The scripted player that only eats won none, and nor did one that eats by `g` on 1,500. The one that plans won all but six by its usual two routes, and won those six once it was kept from swimming.

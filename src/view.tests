@@ -637,6 +637,39 @@ test "she doesn't call for one who has forgotten her, or in autumn" {
   expect me.app.game.hour == hour + 5 and not me.app.game.herd[0].is_migrating
 }
 
+// Chooses a row of the open list, and expects the year to be as it is after Esc and these steps.
+// Returns the screen.
+fn Player.choose_as_by_hand(edit self, row: Str, steps: Str) -> Text {
+  var by_hand = playing(@app.game)
+  _ = by_hand.type_keys(steps)
+  screen = @type_keys(row)
+  expect @app.game.hour == by_hand.app.game.hour and is_same_year(@app.game, by_hand.app.game)
+  screen
+}
+
+test "she stops pacing after one who has forgotten her, and the log says why" {
+  var me = on_floodplain(6859)
+  list = me.type_keys("g2 gfe  g5g5gfeg3 g4gfeg5g2gfgfe   g2gfeg8g")
+  expect rows_of(list)[7] == "8 Huld 8 hours" and me.app.game.hour == 240
+  screen = me.choose_as_by_hand("8", steps: "llllllljj")
+  expect log_of(screen).ends_with(
+    "You walk for 9 hours. You stop, since reaching Huld is taking longer than expected."
+  )
+  expect me.app.game.hour == 249 and where_is(:huld, screen) == "4 SE"
+  expect rows_of(me.type_keys("g"))[7] == "8 Huld 8 hours"
+}
+
+test "she goes on at 8 hours over her row and stops at 9, and the next journey counts afresh" {
+  var me = on_floodplain(653)
+  expect rows_of(me.type_keys("g1gfffg1g2 g5geeg4geeg"))[0] == "1 Amma 1 hour"
+  expect me.app.game.hour == 109
+  why = "You stop, since reaching Amma is taking longer than expected."
+  expect log_of(me.choose_as_by_hand("1", steps: "lkkkk")).ends_with("for 5 hours. {why}")
+  expect me.app.game.hour == 114 and rows_of(me.type_keys("g"))[0] == "1 Amma 5 hours"
+  expect log_of(me.choose_as_by_hand("1", steps: "llll")).ends_with("for 4 hours. {why}")
+  expect me.app.game.hour == 118 and rows_of(me.type_keys("g"))[0].starts_with("1 Amma 59 hours")
+}
+
 // Amma is 9 hours away, Bram 10, the pass 29 and the ferns 30.
 fn late_in_season(hour: Int, belly: Int) -> Player {
   herd = [(relative.Name.amma, 10), (:bram, 11)].map(((name, cells)) => {

@@ -7,7 +7,7 @@ import ./migration
 import ./news { News }
 import ./relative { Name }
 import ./spot { Spot }
-import ./way { Goal }
+import ./way { Goal, Way }
 
 const longest_wait = calendar.hours_per_day
 
@@ -76,6 +76,12 @@ pub fn go(edit game: Game, goal: Goal) -> Trip {
     }
   }
 
+  // Unless she calls, it takes at most 8 hours longer than its row in the list said.
+  claim result.hours == game.hour - old game.hour
+  claim if result.replies.is_empty() and way.find(old game, goal) returns row {
+    result.hours <= hours_listed(row) + 8
+  }
+
   if refusal(game) is some(reason) { return Trip { stop: reason } }
   start = copy game
   var crossed = List<Spot>(), replies = List<News>()
@@ -89,6 +95,10 @@ pub fn go(edit game: Game, goal: Goal) -> Trip {
 
   fruit = fruit_found(start, game).filter(at => not leads_to(replies, at))
   Trip { stop, hours: game.hour - start.hour, crossed, replies, fruit }
+}
+
+spec fn hours_listed(row: Way) -> Int {
+  if row is :ahead(_, hours) { hours } else { 0 }
 }
 
 pub fn wait(edit game: Game) -> Trip {

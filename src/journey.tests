@@ -221,18 +221,25 @@ fn call_by_hand(edit game: Game, name: Name) -> Bool {
     and game.news.all(item => item is :answered(_) | :led_to_fruit(_) | :led_to_fords(_))
 }
 
+fn row_of(game: Game, goal: Goal) -> Int {
+  if way.find(game, goal) is :ahead(_, hours) { hours } else { 0 }
+}
+
 // Takes the journey by hand. Returns the cells that she stepped off, and whether she called.
 fn go_by_hand(edit game: Game, goal: Goal) -> (List<Spot>, Bool) {
   var crossed = List<Spot>(), has_called = false, ends = modeled_ends(game, goal)
+  var chosen = row_of(game, goal), counted_from = game.hour
   while modeled_cost(game, game.spot) is not none {
     if goal is :relative(name) and is_lost(game, goal, ends) {
       if has_called or not would_call(game, name) { break }
       has_called = true
       if not call_by_hand(edit game, name) { break }
+      (chosen, counted_from) = (row_of(game, goal), game.hour)
     }
 
-    :ahead(step, _) = way.find(game, goal) else break
+    :ahead(step, row) = way.find(game, goal) else break
     if would_cost_a_heart(game, :walk(step)) { break }
+    if game.hour - counted_from + row - chosen > 8 { break }
     before = copy game
     ends = modeled_ends(game, goal)
     crossed.push(game.spot)
@@ -256,6 +263,7 @@ fn check_journey(edit game: Game, goal: Goal) -> Trip {
   (crossed, has_called) = go_by_hand(edit by_hand, goal)
   expect trip.crossed == crossed and is_same_year(game, by_hand)
   expect trip.replies.is_empty() != has_called
+  expect has_called or trip.hours <= row_of(before, goal) + 8
   expect trip.hours == game.hour - before.hour and game.body.hearts >= before.body.hearts
   expect (trip.stop is :year_over) == (game.ending is not none)
   if trip.stop is not :year_over | :deep_water {
@@ -326,4 +334,13 @@ test "so is each journey of a year in which she goes from one relative to the ne
   }
 
   expect calls > 0
+}
+
+test "so is a journey after one that walks away from her, on any ground" (seed: u32, x: u8, y: u8) {
+  (ground, her) = (Game.new(seed).land, Spot { x: 31 + x % 8, y: y % 30 })
+  ahead = Spot { ..her, y: her.y + 2 }
+  var amma = marked(:amma, ahead, ahead)
+  amma.set_out()
+  var game = on_ground(staged(hour: 730, her, [amma]), at => ground.at(at))
+  _ = check_journey(edit game, :relative(:amma))
 }

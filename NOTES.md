@@ -19,6 +19,7 @@ None.
 13. A journey or a wait leaves the year exactly as the same steps, rests and call would, taken by hand.
 14. The list of places and the way use only what I know. They never give away a hidden ford, fruit or relative.
 15. A journey calls at most once, never in autumn, and never for one who has forgotten me.
+16. A journey without a call never takes more than 8 hours longer than its row said.
 
 ## Other rules
 - A call's range is 22 cells plus 2 for each note. Each cell of woods on the straight line takes 1.2 cells off it, and a thicket twice that. That loss falls by 0.1 for every two notes, down to 0.4.
@@ -37,7 +38,7 @@ None.
 - A relative's place is its mark on the map. Unmarked, it's the pass once it has set out, and otherwise the middle of its range. She goes beside that place or onto it, onto whichever known fruit or fern takes the fewest hours, or onto the middle of the pass's sign.
 - A safe way uses only dry ground and fords that she knows. Among equally quick ways, even to different food, each step is the first that serves of north, east, south and west. Her place and way are worked out afresh after each step.
 - A row of an hour or more warns if its hours would leave her belly empty, and if they'd reach the next season or winter. It can still be chosen.
-- A journey stops on arriving (beside a relative), beside the place that she was making for if she can't see that relative from there and doesn't call, after a step that has news or finds new fruit, when there's no longer a safe way, and when the year ends.
+- A journey stops on arriving (beside a relative), beside the place that she was making for if she can't see that relative from there and doesn't call, after a step that has news or finds new fruit, when there's no longer a safe way, and when the year ends. It stops for taking longer than expected only if it has no other reason to, hunger included, and the log then names the relative.
 - Beside that place, or on choosing a row of 0 hours, she calls for a relative that she can't see, just as Space does. She doesn't where rule 15 forbids it, or if this journey's step to there had news or found fruit. A call that starts in summer's last two hours is summer's, and sends nobody to the pass.
 - If the call ends with her beside that relative, she has arrived. Otherwise the journey ends if that one didn't answer, or if the turn has any news but the answers and their leads. If not, it goes on to the new mark. The list's hours and warnings leave a call out.
 - A wait stops for news and the year's end, and after 24 hours. It stops for room to eat, or for being able to migrate, only in the hour when that becomes so.

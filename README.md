@@ -27,6 +27,8 @@ The list beside the map has a ♪ for each note that a relative will still answe
 
 A journey takes the quickest way over dry ground and the fords that you know, and leaves tracks (`::`) until your next turn. It stops when you arrive, hear news or find fruit. A wait stops for news too. Both stop before hunger costs a heart, and the log says how long they took and why they ended.
 
+A relative may move while you walk. Before each step, a journey adds the hours that it has taken to those that its row would give now, and stops if that's more than 8 hours over the row that you chose. Choosing the row again starts a new count. So does a journey's call, from the hours to the new mark.
+
 If you can't see a relative where you expected it, the journey calls, just as Space does, for two hours that the list doesn't count. So does choosing its row of 0 hours. If it answers, you go on to its new mark, unless something else happened during the call. If it doesn't, you stop. A journey calls only once, and stops without calling in autumn, for one that has forgotten you, if the step to the place had news or found fruit, or if hunger would cost a heart.
 
 ## What's proved
@@ -63,7 +65,8 @@ Starting a year and taking a single turn always finish, and never crash, as long
 - Neither ever leaves you a heart worse off. A wait only rests. A journey only calls, and steps onto dry ground or a ford that you know by then.
 - A journey calls at most once, never starts a call in autumn, and calls only on the way to a relative who knows you.
 - The hours to a place, and the next step toward it, give away nothing that's hidden. They depend only on where you are, the terrain, the fords and food that you know, the relatives' marks, and which relatives have set out.
-- A journey or a wait always ends, if only when the year does. It isn't proved that a journey gets you there, or takes the hours that the list gave, and one to a relative can take far longer (see REVIEWS.md).
+- A journey without a call never takes more than 8 hours longer than the hours that were worked out for its row. After a call, the rest of it is held to the hours to the new mark in the same way.
+- A journey or a wait always ends, if only when the year does. It isn't proved that a journey gets you there, or that it doesn't give up too soon.
 - The rest is only tested: that the way is the quickest, when a journey calls, where a journey or a wait stops, and that neither crashes.
 
 ## What's only tested

@@ -216,9 +216,11 @@ pub fn Game.play(edit self, action: Action) {
     @body.belly == 0 or (action is :swim(_) and not is_safe(self, @spot))
   }
 
-  // A rest, a call or a safe step takes time, and costs no heart if she can last that long.
+  // A rest, a call or a safe step takes time, though no more than its hours, and costs no heart if
+  // she can last that long.
   claim if old @ending is none and calm_hours(old self, action) is some(hours) {
     (@hour > old @hour or @ending is not none)
+      and @hour <= old @hour + hours
       and if (old self).can_last(hours) { keeps_her_hearts(old self, self) }
   }
 

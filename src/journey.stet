@@ -11,6 +11,9 @@ import ./way { Goal, Way }
 
 const longest_wait = calendar.hours_per_day
 
+// How many hours a journey may run over its row in the list.
+const longest_overrun = 8
+
 // Why a trip ended, or didn't start.
 pub type Stop =
   | arrived(Goal)
@@ -21,6 +24,7 @@ pub type Stop =
   | news
   | found_fruit
   | hunger
+  | overdue(Goal)
   | year_over
   | deep_water
   | room_for(Food)
@@ -120,6 +124,7 @@ fn leads_to(replies: [News], fruit: Spot) -> Bool {
   replies.any(item => item is :led_to_fruit(spots) and spots.has(fruit))
 }
 
+// Each walk has its own count of hours, so the one after a call starts afresh.
 fn walk_until_stopped(edit game: Game, goal: Goal, edit crossed: List<Spot>) -> Stop {
   proved require game.ending is none and is_safe(game, game.spot)
   proved require every at in crossed { is_safe(game, at) }
@@ -128,9 +133,14 @@ fn walk_until_stopped(edit game: Game, goal: Goal, edit crossed: List<Spot>) -> 
   claim is_safe(game, game.spot) and every at in crossed { is_safe(game, at) }
   claim if result is :out_of_sight(_) { game.ending is none }
   claim crossed.size > (old crossed).size or (crossed == old crossed and identical(game, old game))
+  claim if way.find(old game, goal) returns row {
+    game.hour - old game.hour <= hours_listed(row) + 8
+  }
 
+  expected = if way.find(game, goal) is :ahead(_, hours) { hours } else { 0 }
+  deadline = game.hour + expected + longest_overrun
   loop {
-    invariant game.ending is none and game.hour >= old game.hour
+    invariant game.ending is none and old game.hour <= game.hour <= deadline
     invariant keeps_her_hearts(old game, game)
     invariant has_same_ground(old game, game) and is_safe(old game, game.spot)
     invariant every at in crossed { is_safe(old game, at) }
@@ -138,7 +148,7 @@ fn walk_until_stopped(edit game: Game, goal: Goal, edit crossed: List<Spot>) -> 
       or (crossed == old crossed and identical(game, old game))
     decreases calendar.year_end - game.hour
 
-    if step_toward(edit game, goal, edit crossed) is some(stop) { return stop }
+    if step_toward(edit game, goal, deadline, edit crossed) is some(stop) { return stop }
   }
 }
 
@@ -154,9 +164,9 @@ spec fn keeps_her_ground(before: Game, after: Game) -> Bool {
 }
 
 // Takes the next step if she can. Returns why the journey ends, if it does.
-fn step_toward(edit game: Game, goal: Goal, edit crossed: List<Spot>) -> Stop? {
-  step = match way.find(game, goal) {
-    :ahead(direction, _) => direction
+fn step_toward(edit game: Game, goal: Goal, deadline: Int, edit crossed: List<Spot>) -> Stop? {
+  (step, hours_left) = match way.find(game, goal) {
+    :ahead(direction, total) => (direction, total)
     :here => return if has_arrived(game, goal) { :arrived(goal) } else { :out_of_sight(goal) }
     :no_safe_way => return :no_safe_way(goal)
     :none_known => return :none_known(goal)
@@ -164,6 +174,7 @@ fn step_toward(edit game: Game, goal: Goal, edit crossed: List<Spot>) -> Stop? {
 
   hours = game.hours_onto(game.spot.next(step)) else panic("the way is safe")
   if not game.can_last(hours) { return :hunger }
+  if game.hour + hours_left > deadline { return :overdue(goal) }
   before = copy game
   crossed.push(game.spot)
   game.play(:walk(step))

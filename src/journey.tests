@@ -79,6 +79,17 @@ test "hunger doesn't stop a step that winter cuts short before it costs a heart"
   expect trip.stop == :year_over and trip.hours == 1 and game.body.hearts == 3
 }
 
+// Amma walks on ahead to the pass, so her row of 1 hour never gets shorter.
+test "hunger is the reason that she stops, if the journey is overdue at that step too" {
+  (starved, stop) = each((13, Stop.overdue(:relative(:amma))), (14, :hunger))
+  ahead = Spot { x: 36, y: 9 }
+  var amma = marked(:amma, ahead, ahead)
+  amma.set_out()
+  var game = with_belly(staged(hour: 730, her: land.nest, [amma]), -starved)
+  trip = go(edit game, :relative(:amma))
+  expect trip.stop == stop and trip.hours == 9
+}
+
 test "a journey from deep water is refused, though the bank is a step away" {
   var game = on_ground(meadow(), at => if at == land.nest { :river } else { :meadow })
   expect go(edit game, :pass) == Trip { stop: :deep_water } and game.hour == 0

@@ -670,6 +670,17 @@ test "she goes on at 8 hours over her row and stops at 9, and the next journey c
   expect me.app.game.hour == 118 and rows_of(me.type_keys("g"))[0].starts_with("1 Amma 59 hours")
 }
 
+test "a call starts the count afresh, so a journey with one may run further over its row" {
+  (seed, key, row, name, hour) = each(
+    (4, "1", "1 Amma 5 hours", relative.Name.amma, 16),
+    (13, "2", "2 Bram 21 hours", :bram, 31),
+  )
+  var me = on_floodplain(u32(seed))
+  expect rows_of(me.type_keys("g")).has(row)
+  expect text_of(me.type_keys(key)).ends_with("You reach {name.title}.")
+    and me.app.game.hour == hour
+}
+
 // Amma is 9 hours away, Bram 10, the pass 29 and the ferns 30.
 fn late_in_season(hour: Int, belly: Int) -> Player {
   herd = [(relative.Name.amma, 10), (:bram, 11)].map(((name, cells)) => {

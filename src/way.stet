@@ -15,7 +15,14 @@ data Cell { hours: Size?, is_end: Bool }
 
 const cell_count = land.width * land.height
 
-pub fn find(game: Game, goal: Goal) -> Way { quickest(survey(game, goal), game.spot) }
+pub fn find(game: Game, goal: Goal) -> Way {
+  // The hours of a way include those of its first step.
+  claim if result is :ahead(step, hours) {
+    known_hours(game, game.spot.next(step)) is some(first) and first <= hours
+  }
+
+  quickest(survey(game, goal), game.spot)
+}
 
 // Returns where she believes that it is.
 fn place_of(kin: Relative) -> Spot {
@@ -50,15 +57,19 @@ pub fn is_end(game: Game, goal: Goal, at: Spot) -> Bool {
 }
 
 fn quickest(cells: [Cell], her: Place) -> Way {
+  claim if result is :ahead(step, hours) {
+    hours_onto(cells, her.next(step)) is some(first) and first <= hours
+  }
+
   if not cells.any(cell => cell.is_end) { return :none_known }
   left = hours_left(cells, her)
-  hours = left.cost(land.index_of(her)) else return :no_safe_way
+  hours = hours_from(left, her) else return :no_safe_way
   if hours == 0 { return :here }
 
   // `Direction.all` is in the order that settles a tie.
   step = Direction.all.first_where(direction => {
     next = her.next(direction)
-    hours_onto(cells, next) is some(cost) and left.cost(land.index_of(next)) == hours - cost
+    hours_onto(cells, next) is some(cost) and hours_from(left, next) == hours - cost
   })
 
   :ahead(step else panic("the search came to her from a neighbor"), hours)
@@ -85,6 +96,10 @@ fn hours_left(cells: [Cell], her: Place) -> graph.ShortestPaths {
   }
 
   search.paths
+}
+
+fn hours_from(left: graph.ShortestPaths, at: Place) -> Size? {
+  Size(try left.cost(land.index_of(at)))
 }
 
 fn hours_onto(cells: [Cell], at: Spot) -> Size? {

@@ -113,6 +113,8 @@ fn why(stop: Stop, has_started: Bool) -> Line {
     :news => Line { text: "You stop for news:" }
     :found_fruit => Line { text: "You stop at the scent of fruit." }
     :hunger => bad("Hunger is about to cost a heart. The arrows and . still work.")
+    :overdue(end) =>
+      warning("You stop, since reaching {destination(end)} is taking longer than expected.")
     :year_over => Line { text: "The year is over." }
     :deep_water => warning("You can't go or wait in deep water. Swim to a bank first.")
     :room_for(food) => good("You have room for the {food.name} now.")

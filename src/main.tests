@@ -1,4 +1,5 @@
 // These tests run the real main on a fake terminal. Time is simulated, so waiting takes no time.
+import colors { ColorSupport }
 import sockets { FakeSignals }
 import system { FakeEnv, FakeLog, FakeStdin, FakeStdout }
 import unix { FakeTerminal }
@@ -7,6 +8,7 @@ import ./game { Action, Game }
 import ./land
 import ./scene { Character, Screen, cells }
 import ./spot { Spot }
+import ./xterm
 
 with Env = FakeEnv.new(),
   Log = FakeLog.new(),
@@ -48,11 +50,12 @@ test "a seed that isn't a number from 0 to 2^32 - 1 is refused" {
 }
 
 // Closes the guide and types these keys. Returns what the terminal shows once a call has spread.
-fn screen_after(seed: u32, keys: Str, has_color: Bool = false) -> Screen {
+fn screen_after(seed: u32, keys: Str, support: ColorSupport = :no_color) -> Screen {
   run_as_written()
   Env.arguments = ["--seed", "{seed}"]
-  Env.vars = Map.of_pairs([("TERM", "xterm-256color")])
-  if not has_color { Env.vars["NO_COLOR"] = "1" }
+  Env.vars = Map.of_pairs([("TERM", if support is :ansi16 { "xterm" } else { "xterm-256color" })])
+  if support is :no_color { Env.vars["NO_COLOR"] = "1" }
+  if support is :true_color { Env.vars["COLORTERM"] = "truecolor" }
   Stdout.out = []
   Stdin.after(1s, "x{keys}")
   Stdin.after(4s, "\x03")
@@ -105,19 +108,19 @@ test "without color, the whole map shows her clearing in the woods, and both riv
 }
 
 test "in color, neither view shows a call in reverse, and the whole map has its half blocks" {
-  expect screen_after(7, " ", has_color: true).all(row => row.all(each => not each.style.reverse))
-  chart = screen_after(7, " m", has_color: true).flat_map(row => copy row)
+  expect screen_after(7, " ", :ansi256).all(row => row.all(each => not each.style.reverse))
+  chart = screen_after(7, " m", :ansi256).flat_map(row => copy row)
   expect text_of(chart.filter(each => each.style.reverse)) == "@"
   expect text_of(chart).contains("▀") and not text_of(chart).contains("♣")
 }
 
 test "the close-up marks the way that she came, with color or without, until she eats" {
-  has_color = each(true, false)
-  screen = screen_after(7, " gf", has_color)
+  support = each(ColorSupport.ansi256, :no_color)
+  screen = screen_after(7, " gf", support)
   (x, y) = locate(screen, "@)")
   expect text_of(screen[y][x..x + 16]) == "@)::::::ψψ::::::"
   expect screen[1..y].all(row => text_of(row[x + 14..x + 16]) == "::")
-  expect screen_after(7, " gfe", has_color).all(row => not text_of(row).contains("::"))
+  expect screen_after(7, " gfe", support).all(row => not text_of(row).contains("::"))
 }
 
 test "without color, a journey's call shows its light only if it was her last turn" {
@@ -166,7 +169,7 @@ test "without color, the close-up reads the same, and sets apart just what a cal
   (keys, game) = wander_and_call(seed, moves)
   screen = screen_after(seed, keys)
   expect screen.map(row => text_of(row))
-    == screen_after(seed, keys, has_color: true).map(row => text_of(row))
+    == screen_after(seed, keys, :ansi256).map(row => text_of(row))
   (x, y) = locate(screen, "@)")
 
   // The log never takes any of these rows.
@@ -206,4 +209,24 @@ test "without color, the whole map shows each terrain, and just what a call reac
   }
 
   expect looks.all(a => looks.all(b => (a.0 == b.0) == (a.1 == b.1)))
+}
+
+const color_terminals = [ColorSupport.ansi16, :ansi256, :true_color]
+
+// Returns the characters that have too little contrast.
+fn hard_to_read(characters: [Character]) -> Text {
+  text_of(characters.filter(each => each.mark != ' ' and not xterm.is_readable(each.style)))
+}
+
+test "the guide, the log, the panel and the list can be read on white and on black" {
+  support = each(color_terminals)
+  expect hard_to_read(screen_after(1, "?", support).join([])) == ""
+
+  hungry = screen_after(1, "www", support)
+  expect locate(hungry, "Your belly rumbles.").1 >= 20 and hard_to_read(hungry[20..].join([])) == ""
+  expect hard_to_read(hungry[5..20].flat_map(row => copy row[49..])) == ""
+
+  list = screen_after(1, "wwwg", support)
+  (x, y) = locate(list, "empties your belly")
+  expect hard_to_read(list[y][x..x + 18]) == ""
 }

@@ -50,4 +50,5 @@ None.
 - The same news twice in a row, or the same wait, refusal or journey of only a call, is one entry in the log, with a count, as in "(2 times)".
 - The log grows to show a crowded turn in full. To make room, the panel drops its portrait, and the whole map is squeezed.
 - Without color, a call's light is reverse video, and her sign on the whole map stops being reversed while it shows. There a character is `~` if either of its two cells is river, or else `♠` for a thicket, `♣` for woods and `.` for meadow.
+- Outside the maps and the portrait, whatever is colored has a contrast of at least 3 to 1 on white and on black, before any dimming, with xterm's 16 colors, 256 or full color. Good news is green, a warning amber and bad news red, or with 16 colors blue, magenta and red. The guide's keys and a dialog's frame have the terminal's own color, and a sign in the legend or the panel has its own dark background.
 - The game pauses while the terminal is smaller than 80 by 24.

@@ -34,7 +34,7 @@ pub fn draw(edit frame: Frame, game: Game, has_color: Bool) {
   }
 
   for kin in game.herd {
-    bond = palette.of_bond(kin.notes_left(game.voice()))
+    bond = palette.of_bond(kin.notes_left(game.voice())).bright
     if kin.mark is some(mark) {
       pin(edit frame, area, mark, kin.name.title, bond)
     } else if not kin.is_migrating {

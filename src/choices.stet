@@ -1,9 +1,10 @@
 // The list of places to go, with what each would cost.
+import colors { ColorSupport }
 import extra/term_ui as ui
 import extra/tui { Key, Run, Style }
 import ./calendar { hours_per_season }
 import ./game { Game }
-import ./palette
+import ./palette { Ink }
 import ./way { Goal }
 import ./words
 
@@ -27,14 +28,14 @@ pub fn goal_for(key: Key, game: Game) -> Goal? {
   all(game).first_where(choice => key == :char(choice.key))?.goal
 }
 
-pub fn show(game: Game) {
+pub fn show(game: Game, support: ColorSupport) {
   ui.dialog("choices", "Go where?", width: :fixed(70), gap: 1, () => {
-    ui.column(() => for choice in all(game) { show_row(choice, game) })
+    ui.column(() => for choice in all(game) { show_row(choice, game, support) })
     ui.label("Press a row's key to go, or Esc to stay.", style: Style { dim: true })
   })
 }
 
-fn show_row(choice: Choice, game: Game) {
+fn show_row(choice: Choice, game: Game, support: ColorSupport) {
   (cost, hours) = match way.find(game, choice.goal) {
     :here => (words.duration(0), 0)
     :ahead(_, total) => (words.duration(total), total)
@@ -49,7 +50,7 @@ fn show_row(choice: Choice, game: Game) {
         text: "{choice.title.pad_end(6)}{cost.pad_start(11)}  ",
         style: Style { dim: hours == 0 },
       },
-      Run { text: warnings(game, hours).join(", "), style: Style { color: palette.gold.color() } },
+      Run { text: warnings(game, hours).join(", "), style: Ink.amber.text(support) },
     ],
     wraps: false,
   )

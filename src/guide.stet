@@ -1,17 +1,15 @@
 // The page that explains the game. It fits a terminal of 80 by 24.
+import colors { ColorSupport }
 import extra/term_ui as ui
 import extra/tui { Run, Style }
 import ./migration
-import ./palette { Rgb }
+import ./palette { Ink, Rgb }
 import ./scene
 import ./voice
 
-pub fn show() {
+pub fn show(support: ColorSupport) {
   ui.column(gap: 1, padding: (2, 0), () => {
-    ui.label("A VOICE THAT KEEPS CHANGING", style: Style {
-      color: palette.coral.color(),
-      bold: true,
-    })
+    ui.label("A VOICE THAT KEEPS CHANGING", style: Style { ..Ink.orange.text(support), bold: true })
 
     ui.text(
       "You call through a hollow crest, and your call drops a note each season, or sooner if you eat well. "
@@ -23,7 +21,7 @@ pub fn show() {
     )
     ui.text(
       "By the end of autumn, grow {migration.grown_voice} notes, call {migration.herd_needed} who still know you to the pass in the south, and leave with them.",
-      style: Style { color: palette.gold.color() },
+      style: Ink.amber.text(support),
     )
     ui.row(() => {
       ui.column(width: :fill, () => keys())
@@ -35,35 +33,34 @@ pub fn show() {
 }
 
 fn keys() {
-  entry("arrows", palette.snow, "walk (or h j k l)")
-  entry("g     ", palette.snow, "choose a place, and go")
-  entry("space ", palette.snow, "call")
-  entry("e     ", palette.snow, "eat what you stand on")
-  entry("f     ", palette.snow, "ask a relative to follow")
-  entry(".     ", palette.snow, "rest for an hour")
-  entry("w     ", palette.snow, "wait for up to a day")
-  entry("m     ", palette.snow, "map of the whole plain")
-  entry("enter ", palette.snow, "migrate, or dare to swim")
+  entry("arrows", "walk (or h j k l)")
+  entry("g     ", "choose a place, and go")
+  entry("space ", "call")
+  entry("e     ", "eat what you stand on")
+  entry("f     ", "ask a relative to follow")
+  entry(".     ", "rest for an hour")
+  entry("w     ", "wait for up to a day")
+  entry("m     ", "map of the whole plain")
+  entry("enter ", "migrate, or dare to swim")
 }
 
 fn legend() {
   (ferns, fruit) = (scene.food_look(:ferns), scene.food_look(:fruit))
-  entry("@)", palette.gold, "you")
-  entry("Am", palette.leaf, "a relative: step beside it")
-  entry(ferns.0, ferns.1, "ferns: you hardly grow")
-  entry(fruit.0, fruit.1, "fruit: you grow most of a note")
-  entry("♣♠", palette.leaf, "woods, and slow thickets")
-  entry(scene.ford_look.0, scene.ford_look.1, "a ford, safe from crocodiles")
-  entry(scene.pass_look.0, scene.pass_look.1, "the pass")
-  entry(scene.track_look.0, scene.track_look.1, "the way that you came")
+  sign("@)", palette.gold, "you")
+  sign("Am", palette.leaf, "a relative: step beside it")
+  sign(ferns.0, ferns.1, "ferns: you hardly grow")
+  sign(fruit.0, fruit.1, "fruit: you grow most of a note")
+  sign("♣♠", palette.leaf, "woods, and slow thickets")
+  sign(scene.ford_look.0, scene.ford_look.1, "a ford, safe from crocodiles")
+  sign(scene.pass_look.0, scene.pass_look.1, "the pass")
+  sign(scene.track_look.0, scene.track_look.1, "the way that you came")
 }
 
-fn entry(sign: Str, ink: Rgb, meaning: Str) {
+fn sign(marks: Str, ink: Rgb, meaning: Str) { entry(marks, meaning, palette.sign(ink)) }
+
+fn entry(term: Str, meaning: Str, style: Style = Style {}) {
   ui.styled_text(
-    [
-      Run { text: sign, style: Style { color: ink.color(), bold: true } },
-      Run { text: "  {meaning}" },
-    ],
+    [Run { text: term, style: Style { ..style, bold: true } }, Run { text: "  {meaning}" }],
     wraps: false,
   )
 }

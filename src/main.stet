@@ -6,6 +6,7 @@ import io
 import screen_io { ScreenIo }
 import terminal
 import extra/term_ui as ui
+import extra/tui
 import ./view { App }
 
 // Grow up as a crested dinosaur, and keep your scattered relatives able to recognize your call.
@@ -20,11 +21,13 @@ const time_to_stop = 5s
 
 // Takes over the terminal, runs the view until it ends, and then puts the terminal back.
 fn run_on_screen(edit app: App) -> ui.Ending {
-  options = ui.Options { uses_mouse: false, uses_alt: false }
+  // The library would frame a dialog in cyan, which is too pale on a white terminal.
+  theme = ui.Theme { focus: tui.Style { bold: true } }
+  options = ui.Options { theme, uses_mouse: false, uses_alt: false }
   (ending, received) = terminal.full_screen(time_to_stop, screen => with ScreenIo = screen.io() {
-    has_color = ScreenIo.palette() is not :plain | :no_color
+    support = ScreenIo.palette()
     ui.run(edit app, options, (edit draft, edit provider) => with ui.View = edit provider {
-      view.show(edit draft, has_color)
+      view.show(edit draft, support)
     })
   })
 

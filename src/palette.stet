@@ -1,5 +1,6 @@
-// The colors of the land, which turn with the seasons.
-import extra/tui { Color }
+// The colors of the land, which turn with the seasons, and of the text around it.
+import colors { ColorSupport }
+import extra/tui { Color, Style }
 import ./calendar { Season }
 import ./land { Terrain }
 
@@ -8,7 +9,6 @@ pub data Rgb { red: u8, green: u8, blue: u8 }
 pub const night = rgb(0x0a0e10)
 pub const gold = rgb(0xffd75f)
 pub const coral = rgb(0xff875f)
-pub const red = rgb(0xff5f5f)
 pub const leaf = rgb(0x87d75f)
 pub const sand = rgb(0xb8a878)
 pub const snow = rgb(0xe4e4f0)
@@ -50,10 +50,28 @@ table season_colors(season: Season) -> (Rgb, Rgb) {
   :autumn => (rgb(0x694a26), rgb(0xe08a38))
 }
 
-// The color of a relative that will know her for this many more notes.
-pub table of_bond(notes_left: Int) -> Rgb {
-  2..=3 => leaf
-  1     => gold
-  0     => coral
-  else  => rgb(0xa8a8b8)
+// `bright` is for a map, which paints its own background. Text is on the terminal's, so `middle`
+// has a contrast of 3 to 1 with both white and black, and is one of the 256 colors. So does
+// `of_sixteen`, which rules out xterm's greens, yellows and cyans.
+pub table Ink | bright: Rgb   | middle: Rgb   | of_sixteen: Color {
+  green       | leaf          | rgb(0x008700) | :numbered(12)
+  amber       | gold          | rgb(0xaf8700) | :magenta
+  orange      | coral         | rgb(0xd75f00) | :numbered(9)
+  red         | rgb(0xff5f5f) | rgb(0xff0000) | :numbered(9)
+  gray        | rgb(0xa8a8b8) | rgb(0x808080) | :numbered(8)
+}
+
+pub fn Ink.text(self, support: ColorSupport) -> Style {
+  Style { color: if support is :ansi16 { @of_sixteen } else { @middle.color() } }
+}
+
+// Away from the maps, a sign keeps its color, and brings a dark background with it.
+pub fn sign(ink: Rgb) -> Style { Style { color: ink.color(), background: night.color() } }
+
+// The ink of a relative that will know her for this many more notes.
+pub table of_bond(notes_left: Int) -> Ink {
+  2..=3 => :green
+  1     => :amber
+  0     => :orange
+  else  => :gray
 }

@@ -85,7 +85,7 @@ fn tile_at(game: Game, here: Spot, ripple: Size, tracks: [Spot]) -> Tile {
 
 // A relative that she only believes is there is its letters on black. One in sight is the reverse.
 fn rumored(kin: Relative, game: Game) -> Tile {
-  ink = palette.of_bond(kin.notes_left(game.voice()))
+  ink = palette.of_bond(kin.notes_left(game.voice())).bright
   Tile { marks: kin.name.title[..2], ink, paper: palette.night, is_bold: true }
 }
 

@@ -1,11 +1,12 @@
 // The panel beside the map, which shows how she's growing and who still knows her.
+import colors { ColorSupport }
 import extra/tui { Frame, Style }
 import ./body { Body }
 import ./calendar
 import ./game { Game }
 import ./land
 import ./migration
-import ./palette
+import ./palette { Ink }
 import ./relative { Relative }
 import ./scene
 import ./spot { Spot }
@@ -19,14 +20,16 @@ const gauge_width = 12
 const faint = Style { dim: true }
 
 // When a crowded log takes some of its rows, it does without the portrait and the gaps.
-pub fn draw(edit frame: Frame, game: Game) {
+pub fn draw(edit frame: Frame, game: Game, support: ColorSupport) {
   is_roomy = frame.rows >= full_height
   (condition_top, leads_top, herd_top) = if is_roomy { (4, 8, 10) } else { (0, 3, 4) }
   if is_roomy { portrait(edit frame, game.voice()) }
-  condition(edit frame, condition_top, game.body)
+  condition(edit frame, condition_top, game.body, support)
   leads_row(edit frame, leads_top, game)
   frame.put(1, herd_top, "Herd  Heard  Knows you Where", faint)
-  for index, kin in game.herd { herd_row(edit frame, herd_top + 1 + index, kin, game) }
+  for index, kin in game.herd {
+    herd_row(edit frame, herd_top + 1 + index, kin, game, support)
+  }
 }
 
 // Her crest sweeps back by a column for each note.
@@ -41,13 +44,14 @@ fn portrait(edit frame: Frame, depth: Depth) {
   frame.put(20, 1, "█▄", crest)
 }
 
-fn condition(edit frame: Frame, top: Int, her: Body) {
+fn condition(edit frame: Frame, top: Int, her: Body, support: ColorSupport) {
   frame.put(1, top, "Voice {voice.note_name(her.voice())}", Style { bold: true })
-  gauge(edit frame, top, her.growth % body.growth_per_note, body.growth_per_note, palette.coral)
+  progress = her.growth % body.growth_per_note
+  gauge(edit frame, top, progress, body.growth_per_note, Ink.orange.text(support))
   frame.put(23, top, "to {voice.note_name(her.voice() + 1)}", faint)
 
   frame.put(1, top + 1, "Size", Style { bold: true })
-  gauge(edit frame, top + 1, her.voice(), migration.grown_voice, palette.gold)
+  gauge(edit frame, top + 1, her.voice(), migration.grown_voice, Ink.amber.text(support))
   size = if her.voice() < migration.grown_voice {
     "{her.voice()} of {migration.grown_voice}"
   } else {
@@ -57,28 +61,22 @@ fn condition(edit frame: Frame, top: Int, her: Body) {
   frame.put(23, top + 1, size, faint)
 
   frame.put(1, top + 2, "Belly", Style { bold: true })
-  is_low = her.belly <= calendar.hours_per_day
-  gauge(
-    edit frame,
-    top + 2,
-    her.belly,
-    body.max_belly,
-    if is_low { palette.red } else { palette.leaf },
-  )
+  ink = if her.belly <= calendar.hours_per_day { Ink.red } else { Ink.green }
+  gauge(edit frame, top + 2, her.belly, body.max_belly, ink.text(support))
   frame.put(23, top + 2, "·".repeat(body.max_hearts), faint)
-  frame.put(23, top + 2, "♥".repeat(her.hearts), Style { color: palette.red.color() })
+  frame.put(23, top + 2, "♥".repeat(her.hearts), Ink.red.text(support))
 }
 
-fn gauge(edit frame: Frame, row: Int, amount: Int, full: Int, ink: palette.Rgb) {
+fn gauge(edit frame: Frame, row: Int, amount: Int, full: Int, style: Style) {
   filled = (min(amount, full) * gauge_width).ceil_div(full)
   frame.put(10, row, "·".repeat(gauge_width), faint)
-  frame.put(10, row, "■".repeat(filled), Style { color: ink.color() })
+  frame.put(10, row, "■".repeat(filled), style)
 }
 
 // There's a ♪ for each note that it would still answer to, counting the one that she has now.
-fn herd_row(edit frame: Frame, row: Int, kin: Relative, game: Game) {
+fn herd_row(edit frame: Frame, row: Int, kin: Relative, game: Game, support: ColorSupport) {
   left = kin.notes_left(game.voice())
-  style = Style { color: palette.of_bond(left).color() }
+  style = palette.of_bond(left).text(support)
   frame.put(1, row, kin.name.title, Style { ..style, bold: true })
   frame.put(7, row, voice.note_name(kin.remembered), style)
   frame.put(14, row, if left < 0 { "no more" } else { "♪ ".repeat(left + 1) }, style)
@@ -110,7 +108,7 @@ fn leads_row(edit frame: Frame, row: Int, game: Game) {
 }
 
 fn lead(edit frame: Frame, column: Int, row: Int, look: (Str, palette.Rgb), at: Spot?, her: Spot) {
-  frame.put(column, row, look.0, Style { color: look.1.color() })
+  frame.put(column, row, look.0, palette.sign(look.1))
   pointer = at.map(there => words.place(there, her)) else "?"
   frame.put(column + 3, row, pointer, Style { dim: at is none })
 }

@@ -41,7 +41,7 @@ fn check_relative(panel: Str, row: Int, kin: Relative, game: Game) {
 
 fn check_panel(game: Game) {
   var frame = Frame.new((width, 19))
-  draw(edit frame, game)
+  draw(edit frame, game, :true_color)
   panel = frame.text()
   expect read(panel, 4, 1, 10) == "Voice {voice.note_name(game.voice())}"
   expect read(panel, 6, 23, width) == ["···", "♥··", "♥♥·", "♥♥♥"][game.body.hearts]
@@ -77,7 +77,7 @@ test "wherever one that has set out is, the list says whether it has reached the
     var kin = Relative.new(:edda, at), frame = Frame.new((width, 1))
     kin.set_out()
     if game.can_see(at) { kin.mark = at }
-    herd_row(edit frame, 0, kin, game)
+    herd_row(edit frame, 0, kin, game, :true_color)
     check_relative(frame.text(), 0, kin, game)
   }
 }

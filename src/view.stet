@@ -1,4 +1,5 @@
 // What the screen shows, and what each key does.
+import colors { ColorSupport }
 import extra/term_ui as ui
 import extra/tui { Key, Run, Style }
 import ./calendar
@@ -8,7 +9,7 @@ import ./game { Action, Game }
 import ./guide
 import ./journey { Trip }
 import ./news { Ending, News }
-import ./palette
+import ./palette { Ink }
 import ./scene
 import ./sidebar
 import ./spot { Spot }
@@ -42,7 +43,7 @@ pub type App {
 pub fn App.new(seed: u32) -> App { App { game: Game.new(seed) } }
 
 // This runs again after every key or timer, so the state changes only inside a handler.
-pub fn show(edit app: App, has_color: Bool) {
+pub fn show(edit app: App, support: ColorSupport) {
   if app.is_rippling() and ui.every("ripple", ripple_step) { app.ripple += 1 }
 
   ui.with_size((columns, rows) => {
@@ -51,10 +52,10 @@ pub fn show(edit app: App, has_color: Bool) {
     if not fits {
       ui.text("Please make the terminal at least {least_columns} by {least_rows}.")
     } else if app.screen is :guide {
-      guide.show()
+      guide.show(support)
     } else {
-      floodplain(app, columns, has_color)
-      if app.screen is :choosing { choices.show(app.game) }
+      floodplain(app, columns, support)
+      if app.screen is :choosing { choices.show(app.game, support) }
     }
   })
 
@@ -65,29 +66,36 @@ pub fn show(edit app: App, has_color: Bool) {
   }
 }
 
-fn floodplain(app: App, columns: Size, has_color: Bool) {
-  date_line(app.game)
+fn floodplain(app: App, columns: Size, support: ColorSupport) {
+  date_line(app.game, support)
   if app.shows_chart {
-    ui.canvas((edit frame) => chart.draw(edit frame, app.game, has_color))
+    ui.canvas((edit frame) => chart.draw(edit frame, app.game, has_color(support)))
   } else {
-    close_up(app, has_color)
+    close_up(app, support)
   }
 
   // The chart needs a row of the log's.
-  show_log(app, columns, if app.shows_chart { log_rows - 1 } else { log_rows })
+  show_log(app, columns, if app.shows_chart { log_rows - 1 } else { log_rows }, support)
   if words.meal_advice(app.game) is some(advice) {
-    ui.label(advice.text, style: Style { ..style_of(advice.tone), reverse: true })
+    ui.label(advice.text, style: Style { ..style_of(advice.tone, support), reverse: true })
   } else {
     ui.label(key_line, style: Style { dim: true })
   }
 }
 
-fn close_up(app: App, has_color: Bool) {
+fn close_up(app: App, support: ColorSupport) {
   ui.row(height: :fill, () => {
-    ui.canvas((edit frame) => scene.draw(edit frame, app.game, app.ripple, has_color, app.tracks))
-    ui.canvas(width: :fixed(sidebar.width), (edit frame) => sidebar.draw(edit frame, app.game))
+    ui.canvas(
+      (edit frame) => scene.draw(edit frame, app.game, app.ripple, has_color(support), app.tracks)
+    )
+    ui.canvas(
+      width: :fixed(sidebar.width),
+      (edit frame) => sidebar.draw(edit frame, app.game, support),
+    )
   })
 }
+
+fn has_color(support: ColorSupport) -> Bool { support is not :plain | :no_color }
 
 fn ending_dialog(edit app: App, ending: Ending) {
   title = if ending is :migrated(_) { "South" } else { "The year is over" }
@@ -200,18 +208,18 @@ table usual_action(key: Key) -> Action? {
   else                 => none
 }
 
-fn date_line(game: Game) {
+fn date_line(game: Game, support: ColorSupport) {
   date = "{game.season().title}, day {calendar.day_at(game.hour)} of {calendar.days_per_season}"
   goal = words.goal(game)
   ui.row(() => {
     ui.label(date, style: Style { bold: true })
     ui.spacer()
-    ui.label(goal.text, style: style_of(goal.tone))
+    ui.label(goal.text, style: style_of(goal.tone, support))
   })
 }
 
 // Each turn is a paragraph, and the older ones are faint. The log grows if the latest needs it to.
-fn show_log(app: App, columns: Size, usual_rows: Size) {
+fn show_log(app: App, columns: Size, usual_rows: Size, support: ColorSupport) {
   var rows = List<List<Run>>(), height = usual_rows
   for turn, entry in app.log {
     is_latest = turn == app.log.size - 1
@@ -221,7 +229,7 @@ fn show_log(app: App, columns: Size, usual_rows: Size) {
     if entry.times > 1 { lines.push(Line { text: "({entry.times} times)" }) }
     runs = lines.map(line => Run {
       text: "{line.text} ",
-      style: Style { ..style_of(line.tone), dim: not is_latest },
+      style: Style { ..style_of(line.tone, support), dim: not is_latest },
     })
 
     paragraph = tui.wrap(runs, columns)
@@ -234,9 +242,11 @@ fn show_log(app: App, columns: Size, usual_rows: Size) {
   })
 }
 
-table style_of(tone: Tone) -> Style {
-  :plain   => Style {}
-  :good    => Style { color: palette.leaf.color() }
-  :warning => Style { color: palette.gold.color() }
-  :bad     => Style { color: palette.red.color() }
+fn style_of(tone: Tone, support: ColorSupport) -> Style {
+  match tone {
+    :plain => Style {}
+    :good => Ink.green.text(support)
+    :warning => Ink.amber.text(support)
+    :bad => Ink.red.text(support)
+  }
 }

@@ -15,7 +15,7 @@ fn player(size: (Int, Int) = (80, 24)) -> Player {
 fn Player.type_keys(edit self, keys: Str) -> Text {
   @session.send_keys(keys, uses_alt: false)
   frame = @session.render((edit provider) => with ui.View = edit provider {
-    show(edit @app, has_color: true)
+    show(edit @app, :true_color)
   })
 
   frame.text()

@@ -5,6 +5,7 @@ import system { FakeEnv, FakeLog, FakeStdin, FakeStdout }
 import unix { FakeTerminal }
 import extra/tui
 import ./game { Action, Game }
+import ./journey
 import ./land
 import ./scene { Character, Screen, cells }
 import ./spot { Spot }
@@ -287,4 +288,48 @@ test "plain news, good news, a warning and bad news each look different" {
   })
 
   expect looks.all(look => looks.count(other => other == look) == 1)
+}
+
+// Returns floodplain 1 after `gewe` has been typed this many times.
+fn grazed(times: Size) -> Game {
+  var game = Game.new(1)
+  for _ in 0..times {
+    _ = journey.go(edit game, :food(:ferns))
+    game.play(:eat)
+    _ = journey.wait(edit game)
+    game.play(:eat)
+  }
+
+  game
+}
+
+// Returns each cell in these rows of the close-up, with its two characters.
+fn window(screen: Screen, game: Game, rows: Size) -> List<(Spot, List<Character>)> {
+  (x, y) = locate(screen, "@)")
+  List.filled_by(24 * rows, index => {
+    (column, row) = (2 * (index % 24), 1 + index / 24)
+    at = Spot { x: game.spot.x + (column - x) / 2, y: game.spot.y + row - y }
+    (at, copy screen[row][column..column + 2])
+  })
+}
+
+// Returns the marks that stand out from their background.
+fn legible(characters: [Character]) -> Text {
+  text_of(characters.filter(each => each.mark != ' ' and xterm.is_readable(each.style)))
+}
+
+test "with 16 colors, the rivers and the woods can be seen in the rains" {
+  var game = grazed(12)
+  _ = journey.go(edit game, :pass)
+  keys = "gewe".repeat(12) + "gp"
+  shown = window(screen_after(1, keys, :ansi16), game, rows: 19)
+  expect game.season() is :rains and shown.count(((_, cell)) => legible(cell).contains("~")) == 55
+  for (at, cell) in shown {
+    expect legible(cell).contains("~") == not game.land.is_dry(at)
+    if game.land.at(at) is :woods { expect legible(cell) != "" }
+  }
+
+  for row in screen_after(1, "{keys}m", :ansi16)[1..=20] {
+    expect [row[..40], row[40..]].all(half => legible(half).contains("~~"))
+  }
 }

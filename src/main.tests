@@ -7,6 +7,7 @@ import extra/tui
 import ./game { Action, Game }
 import ./journey
 import ./land
+import ./palette { Rgb }
 import ./scene { Character, Screen, cells }
 import ./spot { Spot }
 import ./xterm
@@ -332,4 +333,30 @@ test "with 16 colors, the rivers and the woods can be seen in the rains" {
   for row in screen_after(1, "{keys}m", :ansi16)[1..=20] {
     expect [row[..40], row[40..]].all(half => legible(half).contains("~~"))
   }
+}
+
+fn paper(character: Character) -> Rgb { xterm.ink_and_paper(character.style, xterm.black).1 }
+
+test "with 16 colors, both maps set apart what her call reached, until she rests" {
+  set_time_limit(120s)
+  (times, reached) = each((12, 449), (24, 453), (38, 455))
+  (game, keys) = (grazed(times), "gewe".repeat(times))
+  before = window(screen_after(1, keys, :ansi16), game, rows: 19)
+  called = window(screen_after(1, "{keys} ", :ansi16), game, rows: 19)
+  dark = Set.of(before.filter(((at, _)) => at != game.spot).map(((_, cell)) => paper(cell[0])))
+  lit = called.filter(((at, cell)) => at != game.spot and not dark.has(paper(cell[0])))
+  expect lit.size == reached and lit.all(((at, _)) => is_reached(game, at))
+  expect lit.all(((_, cell)) => legible(cell) == text_of(cell).trim())
+
+  (chart, plain) = (screen_after(1, "{keys} m", :ansi16), screen_after(1, "{keys} m"))
+  for y in 1..=19 {
+    for x in 4..76 {
+      expect dark.has(paper(chart[y][x])) != plain[y][x].style.reverse
+    }
+  }
+
+  rested = screen_after(1, "{keys} m.", :ansi16)
+  expect rested[1..=19].all(
+    row => row[4..76].all(each => each.mark == '@' or dark.has(paper(each)))
+  )
 }

@@ -4,6 +4,7 @@ import sockets { FakeSignals }
 import system { FakeEnv, FakeLog, FakeStdin, FakeStdout }
 import unix { FakeTerminal }
 import extra/tui
+import ./calendar { Season }
 import ./game { Action, Game }
 import ./journey
 import ./land
@@ -359,4 +360,32 @@ test "with 16 colors, both maps set apart what her call reached, until she rests
   expect rested[1..=19].all(
     row => row[4..76].all(each => each.mark == '@' or dark.has(paper(each)))
   )
+}
+
+// The tests above compare the maps without color with the game.
+fn check_sixteen_colors(seed: u32, keys: Str) {
+  (screen, plain) = (screen_after(seed, keys, :ansi16), screen_after(seed, keys))
+  var lit = Set<Rgb>(), unlit = Set<Rgb>()
+  for y in 1..=20 {
+    for x, each in screen[y] {
+      is_map = each.style.background is not :usual
+      if not is_map { continue }
+      expect each.mark == plain[y][x].mark and hard_to_read([each]) == ""
+      _ = if plain[y][x].style.reverse { lit.add(paper(each)) } else { unlit.add(paper(each)) }
+    }
+  }
+
+  expect not unlit.is_empty() and not lit.has_any(unlit)
+}
+
+test "with 16 colors, either map reads as it does without color, and sets the same apart" (
+  seed: u32,
+  season: Season,
+  moves: List<(Move, u8)>,
+) {
+  set_time_limit(120s)
+
+  // These meals take her into that season. A journey puts out the light, and leaves tracks.
+  keys = "gewe".repeat(13 * Int(season)) + wander_and_call(seed, moves).0
+  for last in ["", "m", "gp", "gpm"] { check_sixteen_colors(seed, keys + last) }
 }

@@ -20,6 +20,7 @@ None.
 14. The list of places and the way use only what I know. They never give away a hidden ford, fruit or relative.
 15. A journey calls at most once, never in autumn, and never for one who has forgotten me.
 16. A journey without a call never takes more than 8 hours longer than its row said.
+17. With 16 colors, I can always tell river from dry ground, and where my call reached.
 
 ## Other rules
 - A call's range is 22 cells plus 2 for each note. Each cell of woods on the straight line takes 1.2 cells off it, and a thicket twice that. That loss falls by 0.1 for every two notes, down to 0.4.
@@ -50,5 +51,6 @@ None.
 - The same news twice in a row, or the same wait, refusal or journey of only a call, is one entry in the log, with a count, as in "(2 times)".
 - The log grows to show a crowded turn in full. To make room, the panel drops its portrait, and the whole map is squeezed.
 - Without color, a call's light is reverse video, and her sign on the whole map stops being reversed while it shows. There a character is `~` if either of its two cells is river, or else `♠` for a thicket, `♣` for woods and `.` for meadow.
+- With 16 colors, both maps have the marks and the reverse video that they have without color, in color on black. The colors don't turn with the seasons, and don't show what's in her sight.
 - Outside the maps and the portrait, whatever is colored has a contrast of at least 3 to 1 on white and on black, before any dimming, with xterm's 16 colors, 256 or full color. Good news is green, a warning amber and bad news red, or with 16 colors blue, magenta and red. The guide's keys and a dialog's frame have the terminal's own color, and a sign in the legend or the panel has its own dark background.
 - The game pauses while the terminal is smaller than 80 by 24.

@@ -5,7 +5,7 @@ A terminal game. You're a young duck-billed dinosaur, and your call deepens as y
 You have four seasons of ten days. By the end of autumn, grow twelve notes, call five relatives who still know you to the pass in the south, and leave with them. Keeping all eight is much harder.
 
 ## Playing
-It needs a UTF-8 terminal of at least 80 by 24, light or dark. Time passes only when you act, and a year isn't saved. With `NO_COLOR=1` it plays without color.
+It needs a UTF-8 terminal of at least 80 by 24, light or dark. Time passes only when you act, and a year isn't saved. With 16 colors the maps are plainer, and with `NO_COLOR=1` it plays without color.
 
     stet build
     tmp/main             # a random floodplain
@@ -71,7 +71,7 @@ Starting a year and taking a single turn always finish, and never crash, as long
 
 ## What's only tested
 - How far a call carries, and which trees are in its way, against a separate model at every turn of whole years.
-- All that's on the screen, and that drawing it doesn't panic. Both maps are compared with the game cell by cell, for the light of a call and for what they show of food, fords and relatives. The panel's pointers, the herd's list and the log's directions are read at every turn of a year, and both views are tried under a crowded log. Without color, both maps are compared with the game as the terminal shows them, and the close-up has to read the same as it does in color.
+- All that's on the screen, and that drawing it doesn't panic. Both maps are compared with the game cell by cell, for the light of a call and for what they show of food, fords and relatives. The panel's pointers, the herd's list and the log's directions are read at every turn of a year, and both views are tried under a crowded log. Without color, both maps are compared with the game as the terminal shows them, and the close-up has to read the same as it does in color. With 16 colors, both have to show the same marks as without color, at a contrast of 3 to 1, and set the same cells apart.
 - That all but the maps and the portrait has a contrast of 3 to 1 on a white terminal and on a black one, with xterm's 16 colors, 256 and full color.
 - The keys, how long each action takes, hunger, the odds of a bite, which relative agrees when several could, the rest of how relatives move, how they're marked on the map, and the rest of the making of the floodplain.
 - The quickest way and its ties, against a separate model. Journeys and waits are compared with the same turns taken one at a time, for where they call and stop, and for the whole state of the year. The list's rows and warnings, the log's account and the tracks are read from the screen.

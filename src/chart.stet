@@ -1,4 +1,5 @@
 // Draws the whole floodplain at once. A character holds two cells, one above the other.
+import colors { ColorSupport }
 import extra/tui { Frame, Style }
 import ./game { Game }
 import ./land { Terrain }
@@ -10,15 +11,16 @@ import ./spot { Spot }
 data Area { left: Int, top: Int, rows: Size }
 
 // When a crowded log takes some of its rows, it squeezes the plain into the rest.
-pub fn draw(edit frame: Frame, game: Game, has_color: Bool) {
+pub fn draw(edit frame: Frame, game: Game, support: ColorSupport) {
+  has_shades = palette.has_shades(support)
   rows = min(frame.rows, land.height / 2)
   area = Area { left: (frame.columns - land.width) / 2, top: (frame.rows - rows) / 2, rows }
   for row in 0..rows {
     y = row * land.height / rows
     for x in 0..land.width {
       (upper, lower) = (Spot { x, y }, Spot { x, y: y + 1 })
-      (mark, style) = if has_color {
-        in_color(game, upper, lower)
+      (mark, style) = if has_shades {
+        in_shades(game, upper, lower)
       } else {
         in_marks(game, upper, lower)
       }
@@ -38,16 +40,17 @@ pub fn draw(edit frame: Frame, game: Game, has_color: Bool) {
     if kin.mark is some(mark) {
       pin(edit frame, area, mark, kin.name.title, bond)
     } else if not kin.is_migrating {
-      pin(edit frame, area, kin.name.range, "{kin.name.title}?", bond.toward(palette.night, 35))
+      ink = if has_shades { bond.toward(palette.night, 35) } else { bond }
+      pin(edit frame, area, kin.name.range, "{kin.name.title}?", ink)
     }
   }
 
-  // Without color, a solid sign would be lost in the light of her call.
-  pin(edit frame, area, game.spot, "@", palette.gold, is_solid: has_color or game.call is none)
+  // Without shades, a solid sign would be lost in the light of her call.
+  pin(edit frame, area, game.spot, "@", palette.gold, is_solid: has_shades or game.call is none)
 }
 
 // Each cell has its own half of the character.
-fn in_color(game: Game, upper: Spot, lower: Spot) -> (Str, Style) {
+fn in_shades(game: Game, upper: Spot, lower: Spot) -> (Str, Style) {
   (top, bottom) = (shade(game, upper), shade(game, lower))
   if not game.land.is_dry(upper) and top == bottom {
     return ("~", Style { color: :cyan, background: bottom.color() })
@@ -56,19 +59,27 @@ fn in_color(game: Game, upper: Spot, lower: Spot) -> (Str, Style) {
   (if top == bottom { " " } else { "▀" }, Style { color: top.color(), background: bottom.color() })
 }
 
-// Without color, the two cells share a mark, and the light of a call is reverse video.
+// Without shades, the two cells share a mark, and the light of a call is reverse video.
 fn in_marks(game: Game, upper: Spot, lower: Spot) -> (Str, Style) {
-  (top, bottom) = (game.land.at(upper), game.land.at(lower))
+  terrain = foremost(game.land.at(upper), game.land.at(lower))
   is_lit = scene.is_in_earshot(game, upper) or scene.is_in_earshot(game, lower)
-  (shared_mark(top, bottom), Style { reverse: is_lit })
+  (
+    mark_of(terrain),
+    Style { ..palette.on_night(palette.of_flat_terrain(terrain)), reverse: is_lit },
+  )
 }
 
 // A river comes first, so that it's never broken, and then the thicker growth.
-fn shared_mark(top: Terrain, bottom: Terrain) -> Str {
-  both = [top, bottom]
-  if both.has(:river) { return "~" }
-  if both.has(:thicket) { return "♠" }
-  if both.has(:woods) { "♣" } else { "." }
+fn foremost(top: Terrain, bottom: Terrain) -> Terrain {
+  if top is :river or bottom is :river { return :river }
+  if top.foliage > bottom.foliage { top } else { bottom }
+}
+
+table mark_of(terrain: Terrain) -> Str {
+  :meadow  => "."
+  :woods   => "♣"
+  :thicket => "♠"
+  :river   => "~"
 }
 
 fn shade(game: Game, here: Spot) -> Rgb {
@@ -78,13 +89,7 @@ fn shade(game: Game, here: Spot) -> Rgb {
 
 // Writes a label with its middle on this cell.
 fn pin(edit frame: Frame, area: Area, at: Spot, label: Str, ink: Rgb, is_solid: Bool = false) {
-  style = Style {
-    color: ink.color(),
-    background: palette.night.color(),
-    bold: true,
-    reverse: is_solid,
-  }
-
+  style = Style { ..palette.on_night(ink), bold: true, reverse: is_solid }
   row = at.y * area.rows / land.height
   frame.put(area.left + at.x - label.char_count() / 2, area.top + row, label, style)
 }

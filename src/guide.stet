@@ -56,7 +56,7 @@ fn legend() {
   sign(scene.track_look.0, scene.track_look.1, "the way that you came")
 }
 
-fn sign(marks: Str, ink: Rgb, meaning: Str) { entry(marks, meaning, palette.sign(ink)) }
+fn sign(marks: Str, ink: Rgb, meaning: Str) { entry(marks, meaning, palette.on_night(ink)) }
 
 fn entry(term: Str, meaning: Str, style: Style = Style {}) {
   ui.styled_text(

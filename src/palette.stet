@@ -14,6 +14,7 @@ pub const sand = rgb(0xb8a878)
 pub const snow = rgb(0xe4e4f0)
 pub const sprout = rgb(0xd7ffd7)
 pub const blossom = rgb(0xff87d7)
+const water = rgb(0x6aa7d8)
 
 pub fn rgb(hex: u32) -> Rgb {
   Rgb { red: u8.wrap(hex >> 16), green: u8.wrap(hex >> 8), blue: u8.wrap(hex) }
@@ -39,8 +40,19 @@ pub fn of_terrain(terrain: Terrain, season: Season) -> (Rgb, Rgb) {
     :meadow => (ground.toward(leaves, 45), ground)
     :woods => (leaves, ground.toward(night, 35))
     :thicket => (leaves.toward(night, 25), ground.toward(night, 62))
-    :river => (rgb(0x6aa7d8), rgb(0x1d4a78))
+    :river => (water, rgb(0x1d4a78))
   }
+}
+
+// Returns whether the maps can tell things apart by their shades. Rounded to 16 colors, too many of
+// those are the same, so the maps then rely on marks and reverse video, as they do without color.
+pub fn has_shades(support: ColorSupport) -> Bool { support is :ansi256 | :true_color }
+
+// The color of the terrain's marks on a map without shades, in any season.
+pub table of_flat_terrain(terrain: Terrain) -> Rgb {
+  :meadow            => sand
+  :woods or :thicket => rgb(0x00a800)
+  :river             => water
 }
 
 table season_colors(season: Season) -> (Rgb, Rgb) {
@@ -65,8 +77,8 @@ pub fn Ink.text(self, support: ColorSupport) -> Style {
   Style { color: if support is :ansi16 { @of_sixteen } else { @middle.color() } }
 }
 
-// Away from the maps, a sign keeps its color, and brings a dark background with it.
-pub fn sign(ink: Rgb) -> Style { Style { color: ink.color(), background: night.color() } }
+// A bright color brings a dark background with it, so that it can be read anywhere.
+pub fn on_night(ink: Rgb) -> Style { Style { color: ink.color(), background: night.color() } }
 
 // The ink of a relative that will know her for this many more notes.
 pub table of_bond(notes_left: Int) -> Ink {

@@ -1,4 +1,5 @@
 // Draws the floodplain around her. A cell is two columns wide, so that it looks square.
+import colors { ColorSupport }
 import extra/tui { Frame, Style }
 import ./body { Food }
 import ./game { Game }
@@ -11,11 +12,25 @@ pub const ford_look: (Str, Rgb) = ("==", palette.sand)
 pub const pass_look: (Str, Rgb) = ("▼▼", palette.snow)
 pub const track_look: (Str, Rgb) = ("::", palette.gold)
 
-data Tile { marks: Text, ink: Rgb, paper: Rgb, is_bold: Bool = false, is_lit: Bool = false }
+// Without shades, its marks are in `flat_ink` on black.
+data Tile {
+  marks: Text,
+  ink: Rgb,
+  paper: Rgb,
+  flat_ink: Rgb,
+  is_bold: Bool = false,
+  is_lit: Bool = false,
+}
 
 // `ripple` is how far the sound of her last call has spread, in cells. `tracks` is the ground that
 // she has just crossed on a journey.
-pub fn draw(edit frame: Frame, game: Game, ripple: Size, has_color: Bool, tracks: [Spot] = []) {
+pub fn draw(
+  edit frame: Frame,
+  game: Game,
+  ripple: Size,
+  support: ColorSupport,
+  tracks: [Spot] = [],
+) {
   (across, down) = (frame.columns / 2, frame.rows)
   if across == 0 or down == 0 { return }
   left = first_shown(game.spot.x, across, land.width)
@@ -24,7 +39,7 @@ pub fn draw(edit frame: Frame, game: Game, ripple: Size, has_color: Bool, tracks
     for column in 0..across {
       here = Spot { x: left + column, y: top + row }
       if land.is_inside(here) {
-        put_tile(edit frame, column, row, tile_at(game, here, ripple, tracks), has_color)
+        put_tile(edit frame, column, row, tile_at(game, here, ripple, tracks), support)
       }
     }
   }
@@ -35,20 +50,19 @@ pub fn draw(edit frame: Frame, game: Game, ripple: Size, has_color: Bool, tracks
     (column, row) = (mark.x - left, mark.y - top)
     if 0 <= column < across and 0 <= row < down { continue }
     tile = rumored(kin, game)
-    put_tile(edit frame, column.clamp(0, across - 1), row.clamp(0, down - 1), tile, has_color)
+    put_tile(edit frame, column.clamp(0, across - 1), row.clamp(0, down - 1), tile, support)
   }
 }
 
-// Without color, the light of a call is reverse video.
-fn put_tile(edit frame: Frame, column: Int, row: Int, tile: Tile, has_color: Bool) {
-  style = Style {
-    color: tile.ink.color(),
-    background: tile.paper.color(),
-    bold: tile.is_bold,
-    reverse: tile.is_lit and not has_color,
+// Without shades, the light of a call is reverse video.
+fn put_tile(edit frame: Frame, column: Int, row: Int, tile: Tile, support: ColorSupport) {
+  style = if palette.has_shades(support) {
+    Style { color: tile.ink.color(), background: tile.paper.color() }
+  } else {
+    Style { ..palette.on_night(tile.flat_ink), reverse: tile.is_lit }
   }
 
-  frame.put(2 * column, row, tile.marks, style)
+  frame.put(2 * column, row, tile.marks, Style { ..style, bold: tile.is_bold })
 }
 
 // Keeps her in the middle of the window, until it meets the floodplain's edge.
@@ -57,10 +71,7 @@ fn first_shown(center: Int, shown: Int, total: Int) -> Int {
 }
 
 fn tile_at(game: Game, here: Spot, ripple: Size, tracks: [Spot]) -> Tile {
-  if here == game.spot {
-    return Tile { marks: "@)", ink: palette.night, paper: palette.gold, is_bold: true }
-  }
-
+  if here == game.spot { return Tile { ..solid(("@)", palette.gold)), is_bold: true } }
   if game.herd.first_where(kin => kin.mark == here) is some(kin) {
     tile = rumored(kin, game)
     return if game.can_see(kin.spot) {
@@ -79,6 +90,7 @@ fn tile_at(game: Game, here: Spot, ripple: Size, tracks: [Spot]) -> Tile {
     ..ground,
     marks,
     ink: if is_faded { ink.toward(ground.paper, 50) } else { ink },
+    flat_ink: ink,
     is_bold: true,
   }
 }
@@ -86,7 +98,11 @@ fn tile_at(game: Game, here: Spot, ripple: Size, tracks: [Spot]) -> Tile {
 // A relative that she only believes is there is its letters on black. One in sight is the reverse.
 fn rumored(kin: Relative, game: Game) -> Tile {
   ink = palette.of_bond(kin.notes_left(game.voice())).bright
-  Tile { marks: kin.name.title[..2], ink, paper: palette.night, is_bold: true }
+  Tile { marks: kin.name.title[..2], ink, paper: palette.night, flat_ink: ink, is_bold: true }
+}
+
+fn solid(look: (Str, Rgb)) -> Tile {
+  Tile { marks: look.0, ink: palette.night, paper: look.1, flat_ink: look.1 }
 }
 
 pub table food_look(food: Food) -> (Str, Rgb) {
@@ -113,13 +129,8 @@ fn glow(game: Game, here: Spot, ripple: Size) -> Int {
 
 // What's out of her sight is in shadow.
 fn ground_at(game: Game, here: Spot, tracks: [Spot]) -> Tile {
-  if game.is_ford(here) {
-    return Tile { marks: ford_look.0, ink: palette.night, paper: ford_look.1 }
-  }
-
-  if here.distance(land.pass) <= 1 and here.y == land.pass.y {
-    return Tile { marks: pass_look.0, ink: palette.night, paper: pass_look.1 }
-  }
+  if game.is_ford(here) { return solid(ford_look) }
+  if here.distance(land.pass) <= 1 and here.y == land.pass.y { return solid(pass_look) }
 
   terrain = game.land.at(here)
   (ink, paper) = palette.of_terrain(terrain, game.season())
@@ -131,9 +142,11 @@ fn ground_at(game: Game, here: Spot, tracks: [Spot]) -> Tile {
     marks: terrain_marks(terrain, (here.x * here.x * 7 + y * y * 3 + here.x * y).floor_mod(11)),
     ink: ink.toward(palette.night, shadow),
     paper: paper.toward(palette.night, shadow),
+    flat_ink: palette.of_flat_terrain(terrain),
   }
 
-  if tracks.has(here) { Tile { ..bare, marks: track_look.0, ink: track_look.1 } } else { bare }
+  if not tracks.has(here) { return bare }
+  Tile { ..bare, marks: track_look.0, ink: track_look.1, flat_ink: track_look.1 }
 }
 
 // `grain` varies from cell to cell, so that the ground doesn't look ruled.

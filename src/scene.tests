@@ -29,15 +29,11 @@ fn styles(columns: Size, rows: Size, paint: fn(edit Frame)) -> List<List<Style>>
 }
 
 fn close_up(game: Game, ripple: Size) -> List<List<Style>> {
-  styles(
-    2 * land.width,
-    land.height,
-    (edit frame) => draw(edit frame, game, ripple, has_color: true),
-  )
+  styles(2 * land.width, land.height, (edit frame) => draw(edit frame, game, ripple, :true_color))
 }
 
 fn whole_plain(game: Game) -> List<List<Style>> {
-  styles(land.width, land.height / 2, (edit frame) => chart.draw(edit frame, game, has_color: true))
+  styles(land.width, land.height / 2, (edit frame) => chart.draw(edit frame, game, :true_color))
 }
 
 fn every_spot() -> List<Spot> {
@@ -95,11 +91,8 @@ fn characters(columns: Size, rows: Size, paint: fn(edit Frame)) -> List<List<Cha
 
 test "the close-up shows the food, fords and relatives that she knows of, and no others" {
   game = played_to(each(3, 100, 400, 700))
-  shown = characters(
-    2 * land.width,
-    land.height,
-    (edit frame) => draw(edit frame, game, 0, has_color: true),
-  )
+  shown =
+    characters(2 * land.width, land.height, (edit frame) => draw(edit frame, game, 0, :true_color))
   for at in every_spot() {
     marks = "{shown[at.y][2 * at.x]}{shown[at.y][2 * at.x + 1]}"
     if at == game.spot {
@@ -120,7 +113,7 @@ test "the map of the whole plain shows the fruit, fords and relatives that she k
   shown = characters(
     land.width,
     land.height / 2,
-    (edit frame) => chart.draw(edit frame, game, has_color: true),
+    (edit frame) => chart.draw(edit frame, game, :true_color),
   )
   for upper in every_spot().filter(at => at.y % 2 == 0) {
     (mark, cells) = (shown[upper.y / 2][upper.x], [upper, upper.next(:south)])
@@ -146,8 +139,8 @@ test "without color, the close-up sets apart the cells that it lights in color, 
   (lit, dark) = lit_and_dark(game)
   (with_light, without) = (close_up(lit, ripple), close_up(dark, ripple))
   (columns, rows) = (2 * land.width, land.height)
-  called = painted(columns, rows, (edit frame) => draw(edit frame, lit, ripple, has_color: false))
-  after = painted(columns, rows, (edit frame) => draw(edit frame, dark, ripple, has_color: false))
+  called = painted(columns, rows, (edit frame) => draw(edit frame, lit, ripple, :no_color))
+  after = painted(columns, rows, (edit frame) => draw(edit frame, dark, ripple, :no_color))
   for y in 0..rows {
     for x in 0..columns {
       expect called[y][x].style.reverse == (with_light[y][x] != without[y][x])
@@ -161,9 +154,9 @@ test "without color, the close-up sets apart the cells that it lights in color, 
 test "without color, the whole map keeps its labels, its rivers and a call's light, at any height" {
   (game, rows) = (played_to(each(0, 239, 700)), each(13, 19, 20))
   (lit, dark) = lit_and_dark(game)
-  in_color = painted(land.width, rows, (edit frame) => chart.draw(edit frame, lit, has_color: true))
-  called = painted(land.width, rows, (edit frame) => chart.draw(edit frame, lit, has_color: false))
-  after = painted(land.width, rows, (edit frame) => chart.draw(edit frame, dark, has_color: false))
+  in_color = painted(land.width, rows, (edit frame) => chart.draw(edit frame, lit, :true_color))
+  called = painted(land.width, rows, (edit frame) => chart.draw(edit frame, lit, :no_color))
+  after = painted(land.width, rows, (edit frame) => chart.draw(edit frame, dark, :no_color))
   for row in 0..rows {
     for x in 0..land.width {
       (now, later) = (called[row][x], after[row][x])
@@ -184,11 +177,12 @@ test "without color, the whole map keeps its labels, its rivers and a call's lig
 }
 
 test "tracks mark the ground that she crossed, and hide no food, ford, relative or pass" {
-  (game, has_color) = (played_to(each(3, 400, 700)), each(true, false))
+  (game, support) =
+    (played_to(each(3, 400, 700)), each(ColorSupport.true_color, :ansi16, :no_color))
   tracks = every_spot().filter(at => at.x % 3 != 1)
   (columns, rows) = (2 * land.width, land.height)
-  bare = characters(columns, rows, (edit frame) => draw(edit frame, game, 0, has_color))
-  shown = characters(columns, rows, (edit frame) => draw(edit frame, game, 0, has_color, tracks))
+  bare = characters(columns, rows, (edit frame) => draw(edit frame, game, 0, support))
+  shown = characters(columns, rows, (edit frame) => draw(edit frame, game, 0, support, tracks))
   for at in every_spot() {
     (before, now) = (bare[at.y][2 * at.x], shown[at.y][2 * at.x])
     is_ground = before is ' ' | '.' | '♣' | '♠' | '~'

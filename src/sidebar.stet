@@ -108,7 +108,7 @@ fn leads_row(edit frame: Frame, row: Int, game: Game) {
 }
 
 fn lead(edit frame: Frame, column: Int, row: Int, look: (Str, palette.Rgb), at: Spot?, her: Spot) {
-  frame.put(column, row, look.0, palette.sign(look.1))
+  frame.put(column, row, look.0, palette.on_night(look.1))
   pointer = at.map(there => words.place(there, her)) else "?"
   frame.put(column + 3, row, pointer, Style { dim: at is none })
 }

@@ -69,7 +69,7 @@ pub fn show(edit app: App, support: ColorSupport) {
 fn floodplain(app: App, columns: Size, support: ColorSupport) {
   date_line(app.game, support)
   if app.shows_chart {
-    ui.canvas((edit frame) => chart.draw(edit frame, app.game, has_color(support)))
+    ui.canvas((edit frame) => chart.draw(edit frame, app.game, support))
   } else {
     close_up(app, support)
   }
@@ -85,17 +85,13 @@ fn floodplain(app: App, columns: Size, support: ColorSupport) {
 
 fn close_up(app: App, support: ColorSupport) {
   ui.row(height: :fill, () => {
-    ui.canvas(
-      (edit frame) => scene.draw(edit frame, app.game, app.ripple, has_color(support), app.tracks)
-    )
+    ui.canvas((edit frame) => scene.draw(edit frame, app.game, app.ripple, support, app.tracks))
     ui.canvas(
       width: :fixed(sidebar.width),
       (edit frame) => sidebar.draw(edit frame, app.game, support),
     )
   })
 }
-
-fn has_color(support: ColorSupport) -> Bool { support is not :plain | :no_color }
 
 fn ending_dialog(edit app: App, ending: Ending) {
   title = if ending is :migrated(_) { "South" } else { "The year is over" }

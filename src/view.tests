@@ -823,3 +823,32 @@ test "the guide and the line of keys give g and w, and are whole at 80 by 24" {
     and page.contains("w       wait for up to a day")
   expect page.contains("Press any key.") and not page.contains("…")
 }
+
+test "the log tells of each heart that hunger takes, under the whole map" {
+  var me = on_floodplain(7)
+  _ = me.type_keys("m")
+  for _ in 0..119 { expect not me.type_keys(".").contains("has cost") }
+  expect text_of(me.type_keys(".")).ends_with("Hunger has cost you a heart, and you have two.")
+  expect text_of(me.type_keys(".".repeat(24)))
+    .ends_with("Hunger has cost you a heart, and you have one.")
+  expect me.type_keys(".".repeat(24)).contains("Too weak to call")
+  expect me.app.game.hour == 168 and me.app.game.news.is_empty()
+}
+
+test "the log tells of a heart that hunger takes as a new season heals one, on either map" {
+  var me = on_floodplain(7)
+  _ = me.type_keys(each("", "m") + "geegewe")
+  for (hour, told) in [
+    (192, "Hunger has cost you a heart, and you have two."),
+    (216, "Hunger has cost you a heart, and you have one."),
+    (
+      240,
+      "The rains come, and the herd moves to new feeding grounds. Your voice drops to B4. "
+        + "Hunger has cost you a heart, and you have one.",
+    ),
+  ] {
+    expect text_of(me.type_keys(".".repeat(hour - me.app.game.hour))).ends_with(told)
+  }
+
+  expect me.app.game.body.hearts == 1 and me.app.game.ending is none
+}

@@ -43,6 +43,13 @@ pub fn Body.eat(edit self, food: Food) {
 
 // Each whole day on an empty belly costs a heart.
 pub fn Body.digest_an_hour(edit self) {
+  // The hours that she can spare count down to the one that takes a heart.
+  claim if (old self).hours_to_spare() == 0 {
+    @hearts == max(old @hearts - 1, 0)
+  } else {
+    @hearts == old @hearts and @hours_to_spare() == (old self).hours_to_spare() - 1
+  }
+
   if @belly > 0 {
     @belly -= 1
     return

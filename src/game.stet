@@ -216,6 +216,23 @@ pub fn Game.play(edit self, action: Action) {
     @body.belly == 0 or (action is :swim(_) and not is_safe(self, @spot))
   }
 
+  // She loses no heart without being told, unless that ends her year. Hunger's is told exactly when
+  // the turn outlasts her, even if a new season heals it, with the hearts that she ends the turn
+  // with.
+  claim if old @ending is none and @ending is not some(:starved | :taken) {
+    tells_of_hunger(@news)
+      == (meal(old self, action) is none and @hour - old @hour > (old @body).hours_to_spare())
+  }
+
+  claim if @ending is not some(:starved | :taken) and not tells_of_hunger(@news) {
+    @body.hearts
+      == min(old @body.hearts - bites(@news) + Int(@season()) - Int((old self).season()), 3)
+  }
+
+  claim every item in @news {
+    if item is :hunger_took_a_heart(left) { left == @body.hearts }
+  }
+
   // A rest, a call or a safe step takes time, though no more than its hours, and costs no heart if
   // she can last that long.
   claim if old @ending is none and calm_hours(old self, action) is some(hours) {

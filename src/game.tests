@@ -543,3 +543,33 @@ test "one that agrees introduces a stranger beside her at once, at any hour of t
     expect game.herd[1].remembered == game.voice()
   }
 }
+
+// She starts on the river's bank, a few hours from a new season or from winter, so that a lost
+// heart can share its turn with a bite, a thicket, a healed heart or the year's end.
+test "whatever she's doing, she's told just when hunger takes a heart, and what's left" (
+  season: Season,
+  hours_before: u8,
+  days_starved: u8,
+  actions: List<Action>,
+) {
+  hour = 240 * (Int(season) + 1) - 1 - hours_before % 6
+  for hours_starved in 16..24 {
+    var game = Game { ..clearing(), hour, spot: Spot { x: 39, y: 7 } }
+    game = on_ground(game, at => if at.x < 39 { :thicket } else { game.land.at(at) })
+    game = with_belly(game, -24 * Int(days_starved % 3) - hours_starved)
+    for action in actions.first_items(8) + [Action.call, :call, :call, :call] {
+      before = copy game
+      game.play(action)
+      if before.ending is not none or game.ending is some(:starved | :taken) { break }
+      var her = copy before.body
+      if game.news.first() is some(:ate(food)) { her.eat(food) }
+      for _ in before.hour..game.hour { her.digest_an_hour() }
+      expect game.news.filter(item => item is :hunger_took_a_heart(_))
+        == if her.hearts < before.body.hearts {
+          [:hunger_took_a_heart(game.body.hearts)]
+        } else {
+          []
+        }
+    }
+  }
+}

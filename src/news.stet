@@ -12,6 +12,7 @@ pub type News =
   | too_full
   | hungry
   | starving
+  | hunger_took_a_heart(hearts_left: Size)
   | deepened(Depth)
   | season_ending(Season)
   | new_season(Season)

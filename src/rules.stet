@@ -274,6 +274,14 @@ pub spec fn keeps_her_hearts(before: Game, after: Game) -> Bool {
     and after.body.hearts == min(before.body.hearts + Int(after.season()) - Int(before.season()), 3)
 }
 
+spec fn tells_of_hunger(told: [News]) -> Bool {
+  any item in told { item is :hunger_took_a_heart(_) }
+}
+
+spec fn bites(told: [News]) -> Int {
+  if told.has(:bitten) { 1 } else { 0 }
+}
+
 spec fn same_migrants(before: [Relative], after: [Relative]) -> Bool {
   after.size == before.size
     and every i in 0..after.size { after[i].is_migrating == before[i].is_migrating }

@@ -27,6 +27,8 @@ pub fn tell(happened: News, her: Spot) -> Line {
     :too_full => Line { text: "You're too full for that. It will keep." }
     :hungry => warning("Your belly rumbles. You have a day's food left in it.")
     :starving => bad("You're starving. Each day without food costs a heart.")
+    :hunger_took_a_heart(left) =>
+      bad("Hunger has cost you a heart, and you have {["none", "one", "two", "three"][left]}.")
     :deepened(depth) => warning("Your voice drops to {voice.note_name(depth)}.")
     :season_ending(:autumn) => bad("The air smells of snow. You have three days to reach the pass.")
     :season_ending(_) => warning("The season turns in three days, and your voice will drop a note.")

@@ -21,6 +21,7 @@ None.
 15. A journey calls at most once, never in autumn, and never for one who has forgotten me.
 16. A journey without a call never takes more than 8 hours longer than its row said.
 17. With 16 colors, I can always tell river from dry ground, and where my call reached.
+18. Hunger never takes a heart without my being told.
 
 ## Other rules
 - A call's range is 22 cells plus 2 for each note. Each cell of woods on the straight line takes 1.2 cells off it, and a thicket twice that. That loss falls by 0.1 for every two notes, down to 0.4.
@@ -33,6 +34,7 @@ None.
 - A step takes an hour, or two into a thicket, or three in deep water. Calling and eating take two, and asking for an escort takes one. An action that's refused takes none.
 - Her belly holds 144 hours of food. Ferns give 36 hours and a tenth of a note, and fruit gives 48 hours and seven tenths. She can't eat what doesn't fit.
 - She has three hearts. A day on an empty belly costs one, and so does a bite, which comes at one stroke in four through deep water. Each new season heals one.
+- When hunger takes a heart, that turn's news says so, with the hearts that she has as the turn ends. It does even if a new season heals one, or winter comes, in that turn. If she starves, the ending tells her instead.
 - In autumn, meeting a relative sends it to the pass, as its answer does. "At the pass" is within five cells. On its way it still greets her, escorts her or backs away from her, so she can hold it up. If she's ready when winter comes, she migrates without Enter.
 - One that has set out, is out of her sight and isn't her escort is listed as "pass" while it's at the pass, whether or not she has seen it there, and otherwise as "to pass".
 - The list of places opens from either map and takes no time. Any key but its rows' and Esc does nothing there, even `q`. A row gives the hours of the quickest safe way, or "no safe way", or "none known" for food.

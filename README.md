@@ -48,6 +48,10 @@ Starting a year and taking a single turn always finish, and never crash, as long
 - A ford that you learn of spans its river from bank to bank, and stays known.
 - A step onto a known ford or dry ground is never refused, and can't cost a heart unless your belly is empty.
 
+**Your hearts**
+- You never lose a heart without that turn's news telling of hunger or a bite, unless it's your last and ends the year.
+- The news tells of hunger exactly when the turn outlasts the hours that you could go without food, even if a new season heals the heart, and gives the hearts that you end the turn with.
+
 **Meetings and escorts**
 - A relative's memory changes only when you end a turn beside it, and then to your present voice. One that knows you always learns it then. One that has forgotten you learns it exactly when your escort, who knows you, is beside you too.
 - One that knows you, and hasn't met your present voice, comes to greet you from within four cells, a step each hour, even across a river.
@@ -73,7 +77,7 @@ Starting a year and taking a single turn always finish, and never crash, as long
 - How far a call carries, and which trees are in its way, against a separate model at every turn of whole years.
 - All that's on the screen, and that drawing it doesn't panic. Both maps are compared with the game cell by cell, for the light of a call and for what they show of food, fords and relatives. The panel's pointers, the herd's list and the log's directions are read at every turn of a year, and both views are tried under a crowded log. Without color, both maps are compared with the game as the terminal shows them, and the close-up has to read the same as it does in color. With 16 colors, both have to show the same marks as without color, at a contrast of 3 to 1, and set the same cells apart.
 - That all but the maps and the portrait has a contrast of 3 to 1 on a white terminal and on a black one, with xterm's 16 colors, 256 and full color.
-- The keys, how long each action takes, hunger, the odds of a bite, which relative agrees when several could, the rest of how relatives move, how they're marked on the map, and the rest of the making of the floodplain.
+- The keys, how long each action takes, how fast hunger comes, the odds of a bite, which relative agrees when several could, the rest of how relatives move, how they're marked on the map, and the rest of the making of the floodplain.
 - The quickest way and its ties, against a separate model. Journeys and waits are compared with the same turns taken one at a time, for where they call and stop, and for the whole state of the year. The list's rows and warnings, the log's account and the tracks are read from the screen.
 - That the same floodplain and keys give the same year.
 - The balance. A scripted player that plans its visits wins each of 40 floodplains by one of two routes. One that only eats, or only visits, loses each of 10.

@@ -62,6 +62,8 @@ pub type Game {
   claim every method except [play] { (old @news).is_prefix_of(@news) }
   // Only asking brings the news that a relative will walk with her.
   claim every method except [play, act, ask_along] { same_promises(old @news, @news) }
+  // Only a swim and the passing hours bring the news of a lost heart.
+  claim every method except [play, act, swim, pass_hours] { same_losses(old @news, @news) }
 
 pub fn Game.new(seed: u32) -> Game {
   claim never panics
@@ -220,17 +222,17 @@ pub fn Game.play(edit self, action: Action) {
   // the turn outlasts her, even if a new season heals it, with the hearts that she ends the turn
   // with.
   claim if old @ending is none and @ending is not some(:starved | :taken) {
-    tells_of_hunger(@news)
+    tells_of_hunger(self)
       == (meal(old self, action) is none and @hour - old @hour > (old @body).hours_to_spare())
   }
 
-  claim if @ending is not some(:starved | :taken) and not tells_of_hunger(@news) {
+  claim if @ending is not some(:starved | :taken) and not tells_of_hunger(self) {
     @body.hearts
       == min(old @body.hearts - bites(@news) + Int(@season()) - Int((old self).season()), 3)
   }
 
-  claim every item in @news {
-    if item is :hunger_took_a_heart(left) { left == @body.hearts }
+  claim every left: Size {
+    if @news.has(:hunger_took_a_heart(left)) { left == @body.hearts }
   }
 
   // A rest, a call or a safe step takes time, though no more than its hours, and costs no heart if
@@ -334,6 +336,14 @@ fn Game.act(edit self, action: Action) -> Size {
   }
 
   claim @body.hearts == old @body.hearts or (action is :swim(_) and not is_safe(self, @spot))
+  claim every left: Size { not @news.has(:hunger_took_a_heart(left)) }
+  claim if @ending is none { @body.hearts == old @body.hearts - bites(@news) }
+  claim if meal(old self, action) is none {
+    @body.hours_to_spare() == (old @body).hours_to_spare()
+  } else {
+    @can_last(result)
+  }
+
   claim if calm_hours(old self, action) is some(hours) {
     result == hours and identical(@body, old @body)
   }
@@ -353,6 +363,7 @@ fn Game.act(edit self, action: Action) -> Size {
 
 fn Game.refuse(edit self, reason: News) -> Size {
   proved require reason is not :led_to_fords(_) | :led_to_fruit(_) | :escorting(_)
+  proved require reason is not :bitten | :hunger_took_a_heart(_)
 
   @news.push(reason)
   0
@@ -510,8 +521,16 @@ fn Game.pass_hours(edit self, hours: Size) {
   claim @body.growth - old @body.growth == 10 * (Int(@season()) - Int((old self).season()))
   claim if hours == 0 { identical(self, old self) }
   claim @hour <= old @hour + hours
+  claim if @ending is none { @hour == min(old @hour + hours, year_end) }
   claim if hours > 0 and old @ending is none and old @hour < year_end { @hour > old @hour }
   claim if (old self).can_last(hours) { keeps_her_hearts(old self, self) }
+  claim bites(@news) == bites(old @news)
+  claim every left: Size {
+    @news.has(:hunger_took_a_heart(left))
+      == ((old @news).has(:hunger_took_a_heart(left))
+        or (left == @body.hearts and @ending is none and not (old self).can_last(hours)))
+  }
+
   claim every i, kin in old @herd { follows_her(kin, @herd[i], @spot, @hour - old @hour) }
   claim every i, kin in old @herd {
     if kin.is_migrating {
@@ -519,14 +538,16 @@ fn Game.pass_hours(edit self, hours: Size) {
     }
   }
 
+  costs_a_heart = not @can_last(hours)
   for done in 0..hours {
     // Each hour uses up at most one of those that she can spare.
     invariant @hour <= old @hour + done
+    invariant if @ending is none { @hour == min(old @hour + done, year_end) }
     invariant if done > 0 and old @ending is none and old @hour < year_end { @hour > old @hour }
     invariant @body.hours_to_spare() >= (old @body).hours_to_spare() - (@hour - old @hour)
     invariant if (old self).can_last(hours) { keeps_her_hearts(old self, self) }
     invariant every i, kin in old @herd { follows_her(kin, @herd[i], @spot, @hour - old @hour) }
-    invariant is_willingness_renewed(old self, self)
+    invariant is_willingness_renewed(old self, self) and same_losses(old @news, @news)
     invariant @body.hearts >= old @body.hearts or @body.belly == 0
     invariant forage.is_only_grown(old @forage, @forage)
     invariant @body.growth - old @body.growth == 10 * (Int(@season()) - Int((old self).season()))
@@ -542,6 +563,9 @@ fn Game.pass_hours(edit self, hours: Size) {
 
     if @ending is none and @hour < year_end { @pass_an_hour() }
   }
+
+  // This waits for the last of the hours, since a new season may heal a heart in any of them.
+  if costs_a_heart and @ending is none { @news.push(:hunger_took_a_heart(@body.hearts)) }
 }
 
 fn Game.pass_an_hour(edit self) {

@@ -93,7 +93,7 @@ test "she's warned when a day's food is left, and when none is" {
     for item in game.news { warnings.push((game.hour, item)) }
   }
 
-  expect warnings == [(72, :hungry), (96, :starving)]
+  expect warnings == [(72, :hungry), (96, :starving), (120, :hunger_took_a_heart(2))]
 }
 
 test "a new season deepens her voice and brings more food" {

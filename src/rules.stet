@@ -274,12 +274,18 @@ pub spec fn keeps_her_hearts(before: Game, after: Game) -> Bool {
     and after.body.hearts == min(before.body.hearts + Int(after.season()) - Int(before.season()), 3)
 }
 
-spec fn tells_of_hunger(told: [News]) -> Bool {
-  any item in told { item is :hunger_took_a_heart(_) }
+spec fn tells_of_hunger(game: Game) -> Bool {
+  game.news.has(:hunger_took_a_heart(game.body.hearts))
 }
 
 spec fn bites(told: [News]) -> Int {
   if told.has(:bitten) { 1 } else { 0 }
+}
+
+spec fn same_losses(before: [News], after: [News]) -> Bool {
+  after.has(:bitten) == before.has(:bitten) and every left: Size {
+    after.has(:hunger_took_a_heart(left)) == before.has(:hunger_took_a_heart(left))
+  }
 }
 
 spec fn same_migrants(before: [Relative], after: [Relative]) -> Bool {

@@ -832,7 +832,7 @@ test "the log tells of each heart that hunger takes, under the whole map" {
   expect text_of(me.type_keys(".".repeat(24)))
     .ends_with("Hunger has cost you a heart, and you have one.")
   expect me.type_keys(".".repeat(24)).contains("Too weak to call")
-  expect me.app.game.hour == 168 and me.app.game.news.is_empty()
+  expect me.app.game.hour == 168 and me.app.game.news == [:season_ending(:spring)]
 }
 
 test "the log tells of a heart that hunger takes as a new season heals one, on either map" {
@@ -843,8 +843,8 @@ test "the log tells of a heart that hunger takes as a new season heals one, on e
     (216, "Hunger has cost you a heart, and you have one."),
     (
       240,
-      "The rains come, and the herd moves to new feeding grounds. Your voice drops to B4. "
-        + "Hunger has cost you a heart, and you have one.",
+      "The rains come, and the herd moves to new feeding grounds. "
+        + "Hunger has cost you a heart, and you have one. Your voice drops to B4.",
     ),
   ] {
     expect text_of(me.type_keys(".".repeat(hour - me.app.game.hour))).ends_with(told)

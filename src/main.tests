@@ -382,10 +382,18 @@ test "with 16 colors, either map reads as it does without color, and sets the sa
   seed: u32,
   season: Season,
   moves: List<(Move, u8)>,
+  has_tracks: Bool,
+  is_whole_map: Bool,
 ) {
   set_time_limit(120s)
 
-  // These meals take her into that season. A journey puts out the light, and leaves tracks.
-  keys = "gewe".repeat(13 * Int(season)) + wander_and_call(seed, moves).0
-  for last in ["", "m", "gp", "gpm"] { check_sixteen_colors(seed, keys + last) }
+  // These meals take her into that season, on most floodplains.
+  var keys = "gewe".repeat(13 * Int(season)) + wander_and_call(seed, moves).0
+  if has_tracks { keys += "gp" }
+  if is_whole_map { keys += "m" }
+  check_sixteen_colors(seed, keys)
+}
+
+test "with 16 colors, the woods' marks can be read in spring too" {
+  check_sixteen_colors(0, each(" ", " m"))
 }

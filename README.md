@@ -49,8 +49,8 @@ Starting a year and taking a single turn always finish, and never crash, as long
 - A step onto a known ford or dry ground is never refused, and can't cost a heart unless your belly is empty.
 
 **Your hearts**
-- You never lose a heart without that turn's news telling of hunger or a bite, unless it's your last and ends the year.
-- The news tells of hunger exactly when the turn outlasts the hours that you could go without food, even if a new season heals the heart, and gives the hearts that you end the turn with.
+- You never lose a heart without that turn's news telling of hunger or a bite, unless you die in that turn.
+- If you live through a turn, its news tells of a heart lost to hunger exactly when you ate nothing and it outlasted the hours that you could spare, even if a new season healed that heart. It gives the hearts that you end the turn with.
 
 **Meetings and escorts**
 - A relative's memory changes only when you end a turn beside it, and then to your present voice. One that knows you always learns it then. One that has forgotten you learns it exactly when your escort, who knows you, is beside you too.
@@ -69,7 +69,7 @@ Starting a year and taking a single turn always finish, and never crash, as long
 - Neither ever leaves you a heart worse off. A wait only rests. A journey only calls, and steps onto dry ground or a ford that you know by then.
 - A journey calls at most once, never starts a call in autumn, and calls only on the way to a relative who knows you.
 - The hours to a place, and the next step toward it, give away nothing that's hidden. They depend only on where you are, the terrain, the fords and food that you know, the relatives' marks, and which relatives have set out.
-- A journey without a call never takes more than 8 hours longer than the hours that were worked out for its row. After a call, the rest of it is held to the hours to the new mark in the same way.
+- A journey without a call never takes more than 8 hours longer than the hours that were worked out for its row. That a call starts a new count is only tested.
 - A journey or a wait always ends, if only when the year does. It isn't proved that a journey gets you there, or that it doesn't give up too soon.
 - The rest is only tested: that the way is the quickest, when a journey calls, where a journey or a wait stops, and that neither crashes.
 

@@ -1,7 +1,7 @@
 // Returns a game on empty ground, with a thicket north of the nest and a river from column 40
 // to 42.
 fn clearing() -> Game {
-  ground = Land.filled_by(at => {
+  on_ground(meadow(), at => {
     if 40 <= at.x <= 42 {
       :river
     } else if at == land.nest.next(:north) {
@@ -10,8 +10,6 @@ fn clearing() -> Game {
       :meadow
     }
   })
-
-  Game { ..Game.new(1), land: ground, forage: Forage {}, herd: [] }
 }
 
 fn Game.repeat(edit self, action: Action, times: Int) {
@@ -44,21 +42,19 @@ test "she sees less from a thicket" {
 test "she sees six cells from open ground, four from woods and two from a thicket" {
   (terrain, cells) =
     each((land.Terrain.meadow, 6), (land.Terrain.woods, 4), (land.Terrain.thicket, 2))
-  game = Game { ..clearing(), land: Land.filled_by(_ => terrain) }
+  game = on_ground(meadow(), _ => terrain)
   expect game.can_see(Spot { x: 36 + cells, y: 7 })
     and not game.can_see(Spot { x: 37 + cells, y: 7 })
-}
-
-fn Game.plant(edit self, at: Spot, food: body.Food) {
-  @forage.plants[at] = forage.Plant { food }
-  @look_around()
 }
 
 test "she sees ferns from afar, and finds fruit only from close by" {
   var game = clearing()
   (ferns, fruit) = (Spot { x: 31, y: 7 }, Spot { x: 36, y: 10 })
-  game.plant(ferns, :ferns)
-  game.plant(fruit, :fruit)
+  game = with_plant(game, ferns, :ferns, is_known: false)
+  game = with_plant(game, fruit, :fruit, is_known: false)
+  game = with_plant(game, game.spot, :fruit, is_known: false)
+  game.look_around()
+  expect game.forage.known_at(game.spot) == :fruit
   expect game.forage.known_at(ferns) == :ferns and game.forage.known_at(fruit) is none
   game.play(:walk(:south))
   expect game.forage.known_at(fruit) == :fruit
@@ -66,13 +62,13 @@ test "she sees ferns from afar, and finds fruit only from close by" {
 
 test "a meal is eaten once, and waits while she's full" {
   var game = clearing()
-  game.plant(game.spot, :fruit)
+  game = with_plant(game, game.spot, :fruit)
   game.play(:eat)
   expect game.news == [:ate(:fruit)] and game.body.belly == 142
   game.play(:eat)
   expect game.news == [:nothing_to_eat]
 
-  game.plant(game.spot, :fruit)
+  game = with_plant(game, game.spot, :fruit)
   game.play(:eat)
   expect game.news == [:too_full] and game.hour == 2
   game.repeat(:rest, 46)
@@ -110,16 +106,11 @@ test "winter ends the year, even in the middle of a step" {
 
 fn Game.add(edit self, name: Name, x: Int, y: Int) { @herd.push(Relative.new(name, Spot { x, y })) }
 
-// Deepens her voice without letting any time pass.
-fn Game.deepen(edit self, notes: Int) {
-  for _ in 0..notes { @body.grow_a_season() }
-}
-
 test "a visit brings one relative's memory up to date, and nobody else's" {
   var game = clearing()
   game.add(:amma, 36, 12)
   game.add(:bram, 36, 30)
-  game.deepen(2)
+  deepen(edit game, 2)
   game.repeat(:walk(:south), 4)
   expect game.herd.map(kin => kin.remembered) == [2, 0]
   expect game.herd.map(kin => kin.mark is not none) == [true, false]
@@ -128,7 +119,7 @@ test "a visit brings one relative's memory up to date, and nobody else's" {
 test "she's warned a note before she's forgotten, and told when she is" {
   var game = Game { ..clearing(), hour: 239 }
   game.add(:bram, 5, 30)
-  game.deepen(2)
+  deepen(edit game, 2)
   game.play(:rest)
   expect game.news.last() == :fading([:bram])
   game.hour = 479
@@ -139,7 +130,7 @@ test "she's warned a note before she's forgotten, and told when she is" {
 test "chasing one who has forgotten her does no good" {
   var game = clearing()
   game.add(:amma, 39, 7)
-  game.deepen(4)
+  deepen(edit game, 4)
   game.repeat(:walk(:east), 3)
   expect game.herd[0].is_beside(game.spot) and game.herd[0].remembered == 0
   expect game.news == [:shunned(:amma)]
@@ -171,7 +162,7 @@ test "answers stop at the fourth note, however often she has called" {
     game.play(:call)
     expect game.news == [:answered(if notes < 4 { [:amma] } else { [] })]
     expect game.herd[0].remembered == 0
-    game.deepen(1)
+    deepen(edit game, 1)
   }
 }
 
@@ -179,8 +170,8 @@ test "an answer leads to the fruit nearest to that relative, and to no more till
   var game = clearing()
   game.add(:amma, 20, 7)
   (near, far) = (Spot { x: 15, y: 7 }, Spot { x: 30, y: 15 })
-  game.plant(far, :fruit)
-  game.plant(near, :fruit)
+  game = with_plant(game, far, :fruit, is_known: false)
+  game = with_plant(game, near, :fruit, is_known: false)
   game.play(:call)
   expect game.news == [:answered([:amma]), :led_to_fruit([near])]
   game.play(:call)
@@ -206,10 +197,10 @@ test "a call shows the ford nearest to the one that answers, and nothing of a si
   // Her call reaches both, but only Amma knows it. Amma's ford is far from her.
   game.add(:amma, north_west.middle.x + 2, north_west.middle.y)
   game.add(:bram, south_east.middle.x - 2, south_east.middle.y)
-  game.deepen(20)
+  deepen(edit game, 20)
   game.herd[0].meet(game.herd[0].spot, 20, is_introduced: true)
-  game.plant(game.herd[1].spot, :fruit)
-  game.plant(game.herd[0].spot, :fruit)
+  game = with_plant(game, game.herd[1].spot, :fruit, is_known: false)
+  game = with_plant(game, game.herd[0].spot, :fruit, is_known: false)
   game.spot = Spot { x: 36, y: south_west.middle.y }
   expect game.herd.all(kin => game.land.call_reaches(game.spot, kin.spot, 20))
 
@@ -244,9 +235,9 @@ fn half_forgotten() -> Game {
   var game = clearing()
   game.add(:amma, 35, 7)
   game.add(:bram, 36, 25)
-  game.deepen(3)
+  deepen(edit game, 3)
   game.play(:rest)
-  game.deepen(2)
+  deepen(edit game, 2)
   game.play(:rest)
   game
 }
@@ -276,7 +267,7 @@ fn between_friend_and_stranger() -> Game {
   var game = Game { ..clearing(), spot: Spot { x: 38, y: 7 } }
   game.add(:amma, 37, 7)
   game.add(:bram, 39, 7)
-  game.deepen(4)
+  deepen(edit game, 4)
   for notes in [3, 4] { game.herd[0].meet(game.spot, notes, is_introduced: false) }
   game
 }
@@ -337,7 +328,7 @@ test "she has one escort at a time, and a stranger won't be it" {
   expect game.news == [:escort_left(:amma), :escorting(:bram)]
 
   game.herd = [Relative.new(:cora, game.spot)]
-  game.deepen(4)
+  deepen(edit game, 4)
   game.play(:ask_along)
   expect game.news.first() == :nobody_to_ask
 }
@@ -346,7 +337,7 @@ test "she has one escort at a time, and a stranger won't be it" {
 // voice, and graze twenty cells to the north.
 fn autumn_with(relatives: Size, notes: Size) -> Game {
   var game = Game { ..clearing(), hour: 720, spot: land.pass }
-  game.deepen(notes)
+  deepen(edit game, notes)
   for name in Name.all[..relatives] {
     var kin = Relative.new(name, Spot { x: 30 + Int(name), y: 16 })
     kin.meet(kin.spot, notes, is_introduced: true)
@@ -376,7 +367,7 @@ test "an autumn call leaves behind one that it doesn't reach, and one that has f
   game.add(:amma, 20, 7)
   game.add(:bram, 70, 7)
   game.add(:cora, 20, 9)
-  game.deepen(4)
+  deepen(edit game, 4)
   for edit kin in game.herd[..2] { kin.meet(kin.spot, 4, is_introduced: true) }
   game.play(:call)
   expect game.news == [:answered([:amma]), :set_out([:amma])]
@@ -412,7 +403,7 @@ test "she can't leave early, small, or with too few" {
 test "those who gathered and then forgot her don't count" {
   var game = autumn_with(5, notes: 12)
   game.gather()
-  game.deepen(4)
+  deepen(edit game, 4)
   game.play(:migrate)
   expect game.news.last() == :cannot_leave(:too_few(0))
 }
@@ -431,7 +422,7 @@ test "she has three days' warning of a season's end" {
 
 test "the forecast for a meal counts a season that turns during it" {
   var game = Game { ..clearing(), hour: each(237..=240) }
-  game.plant(game.spot, :ferns)
+  game = with_plant(game, game.spot, :ferns)
   forecast = game.voice_after_eating(:ferns)
   game.play(:eat)
   expect game.voice() == forecast
@@ -441,7 +432,7 @@ test "the forecast for a meal counts a season that turns during it" {
 fn across_the_river(hour: Hour) -> Game {
   var game = Game { ..clearing(), hour, spot: Spot { x: 39, y: 7 } }
   game.add(:amma, 43, 7)
-  game.deepen(1)
+  deepen(edit game, 1)
   game
 }
 
@@ -459,61 +450,11 @@ test "one that sets out for the pass gets there, though she waits across the riv
   expect migration.is_at_pass(game.herd[0].spot)
 }
 
-// Returns a game on open meadow with only these relatives, for the tests of the screen too.
-pub fn staged(hour: Hour, her: Place, take herd: List<Relative>, notes: Int = 0) -> Game {
-  var game = Game { ..clearing(), land: Land.filled_by(_ => :meadow), hour, spot: her, herd }
-  game.deepen(notes)
-  game
-}
-
-// These change a staged game, for the tests of other modules.
-pub fn moved(game: Game, her: Place) -> Game { Game { ..game, spot: her } }
-
-pub fn on_ground(game: Game, terrain_at: fn(Spot) -> land.Terrain) -> Game {
-  Game { ..game, land: Land.filled_by(terrain_at) }
-}
-
-pub fn with_plant(take game: Game, at: Spot, food: Food, is_known: Bool = true) -> Game {
-  game.forage.plants[at] = forage.Plant { food, is_known }
-  game
-}
-
-// She has this many hours in her belly, or has starved for that many if it's negative.
-pub fn with_belly(take game: Game, hours: Int) -> Game {
-  if hours > game.body.belly { game.body.eat(:fruit) }
-  for _ in hours..game.body.belly { game.body.digest_an_hour() }
-  game
-}
-
-pub fn is_same_year(a: Game, b: Game) -> Bool {
-  var a_rng = copy a.rng, b_rng = copy b.rng
-  (a.seed, a.land, a.forage, a.known_fords, a.hour, a.spot)
-      == (b.seed, b.land, b.forage, b.known_fords, b.hour, b.spot)
-    and (a.body, a.herd, a.news, a.call, a.ending) == (b.body, b.herd, b.news, b.call, b.ending)
-    and a_rng.float() == b_rng.float()
-}
-
-// Returns a game that looks the same to her, with no hidden fords or food, and with each relative
-// that she can't see somewhere else.
-pub fn without_secrets(game: Game) -> Game {
-  var other = on_ground(game, at => game.land.at(at))
-  other.forage.plants.retain((_, plant) => plant.is_known)
-  for edit kin in other.herd {
-    if game.can_see(kin.spot) { continue }
-    var elsewhere = Relative.new(kin.name, Spot { x: (game.spot.x + 36) % 72, y: kin.spot.y })
-    elsewhere.mark = kin.mark
-    if kin.is_migrating { elsewhere.set_out() }
-    kin = elsewhere
-  }
-
-  other
-}
-
 // Returns the hours that Cora takes to reach the pass while she rests, or none after two days.
 fn hours_to_the_pass(seed: u32, her: Place, from: Place, notes: Int) -> Int? {
   var game = Game { ..Game.new(seed), hour: 730, spot: her, herd: [Relative.new(:cora, from)] }
   game.herd[0].set_out()
-  game.deepen(notes)
+  deepen(edit game, notes)
   for hours in 0..=48 {
     if game.herd[0].spot.distance(land.pass) <= 5 { return hours }
     game.play(:rest)

@@ -1,11 +1,11 @@
-import ./game { Action, is_same_year, moved, on_ground, staged, with_belly, with_plant }
+import ./game {
+  Action, after_eating, is_same_year, meadow, moved, on_ground, staged, with_belly, with_plant,
+}
 import ./land
 import ./player { Plan, Player }
 import ./relative { Name, Relative }
 import ./spot { Direction }
 import ./way { all_goals, modeled_cost, modeled_ends }
-
-fn meadow(hour: Int = 0) -> Game { staged(hour, her: land.nest, []) }
 
 fn marked(name: Name, at: Spot, mark: Spot) -> Relative {
   var kin = Relative.new(name, at)
@@ -336,7 +336,12 @@ test "so is each journey or wait that she could take in a year that's played wel
 test "so is each journey of a year in which she goes from one relative to the next" {
   var game = Game.new(u32(each(4, 13, 17))), calls = 0, journeys = 0
   while game.ending is none {
-    game = with_belly(game, max(game.body.belly, 60))
+    // Fruit keeps her alive, and grows her so that some of the herd forget her.
+    if game.body.belly < 60 {
+      game = after_eating(game, :fruit)
+      game = with_belly(game, min(game.body.belly, 60))
+    }
+
     hour = game.hour
     goal = Goal.relative(Name.all[journeys / 2 % 8])
     if not check_journey(edit game, goal).replies.is_empty() { calls += 1 }

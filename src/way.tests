@@ -1,11 +1,9 @@
-import ./game { moved, on_ground, staged, with_plant, without_secrets }
+import ./game { meadow, moved, on_ground, staged, with_plant, without_secrets }
 import ./player { played_to }
 
 pub fn all_goals() -> List<Goal> {
   Name.all.map(name => Goal.relative(name)) + [Goal.food(:fruit), :food(:ferns), :pass]
 }
-
-fn meadow() -> Game { staged(hour: 0, her: land.nest, []) }
 
 test "of equally quick ways, she takes north, then east, then south, then west" {
   (dx, dy, step) = each((2, -2, Direction.north), (-2, -2, :north), (2, 2, :east), (-2, 2, :south))

@@ -1,28 +1,11 @@
-// A Session runs the view with no terminal.
 import random
 import ./game { is_same_year, moved, staged, with_belly, with_plant, without_secrets }
 import ./land
-import ./player as scripted
-import ./relative { Relative }
-
-type Player { app: App, session: ui.Session }
-
-fn player(size: (Int, Int) = (80, 24)) -> Player {
-  Player { app: App { ..App.new(1), screen: :playing }, session: ui.Session.new(size) }
-}
-
-// Returns the text on the screen after these keys are typed.
-fn Player.type_keys(edit self, keys: Str) -> Text {
-  @session.send_keys(keys, uses_alt: false)
-  frame = @session.render((edit provider) => with ui.View = edit provider {
-    show(edit @app, :true_color)
-  })
-
-  frame.text()
-}
+import ./player { Plan, Player, played_to }
+import ./relative { Name, Relative }
 
 test "the screen shows her, the date and the keys" {
-  var me = player()
+  var me = on_floodplain(1)
   screen = me.type_keys("")
   expect screen.contains("@)")
     and screen.contains("Spring, day 1 of 10")
@@ -30,144 +13,127 @@ test "the screen shows her, the date and the keys" {
 }
 
 test "the arrows and hjkl walk" {
-  var me = player()
+  var me = on_floodplain(1)
   _ = me.type_keys(each("\x1b[A\x1b[D\x1b[D\x1b[B\x1b[B\x1b[C", "khhjjl"))
-  expect me.app.game.spot.x == 35 and me.app.game.spot.y == 8
+  expect me.game().spot.x == 35 and me.game().spot.y == 8
 }
 
 test "it draws at any size, and play is paused while that's too small" {
   (size, hours) = each(((1, 1), 0), ((20, 5), 0), ((81, 25), 1), ((250, 70), 1))
-  var me = player(size)
+  var me = playing(Game.new(1), size)
   _ = me.type_keys("")
   _ = me.type_keys(each("j", "mj"))
-  expect me.app.game.hour == hours
+  expect me.game().hour == hours
 }
 
 test "it says when there's nothing to eat, and when she has starved" {
-  var me = player()
+  var me = on_floodplain(1)
   expect me.type_keys("e").contains("There's nothing to eat here.")
   expect me.type_keys(".".repeat(168)).contains("Too weak to call")
 }
 
 test "the herd's list shows what each one remembers" {
-  var me = player()
+  var me = on_floodplain(1)
   expect me.type_keys("").contains("Huld  C5     ♪ ♪ ♪ ♪   ?")
 }
 
 test "Space calls, and its ripple spreads and stops while no game time passes" {
-  var me = player()
+  var me = on_floodplain(1)
   expect me.type_keys(" ").contains("You call, and Amma")
-  for _ in 0..40 {
-    me.session.advance(ripple_step)
-    _ = me.type_keys("")
-  }
-
-  expect me.app.ripple == 27 and me.app.game.hour == 2 and me.session.next_timeout() is none
+  me.let_ripple_spread()
+  expect me.ripple() == 27 and me.game().hour == 2 and me.session.next_timeout() is none
 }
 
 test "a deep call's ripple starts again from her, and spreads to the end of its longer range" {
-  var me = player(), script = scripted.Player.new(scripted.Plan { keeps: [] })
-  while me.app.game.voice() < 8 { me.app.take_turn(script.choose(me.app.game)) }
+  var me = on_floodplain(1), player = Player.new(Plan { keeps: [] })
+  while me.game().voice() < 8 { me.take_turn(player.choose(me.game())) }
   for _ in 0..2 {
     _ = me.type_keys(" ")
-    expect me.app.ripple == 0
-    for _ in 0..60 {
-      me.session.advance(ripple_step)
-      _ = me.type_keys("")
-    }
-
-    expect me.app.ripple == 22 + 2 * 8 + 5
+    expect me.ripple() == 0
+    me.let_ripple_spread(steps: 60)
+    expect me.ripple() == 22 + 2 * 8 + 5
   }
 }
 
 test "she swims only after Enter, and then by the arrows" {
-  var me = player()
+  var me = on_floodplain(1)
   expect me.type_keys("\r" + "l".repeat(30)).contains("press Enter to swim")
-  bank = me.app.game.spot
-  expect me.app.game.land.is_dry(bank)
+  bank = me.game().spot
+  expect me.game().land.is_dry(bank)
   _ = me.type_keys("\rl")
-  expect me.app.game.spot.x == bank.x + 2
+  expect me.game().spot.x == bank.x + 2
 }
 
 test "an arrow never takes her off the side of a ford into deep water" {
-  var me = player(), script = scripted.Player.new(scripted.Plan { keeps: relative.Name.all[..5] })
-  while not me.app.game.known_fords.any(ford => ford.middle == me.app.game.spot) {
-    me.app.take_turn(script.choose(me.app.game))
+  var me = on_floodplain(1), player = Player.new(Plan { keeps: Name.all[..5] })
+  while not me.game().known_fords.any(ford => ford.middle == me.game().spot) {
+    me.take_turn(player.choose(me.game()))
   }
 
   for (key, way) in [("k", spot.Direction.north), ("j", :south)] {
-    on_ford = me.app.game.spot
-    expect me.app.game.is_deep(on_ford.next(way))
-    expect me.type_keys(key).contains("Deep water") and me.app.game.spot == on_ford
+    on_ford = me.game().spot
+    expect me.game().is_deep(on_ford.next(way))
+    expect me.type_keys(key).contains("Deep water") and me.game().spot == on_ford
   }
 }
 
 test "f asks the relative beside her along" {
-  var me = player(), script = scripted.Player.new(scripted.Plan { keeps: [:amma] })
+  var me = on_floodplain(1), player = Player.new(Plan { keeps: [:amma] })
   expect me.type_keys("f").contains("Stand beside a relative who knows you")
-  while not me.app.game.herd[0].is_beside(me.app.game.spot) {
-    me.app.take_turn(script.choose(me.app.game))
-  }
+  while not me.game().herd[0].is_beside(me.game().spot) { me.take_turn(player.choose(me.game())) }
 
-  expect me.type_keys("f").contains("Amma will walk with you") and me.app.game.escort() == :amma
+  expect me.type_keys("f").contains("Amma will walk with you") and me.game().escort() == :amma
 }
 
 test "Enter says why she can't migrate yet" {
-  var me = player()
+  var me = on_floodplain(1)
   expect me.type_keys("\r").contains("The herd doesn't migrate until autumn.")
 }
 
 test "after the end, r plays the same floodplain again and n plays the next" {
   (key, seed) = each(("r", 1), ("n", 2))
-  var me = player()
+  var me = on_floodplain(1)
   _ = me.type_keys(".".repeat(168) + key)
-  expect me.app.game.seed == seed and me.app.game.hour == 0
+  expect me.game().seed == seed and me.game().hour == 0
 }
 
 test "m shows the whole plain, with a guess at where the silent ones are" {
-  var me = player()
+  var me = on_floodplain(1)
   screen = me.type_keys(" m")
   expect screen.contains("▼ pass ▼") and screen.contains("Huld?") and not screen.contains("Amma?")
   expect me.type_keys("m").contains("Belly")
 }
 
 test "it opens on the guide, which any key closes without taking a turn" {
-  var me = Player { ..player(), app: App.new(1) }
+  var me = Tester { ..on_floodplain(1), app: App.new(1) }
   page = me.type_keys("")
   expect page.contains("A VOICE THAT KEEPS CHANGING") and page.contains("Press any key.")
-  expect me.type_keys("j").contains("Spring") and me.app.game.hour == 0
+  expect me.type_keys("j").contains("Spring") and me.game().hour == 0
   expect me.type_keys("?") == page
 }
 
 test "quitting takes a second q, and no turns are taken while it asks" {
-  var me = player()
-  expect me.type_keys("qj").contains("Quit?") and me.app.game.hour == 0
-  me.session.send_event(:key(:escape, :plain))
-  expect not me.type_keys("").contains("Quit?") and not me.session.has_quit()
+  var me = on_floodplain(1)
+  expect me.type_keys("qj").contains("Quit?") and me.game().hour == 0
+  expect not me.escape().contains("Quit?") and not me.session.has_quit()
   _ = me.type_keys("qq")
   expect me.session.has_quit()
 }
 
 test "a terminal that's too small is asked to grow" {
-  var me = player(each((79, 24), (80, 23)))
+  var me = playing(Game.new(1), each((79, 24), (80, 23)))
   expect me.type_keys("").contains("at least 80 by 24")
 }
 
-// Lets the scripted player take a turn, and returns the screen.
-fn Player.watch(edit self, edit script: scripted.Player) -> Text {
-  @app.take_turn(script.choose(@app.game))
-  @type_keys("")
-}
-
 test "through a whole year, each turn's news is on the screen in full" {
-  var me = player(), script = scripted.Player.new(scripted.Plan { keeps: relative.Name.all[..5] })
+  var me = on_floodplain(1), player = Player.new(Plan { keeps: Name.all[..5] })
   var screen = Text()
-  while me.app.game.ending is none {
-    for line in me.app.game.news.map(happened => words.tell(happened, me.app.game.spot)) {
-      expect screen.words().list().join(" ").contains(line.text)
+  while me.game().ending is none {
+    for line in me.game().news.map(happened => words.tell(happened, me.game().spot)) {
+      expect on_one_line(screen).contains(line.text)
     }
 
-    screen = me.watch(edit script)
+    screen = me.watch(edit player)
   }
 
   expect screen.contains("You call once more")
@@ -175,13 +141,12 @@ test "through a whole year, each turn's news is on the screen in full" {
 
 // Plays a year without visiting anyone, and returns how many meals lost her a relative.
 fn costly_meals(seed: u32) -> Int {
-  var me = player(), script = scripted.Player.new(scripted.Plan { keeps: [] })
-  me.app.restart(seed)
+  var me = on_floodplain(seed), player = Player.new(Plan { keeps: [] })
   var screen = Text(), count = 0
-  while me.app.game.ending is none {
+  while me.game().ending is none {
     was_warned = screen.contains("will forget you.")
-    screen = me.watch(edit script)
-    told = me.app.game.news
+    screen = me.watch(edit player)
+    told = me.game().news
     if told.first() is some(:ate(_)) {
       expect was_warned == told.any(item => item is :forgot(_))
       if was_warned { count += 1 }
@@ -195,11 +160,8 @@ test "a meal that would lose her relatives says so first, and no other meal does
   expect costly_meals(1) + costly_meals(2) + costly_meals(3) > 0
 }
 
-// Returns the last three rows of the log under the close-up, as one line.
-fn log_of(screen: Str) -> Text { screen.lines()[20..23].join(" ").words().list().join(" ") }
-
 test "a lead in the log points from where she is, after she has walked past it" {
-  var me = player()
+  var me = on_floodplain(1)
   expect log_of(me.type_keys(" ")).contains("The reply leads to fruit: 4 S.")
   screen = me.type_keys("jjjjjjjjhhhh")
   expect screen.contains("●● 5 NE") and log_of(screen).contains("The reply leads to fruit: 5 NE.")
@@ -214,8 +176,8 @@ fn pointers_after(log: Str, heading: Str) -> List<Text> {
 }
 
 // Whatever the log tells her to do works now. Returns how many leads it gives.
-fn check_directions(log: Str, app: App) -> Int {
-  (game, her) = (app.game, app.game.spot)
+fn check_directions(log: Str, me: Tester) -> Int {
+  (game, her) = (me.game(), me.game().spot)
   to_fruit = pointers_after(log, "leads to fruit: ")
   fruit = game.forage.plants.keys().filter(at => game.forage.known_at(at) == :fruit)
   expect to_fruit.all(pointer => fruit.any(at => words.place(at, her) == pointer))
@@ -225,61 +187,58 @@ fn check_directions(log: Str, app: App) -> Int {
     game.known_fords.any(ford => words.place(ford.middle, her) == pointer)
   })
 
-  expect not log.contains("press Enter to swim") or app.action_for(:enter) is some(:swim(_))
+  expect not log.contains("press Enter to swim") or me.would_enter_swim()
   to_fruit.size + to_fords.size
 }
 
-// Takes each action a few times, and passes on the app and its log, from before and after each
-// turn.
-fn wander(seed: u32, moves: [(Action, u8)], check: fn(App, Str, App, Str)) {
-  var me = player()
-  me.app.restart(seed)
+// Takes each action a few times, and passes on the game and the log from before each turn, and the
+// tester and the log from after it.
+fn wander(seed: u32, moves: [(Action, u8)], check: fn(Game, Str, Tester, Str)) {
+  var me = on_floodplain(seed)
   var log = log_of(me.type_keys(""))
   for (action, times) in moves.first_items(12) {
     for _ in 0..=times % 12 {
-      (before, earlier_log) = (copy me.app, copy log)
-      me.app.take_turn(action)
-      if me.app.game.ending is not none { return }
+      (before, earlier_log) = (copy me.game(), copy log)
+      me.take_turn(action)
+      if me.game().ending is not none { return }
       log = log_of(me.type_keys(""))
-      check(before, earlier_log, me.app, log)
+      check(before, earlier_log, me, log)
     }
   }
 }
 
 test "the log's directions are right at every turn of a year" {
-  var me = player(), script = scripted.Player.new(scripted.Plan { keeps: relative.Name.all })
-  me.app.restart(u32(each(1..=2)))
+  var me = on_floodplain(u32(each(1..=2))), player = Player.new(Plan { keeps: Name.all })
   var leads = 0
-  while me.app.game.ending is none {
-    log = log_of(me.watch(edit script))
-    leads += check_directions(log, me.app)
+  while me.game().ending is none {
+    log = log_of(me.watch(edit player))
+    leads += check_directions(log, me)
   }
 
   expect leads > 20
 }
 
 test "the log's directions are right whatever she does" (seed: u32, moves: List<(Action, u8)>) {
-  wander(seed, moves, (_, _, app, log) => { _ = check_directions(log, app) })
+  wander(seed, moves, (_, _, me, log) => { _ = check_directions(log, me) })
 }
 
 test "the log offers a swim only while Enter would swim" {
-  var me = player()
+  var me = on_floodplain(1)
   _ = me.type_keys("l".repeat(30))
   log = log_of(me.type_keys(each("", ".", "h", "m.m")))
-  expect log.contains("press Enter to swim") == (me.app.action_for(:enter) is some(:swim(_)))
+  expect log.contains("press Enter to swim") == me.would_enter_swim()
 }
 
 test "a second bite in a row is told" {
-  var me = player()
-  me.app.restart(7)
+  var me = on_floodplain(7)
   log = log_of(me.type_keys("l".repeat(22) + "\rll"))
-  expect me.app.game.body.hearts == 1
+  expect me.game().body.hearts == 1
   expect log.ends_with("Jaws close on your tail! You tear free, and lose a heart. (2 times)")
 }
 
 // A turn that's refused takes no time, and changes nothing that she needs to hear of.
-fn check_told(before: App, earlier_log: Str, after: App, log: Str) {
-  has_happened = after.game.hour > before.game.hour and not after.game.news.is_empty()
+fn check_told(before: Game, earlier_log: Str, me: Tester, log: Str) {
+  has_happened = me.game().hour > before.hour and not me.game().news.is_empty()
   expect not has_happened or log != earlier_log
 }
 
@@ -292,62 +251,43 @@ test "whatever happens to her in a river changes the log" {
 }
 
 test "the herd's list is whole after a call as the season turns, which crowds the log" {
-  var me = player(), script = scripted.Player.new(scripted.Plan { keeps: [] })
-  me.app.restart(3)
-  while me.app.game.hour < 236 { me.app.take_turn(script.choose(me.app.game)) }
-  while me.app.game.hour < 239 { me.app.take_turn(:rest) }
+  var me = on_floodplain(3), player = Player.new(Plan { keeps: [] })
+  while me.game().hour < 236 { me.take_turn(player.choose(me.game())) }
+  while me.game().hour < 239 { me.take_turn(:rest) }
   screen = me.type_keys(" ")
   expect screen.lines()[19].starts_with("You call, and")
   expect screen.contains("Huld  C5")
 }
 
-// Returns a player who has walked to the plain's edge, under a log that tells of these strangers.
-fn crowded(keys: Str, strangers: Size) -> Player {
-  var me = player()
-  _ = me.type_keys(keys)
-  me.app.log = [Entry { news: relative.Name.all[..strangers].map(name => News.shunned(name)) }]
-  me
-}
-
 test "however crowded the log is, the panel has her condition, her leads and the whole herd" {
-  var me = crowded("", strangers: each(1..=8))
+  var me = on_floodplain(1)
+  me.crowd_the_log(strangers: each(1..=8))
   screen = me.type_keys("")
   expect ["Voice C5", "Size", "Belly", "♥♥♥", "== ?", "Knows you"].all(
     part => screen.contains(part)
   )
-  expect relative.Name.all.all(name => screen.contains("{name.title}  C5"))
+  expect Name.all.all(name => screen.contains("{name.title}  C5"))
 }
 
 test "however crowded the log is, the whole map has her, the pass and the whole herd" {
   (key, edge) = each(("k", 0), ("j", 39))
-  var me = crowded("lllll" + key.repeat(40), strangers: each(1..=8))
+  var me = on_floodplain(1)
+  _ = me.type_keys("lllll" + key.repeat(40))
+  me.crowd_the_log(strangers: each(1..=8))
   screen = me.type_keys("m")
-  expect me.app.game.spot.y == edge and screen.contains("@") and screen.contains("▼ pass ▼")
+  expect me.game().spot.y == edge and screen.contains("@") and screen.contains("▼ pass ▼")
 
   // The log names them too, so only the rows above it count.
   chart = screen.cut_text("Amma shies").0
-  expect relative.Name.all.all(name => chart.contains(name.title))
-}
-
-fn playing(take year: Game) -> Player {
-  var me = player()
-  me.app.game = year
-  me
-}
-
-// Returns what the herd's list says of where this relative is.
-fn where_is(name: relative.Name, screen: Str) -> Text {
-  row = screen.lines().first_where(line => line.contains("{name.title}  ")) else panic("no row")
-  (row.split_text("  ").last() else panic("no columns")).trim()
+  expect Name.all.all(name => chart.contains(name.title))
 }
 
 test "those who have only just set out are listed as on their way" {
-  var me = player(), script = scripted.Player.new(scripted.Plan { keeps: relative.Name.all[..5] })
-  me.app.restart(301)
-  while me.app.game.hour < 720 { me.app.take_turn(script.choose(me.app.game)) }
+  var me = on_floodplain(301), player = Player.new(Plan { keeps: Name.all[..5] })
+  while me.game().hour < 720 { me.take_turn(player.choose(me.game())) }
   screen = me.type_keys(" ")
   expect screen.contains("Amma, Bram, Cora, Dunn and Edda set out for the pass.")
-  expect relative.Name.all[..5].map(name => where_is(name, screen))
+  expect Name.all[..5].map(name => where_is(name, screen))
     == ["to pass", "to pass", "here", "to pass", "to pass"]
 }
 
@@ -359,24 +299,24 @@ test "one that answers from afar is listed as on its way, until the turn that it
   // Edda walked two of the 24 cells during the call, and walks one more each hour.
   for cells_left in reverse 3..22 {
     expect where_is(:edda, me.type_keys(".")) == if cells_left <= 5 { "pass" } else { "to pass" }
-    expect me.app.game.herd[0].spot == Spot { x: 36 - cells_left, y: 36 }
+    expect me.game().herd[0].spot == Spot { x: 36 - cells_left, y: 36 }
   }
 }
 
 test "five cells from the pass is there and six isn't, however crowded the log is" {
-  var herd = relative.Name.all.map(name => Relative.new(name, name.range))
+  var herd = Name.all.map(name => Relative.new(name, name.range))
   for (index, cells) in [(0, 5), (7, 6)] {
     herd[index] = Relative.new(herd[index].name, Spot { x: land.pass.x, y: land.pass.y - cells })
     herd[index].set_out()
   }
 
-  var me = crowded("", strangers: each(0..=8))
-  me.app.game = staged(hour: 730, her: land.nest, herd)
+  var me = playing(staged(hour: 730, her: land.nest, herd))
+  me.crowd_the_log(strangers: each(0..=8))
   screen = me.type_keys("")
   expect where_is(:amma, screen) == "pass" and where_is(:huld, screen) == "to pass"
 }
 
-fn beside_bram(hour: Int) -> Player {
+fn beside_bram(hour: Int) -> Tester {
   playing(staged(hour, her: land.nest, [Relative.new(:bram, land.nest.next(:west))]))
 }
 
@@ -386,7 +326,7 @@ test "one that agrees in the last hour of spring is her escort for four days" {
   expect screen.contains("Bram will walk with you") and screen.contains("The rains come")
   expect where_is(:bram, screen) == "escort"
   expect where_is(:bram, me.type_keys(".".repeat(94))) == "escort"
-  expect me.type_keys(".").contains("Bram leaves your side") and me.app.game.hour == 335
+  expect me.type_keys(".").contains("Bram leaves your side") and me.game().hour == 335
 }
 
 test "an escort that runs into a new season doesn't use up that season's" {
@@ -395,7 +335,7 @@ test "an escort that runs into a new season doesn't use up that season's" {
   expect where_is(:bram, me.type_keys("f")) == "escort"
 
   // The second escort is this season's own.
-  expect not me.app.game.herd[0].is_willing
+  expect not me.game().herd[0].is_willing
 }
 
 test "one that has set out for the pass still walks with her, and introduces her" {
@@ -407,26 +347,13 @@ test "one that has set out for the pass still walks with her, and introduces her
   expect where_is(:amma, me.type_keys("f")) == "escort"
 
   var screen = Text()
-  while not me.app.game.herd[1].is_beside(me.app.game.spot) {
-    expect me.app.game.herd[1].remembered == 0 and me.app.game.escort() == :amma
-    (her, him) = (me.app.game.spot, me.app.game.herd[1].spot)
+  while not me.game().herd[1].is_beside(me.game().spot) {
+    expect me.game().herd[1].remembered == 0 and me.game().escort() == :amma
+    (her, him) = (me.game().spot, me.game().herd[1].spot)
     screen = me.type_keys(if him.x < her.x { "h" } else if him.x > her.x { "l" } else { "j" })
   }
 
-  expect screen.contains("Amma introduces you") and me.app.game.herd[1].remembered == 4
-}
-
-fn on_floodplain(seed: u32) -> Player { playing(Game.new(seed)) }
-
-fn Player.escape(edit self) -> Text {
-  @session.send_event(:key(:escape, :plain))
-  @type_keys("")
-}
-
-// Returns the rows of the list of places, with single spaces.
-fn rows_of(screen: Str) -> List<Text> {
-  inside = screen.lines().filter_map(line => line.split_text("│").get(1))
-  inside.map(row => row.words().list().join(" ")).filter(row => row.get(1) == ' ')
+  expect screen.contains("Amma introduces you") and me.game().herd[1].remembered == 4
 }
 
 test "g lists each place with its hours, and a call opens more ways" {
@@ -440,7 +367,7 @@ test "g lists each place with its hours, and a call opens more ways" {
 
   closed = me.type_keys("3")
   expect rows_of(closed).is_empty() and closed.contains("You know no safe way to Cora.")
-  expect is_same_year(me.app.game, Game.new(7))
+  expect is_same_year(me.game(), Game.new(7))
   rows = rows_of(me.type_keys(" g"))
   expect ["1 Amma 8 hours", "6 Fenn 52 hours", "7 Gale 44 hours", "8 Huld 53 hours"].all(
     row => rows.has(row)
@@ -453,21 +380,21 @@ test "other keys do nothing in the list, and Esc closes it" {
   before = me.type_keys("")
   list = me.type_keys("g")
   expect me.type_keys("09gwqm?hjkl. \r\t\x1b[A\x1b[6~FP") == list
-  expect me.escape() == before and is_same_year(me.app.game, Game.new(7))
+  expect me.escape() == before and is_same_year(me.game(), Game.new(7))
 }
 
 test "the list is put by while the terminal is too small" {
   var me = on_floodplain(7)
   list = me.type_keys("g")
-  me.session.resize((79, 24))
+  me.resize((79, 24))
   _ = me.type_keys("")
-  expect rows_of(me.type_keys("1")).is_empty() and me.app.game.hour == 0
-  me.session.resize((80, 24))
+  expect rows_of(me.type_keys("1")).is_empty() and me.game().hour == 0
+  me.resize((80, 24))
   expect me.type_keys("") == list
 }
 
 test "the list doesn't depend on what's hidden from her" {
-  year = scripted.played_to(each(0, 3, 241, 760))
+  year = played_to(each(0, 3, 241, 760))
   var me = playing(year), other = playing(without_secrets(year))
   rows = rows_of(me.type_keys("g"))
   expect rows.size == 11 and rows == rows_of(other.type_keys("g"))
@@ -477,17 +404,17 @@ test "she walks onto the fruit without eating it, and keys typed meanwhile come 
   var me = on_floodplain(7), by_hand = on_floodplain(7), hasty = on_floodplain(7)
   expect log_of(me.type_keys(" gf")).ends_with("You walk for 24 hours. You reach the fruit.")
   _ = by_hand.type_keys(" " + "j".repeat(17) + "h".repeat(7))
-  expect is_same_year(me.app.game, by_hand.app.game) and me.app.game.hour == 26
-  expect me.app.game.forage.known_at(me.app.game.spot) == :fruit
-  expect hasty.type_keys(" gfe") == me.type_keys("e") and me.app.game.hour == 28
+  expect is_same_year(me.game(), by_hand.game()) and me.game().hour == 26
+  expect me.game().forage.known_at(me.game().spot) == :fruit
+  expect hasty.type_keys(" gfe") == me.type_keys("e") and me.game().hour == 28
 }
 
 test "she stops beside Gale, as the same keys would by hand" {
   var me = on_floodplain(7), by_hand = on_floodplain(7)
   expect log_of(me.type_keys(" g7")).ends_with("You walk for 37 hours. You reach Gale.")
   _ = by_hand.type_keys(" lllljjjjjjjjjjljlllllllllljlllll")
-  expect is_same_year(me.app.game, by_hand.app.game)
-  expect me.app.game.hour == 39 and me.app.game.body.hearts == 3
+  expect is_same_year(me.game(), by_hand.game())
+  expect me.game().hour == 39 and me.game().body.hearts == 3
   expect log_of(me.type_keys("g7")).ends_with("You're already beside Gale.")
 }
 
@@ -495,14 +422,14 @@ test "she stops for fruit that she finds, and the log points to it until it's ea
   var me = on_floodplain(7)
   expect log_of(me.type_keys("gp"))
     .ends_with("You walk for 26 hours. You stop at the scent of fruit. You've found fruit 2 S.")
-  expect me.app.game.hour == 26 and me.app.game.spot == Spot { x: 36, y: 33 }
+  expect me.game().hour == 26 and me.game().spot == Spot { x: 36, y: 33 }
   expect log_of(me.type_keys("j")).ends_with("You've found fruit 1 S.")
   expect not log_of(me.type_keys("je")).contains("You've found")
 }
 
 test "she calls for a relative that isn't at the place, and goes on as the same keys would by hand" {
   (seed, keys, same_keys, name, hour) = each(
-    (13, "g2", "j".repeat(20) + " jjjj", relative.Name.bram, 31),
+    (13, "g2", "j".repeat(20) + " jjjj", Name.bram, 31),
     (4, "g1", "jjjjj jljjjjjjj", :amma, 16),
     (4, "jjjjjg1", "jjjjj jljjjjjjj", :amma, 16),
   )
@@ -510,37 +437,28 @@ test "she calls for a relative that isn't at the place, and goes on as the same 
   var me = on_floodplain(u32(seed)), by_hand = on_floodplain(u32(seed))
   _ = me.type_keys(keys)
   _ = by_hand.type_keys(same_keys)
-  expect is_same_year(me.app.game, by_hand.app.game) and me.app.game.hour == hour
-  expect me.app.game.relative(name).is_beside(me.app.game.spot)
+  expect is_same_year(me.game(), by_hand.game()) and me.game().hour == hour
+  expect me.game().relative(name).is_beside(me.game().spot)
 }
-
-// Returns all the text above the line of keys, however far the log has grown, as one line.
-fn text_of(screen: Str) -> Text { screen.lines()[..23].join(" ").words().list().join(" ") }
 
 test "the log tells a journey's call from where she ends, and her tracks cover both parts" {
   var me = on_floodplain(13)
   expect rows_of(me.type_keys("g"))[1] == "2 Bram 21 hours"
   screen = me.type_keys("2")
-  expect text_of(screen).ends_with(
+  expect log_of(screen, may_grow: true).ends_with(
     "Your journey takes 31 hours, with a call. You call, and Amma and Bram answer. "
       + "The reply leads to fruit: 17 NW and 6 S. You learn where to cross safely: 16 NW and 12 E. "
       + "You reach Bram."
   )
-  expect me.app.tracks == List.filled_by(24, steps => Spot { x: 36, y: 7 + steps })
-  expect screen.count("::") > 4 and me.app.game.call is none and not me.app.is_rippling()
+  expect me.tracks() == List.filled_by(24, steps => Spot { x: 36, y: 7 + steps })
+  expect screen.count("::") > 4 and me.game().call is none and not me.is_rippling()
 }
 
 test "a row of 0 hours calls at once, and the log counts from there" {
   var me = on_floodplain(4)
   expect rows_of(me.type_keys("jjjjjg"))[0] == "1 Amma 0 hours"
-  expect text_of(me.type_keys("1")).contains("Your journey takes 11 hours, with a call.")
-}
-
-fn Player.let_ripple_spread(edit self) {
-  for _ in 0..40 {
-    @session.advance(ripple_step)
-    _ = @type_keys("")
-  }
+  expect log_of(me.type_keys("1"), may_grow: true)
+    .contains("Your journey takes 11 hours, with a call.")
 }
 
 test "a call that isn't answered ends the journey in its light, and the next journey calls again" {
@@ -548,23 +466,23 @@ test "a call that isn't answered ends the journey in its light, and the next jou
   _ = me.type_keys(" ")
   me.let_ripple_spread()
   silence = "You call, and only the frogs reply. You stop, since Edda didn't answer."
-  expect text_of(me.type_keys("g5"))
+  expect log_of(me.type_keys("g5"), may_grow: true)
     .ends_with("Your journey takes 61 hours, with a call. {silence}")
-  expect me.app.game.hour == 63 and me.app.ripple == 0 and me.app.is_rippling()
+  expect me.game().hour == 63 and me.ripple() == 0 and me.is_rippling()
 
   me.let_ripple_spread()
-  place = me.app.game.spot
+  place = me.game().spot
   log = log_of(me.type_keys("g5"))
   expect log.ends_with("Your call takes 2 hours. {silence}")
   expect not log.contains("walk") and not log.contains("wait")
-  expect me.app.game.hour == 65 and me.app.game.spot == place and me.app.tracks.is_empty()
-  expect me.app.ripple == 0 and me.app.is_rippling()
+  expect me.game().hour == 65 and me.game().spot == place and me.tracks().is_empty()
+  expect me.ripple() == 0 and me.is_rippling()
 }
 
 test "the log names the one that didn't answer, even when another did" {
   cora = Relative.new(:cora, Spot { x: 50, y: 7 })
-  dunn = Relative.new(:dunn, relative.Name.dunn.range)
-  var me = playing(staged(hour: 0, her: relative.Name.cora.range, [cora, dunn]))
+  dunn = Relative.new(:dunn, Name.dunn.range)
+  var me = playing(staged(hour: 0, her: Name.cora.range, [cora, dunn]))
   expect log_of(me.type_keys("g3"))
     .ends_with("You call, and Dunn answers. You stop, since Cora didn't answer.")
 }
@@ -572,13 +490,13 @@ test "the log names the one that didn't answer, even when another did" {
 test "other news in the call's turn stops her, and the log tells the answers once" {
   var me = on_floodplain(13)
   screen = me.type_keys("ww.g2")
-  text = text_of(screen)
+  text = log_of(screen, may_grow: true)
   expect text.contains(
     "Your journey takes 23 hours, with a call. You call, and Amma and Bram answer."
   )
   expect text.ends_with("You stop for news: Your belly rumbles. You have a day's food left in it.")
   expect ["You call", "leads to fruit", "cross safely"].all(part => text.count(part) == 1)
-  expect me.app.game.hour == 72 and where_is(:bram, screen) == "4 S" and me.app.is_rippling()
+  expect me.game().hour == 72 and where_is(:bram, screen) == "4 S" and me.is_rippling()
 }
 
 test "she doesn't call a second time for one that has moved on since it answered" {
@@ -588,15 +506,15 @@ test "she doesn't call a second time for one that has moved on since it answered
   bram.move_on(land.Land.filled_by(_ => :meadow), edit rng)
   bram.mark = Spot { x: 5, y: 10 }
   var me = playing(staged(hour: 0, her: Spot { x: 5, y: 5 }, [bram]))
-  text = text_of(me.type_keys("g2"))
+  text = log_of(me.type_keys("g2"), may_grow: true)
   expect text.contains("with a call. You call, and Bram answers.") and text.count("You call") == 1
   expect text.ends_with("You reach the place, but can't see Bram there.")
-  expect me.app.game.hour == me.app.tracks.size + 2 and me.app.game.call is none
+  expect me.game().hour == me.tracks().size + 2 and me.game().call is none
 }
 
 test "the whole herd's answers and a new season's news are whole at 80 by 24, in either view" {
   her = Spot { x: 36, y: 24 }
-  var herd = relative.Name.all.map(name => {
+  var herd = Name.all.map(name => {
     Relative.new(name, Spot { x: 22 + 4 * Int(name), y: 32 - 16 * (Int(name) % 2) })
   })
 
@@ -610,11 +528,10 @@ test "the whole herd's answers and a new season's news are whole at 80 by 24, in
   screen = me.type_keys(each("g2", "mg2"))
   entry = me.app.log.last() else panic("the journey is in the log")
   trip = entry.trip else panic("it's a journey")
-  expect trip.replies[0] == :answered(relative.Name.all) and entry.news.size == 4
-  told =
-    words.recount(trip, me.app.game) + entry.news.map(item => words.tell(item, me.app.game.spot))
-  expect text_of(screen).ends_with(told.map(line => line.text).join(" "))
-  expect relative.Name.all.all(name => screen.cut_text("Your call takes").0.contains(name.title))
+  expect trip.replies[0] == :answered(Name.all) and entry.news.size == 4
+  told = words.recount(trip, me.game()) + entry.news.map(item => words.tell(item, me.game().spot))
+  expect log_of(screen, may_grow: true).ends_with(told.map(line => line.text).join(" "))
+  expect Name.all.all(name => screen.cut_text("Your call takes").0.contains(name.title))
 }
 
 test "she doesn't call when her belly rumbles on the step that reaches the place" {
@@ -622,8 +539,8 @@ test "she doesn't call when her belly rumbles on the step that reaches the place
   expect log_of(me.type_keys("ww...g2")).contains(
     "You walk for 21 hours. You reach the place, but can't see Bram there. Your belly rumbles."
   )
-  expect me.app.game.hour == 72 and me.app.game.spot.distance(relative.Name.bram.range) == 1
-  expect me.app.game.call is none and me.app.game.relative(:bram).mark is none
+  expect me.game().hour == 72 and me.game().spot.distance(Name.bram.range) == 1
+  expect me.game().call is none and me.game().relative(:bram).mark is none
 }
 
 test "she doesn't call for one who has forgotten her, or in autumn" {
@@ -632,58 +549,56 @@ test "she doesn't call for one who has forgotten her, or in autumn" {
   var me = playing(staged(hour, her: Spot { x: 17, y: 7 }, [cora], notes))
   expect log_of(me.type_keys("g3"))
     .ends_with("You walk for 5 hours. You reach the place, but can't see Cora there.")
-  expect me.app.game.call is none and me.app.game.spot == Spot { x: 12, y: 7 }
+  expect me.game().call is none and me.game().spot == Spot { x: 12, y: 7 }
   expect log_of(me.type_keys("g3")).ends_with("already at the place, but can't see Cora there.")
-  expect me.app.game.hour == hour + 5 and not me.app.game.herd[0].is_migrating
+  expect me.game().hour == hour + 5 and not me.game().herd[0].is_migrating
 }
 
 // Chooses a row of the open list, and expects the year to be as it is after Esc and these steps.
 // Returns the screen.
-fn Player.choose_as_by_hand(edit self, row: Str, steps: Str) -> Text {
-  var by_hand = playing(@app.game)
+fn choose_as_by_hand(edit me: Tester, row: Str, steps: Str) -> Text {
+  var by_hand = playing(me.game())
   _ = by_hand.type_keys(steps)
-  screen = @type_keys(row)
-  expect @app.game.hour == by_hand.app.game.hour and is_same_year(@app.game, by_hand.app.game)
+  screen = me.type_keys(row)
+  expect me.game().hour == by_hand.game().hour and is_same_year(me.game(), by_hand.game())
   screen
 }
 
 test "she stops pacing after one who has forgotten her, and the log says why" {
   var me = on_floodplain(6859)
   list = me.type_keys("g2 gfe  g5g5gfeg3 g4gfeg5g2gfgfe   g2gfeg8g")
-  expect rows_of(list)[7] == "8 Huld 8 hours" and me.app.game.hour == 240
-  screen = me.choose_as_by_hand("8", steps: "llllllljj")
+  expect rows_of(list)[7] == "8 Huld 8 hours" and me.game().hour == 240
+  screen = choose_as_by_hand(edit me, "8", steps: "llllllljj")
   expect log_of(screen).ends_with(
     "You walk for 9 hours. You stop, since reaching Huld is taking longer than expected."
   )
-  expect me.app.game.hour == 249 and where_is(:huld, screen) == "4 SE"
+  expect me.game().hour == 249 and where_is(:huld, screen) == "4 SE"
   expect rows_of(me.type_keys("g"))[7] == "8 Huld 8 hours"
 }
 
 test "she goes on at 8 hours over her row and stops at 9, and the next journey counts afresh" {
   var me = on_floodplain(653)
   expect rows_of(me.type_keys("g1gfffg1g2 g5geeg4geeg"))[0] == "1 Amma 1 hour"
-  expect me.app.game.hour == 109
+  expect me.game().hour == 109
   why = "You stop, since reaching Amma is taking longer than expected."
-  expect log_of(me.choose_as_by_hand("1", steps: "lkkkk")).ends_with("for 5 hours. {why}")
-  expect me.app.game.hour == 114 and rows_of(me.type_keys("g"))[0] == "1 Amma 5 hours"
-  expect log_of(me.choose_as_by_hand("1", steps: "llll")).ends_with("for 4 hours. {why}")
-  expect me.app.game.hour == 118 and rows_of(me.type_keys("g"))[0].starts_with("1 Amma 59 hours")
+  expect log_of(choose_as_by_hand(edit me, "1", steps: "lkkkk")).ends_with("for 5 hours. {why}")
+  expect me.game().hour == 114 and rows_of(me.type_keys("g"))[0] == "1 Amma 5 hours"
+  expect log_of(choose_as_by_hand(edit me, "1", steps: "llll")).ends_with("for 4 hours. {why}")
+  expect me.game().hour == 118 and rows_of(me.type_keys("g"))[0].starts_with("1 Amma 59 hours")
 }
 
 test "a call starts the count afresh, so a journey with one may run further over its row" {
-  (seed, key, row, name, hour) = each(
-    (4, "1", "1 Amma 5 hours", relative.Name.amma, 16),
-    (13, "2", "2 Bram 21 hours", :bram, 31),
-  )
+  (seed, key, row, name, hour) =
+    each((4, "1", "1 Amma 5 hours", Name.amma, 16), (13, "2", "2 Bram 21 hours", :bram, 31))
   var me = on_floodplain(u32(seed))
   expect rows_of(me.type_keys("g")).has(row)
-  expect text_of(me.type_keys(key)).ends_with("You reach {name.title}.")
-    and me.app.game.hour == hour
+  expect log_of(me.type_keys(key), may_grow: true).ends_with("You reach {name.title}.")
+    and me.game().hour == hour
 }
 
 // Amma is 9 hours away, Bram 10, the pass 29 and the ferns 30.
-fn late_in_season(hour: Int, belly: Int) -> Player {
-  herd = [(relative.Name.amma, 10), (:bram, 11)].map(((name, cells)) => {
+fn late_in_season(hour: Int, belly: Int) -> Tester {
+  herd = [(Name.amma, 10), (:bram, 11)].map(((name, cells)) => {
     var kin = Relative.new(name, Spot { x: 0, y: 39 })
     kin.mark = Spot { x: 36 - cells, y: 7 }
     kin
@@ -706,10 +621,10 @@ test "a row warns of her belly and of the season, and can still be chosen" {
 
   expect log_of(me.type_keys("e"))
     .contains("You walk for 6 hours. You stop for news: Your belly rumbles.")
-  expect me.app.game.hour == 236
+  expect me.game().hour == 236
   expect log_of(me.type_keys("ge"))
     .contains("You walk for 4 hours. You stop for news: The rains come")
-  expect me.app.game.hour == 240
+  expect me.game().hour == 240
 }
 
 test "in autumn a row warns of winter, and a journey into it ends the year" {
@@ -721,68 +636,68 @@ test "in autumn a row warns of winter, and a journey into it ends the year" {
 }
 
 test "on an empty belly, only a row of an hour or more warns" {
-  var me = playing(moved(late_in_season(hour: 0, belly: 0).app.game, land.pass))
+  var me = playing(moved(late_in_season(hour: 0, belly: 0).game(), land.pass))
   expect rows_of(me.type_keys("g"))[2..]
     == ["f fruit none known", "e ferns 59 hours empties your belly", "p pass 0 hours"]
 }
 
-fn in_deep_water() -> Player {
-  var me = player()
+fn in_deep_water() -> Tester {
+  var me = on_floodplain(1)
   _ = me.type_keys("l".repeat(30) + "\r")
-  expect me.app.game.is_deep(me.app.game.spot)
+  expect me.game().is_deep(me.game().spot)
   me
 }
 
 test "g and w are refused in deep water" {
   var me = in_deep_water()
-  before = copy me.app.game
+  before = copy me.game()
   screen = me.type_keys(each("g", "w"))
   expect rows_of(screen).is_empty() and screen.contains("You can't go or wait in deep water.")
-  expect is_same_year(me.app.game, before)
+  expect is_same_year(me.game(), before)
 }
 
 test "an offer to swim stays in view through journeys that take no time" {
-  var me = player()
+  var me = on_floodplain(1)
   screen = me.type_keys("l".repeat(30) + each("", "m") + "g3g4g5gf")
-  expect screen.words().list().join(" ").contains("press Enter to swim")
-  expect me.app.action_for(:enter) is some(:swim(_))
+  expect on_one_line(screen).contains("press Enter to swim")
+  expect me.would_enter_swim()
 }
 
 test "a journey that takes no time doesn't tell the last turn's news again, or put out a call" {
   var me = on_floodplain(7)
   _ = me.type_keys(" g3g3")
-  expect me.app.log.last()?.news == [] and me.app.game.call is not none
+  expect me.app.log.last()?.news == [] and me.game().call is not none
   expect log_of(me.type_keys("")).ends_with("You know no safe way to Cora. (2 times)")
 }
 
 test "w waits until the fern that she's standing on fits" {
   var me = on_floodplain(7)
   expect me.type_keys("geege").contains("You'll have room for the ferns in 15 hours.")
-  expect me.app.game.hour == 9 and me.app.game.body.growth == 1
+  expect me.game().hour == 9 and me.game().body.growth == 1
   expect log_of(me.type_keys("w"))
     .ends_with("You wait for 15 hours. You have room for the ferns now.")
-  expect me.app.game.hour == 24
+  expect me.game().hour == 24
 }
 
 test "w waits a day at a time, and stops for her belly and before hunger costs a heart" {
   var me = on_floodplain(7)
   expect log_of(me.type_keys("w")).ends_with("You wait for 24 hours. A whole day has passed.")
-  expect log_of(me.type_keys("w")).ends_with("(2 times)") and me.app.game.hour == 48
-  expect log_of(me.type_keys("w")).contains("Your belly rumbles.") and me.app.game.hour == 72
+  expect log_of(me.type_keys("w")).ends_with("(2 times)") and me.game().hour == 48
+  expect log_of(me.type_keys("w")).contains("Your belly rumbles.") and me.game().hour == 72
   rows = rows_of(me.type_keys("g"))
   expect rows[1] == "2 Bram 20 hours" and rows[10] == "p pass 29 hours empties your belly"
   _ = me.escape()
-  expect log_of(me.type_keys("w")).contains("You're starving.") and me.app.game.hour == 96
+  expect log_of(me.type_keys("w")).contains("You're starving.") and me.game().hour == 96
   expect log_of(me.type_keys("w"))
     .contains("You wait for 23 hours. Hunger is about to cost a heart.")
   expect log_of(me.type_keys("wge")).ends_with("The arrows and . still work. (2 times)")
-  expect me.app.game.hour == 119 and me.app.game.body.hearts == 3
+  expect me.game().hour == 119 and me.game().body.hearts == 3
   _ = me.type_keys(".")
-  expect me.app.game.body.hearts == 2
+  expect me.game().body.hearts == 2
 }
 
 test "w waits until the herd is ready, and leaves it to her to migrate" {
-  herd = relative.Name.all[..5].map(name => {
+  herd = Name.all[..5].map(name => {
     var kin = Relative.new(name, Spot { x: if name is :edda { 25 } else { 38 }, y: 36 })
     for notes in 1..=12 { kin.meet(kin.spot, notes, is_introduced: false) }
     kin.set_out()
@@ -793,7 +708,7 @@ test "w waits until the herd is ready, and leaves it to her to migrate" {
   screen = me.type_keys("w")
   expect screen.contains("The herd is ready. Press Enter to migrate.")
   expect log_of(screen).ends_with("You wait for 6 hours. The herd is ready to migrate.")
-  expect me.app.game.hour == 806 and me.app.game.ending is none
+  expect me.game().hour == 806 and me.game().ending is none
 
   // Being ready already doesn't cut the next wait short.
   expect log_of(me.type_keys("w")).ends_with("You wait for 24 hours. A whole day has passed.")
@@ -815,7 +730,7 @@ test "a second journey leaves only its own tracks" {
 }
 
 test "the guide and the line of keys give g and w, and are whole at 80 by 24" {
-  var me = player()
+  var me = on_floodplain(1)
   keys = me.type_keys(each("", "m")).lines()[23]
   expect keys == key_line and keys.contains("g go") and keys.contains("w wait")
   page = me.type_keys("?")
@@ -828,11 +743,12 @@ test "the log tells of each heart that hunger takes, under the whole map" {
   var me = on_floodplain(7)
   _ = me.type_keys("m")
   for _ in 0..119 { expect not me.type_keys(".").contains("has cost") }
-  expect text_of(me.type_keys(".")).ends_with("Hunger has cost you a heart, and you have two.")
-  expect text_of(me.type_keys(".".repeat(24)))
+  expect log_of(me.type_keys("."), may_grow: true)
+    .ends_with("Hunger has cost you a heart, and you have two.")
+  expect log_of(me.type_keys(".".repeat(24)), may_grow: true)
     .ends_with("Hunger has cost you a heart, and you have one.")
   expect me.type_keys(".".repeat(24)).contains("Too weak to call")
-  expect me.app.game.hour == 168 and me.app.game.news == [:season_ending(:spring)]
+  expect me.game().hour == 168 and me.game().news == [:season_ending(:spring)]
 }
 
 test "the log tells of a heart that hunger takes as a new season heals one, on either map" {
@@ -847,8 +763,8 @@ test "the log tells of a heart that hunger takes as a new season heals one, on e
         + "Hunger has cost you a heart, and you have one. Your voice drops to B4.",
     ),
   ] {
-    expect text_of(me.type_keys(".".repeat(hour - me.app.game.hour))).ends_with(told)
+    expect log_of(me.type_keys(".".repeat(hour - me.game().hour)), may_grow: true).ends_with(told)
   }
 
-  expect me.app.game.body.hearts == 1 and me.app.game.ending is none
+  expect me.game().body.hearts == 1 and me.game().ending is none
 }

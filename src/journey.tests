@@ -4,7 +4,6 @@ import ./game {
 import ./land
 import ./player { Plan, Player }
 import ./relative { Name, Relative }
-import ./spot { Direction }
 import ./way { all_goals, modeled_cost, modeled_ends }
 
 fn marked(name: Name, at: Spot, mark: Spot) -> Relative {

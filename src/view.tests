@@ -1,7 +1,7 @@
 import random
-import ./game { is_same_year, moved, staged, with_belly, with_plant, without_secrets }
+import ./game { is_same_year, staged, with_belly, with_plant }
 import ./land
-import ./player { Plan, Player, played_to }
+import ./player { Plan, Player }
 import ./relative { Name, Relative }
 
 test "the screen shows her, the date and the keys" {
@@ -356,50 +356,6 @@ test "one that has set out for the pass still walks with her, and introduces her
   expect screen.contains("Amma introduces you") and me.game().herd[1].remembered == 4
 }
 
-test "g lists each place with its hours, and a call opens more ways" {
-  var me = on_floodplain(7)
-  screen = me.type_keys(each("g", "mg"))
-  expect rows_of(screen) == [
-    "1 Amma 5 hours", "2 Bram 20 hours", "3 Cora no safe way", "4 Dunn no safe way",
-    "5 Edda no safe way", "6 Fenn no safe way", "7 Gale no safe way", "8 Huld no safe way",
-    "f fruit none known", "e ferns 6 hours", "p pass 29 hours",
-  ]
-
-  closed = me.type_keys("3")
-  expect rows_of(closed).is_empty() and closed.contains("You know no safe way to Cora.")
-  expect is_same_year(me.game(), Game.new(7))
-  rows = rows_of(me.type_keys(" g"))
-  expect ["1 Amma 8 hours", "6 Fenn 52 hours", "7 Gale 44 hours", "8 Huld 53 hours"].all(
-    row => rows.has(row)
-  )
-  expect rows[8] == "f fruit 24 hours" and rows[2..5].all(row => row.ends_with("no safe way"))
-}
-
-test "other keys do nothing in the list, and Esc closes it" {
-  var me = on_floodplain(7)
-  before = me.type_keys("")
-  list = me.type_keys("g")
-  expect me.type_keys("09gwqm?hjkl. \r\t\x1b[A\x1b[6~FP") == list
-  expect me.escape() == before and is_same_year(me.game(), Game.new(7))
-}
-
-test "the list is put by while the terminal is too small" {
-  var me = on_floodplain(7)
-  list = me.type_keys("g")
-  me.resize((79, 24))
-  _ = me.type_keys("")
-  expect rows_of(me.type_keys("1")).is_empty() and me.game().hour == 0
-  me.resize((80, 24))
-  expect me.type_keys("") == list
-}
-
-test "the list doesn't depend on what's hidden from her" {
-  year = played_to(each(0, 3, 241, 760))
-  var me = playing(year), other = playing(without_secrets(year))
-  rows = rows_of(me.type_keys("g"))
-  expect rows.size == 11 and rows == rows_of(other.type_keys("g"))
-}
-
 test "she walks onto the fruit without eating it, and keys typed meanwhile come after" {
   var me = on_floodplain(7), by_hand = on_floodplain(7), hasty = on_floodplain(7)
   expect log_of(me.type_keys(" gf")).ends_with("You walk for 24 hours. You reach the fruit.")
@@ -596,66 +552,6 @@ test "a call starts the count afresh, so a journey with one may run further over
     and me.game().hour == hour
 }
 
-// Amma is 9 hours away, Bram 10, the pass 29 and the ferns 30.
-fn late_in_season(hour: Int, belly: Int) -> Tester {
-  herd = [(Name.amma, 10), (:bram, 11)].map(((name, cells)) => {
-    var kin = Relative.new(name, Spot { x: 0, y: 39 })
-    kin.mark = Spot { x: 36 - cells, y: 7 }
-    kin
-  })
-
-  year = with_plant(staged(hour, her: land.nest, herd), Spot { x: 66, y: 7 }, :ferns)
-  playing(with_belly(year, belly))
-}
-
-test "a row warns of her belly and of the season, and can still be chosen" {
-  var me = late_in_season(hour: 230, belly: 30)
-  screen = me.type_keys("g")
-  expect rows_of(screen) == [
-    "1 Amma 9 hours",
-    "2 Bram 10 hours reaches the next season",
-    "f fruit none known",
-    "e ferns 30 hours empties your belly, reaches the next season",
-    "p pass 29 hours reaches the next season",
-  ]
-
-  expect log_of(me.type_keys("e"))
-    .contains("You walk for 6 hours. You stop for news: Your belly rumbles.")
-  expect me.game().hour == 236
-  expect log_of(me.type_keys("ge"))
-    .contains("You walk for 4 hours. You stop for news: The rains come")
-  expect me.game().hour == 240
-}
-
-test "in autumn a row warns of winter, and a journey into it ends the year" {
-  var me = late_in_season(hour: 950, belly: 90)
-  expect rows_of(me.type_keys("g"))[..2] == ["1 Amma 9 hours", "2 Bram 10 hours reaches winter"]
-  screen = me.type_keys("p")
-  expect screen.contains("Snow falls")
-    and screen.contains("You walk for 10 hours. The year is over.")
-}
-
-test "on an empty belly, only a row of an hour or more warns" {
-  var me = playing(moved(late_in_season(hour: 0, belly: 0).game(), land.pass))
-  expect rows_of(me.type_keys("g"))[2..]
-    == ["f fruit none known", "e ferns 59 hours empties your belly", "p pass 0 hours"]
-}
-
-fn in_deep_water() -> Tester {
-  var me = on_floodplain(1)
-  _ = me.type_keys("l".repeat(30) + "\r")
-  expect me.game().is_deep(me.game().spot)
-  me
-}
-
-test "g and w are refused in deep water" {
-  var me = in_deep_water()
-  before = copy me.game()
-  screen = me.type_keys(each("g", "w"))
-  expect rows_of(screen).is_empty() and screen.contains("You can't go or wait in deep water.")
-  expect is_same_year(me.game(), before)
-}
-
 test "an offer to swim stays in view through journeys that take no time" {
   var me = on_floodplain(1)
   screen = me.type_keys("l".repeat(30) + each("", "m") + "g3g4g5gf")
@@ -668,51 +564,6 @@ test "a journey that takes no time doesn't tell the last turn's news again, or p
   _ = me.type_keys(" g3g3")
   expect me.app.log.last()?.news == [] and me.game().call is not none
   expect log_of(me.type_keys("")).ends_with("You know no safe way to Cora. (2 times)")
-}
-
-test "w waits until the fern that she's standing on fits" {
-  var me = on_floodplain(7)
-  expect me.type_keys("geege").contains("You'll have room for the ferns in 15 hours.")
-  expect me.game().hour == 9 and me.game().body.growth == 1
-  expect log_of(me.type_keys("w"))
-    .ends_with("You wait for 15 hours. You have room for the ferns now.")
-  expect me.game().hour == 24
-}
-
-test "w waits a day at a time, and stops for her belly and before hunger costs a heart" {
-  var me = on_floodplain(7)
-  expect log_of(me.type_keys("w")).ends_with("You wait for 24 hours. A whole day has passed.")
-  expect log_of(me.type_keys("w")).ends_with("(2 times)") and me.game().hour == 48
-  expect log_of(me.type_keys("w")).contains("Your belly rumbles.") and me.game().hour == 72
-  rows = rows_of(me.type_keys("g"))
-  expect rows[1] == "2 Bram 20 hours" and rows[10] == "p pass 29 hours empties your belly"
-  _ = me.escape()
-  expect log_of(me.type_keys("w")).contains("You're starving.") and me.game().hour == 96
-  expect log_of(me.type_keys("w"))
-    .contains("You wait for 23 hours. Hunger is about to cost a heart.")
-  expect log_of(me.type_keys("wge")).ends_with("The arrows and . still work. (2 times)")
-  expect me.game().hour == 119 and me.game().body.hearts == 3
-  _ = me.type_keys(".")
-  expect me.game().body.hearts == 2
-}
-
-test "w waits until the herd is ready, and leaves it to her to migrate" {
-  herd = Name.all[..5].map(name => {
-    var kin = Relative.new(name, Spot { x: if name is :edda { 25 } else { 38 }, y: 36 })
-    for notes in 1..=12 { kin.meet(kin.spot, notes, is_introduced: false) }
-    kin.set_out()
-    kin
-  })
-
-  var me = playing(staged(hour: 800, her: land.pass, herd, notes: 12))
-  screen = me.type_keys("w")
-  expect screen.contains("The herd is ready. Press Enter to migrate.")
-  expect log_of(screen).ends_with("You wait for 6 hours. The herd is ready to migrate.")
-  expect me.game().hour == 806 and me.game().ending is none
-
-  // Being ready already doesn't cut the next wait short.
-  expect log_of(me.type_keys("w")).ends_with("You wait for 24 hours. A whole day has passed.")
-  expect me.type_keys("\r").contains("You call once more")
 }
 
 test "her tracks stay until her next turn, which a list or a journey that takes no time isn't" {

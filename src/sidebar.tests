@@ -1,7 +1,10 @@
-// Reads the panel at every turn of a year, and compares it with the game.
+// Reads the panel, and compares it with the game.
 import ./game { staged }
 import ./player { Plan, Player }
 import ./relative { Name }
+import ./view { on_floodplain, playing, where_is }
+
+// ---- The panel by itself
 
 // Returns the words in these columns of a row.
 fn read(panel: Str, row: Int, from: Size, to: Size) -> Text {
@@ -80,4 +83,45 @@ test "wherever one that has set out is, the list says whether it has reached the
     herd_row(edit frame, 0, kin, game, :true_color)
     check_relative(frame.text(), 0, kin, game)
   }
+}
+
+// ---- The herd's list on the whole screen
+
+test "the herd's list shows what each one remembers" {
+  var me = on_floodplain(1)
+  expect me.type_keys("").contains("Huld  C5     ♪ ♪ ♪ ♪   ?")
+}
+
+test "those who have only just set out are listed as on their way" {
+  var me = on_floodplain(301), player = Player.new(Plan { keeps: Name.all[..5] })
+  while me.game().hour < 720 { me.take_turn(player.choose(me.game())) }
+  screen = me.type_keys(" ")
+  expect screen.contains("Amma, Bram, Cora, Dunn and Edda set out for the pass.")
+  expect Name.all[..5].map(name => where_is(name, screen))
+    == ["to pass", "to pass", "here", "to pass", "to pass"]
+}
+
+test "one that answers from afar is listed as on its way, until the turn that it gets there" {
+  edda = Relative.new(:edda, Spot { x: 12, y: 36 })
+  var me = playing(staged(hour: 720, her: Spot { x: 12, y: 20 }, [edda]))
+  expect where_is(:edda, me.type_keys(" ")) == "to pass"
+
+  // Edda walked two of the 24 cells during the call, and walks one more each hour.
+  for cells_left in reverse 3..22 {
+    expect where_is(:edda, me.type_keys(".")) == if cells_left <= 5 { "pass" } else { "to pass" }
+    expect me.game().herd[0].spot == Spot { x: 36 - cells_left, y: 36 }
+  }
+}
+
+test "five cells from the pass is there and six isn't, however crowded the log is" {
+  var herd = Name.all.map(name => Relative.new(name, name.range))
+  for (index, cells) in [(0, 5), (7, 6)] {
+    herd[index] = Relative.new(herd[index].name, Spot { x: land.pass.x, y: land.pass.y - cells })
+    herd[index].set_out()
+  }
+
+  var me = playing(staged(hour: 730, her: land.nest, herd))
+  me.crowd_the_log(strangers: each(0..=8))
+  screen = me.type_keys("")
+  expect where_is(:amma, screen) == "pass" and where_is(:huld, screen) == "to pass"
 }

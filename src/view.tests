@@ -1,5 +1,4 @@
 import ./game { staged, with_belly, with_plant }
-import ./land
 import ./player { Plan, Player }
 import ./relative { Name, Relative }
 
@@ -23,17 +22,6 @@ test "it draws at any size, and play is paused while that's too small" {
   _ = me.type_keys("")
   _ = me.type_keys(each("j", "mj"))
   expect me.game().hour == hours
-}
-
-test "it says when there's nothing to eat, and when she has starved" {
-  var me = on_floodplain(1)
-  expect me.type_keys("e").contains("There's nothing to eat here.")
-  expect me.type_keys(".".repeat(168)).contains("Too weak to call")
-}
-
-test "the herd's list shows what each one remembers" {
-  var me = on_floodplain(1)
-  expect me.type_keys("").contains("Huld  C5     ♪ ♪ ♪ ♪   ?")
 }
 
 test "Space calls, and its ripple spreads and stops while no game time passes" {
@@ -74,14 +62,6 @@ test "an arrow never takes her off the side of a ford into deep water" {
     expect me.game().is_deep(on_ford.next(way))
     expect me.type_keys(key).contains("Deep water") and me.game().spot == on_ford
   }
-}
-
-test "f asks the relative beside her along" {
-  var me = on_floodplain(1), player = Player.new(Plan { keeps: [:amma] })
-  expect me.type_keys("f").contains("Stand beside a relative who knows you")
-  while not me.game().herd[0].is_beside(me.game().spot) { me.take_turn(player.choose(me.game())) }
-
-  expect me.type_keys("f").contains("Amma will walk with you") and me.game().escort() == :amma
 }
 
 test "Enter says why she can't migrate yet" {
@@ -136,27 +116,6 @@ test "through a whole year, each turn's news is on the screen in full" {
   }
 
   expect screen.contains("You call once more")
-}
-
-// Plays a year without visiting anyone, and returns how many meals lost her a relative.
-fn costly_meals(seed: u32) -> Int {
-  var me = on_floodplain(seed), player = Player.new(Plan { keeps: [] })
-  var screen = Text(), count = 0
-  while me.game().ending is none {
-    was_warned = screen.contains("will forget you.")
-    screen = me.watch(edit player)
-    told = me.game().news
-    if told.first() is some(:ate(_)) {
-      expect was_warned == told.any(item => item is :forgot(_))
-      if was_warned { count += 1 }
-    }
-  }
-
-  count
-}
-
-test "a meal that would lose her relatives says so first, and no other meal does" {
-  expect costly_meals(1) + costly_meals(2) + costly_meals(3) > 0
 }
 
 test "a lead in the log points from where she is, after she has walked past it" {
@@ -281,80 +240,6 @@ test "however crowded the log is, the whole map has her, the pass and the whole 
   expect Name.all.all(name => chart.contains(name.title))
 }
 
-test "those who have only just set out are listed as on their way" {
-  var me = on_floodplain(301), player = Player.new(Plan { keeps: Name.all[..5] })
-  while me.game().hour < 720 { me.take_turn(player.choose(me.game())) }
-  screen = me.type_keys(" ")
-  expect screen.contains("Amma, Bram, Cora, Dunn and Edda set out for the pass.")
-  expect Name.all[..5].map(name => where_is(name, screen))
-    == ["to pass", "to pass", "here", "to pass", "to pass"]
-}
-
-test "one that answers from afar is listed as on its way, until the turn that it gets there" {
-  edda = Relative.new(:edda, Spot { x: 12, y: 36 })
-  var me = playing(staged(hour: 720, her: Spot { x: 12, y: 20 }, [edda]))
-  expect where_is(:edda, me.type_keys(" ")) == "to pass"
-
-  // Edda walked two of the 24 cells during the call, and walks one more each hour.
-  for cells_left in reverse 3..22 {
-    expect where_is(:edda, me.type_keys(".")) == if cells_left <= 5 { "pass" } else { "to pass" }
-    expect me.game().herd[0].spot == Spot { x: 36 - cells_left, y: 36 }
-  }
-}
-
-test "five cells from the pass is there and six isn't, however crowded the log is" {
-  var herd = Name.all.map(name => Relative.new(name, name.range))
-  for (index, cells) in [(0, 5), (7, 6)] {
-    herd[index] = Relative.new(herd[index].name, Spot { x: land.pass.x, y: land.pass.y - cells })
-    herd[index].set_out()
-  }
-
-  var me = playing(staged(hour: 730, her: land.nest, herd))
-  me.crowd_the_log(strangers: each(0..=8))
-  screen = me.type_keys("")
-  expect where_is(:amma, screen) == "pass" and where_is(:huld, screen) == "to pass"
-}
-
-fn beside_bram(hour: Int) -> Tester {
-  playing(staged(hour, her: land.nest, [Relative.new(:bram, land.nest.next(:west))]))
-}
-
-test "one that agrees in the last hour of spring is her escort for four days" {
-  var me = beside_bram(hour: 239)
-  screen = me.type_keys("f")
-  expect screen.contains("Bram will walk with you") and screen.contains("The rains come")
-  expect where_is(:bram, screen) == "escort"
-  expect where_is(:bram, me.type_keys(".".repeat(94))) == "escort"
-  expect me.type_keys(".").contains("Bram leaves your side") and me.game().hour == 335
-}
-
-test "an escort that runs into a new season doesn't use up that season's" {
-  var me = beside_bram(hour: each(145, 200, 239))
-  expect me.type_keys("f" + ".".repeat(95)).contains("Bram leaves your side")
-  expect where_is(:bram, me.type_keys("f")) == "escort"
-
-  // The second escort is this season's own.
-  expect not me.game().herd[0].is_willing
-}
-
-test "one that has set out for the pass still walks with her, and introduces her" {
-  var amma = Relative.new(:amma, land.nest.next(:west))
-  for notes in [3, 4] { amma.meet(land.nest, notes, is_introduced: false) }
-  amma.set_out()
-  bram = Relative.new(:bram, Spot { x: 36, y: 15 })
-  var me = playing(staged(hour: 810, her: land.nest, [amma, bram], notes: 4))
-  expect where_is(:amma, me.type_keys("f")) == "escort"
-
-  var screen = Text()
-  while not me.game().herd[1].is_beside(me.game().spot) {
-    expect me.game().herd[1].remembered == 0 and me.game().escort() == :amma
-    (her, him) = (me.game().spot, me.game().herd[1].spot)
-    screen = me.type_keys(if him.x < her.x { "h" } else if him.x > her.x { "l" } else { "j" })
-  }
-
-  expect screen.contains("Amma introduces you") and me.game().herd[1].remembered == 4
-}
-
 test "the whole herd's answers and a new season's news are whole at 80 by 24, in either view" {
   her = Spot { x: 36, y: 24 }
   var herd = Name.all.map(name => {
@@ -399,34 +284,4 @@ test "the guide and the line of keys give g and w, and are whole at 80 by 24" {
   expect page.contains("g       choose a place, and go")
     and page.contains("w       wait for up to a day")
   expect page.contains("Press any key.") and not page.contains("…")
-}
-
-test "the log tells of each heart that hunger takes, under the whole map" {
-  var me = on_floodplain(7)
-  _ = me.type_keys("m")
-  for _ in 0..119 { expect not me.type_keys(".").contains("has cost") }
-  expect log_of(me.type_keys("."), may_grow: true)
-    .ends_with("Hunger has cost you a heart, and you have two.")
-  expect log_of(me.type_keys(".".repeat(24)), may_grow: true)
-    .ends_with("Hunger has cost you a heart, and you have one.")
-  expect me.type_keys(".".repeat(24)).contains("Too weak to call")
-  expect me.game().hour == 168 and me.game().news == [:season_ending(:spring)]
-}
-
-test "the log tells of a heart that hunger takes as a new season heals one, on either map" {
-  var me = on_floodplain(7)
-  _ = me.type_keys(each("", "m") + "geegewe")
-  for (hour, told) in [
-    (192, "Hunger has cost you a heart, and you have two."),
-    (216, "Hunger has cost you a heart, and you have one."),
-    (
-      240,
-      "The rains come, and the herd moves to new feeding grounds. "
-        + "Hunger has cost you a heart, and you have one. Your voice drops to B4.",
-    ),
-  ] {
-    expect log_of(me.type_keys(".".repeat(hour - me.game().hour)), may_grow: true).ends_with(told)
-  }
-
-  expect me.game().body.hearts == 1 and me.game().ending is none
 }

@@ -3,6 +3,7 @@ import colors { ColorSupport }
 import extra/tui { Color, Style }
 import ./calendar { Season }
 import ./land { Terrain }
+import ./words { Tone }
 
 pub data Rgb { red: u8, green: u8, blue: u8 }
 
@@ -75,6 +76,15 @@ pub table Ink | bright: Rgb   | middle: Rgb   | of_sixteen: Color {
 
 pub fn Ink.text(self, support: ColorSupport) -> Style {
   Style { color: if support is :ansi16 { @of_sixteen } else { @middle.color() } }
+}
+
+pub fn of_tone(tone: Tone, support: ColorSupport) -> Style {
+  match tone {
+    :plain => Style {}
+    :good => Ink.green.text(support)
+    :warning => Ink.amber.text(support)
+    :bad => Ink.red.text(support)
+  }
 }
 
 // A bright color brings a dark background with it, so that it can be read anywhere.

@@ -4,7 +4,7 @@ import ./player { Plan, Player }
 import ./relative { Name }
 import ./view { on_floodplain, playing, where_is }
 
-// ---- The panel by itself
+// ## The panel by itself
 
 // Returns the words in these columns of a row.
 fn read(panel: Str, row: Int, from: Size, to: Size) -> Text {
@@ -85,7 +85,7 @@ test "wherever one that has set out is, the list says whether it has reached the
   }
 }
 
-// ---- The herd's list on the whole screen
+// ## The herd's list on the whole screen
 
 test "the herd's list shows what each one remembers" {
   var me = on_floodplain(1)

@@ -1,4 +1,5 @@
 // Runs the view with no terminal, for any test that presses keys and reads the screen's text.
+import ./news { News }
 import ./player { Player }
 import ./relative { Name }
 
@@ -12,6 +13,7 @@ pub fn playing(take year: Game, size: (Int, Int) = (80, 24)) -> Tester {
 pub fn on_floodplain(seed: u32) -> Tester { playing(Game.new(seed)) }
 
 pub fn Tester.game(self) -> read Game { @app.game }
+pub fn Tester.log(self) -> read Logbook { @app.log }
 pub fn Tester.tracks(self) -> [Spot] { @app.tracks }
 pub fn Tester.ripple(self) -> Size { @app.ripple }
 pub fn Tester.is_rippling(self) -> Bool { @app.is_rippling() }
@@ -52,7 +54,7 @@ pub fn Tester.watch(edit self, edit player: Player) -> Text {
 
 // Replaces the log with one turn, in which this many relatives shy from her.
 pub fn Tester.crowd_the_log(edit self, strangers: Size) {
-  @app.log = [Entry { news: Name.all[..strangers].map(name => News.shunned(name)) }]
+  @app.log = Logbook.new(Name.all[..strangers].map(name => News.shunned(name)))
 }
 
 pub fn on_one_line(text: Str) -> Text { text.words().list().join(" ") }

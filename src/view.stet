@@ -1,20 +1,21 @@
 // What the screen shows, and what each key does.
 import colors { ColorSupport }
 import extra/term_ui as ui
-import extra/tui { Key, Run, Style }
+import extra/tui { Key, Style }
 import ./calendar
 import ./chart
 import ./choices
 import ./game { Action, Game }
 import ./guide
 import ./journey { Trip }
-import ./news { Ending, News }
-import ./palette { Ink }
+import ./logbook { Logbook }
+import ./news { Ending }
+import ./palette
 import ./scene
 import ./sidebar
 import ./spot { Spot }
 import ./voice
-import ./words { Line, Tone }
+import ./words
 
 const log_rows = 3
 const ripple_step = 35ms
@@ -24,14 +25,9 @@ const least_rows = 24
 
 type Screen = guide | playing | choosing | confirming_quit
 
-// A turn's news, and how many times in a row it has come. It's put into words only as it's drawn,
-// so that its directions are from where she is. `trip` is the one that ended with that turn.
-type Entry { news: List<News>, trip: Trip? = none, times: Int = 1 }
-
 pub type App {
   game: Game,
-  // The last few trips, and turns that had any news.
-  log: List<Entry> = [Entry { news: [:new_season(:spring)] }],
+  log: Logbook = Logbook.new([:new_season(:spring)]),
   screen: Screen = :guide,
   shows_chart: Bool = false,
   // How far the sound of the last call has spread on the screen.
@@ -75,9 +71,9 @@ fn floodplain(app: App, columns: Size, support: ColorSupport) {
   }
 
   // The chart needs a row of the log's.
-  show_log(app, columns, if app.shows_chart { log_rows - 1 } else { log_rows }, support)
+  app.log.show(app.game, columns, if app.shows_chart { log_rows - 1 } else { log_rows }, support)
   if words.meal_advice(app.game) is some(advice) {
-    ui.label(advice.text, style: Style { ..style_of(advice.tone, support), reverse: true })
+    ui.label(advice.text, style: Style { ..palette.of_tone(advice.tone, support), reverse: true })
   } else {
     ui.label(key_line, style: Style { dim: true })
   }
@@ -131,9 +127,9 @@ fn App.press(edit self, key: Key, is_paused: Bool) -> Bool {
     _ if @screen is :guide => @screen = :playing
     :char('?') => @screen = :guide
     :char('m') => @shows_chart = not @shows_chart
-    :char('g') if journey.refusal(@game) is some(stop) => @report(Trip { stop })
+    :char('g') if journey.refusal(@game) is some(stop) => @end_trip(Trip { stop })
     :char('g') => @screen = :choosing
-    :char('w') => @report(journey.wait(edit @game))
+    :char('w') => @end_trip(journey.wait(edit @game))
     else => if @action_for(key) is some(action) { @take_turn(action) }
   }
 
@@ -144,40 +140,24 @@ fn App.choose(edit self, key: Key) {
   if key is :escape { @screen = :playing }
   goal = choices.goal_for(key, @game) else return
   @screen = :playing
-  @report(journey.go(edit @game, goal))
+  @end_trip(journey.go(edit @game, goal))
 }
 
 fn App.take_turn(edit self, action: Action) {
   @game.play(action)
   @ripple = 0
   @tracks.clear()
-  if not @game.news.is_empty() { @add_to_log(Entry { news: @game.news }) }
+  @log.add_turn(@game)
 }
 
-// A trip that took no turn has no news of its own. It leaves an offer to swim standing, so that's
-// repeated, or it could scroll away while Enter still swims. A trip tells its own call's
-// replies, even if that call was the last turn.
-fn App.report(edit self, trip: Trip) {
+// A trip that took no turn leaves her tracks and a call's ripple as they are.
+fn App.end_trip(edit self, trip: Trip) {
   if trip.hours > 0 {
     @ripple = 0
     @tracks = trip.crossed
   }
 
-  told = @game.news.filter(item => {
-    if trip.hours > 0 { not trip.replies.has(item) } else { item is :deep_water(_) }
-  })
-
-  @add_to_log(Entry { news: told, trip })
-}
-
-fn App.add_to_log(edit self, take latest: Entry) {
-  if edit @log.last() is some(entry) and entry.news == latest.news and entry.trip == latest.trip {
-    entry.times += 1
-  } else {
-    @log.push(latest)
-  }
-
-  if @log.size > log_rows { _ = @log.remove(0) }
+  @log.add_trip(trip, @game)
 }
 
 // She enters deep water only by Enter, just after the warning, so a key that's held can't drown
@@ -210,39 +190,6 @@ fn date_line(game: Game, support: ColorSupport) {
   ui.row(() => {
     ui.label(date, style: Style { bold: true })
     ui.spacer()
-    ui.label(goal.text, style: style_of(goal.tone, support))
+    ui.label(goal.text, style: palette.of_tone(goal.tone, support))
   })
-}
-
-// Each turn is a paragraph, and the older ones are faint. The log grows if the latest needs it to.
-fn show_log(app: App, columns: Size, usual_rows: Size, support: ColorSupport) {
-  var rows = List<List<Run>>(), height = usual_rows
-  for turn, entry in app.log {
-    is_latest = turn == app.log.size - 1
-    var lines = entry.trip.map(trip => words.recount(trip, app.game)) else []
-    lines += entry.news.filter_map(happened => words.recall(happened, app.game))
-    if lines.is_empty() { continue }
-    if entry.times > 1 { lines.push(Line { text: "({entry.times} times)" }) }
-    runs = lines.map(line => Run {
-      text: "{line.text} ",
-      style: Style { ..style_of(line.tone, support), dim: not is_latest },
-    })
-
-    paragraph = tui.wrap(runs, columns)
-    if is_latest { height = max(height, paragraph.size) }
-    rows += paragraph
-  }
-
-  ui.canvas(height: :fixed(height), (edit frame) => {
-    for row, runs in rows.last_items(height) { frame.put_row(0, row, runs) }
-  })
-}
-
-fn style_of(tone: Tone, support: ColorSupport) -> Style {
-  match tone {
-    :plain => Style {}
-    :good => Ink.green.text(support)
-    :warning => Ink.amber.text(support)
-    :bad => Ink.red.text(support)
-  }
 }

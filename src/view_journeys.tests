@@ -16,7 +16,7 @@ fn choose_as_by_hand(edit me: Tester, row: Str, keys: Str) -> Text {
   screen
 }
 
-// ---- Arriving, and finding fruit
+// ## Arriving, and finding fruit
 
 test "she walks onto the fruit without eating it, and keys typed meanwhile come after" {
   var me = on_floodplain(7), by_hand = on_floodplain(7), hasty = on_floodplain(7)
@@ -45,7 +45,7 @@ test "she stops for fruit that she finds, and the log points to it until it's ea
   expect not log_of(me.type_keys("je")).contains("You've found")
 }
 
-// ---- Calling on the way
+// ## Calling on the way
 
 // A call starts the count of hours afresh, so each of these may run more than 8 over its row.
 test "she calls for a relative that isn't at the place, and goes on as the same keys would by hand" {
@@ -153,7 +153,7 @@ test "she doesn't call for one who has forgotten her, or in autumn" {
   expect me.game().hour == hour + 5 and not me.game().herd[0].is_migrating
 }
 
-// ---- Taking too long
+// ## Taking too long
 
 test "she stops pacing after one who has forgotten her, and the log says why" {
   var me = on_floodplain(6859)
@@ -178,7 +178,7 @@ test "she goes on at 8 hours over her row and stops at 9, and the next journey c
   expect me.game().hour == 118 and rows_of(me.type_keys("g"))[0].starts_with("1 Amma 59 hours")
 }
 
-// ---- Tracks
+// ## Tracks
 
 test "her tracks stay until her next turn, which a list or a journey that takes no time isn't" {
   (keys, is_turn) =

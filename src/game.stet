@@ -122,6 +122,11 @@ pub fn Game.relative(self, name: Name) -> Relative {
 // Returns the relative that's walking with her.
 pub fn Game.escort(self) -> Name? { (try @herd.first_where(kin => kin.is_escort())).name }
 
+// Returns the way that she tried to walk, if deep water stopped her in her last turn.
+pub fn Game.swim_offer(self) -> Direction? {
+  if @news.first() is some(:swim_offered(direction)) { direction } else { none }
+}
+
 // Takes one turn.
 pub fn Game.play(edit self, action: Action) {
   claim never panics
@@ -375,7 +380,7 @@ fn Game.walk(edit self, direction: Direction) -> Size {
 
   next = @spot.next(direction)
   if not land.is_inside(next) { return 0 }
-  hours = @hours_onto(next) else return @refuse(:deep_water(direction))
+  hours = @hours_onto(next) else return @refuse(:swim_offered(direction))
   @spot = next
   hours
 }

@@ -26,7 +26,7 @@ pub type Stop =
   | hunger
   | overdue(Goal)
   | year_over
-  | deep_water
+  | in_deep_water
   | room_for(Food)
   | ready_to_migrate
   | day_over
@@ -46,7 +46,7 @@ pub data Trip {
 // Returns why she can neither go nor wait.
 pub fn refusal(game: Game) -> Stop? {
   if game.ending is not none { return :year_over }
-  if game.is_deep(game.spot) { :deep_water } else { none }
+  if game.is_deep(game.spot) { :in_deep_water } else { none }
 }
 
 pub fn go(edit game: Game, goal: Goal) -> Trip {

@@ -91,7 +91,7 @@ test "hunger is the reason that she stops, if the journey is overdue at that ste
 
 test "a journey from deep water is refused, though the bank is a step away" {
   var game = on_ground(meadow(), at => if at == land.nest { :river } else { :meadow })
-  expect go(edit game, :pass) == Trip { stop: :deep_water } and game.hour == 0
+  expect go(edit game, :pass) == Trip { stop: :in_deep_water } and game.hour == 0
 }
 
 test "a journey of no hours leaves the year alone" {
@@ -276,7 +276,7 @@ fn check_journey(edit game: Game, goal: Goal) -> Trip {
   expect has_called or trip.hours <= row_of(before, goal) + 8
   expect trip.hours == game.hour - before.hour and game.body.hearts >= before.body.hearts
   expect (trip.stop is :year_over) == (game.ending is not none)
-  if trip.stop is not :year_over | :deep_water {
+  if trip.stop is not :year_over | :in_deep_water {
     expect (trip.stop is :arrived(_)) == is_there(game, goal)
   }
 

@@ -26,13 +26,17 @@ pub fn Logbook.add_turn(edit self, game: Game) {
   if not game.news.is_empty() { @add(Entry { news: game.news }) }
 }
 
-// A trip that took no turn has no news of its own. It leaves an offer to swim standing, so that's
-// repeated, or it could scroll away while Enter still swims. A trip tells its own call's
-// replies, even if that call was the last turn.
+// Records a journey or a wait that has just ended.
 pub fn Logbook.add_trip(edit self, trip: Trip, game: Game) {
-  told = game.news.filter(item => {
-    if trip.hours > 0 { not trip.replies.has(item) } else { item is :deep_water(_) }
-  })
+  told: List<News> = if trip.hours > 0 {
+    // A trip tells its own call's replies, even if that call was the last turn.
+    game.news.filter(item => not trip.replies.has(item))
+  } else if game.swim_offer() is some(direction) {
+    // The offer still stands, and could otherwise scroll away while Enter swims.
+    [:swim_offered(direction)]
+  } else {
+    []
+  }
 
   @add(Entry { news: told, trip })
 }

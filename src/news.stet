@@ -19,7 +19,7 @@ pub type News =
   | answered(List<Name>)
   | led_to_fruit(List<Spot>)
   | led_to_fords(List<Spot>)
-  | deep_water(Direction)
+  | swim_offered(Direction)
   | bitten
   | met(List<Name>)
   | shunned(Name)

@@ -160,13 +160,10 @@ fn App.end_trip(edit self, trip: Trip) {
   @log.add_trip(trip, @game)
 }
 
-// She enters deep water only by Enter, just after the warning, so a key that's held can't drown
+// She enters deep water only by Enter, just after the offer, so a key that's held can't drown
 // her. Once she's in, the arrows swim.
 fn App.action_for(self, key: Key) -> Action? {
-  if key is :enter and @game.news.first() is some(:deep_water(direction)) {
-    return :swim(direction)
-  }
-
+  if key is :enter and @game.swim_offer() is some(direction) { return :swim(direction) }
   action = try usual_action(key)
   if action is :walk(direction) and @game.is_deep(@game.spot) { :swim(direction) } else { action }
 }

@@ -38,7 +38,7 @@ pub fn tell(happened: News, her: Spot) -> Line {
     :answered(names) => good("You call, and {titles(names)} answer.")
     :led_to_fruit(spots) => good("The reply leads to fruit: {places(spots, her)}.")
     :led_to_fords(spots) => good("You learn where to cross safely: {places(spots, her)}.")
-    :deep_water(_) =>
+    :swim_offered(_) =>
       warning("Deep water, and crocodiles. Call to learn a ford, or press Enter to swim.")
     :bitten => bad("Jaws close on your tail! You tear free, and lose a heart.")
     :met([name]) =>
@@ -69,7 +69,7 @@ pub fn recall(happened: News, game: Game) -> Line? {
       left = uneaten(spots, game)
       if left.is_empty() { none } else { tell(:led_to_fruit(left), game.spot) }
     }
-    :deep_water(_) if not game.news.has(happened) => none
+    :swim_offered(direction) if game.swim_offer() != direction => none
     else => tell(happened, game.spot)
   }
 }
@@ -118,7 +118,7 @@ fn why(stop: Stop, has_started: Bool) -> Line {
     :overdue(end) =>
       warning("You stop, since reaching {destination(end)} is taking longer than expected.")
     :year_over => Line { text: "The year is over." }
-    :deep_water => warning("You can't go or wait in deep water. Swim to a bank first.")
+    :in_deep_water => warning("You can't go or wait in deep water. Swim to a bank first.")
     :room_for(food) => good("You have room for the {food.name} now.")
     :ready_to_migrate => good("The herd is ready to migrate.")
     :day_over => Line { text: "A whole day has passed." }

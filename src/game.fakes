@@ -65,3 +65,12 @@ pub fn without_secrets(game: Game) -> Game {
 
   other
 }
+
+// Calls, and returns the game as it is then, and after a turn that's refused and so takes no time.
+pub fn lit_and_dark(take game: Game) -> (Game, Game) {
+  game.play(:call)
+  var dark = copy game
+  dark.play(:migrate)
+  expect dark.hour == game.hour and dark.ending is none
+  (game, dark)
+}

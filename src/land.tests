@@ -1,3 +1,5 @@
+pub fn every_spot() -> List<Spot> { List.filled_by(width * height, spot_of) }
+
 fn generated(seed: u32) -> Land {
   var rng = random.new(seed)
   Land.generate(edit rng)

@@ -9,7 +9,7 @@ import ./game { Action, Game }
 import ./journey
 import ./land
 import ./palette { Rgb }
-import ./scene { Character, Screen, cells }
+import ./screen { Character, Screen, cells, locate, text_of }
 import ./spot { Spot }
 import ./xterm
 
@@ -68,14 +68,6 @@ fn screen_after(seed: u32, keys: Str, support: ColorSupport = :no_color) -> Scre
   var pane = tui.Pane.new(Terminal.columns, Terminal.rows, 0)
   _ = pane.push(Stdout.out.cut_bytes("\x1b[?1049l").0)
   cells(pane.frame(0))
-}
-
-fn text_of(row: [Character]) -> Text { row.map(each => "{each.mark}").join("") }
-
-// Returns the column and row at which this text begins.
-fn locate(screen: Screen, text: Str) -> (Int, Int) {
-  row = screen.find_where(each => text_of(each).contains(text)) else panic("{text} isn't shown")
-  (text_of(screen[row]).cut_text(text).0.char_count(), row)
 }
 
 test "without color, the close-up sets apart what her call reached, until she rests" {

@@ -2,6 +2,7 @@
 import colors
 import extra/tui { Color, Style }
 import ./palette { Rgb, rgb }
+import ./screen { Character, text_of }
 
 pub const white = rgb(0xffffff)
 pub const black = rgb(0x000000)
@@ -65,7 +66,12 @@ pub fn is_readable(style: Style) -> Bool {
   }))
 }
 
-// These are the contrasts that the owner measured.
+// Returns the characters that have too little contrast.
+pub fn hard_to_read(characters: [Character]) -> Text {
+  text_of(characters.filter(each => each.mark != ' ' and not is_readable(each.style)))
+}
+
+// The maps' bright colors are too pale for text on white, which is why text has its own.
 expect [palette.snow, palette.gold, palette.leaf].map(ink => contrast(ink, white).to_fixed(1))
   == ["1.3", "1.4", "1.8"]
 

@@ -53,6 +53,16 @@ test "a stranger backs away from three cells and no farther, unless she has an e
   expect is_grazing(steps_east(4, call: 4)) and is_grazing(steps_east(3, call: 4, has_escort: true))
 }
 
+test "a stranger that's wading when she comes near doesn't stay in the river" {
+  var uncle = Relative {
+    ..Relative.new(:dunn, Spot { x: 40, y: 10 }),
+    feeding_ground: Spot { x: 20, y: 20 },
+  }
+
+  uncle.roam_for(3, Spot { x: 38, y: 10 }, 4)
+  expect plain.is_dry(uncle.spot)
+}
+
 test "a new season sends it to a dry feeding ground in its range, and clears its mark" (seed: u32) {
   var kin = Relative.new(each(Name.all), Spot { x: 71, y: 39 }), rng = random.new(seed)
   kin.mark = kin.spot
@@ -99,13 +109,3 @@ test "one that knows her reaches the pass in two days, whichever bank she waits 
 }
 
 test "one that has reached the pass may step out of it to greet her" { check_gathering(64296) }
-
-test "a stranger that's wading when she comes near doesn't stay in the river" {
-  var uncle = Relative {
-    ..Relative.new(:dunn, Spot { x: 40, y: 10 }),
-    feeding_ground: Spot { x: 20, y: 20 },
-  }
-
-  uncle.roam_for(3, Spot { x: 38, y: 10 }, 4)
-  expect plain.is_dry(uncle.spot)
-}

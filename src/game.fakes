@@ -17,6 +17,13 @@ pub fn deepen(edit game: Game, notes: Int) {
   for _ in 0..notes { game.body.grow_a_season() }
 }
 
+// Returns a relative that's at one place, and that she believes is at another.
+pub fn marked(name: Name, at: Spot, mark: Spot) -> Relative {
+  var kin = Relative.new(name, at)
+  kin.mark = mark
+  kin
+}
+
 pub fn moved(game: Game, her: Place) -> Game { Game { ..game, spot: her } }
 
 pub fn on_ground(game: Game, terrain_at: fn(Spot) -> Terrain) -> Game {

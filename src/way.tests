@@ -41,7 +41,8 @@ test "a relative's place is its mark, or else the pass once it has set out, or e
   expect find(staged(hour: 730, her: land.nest, [cora]), :relative(:cora)) == :ahead(:north, 6)
 }
 
-// The model below is written from the ticket, and uses none of the game's own rules.
+// The model below repeats the rules of NOTES.md and their numbers on purpose, so that a slip in the
+// game doesn't change it too.
 
 pub fn modeled_cost(game: Game, at: Spot) -> Int? {
   if not (0 <= at.x < 72 and 0 <= at.y < 40) { return none }

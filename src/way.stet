@@ -78,7 +78,11 @@ fn quickest(cells: [Cell], her: Place) -> Way {
 // Searches back from the ends as far as her. Each cell that's nearer gets its hours from an end.
 fn hours_left(cells: [Cell], her: Place) -> graph.ShortestPaths {
   var ends = List<graph.Step>()
-  for index, cell in cells {
+  for index in 0..cell_count {
+    // This spares `start` from going through the list to check it.
+    invariant every end in ends { end.to < cell_count }
+
+    cell = cells[index]
     if cell.is_end and cell.hours is not none { ends.push(graph.Step { to: index, cost: 0 }) }
   }
 

@@ -130,23 +130,20 @@ fn Player.head_for(edit self, game: Game, goal: Spot) -> Action {
 // Returns the steps from the goal back to her first. It swims only to save a long way round.
 fn route(game: Game, goal: Spot) -> List<Spot> {
   var search = graph.Search.new(land.width * land.height)
-  search.start([graph.Step { to: node(game.spot), cost: 0 }])
-  while search.next() is some((at, _)) and at != node(goal) {
+  search.start([graph.Step { to: land.index_of(game.spot), cost: 0 }])
+  while search.next() is some((at, _)) and at != land.index_of(goal) {
     for way in Direction.all {
-      next = spot_at(at).next(way)
+      next = land.spot_of(at).next(way)
       if not land.is_inside(next) { continue }
       cost = if game.is_deep(next) { 30 } else { game.land.at(next).hours }
       _ = search.relax(graph.Step {
-        to: node(next),
+        to: land.index_of(next),
         cost: u32(cost),
         heuristic: u32(next.distance(goal)),
       })
     }
   }
 
-  path = search.paths.path(node(goal)) else panic("she can swim anywhere")
-  path.nodes[1..].map(at => spot_at(at)).reversed()
+  path = search.paths.path(land.index_of(goal)) else panic("she can swim anywhere")
+  path.nodes[1..].map(at => land.spot_of(at)).reversed()
 }
-
-fn node(at: Spot) -> Size { at.y * land.width + at.x }
-fn spot_at(index: Int) -> Spot { Spot { x: index % land.width, y: index / land.width } }

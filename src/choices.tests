@@ -25,6 +25,16 @@ test "g lists each place with its hours, and a call opens more ways" {
   expect rows[8] == "f fruit 24 hours" and rows[2..5].all(row => row.ends_with("no safe way"))
 }
 
+test "an answer may lead to fruit that she has no safe way to" {
+  var me = on_floodplain(276)
+  log = log_of(me.type_keys(" "))
+  expect log.contains("The reply leads to fruit: 13 W.")
+  expect log.contains("You learn where to cross safely: 12 E.")
+  expect rows_of(me.type_keys("g"))[8] == "f fruit no safe way"
+  expect log_of(me.type_keys("f")).ends_with("You know no safe way to the fruit.")
+  expect me.game().hour == 2
+}
+
 test "the list doesn't depend on what's hidden from her" {
   year = played_to(each(0, 3, 241, 760))
   var me = playing(year), other = playing(without_secrets(year))

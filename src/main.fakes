@@ -26,8 +26,11 @@ pub fn screen_after(seed: u32, keys: Str, support: ColorSupport = :no_color) -> 
   Stdin.after(1s, "x{keys}")
   Stdin.after(4s, "\x03")
   expect main() == 130
+  last_screen()
+}
 
-  // The screen is wiped as the program leaves it.
+// Returns what the terminal showed just before the program wiped it and left.
+pub fn last_screen() -> Screen {
   var pane = tui.Pane.new(Terminal.columns, Terminal.rows, 0)
   _ = pane.push(Stdout.out.cut_bytes("\x1b[?1049l").0)
   cells(pane.frame(0))

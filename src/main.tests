@@ -12,6 +12,17 @@ test "q quits, and the terminal is put back" {
   expect Stdout.out.contains("Spring")
 }
 
+test "q still asks and quits while the terminal is too small" {
+  run_as_written()
+  Terminal.columns = 60
+  Terminal.rows = 20
+  Stdin.after(1s, "q")
+  Stdin.after(2s, "q")
+  expect main() == 0
+  expect last_screen().any(row => text_of(row).contains("at least 80 by 24"))
+  expect last_screen().any(row => text_of(row).contains("Quit?"))
+}
+
 test "Ctrl-C isn't a success" {
   run_as_written()
   Stdin.after(1s, "\x03")

@@ -52,6 +52,13 @@ test "after the end, r plays the same floodplain again and n plays the next" {
   expect me.game().seed == seed and me.game().hour == 0
 }
 
+test "the floodplain after the last is the first" {
+  var me = on_floodplain(4294967295)
+  expect me.type_keys(".".repeat(168)).contains("Too weak to call")
+  screen = me.type_keys("n" + ".".repeat(168))
+  expect screen.contains("Too weak to call") and screen.contains("This was floodplain 0.")
+}
+
 // ## The terminal's size
 
 test "it draws at any size, and play is paused while that's too small" {
@@ -82,6 +89,18 @@ test "she swims only after Enter, and then by the arrows" {
   expect me.game().land.is_dry(bank)
   _ = me.type_keys("\rl")
   expect me.game().spot.x == bank.x + 2
+}
+
+test "an offer to swim outlasts the guide, the map and both dialogs, where Enter doesn't swim" {
+  var me = on_floodplain(1)
+  expect me.type_keys("l".repeat(30)).contains("press Enter to swim")
+  bank = me.game().spot
+  expect me.type_keys("?xmg").contains("Go where?")
+  _ = me.escape()
+  expect me.type_keys("q\r").contains("Quit?")
+  expect log_of(me.escape()).contains("press Enter to swim") and me.game().spot == bank
+  expect log_of(me.type_keys("\r")).contains("Jaws close on your tail!")
+  expect me.game().spot == bank.next(:east) and me.game().is_deep(me.game().spot)
 }
 
 test "an arrow never takes her off the side of a ford into deep water" {

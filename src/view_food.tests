@@ -1,6 +1,7 @@
 // Reads what the screen says of meals and of hunger.
+import ./game { meadow, with_belly }
 import ./player { Plan, Player }
-import ./view { log_of, on_floodplain }
+import ./view { log_of, on_floodplain, playing }
 
 test "it says when there's nothing to eat, and when she has starved" {
   var me = on_floodplain(1)
@@ -57,4 +58,12 @@ test "the log tells of a heart that hunger takes as a new season heals one, on e
   }
 
   expect me.game().body.hearts == 1 and me.game().ending is none
+}
+
+test "the log tells of a heart that hunger takes as winter comes, under the ending" {
+  var me = playing(with_belly(meadow(hour: 959), -23))
+  expect me.game().body.hearts == 3
+  screen = me.type_keys(".")
+  expect screen.contains("Snow falls")
+  expect log_of(screen).ends_with("Hunger has cost you a heart, and you have two.")
 }

@@ -108,6 +108,25 @@ test "the log names the one that didn't answer, even when another did" {
     .ends_with("You call, and Dunn answers. You stop, since Cora didn't answer.")
 }
 
+test "a journey of only a call names all five that answer, and the one that doesn't" {
+  herd = Name.all.map(name => Relative.new(name, match name {
+    :amma => Spot { x: 11, y: 17 }
+    :bram => Spot { x: 11, y: 18 }
+    :dunn => Spot { x: 11, y: 20 }
+    :edda => Spot { x: 11, y: 21 }
+    :fenn => Spot { x: 11, y: 22 }
+    :cora | :gale | :huld => Spot { x: 70, y: 39 }
+  }))
+
+  her = Spot { x: 11, y: 7 }
+  var me = playing(staged(hour: 0, her, herd))
+  expect log_of(me.type_keys("g3")).ends_with(
+    "Your call takes 2 hours. You call, and Amma, Bram, Dunn, Edda and Fenn answer. "
+      + "You stop, since Cora didn't answer."
+  )
+  expect me.game().spot == her
+}
+
 test "other news in the call's turn stops her, and the log tells the answers once" {
   var me = on_floodplain(13)
   screen = me.type_keys("ww.g2")
@@ -118,6 +137,19 @@ test "other news in the call's turn stops her, and the log tells the answers onc
   expect text.ends_with("You stop for news: Your belly rumbles. You have a day's food left in it.")
   expect ["You call", "leads to fruit", "cross safely"].all(part => text.count(part) == 1)
   expect me.game().hour == 72 and where_is(:bram, screen) == "4 S" and me.is_rippling()
+}
+
+test "a call can carry a journey into the next season, though its row gave no warning" {
+  var me = on_floodplain(1308)
+  list = me.type_keys("g1 g3geegeegeegeegeeg5geegeeg")
+  expect list.contains("Spring, day 9 of 10") and rows_of(list)[6] == "7 Gale 38 hours"
+  screen = me.type_keys("7")
+  log = log_of(screen, may_grow: true)
+  expect log.contains(
+    "Your journey takes 40 hours, with a call. You call, and Fenn and Gale answer."
+  )
+  expect log.contains("You stop for news: The rains come")
+  expect screen.contains("Voice B4") and where_is(:gale, screen) == "?"
 }
 
 test "she doesn't call a second time for one that has moved on since it answered" {

@@ -31,6 +31,16 @@ test "w waits a day at a time, and stops for her belly and before hunger costs a
   expect me.game().body.hearts == 2
 }
 
+test "late in the year too, w stops before hunger costs a heart, and then takes no time" {
+  var me = on_floodplain(1)
+  _ = me.type_keys("gewe".repeat(26) + "w".repeat(8))
+  expect me.game().hour == 648 and me.game().body.belly == 0
+  expect log_of(me.type_keys("w"))
+    .contains("You wait for 11 hours. Hunger is about to cost a heart.")
+  _ = me.type_keys("w")
+  expect me.game().hour == 659 and me.game().body.hearts == 3
+}
+
 test "w waits until the herd is ready, and leaves it to her to migrate" {
   herd = Name.all[..5].map(name => {
     var kin = Relative.new(name, Spot { x: if name is :edda { 25 } else { 38 }, y: 36 })

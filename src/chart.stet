@@ -46,7 +46,14 @@ pub fn draw(edit frame: Frame, game: Game, support: ColorSupport) {
   }
 
   // Without shades, a solid sign would be lost in the light of her call.
-  pin(edit frame, area, game.spot, "@", palette.gold, is_solid: has_shades or game.call is none)
+  pin(
+    edit frame,
+    area,
+    game.spot,
+    "@",
+    palette.gold,
+    is_solid: has_shades or game.call_outcome is none,
+  )
 }
 
 // Each cell has its own half of the character.

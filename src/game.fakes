@@ -53,7 +53,8 @@ pub fn is_same_year(a: Game, b: Game) -> Bool {
   var a_rng = copy a.rng, b_rng = copy b.rng
   (a.seed, a.land, a.forage, a.known_fords, a.hour, a.spot)
       == (b.seed, b.land, b.forage, b.known_fords, b.hour, b.spot)
-    and (a.body, a.herd, a.news, a.call, a.ending) == (b.body, b.herd, b.news, b.call, b.ending)
+    and (a.body, a.herd, a.news, a.call_outcome, a.ending)
+      == (b.body, b.herd, b.news, b.call_outcome, b.ending)
     and a_rng.float() == b_rng.float()
 }
 

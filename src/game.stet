@@ -23,8 +23,8 @@ const bite_odds = 4
 // Walking never takes her into deep water, and swimming may.
 pub type Action = walk(Direction) | swim(Direction) | eat | rest | call | ask_along | migrate
 
-// `answers` has each relative that answered, as it was at that moment.
-pub data Call { depth: Depth, answers: List<Relative> }
+// How deep a call was, and each relative that answered it, as it was at that moment.
+pub data CallOutcome { depth: Depth, answers: List<Relative> }
 
 pub type Game {
   pub readonly seed: u32,
@@ -37,7 +37,7 @@ pub type Game {
   pub readonly herd: List<Relative>,
   // What happened in the last turn.
   pub readonly news: List<News> = [],
-  pub readonly call: Call? = none,
+  pub readonly call_outcome: CallOutcome? = none,
   pub readonly ending: Ending? = none,
   rng: Rng,
 }
@@ -189,7 +189,7 @@ pub fn Game.play(edit self, action: Action) {
   claim if action is :call and old @ending is none {
     is_call_of(old self, self)
   } else {
-    @call is none
+    @call_outcome is none
   }
 
   // She learns the ford nearest to each that answers and no other, and never forgets one.
@@ -290,14 +290,21 @@ pub fn Game.play(edit self, action: Action) {
   }
 
   @news.clear()
-  @call = none
+  @call_outcome = none
   if @ending is not none { return }
   earlier_voice = @voice()
   hours = @act(action)
   @pass_hours(hours)
-  if @voice() != earlier_voice { @news.push(:deepened(@voice())) }
+
+  // She hears of a deeper voice before the meetings. Whom it has cost her is known only after them,
+  // since each that she meets learns it.
+  has_deepened = @voice() != earlier_voice
+  if has_deepened { @news.push(:deepened(@voice())) }
   @meet_relatives()
-  @take_stock(earlier_voice)
+  @rally_those_met()
+  if has_deepened { @report_who_forgets(earlier_voice) }
+
+  @look_around()
   prove if action is :migrate and is_ready(old self) { is_ready(self) } by {
     travelers_stay(old @herd, @herd, @voice())
   }
@@ -313,7 +320,7 @@ fn Game.act(edit self, action: Action) -> Size {
   claim if action is :call {
     is_call_of(old self, self) and have_answerers_set_out(old self, self)
   } else {
-    identical(@call, old @call) and same_migrants(old @herd, @herd)
+    identical(@call_outcome, old @call_outcome) and same_migrants(old @herd, @herd)
   }
 
   claim @ending == old @ending
@@ -360,7 +367,7 @@ fn Game.act(edit self, action: Action) -> Size {
     :swim(direction) => @swim(direction)
     :eat => @eat()
     :rest => 1
-    :call => @honk()
+    :call => @call()
     :ask_along => @ask_along()
     :migrate => 0
   }
@@ -418,7 +425,7 @@ fn Game.answerers(self) -> List<Relative> {
   @herd.filter(kin => kin.answers(@land, @spot, @voice()))
 }
 
-fn Game.honk(edit self) -> Size {
+fn Game.call(edit self) -> Size {
   claim same_places(old @herd, @herd) and same_willingness(old @herd, @herd)
   claim same_memories(old @herd, @herd) and escorts_have_walked(old @herd, @herd, 0)
   claim is_call_of(old self, self) and have_answerers_set_out(old self, self)
@@ -427,7 +434,7 @@ fn Game.honk(edit self) -> Size {
   (depth, answers) = (@voice(), @answerers())
   @follow_answers(answers)
   if @season() is :autumn { @rally(answers.map(kin => kin.name)) }
-  @call = Call { depth, answers }
+  @call_outcome = CallOutcome { depth, answers }
   hours_to_call
 }
 
@@ -644,25 +651,25 @@ fn Game.meet_relatives(edit self) {
     @herd[i].is_willing == (kin.is_willing and not is_won_back(kin, @herd[i], @voice()))
   }
 
-  call = @voice()
+  depth = @voice()
   introducer =
-    @herd.first_where(kin => kin.is_escort() and kin.is_beside(@spot) and kin.knows(call))?.name
+    @herd.first_where(kin => kin.is_escort() and kin.is_beside(@spot) and kin.knows(depth))?.name
 
   // Nobody moves in this function, so the introducer can be judged before the meetings.
-  prove (introducer is not none) == has_introducer(@herd, @herd, @spot, call, 0)
+  prove (introducer is not none) == has_introducer(@herd, @herd, @spot, depth, 0)
   var has_introduced = false, met = List<Name>()
   for done, edit kin in @herd {
     invariant has_introduced == any was in (old @herd)[..done] {
       introducer is not none
         and touches(was.spot, @spot)
-        and not is_within_three(call, was.remembered)
+        and not is_within_three(depth, was.remembered)
     }
 
-    (was_known, was_stale) = (kin.knows(call), kin.remembered != call)
-    kin.meet(@spot, call, is_introduced: introducer is not none)
+    (was_known, was_stale) = (kin.knows(depth), kin.remembered != depth)
+    kin.meet(@spot, depth, is_introduced: introducer is not none)
     if was_known {
-      if was_stale and kin.remembered == call { met.push(kin.name) }
-    } else if introducer is some(name) and kin.knows(call) {
+      if was_stale and kin.remembered == depth { met.push(kin.name) }
+    } else if introducer is some(name) and kin.knows(depth) {
       @news.push(:introduced(name, kin.name))
       has_introduced = true
     } else if introducer is none and kin.spot.distance(@spot) <= relative.wary_range {
@@ -671,31 +678,25 @@ fn Game.meet_relatives(edit self) {
   }
 
   // Without these steps, the search for this function's proof is long, and may miss it.
-  prove are_meetings_fair(old @herd, @herd, @spot, call, introducer is not none)
+  prove are_meetings_fair(old @herd, @herd, @spot, depth, introducer is not none)
   if not met.is_empty() { @news.push(:met(met)) }
   if has_introduced { @dismiss_escort() }
 
   // The same escort is found after the meetings as before them.
   prove same_places(old @herd, @herd),
-    (introducer is not none) == has_introducer(old @herd, @herd, @spot, call, 0)
+    (introducer is not none) == has_introducer(old @herd, @herd, @spot, depth, 0)
 }
 
-fn Game.take_stock(edit self, earlier_voice: Depth) {
+fn Game.rally_those_met(edit self) {
   claim same_memories(old @herd, @herd) and same_places(old @herd, @herd)
   claim escorts_have_walked(old @herd, @herd, 0) and same_willingness(old @herd, @herd)
   claim every i, kin in old @herd {
     @herd[i].is_migrating == (kin.is_migrating or is_met_in_autumn(self, kin))
   }
 
-  claim forage.is_only_learned(old @forage, @forage)
-  claim is_fruit_accounted_for([], @spot, old @forage, @forage)
-
   if @season() is :autumn {
     @rally(@names_where(kin => kin.is_beside(@spot) and kin.knows(@voice())))
   }
-
-  if @voice() != earlier_voice { @report_fading(earlier_voice) }
-  @look_around()
 }
 
 // In autumn, each that answers her or meets her sets out for the pass.
@@ -730,7 +731,7 @@ fn Game.try_to_migrate(edit self) {
   }
 }
 
-fn Game.report_fading(edit self, earlier: Depth) {
+fn Game.report_who_forgets(edit self, earlier: Depth) {
   now = @voice()
   forgot = @names_where(kin => kin.knows(earlier) and not kin.knows(now))
   if not forgot.is_empty() { @news.push(:forgot(forgot)) }
@@ -742,15 +743,19 @@ fn Game.names_where(self, is_wanted: fn(Relative) -> Bool) -> List<Name> {
   @herd.filter(is_wanted).map(kin => kin.name)
 }
 
+// Notices the food that's near her, and brings the relatives' marks up to date.
 fn Game.look_around(edit self) {
   claim same_migrants(old @herd, @herd) and same_willingness(old @herd, @herd)
   claim same_memories(old @herd, @herd) and same_places(old @herd, @herd)
+  claim escorts_have_walked(old @herd, @herd, 0)
+  claim forage.is_only_learned(old @forage, @forage)
+  claim is_fruit_accounted_for([], @spot, old @forage, @forage)
 
-  (sight, call, has_escort) = (@sight(), @voice(), @escort() is not none)
+  (sight, depth, has_escort) = (@sight(), @voice(), @escort() is not none)
   @forage.notice(@spot, sight)
   for edit kin in @herd {
     // An escort knows where the ones that have forgotten her are grazing.
-    if @spot.distance(kin.spot) <= sight or (has_escort and not kin.knows(call)) {
+    if @spot.distance(kin.spot) <= sight or (has_escort and not kin.knows(depth)) {
       kin.mark = kin.spot
     } else if kin.is_migrating or (kin.mark is some(mark) and @spot.distance(mark) <= 1) {
       kin.mark = none

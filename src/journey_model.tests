@@ -34,8 +34,8 @@ fn would_call(game: Game, name: Name) -> Bool {
 // Presses Space, and returns whether she goes on.
 fn call_by_hand(edit game: Game, name: Name) -> Bool {
   game.play(:call)
-  call = game.call else panic("she has just called")
-  call.answers.any(kin => kin.name == name)
+  outcome = game.call_outcome else panic("she has just called")
+  outcome.answers.any(kin => kin.name == name)
     and not is_there(game, :relative(name))
     and game.news.all(item => item is :answered(_) | :led_to_fruit(_) | :led_to_fords(_))
 }

@@ -31,7 +31,7 @@ test "a second bite in a row is told" {
 test "a journey that takes no time doesn't tell the last turn's news again, or put out a call" {
   var me = on_floodplain(7)
   _ = me.type_keys(" g3g3")
-  expect me.log().entries.last()?.news == [] and me.game().call is not none
+  expect me.log().entries.last()?.news == [] and me.game().call_outcome is not none
   expect log_of(me.type_keys("")).ends_with("You know no safe way to Cora. (2 times)")
 }
 

@@ -20,13 +20,15 @@ pub fn is_at_pass(at: Place) -> Bool {
   at.distance(land.pass) <= gathering_radius
 }
 
-pub fn would_travel(kin: Relative, call: Depth) -> Bool { is_at_pass(kin.spot) and kin.knows(call) }
+pub fn would_travel(kin: Relative, depth: Depth) -> Bool {
+  is_at_pass(kin.spot) and kin.knows(depth)
+}
 
 // Returns why she can't set out, or none if she can.
-pub fn shortfall(season: Season, her: Place, call: Depth, herd: [Relative]) -> Shortfall? {
+pub fn shortfall(season: Season, her: Place, depth: Depth, herd: [Relative]) -> Shortfall? {
   if season is not :autumn { return :too_early }
   if not is_at_pass(her) { return :far_from_pass }
-  if call < grown_voice { return :too_small(grown_voice - call) }
-  gathered = herd.count(kin => would_travel(kin, call))
+  if depth < grown_voice { return :too_small(grown_voice - depth) }
+  gathered = herd.count(kin => would_travel(kin, depth))
   if gathered < herd_needed { :too_few(gathered) } else { none }
 }

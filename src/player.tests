@@ -90,24 +90,24 @@ fn Player.goal(self, game: Game) -> Spot {
     return at
   }
 
-  (kept, call) = (@kept(game), game.voice())
+  (kept, depth) = (@kept(game), game.voice())
   if game.escort() is not none
-      and nearest(game, kept.filter(kin => not kin.knows(call))) is some(at) {
+      and nearest(game, kept.filter(kin => not kin.knows(depth))) is some(at) {
     return at
   }
 
-  is_grown = call >= migration.grown_voice
+  is_grown = depth >= migration.grown_voice
   if game.season() is :autumn and (is_grown or game.hour > 880) {
     return nearest(game, @to_rally(game)) else land.pass
   }
 
-  fading = kept.filter(kin => 0 <= kin.notes_left(call) <= notes_due(game))
+  fading = kept.filter(kin => 0 <= kin.notes_left(depth) <= notes_due(game))
   if nearest(game, fading) is some(at) { return at }
   fruit = game.forage.nearest(game.spot, plant => plant.is_known and plant.food is :fruit)
   if fruit is some(at) and @wants(game, :fruit) { return at }
 
   // With nothing pressing, it drops in on whoever it has been away from longest.
-  friends = kept.filter(kin => kin.knows(call) and kin.remembered != call)
+  friends = kept.filter(kin => kin.knows(depth) and kin.remembered != depth)
   oldest = friends.map(kin => kin.remembered).min()
   nearest(game, friends.filter(kin => kin.remembered == oldest))
     else Name.all[game.hour / 60 % Name.all.size].range
@@ -120,7 +120,7 @@ fn nearest(game: Game, herd: [Relative]) -> Spot? {
 
 fn Player.head_for(edit self, game: Game, goal: Spot) -> Action {
   if goal == game.spot { return :rest }
-  if @route.first() != goal or game.call is not none { @route = route(game, goal) }
+  if @route.first() != goal or game.call_outcome is not none { @route = route(game, goal) }
   next = @route.pop() else panic("a route ends at its goal")
   direction =
     Direction.all.first_where(way => game.spot.next(way) == next) else panic("a route has no gaps")

@@ -56,10 +56,10 @@ pub fn choose_feeding_ground(name: Name, ground: Land, edit rng: Rng) -> Place {
   rng.choice(choices) else panic("a range is wider than a river")
 }
 
-pub fn Relative.knows(self, call: Depth) -> Bool { voice.is_recognized(call, @remembered) }
+pub fn Relative.knows(self, depth: Depth) -> Bool { voice.is_recognized(depth, @remembered) }
 
 // Returns how many more notes her voice can drop before it's a stranger's.
-pub fn Relative.notes_left(self, call: Depth) -> Int { @remembered + voice.tolerance - call }
+pub fn Relative.notes_left(self, depth: Depth) -> Int { @remembered + voice.tolerance - depth }
 
 pub fn Relative.is_beside(self, her: Place) -> Bool {
   claim result == (her.x - 1 <= @spot.x <= her.x + 1 and her.y - 1 <= @spot.y <= her.y + 1)
@@ -67,19 +67,19 @@ pub fn Relative.is_beside(self, her: Place) -> Bool {
   (@spot.x - her.x).abs() <= 1 and (@spot.y - her.y).abs() <= 1
 }
 
-pub fn Relative.answers(self, ground: Land, her: Place, call: Depth) -> Bool {
-  ground.call_reaches(her, @spot, call) and @knows(call)
+pub fn Relative.answers(self, ground: Land, her: Place, depth: Depth) -> Bool {
+  ground.call_reaches(her, @spot, depth) and @knows(depth)
 }
 
 // Learns her voice, if she's beside it and it lets her come face to face.
-pub fn Relative.meet(edit self, her: Place, call: Depth, is_introduced: Bool) {
+pub fn Relative.meet(edit self, her: Place, depth: Depth, is_introduced: Bool) {
   if not @is_beside(her) { return }
-  if not @knows(call) {
+  if not @knows(depth) {
     if not is_introduced { return }
     @is_willing = false
   }
 
-  @remembered = call
+  @remembered = depth
 }
 
 pub fn Relative.is_escort(self) -> Bool { @escort_hours_left > 0 }
@@ -108,11 +108,11 @@ pub fn Relative.roam(
   edit self,
   ground: Land,
   her: Place,
-  call: Depth,
+  depth: Depth,
   has_escort: Bool,
   edit rng: Rng,
 ) {
-  claim has_roamed(old self, @spot, ground, her, call)
+  claim has_roamed(old self, @spot, ground, her, depth)
 
   gap = @spot.distance(her)
   proof spot.no_more_steps_than_cells(@spot, her, gap)
@@ -120,9 +120,9 @@ pub fn Relative.roam(
   if @is_escort() {
     @escort_hours_left -= 1
     if not @is_beside(her) { @spot = @spot.toward(her) }
-  } else if not @knows(call) and not has_escort and gap <= wary_range and ground.is_dry(@spot) {
+  } else if not @knows(depth) and not has_escort and gap <= wary_range and ground.is_dry(@spot) {
     @step_if_dry(ground, @spot.away_from(her))
-  } else if @knows(call) and @remembered != call and gap <= greeting_range {
+  } else if @knows(depth) and @remembered != depth and gap <= greeting_range {
     if not @is_beside(her) { @spot = @spot.toward(her) }
   } else if @spot.distance(@feeding_ground) > grazing_radius or not ground.is_dry(@spot) {
     @spot = @spot.toward(@feeding_ground)
@@ -132,38 +132,38 @@ pub fn Relative.roam(
 }
 
 // Returns whether an hour may take it to `next`. An escort makes for her side.
-pub spec fn has_roamed(kin: Relative, next: Spot, ground: Land, her: Place, call: Depth) -> Bool {
+pub spec fn has_roamed(kin: Relative, next: Spot, ground: Land, her: Place, depth: Depth) -> Bool {
   steps_apart(kin.spot, next) <= 1
-    and comes_to_greet(kin, next, her, call)
-    and keeps_moving(kin, next, ground, her, call)
+    and comes_to_greet(kin, next, her, depth)
+    and keeps_moving(kin, next, ground, her, depth)
     and if kin.is_escort() {
       steps_apart(next, her) <= max(steps_apart(kin.spot, her) - 1, 1)
     } else {
-      not is_undisturbed(kin, her, call, 1) or heads_home(kin, next)
+      not is_undisturbed(kin, her, depth, 1) or heads_home(kin, next)
     }
 }
 
 // From within four cells, one that knows her comes a step nearer to a changed voice.
-spec fn comes_to_greet(kin: Relative, next: Spot, her: Place, call: Depth) -> Bool {
-  if kin.remembered != call and kin.knows(call) and spot.squared_distance(kin.spot, her) < 5 * 5 {
+spec fn comes_to_greet(kin: Relative, next: Spot, her: Place, depth: Depth) -> Bool {
+  if kin.remembered != depth and kin.knows(depth) and spot.squared_distance(kin.spot, her) < 5 * 5 {
     steps_apart(next, her) < steps_apart(kin.spot, her) or steps_apart(next, her) <= 1
   }
 }
 
 // It never stalls on its way or in a river, unless it's beside her, or is a stranger on dry ground
 // that she's near.
-spec fn keeps_moving(kin: Relative, next: Spot, ground: Land, her: Place, call: Depth) -> Bool {
+spec fn keeps_moving(kin: Relative, next: Spot, ground: Land, her: Place, depth: Depth) -> Bool {
   next != kin.spot
     or steps_apart(next, her) <= 1
     or next == kin.feeding_ground
     or (ground.is_dry(next) and spot.squared_distance(next, kin.feeding_ground) < 3 * 3)
-    or (ground.is_dry(next) and not kin.knows(call) and spot.squared_distance(next, her) < 4 * 4)
+    or (ground.is_dry(next) and not kin.knows(depth) and spot.squared_distance(next, her) < 4 * 4)
 }
 
 // For these hours it has no reason to greet her or to back away, since it has her present voice, or
 // can't come within four steps of her before the last of them.
-pub spec fn is_undisturbed(kin: Relative, her: Spot, call: Int, hours: Int) -> Bool {
-  kin.remembered == call or steps_apart(kin.spot, her) >= 4 + hours
+pub spec fn is_undisturbed(kin: Relative, her: Spot, depth: Int, hours: Int) -> Bool {
+  kin.remembered == depth or steps_apart(kin.spot, her) >= 4 + hours
 }
 
 // It comes a step nearer to its feeding ground, or is within three steps of it.

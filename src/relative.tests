@@ -1,9 +1,9 @@
 const plain = Land.filled_by(at => if 40 <= at.x <= 42 { :river } else { :meadow })
 const start = Spot { x: 10, y: 10 }
 
-fn Relative.roam_for(edit self, hours: Int, her: Spot, call: Depth) {
+fn Relative.roam_for(edit self, hours: Int, her: Spot, depth: Depth) {
   var rng = random.new(1)
-  for _ in 0..hours { @roam(plain, her, call, false, edit rng) }
+  for _ in 0..hours { @roam(plain, her, depth, false, edit rng) }
 }
 
 test "a meeting needs her beside it, with a voice that it knows" {
@@ -30,10 +30,10 @@ test "it wades a river to its feeding ground, and stays there" {
 }
 
 // Returns how many cells it moves east in an hour, for each of many seeds. She's `gap` cells east.
-fn steps_east(gap: Int, call: Depth, has_escort: Bool = false) -> List<Int> {
+fn steps_east(gap: Int, depth: Depth, has_escort: Bool = false) -> List<Int> {
   List.filled_by(100, seed => {
     var kin = Relative.new(:cora, start), rng = random.new(seed)
-    kin.roam(plain, Spot { x: start.x + gap, y: start.y }, call, has_escort, edit rng)
+    kin.roam(plain, Spot { x: start.x + gap, y: start.y }, depth, has_escort, edit rng)
     kin.spot.x - start.x
   })
 }
@@ -44,13 +44,14 @@ fn is_grazing(steps: [Int]) -> Bool {
 }
 
 test "it greets her from four cells and no farther, and only if her voice has changed" {
-  expect steps_east(4, call: 1).all(step => step == 1)
-  expect is_grazing(steps_east(5, call: 1)) and is_grazing(steps_east(4, call: 0))
+  expect steps_east(4, depth: 1).all(step => step == 1)
+  expect is_grazing(steps_east(5, depth: 1)) and is_grazing(steps_east(4, depth: 0))
 }
 
 test "a stranger backs away from three cells and no farther, unless she has an escort" {
-  expect steps_east(3, call: 4).all(step => step == -1)
-  expect is_grazing(steps_east(4, call: 4)) and is_grazing(steps_east(3, call: 4, has_escort: true))
+  expect steps_east(3, depth: 4).all(step => step == -1)
+  expect is_grazing(steps_east(4, depth: 4))
+    and is_grazing(steps_east(3, depth: 4, has_escort: true))
 }
 
 test "a stranger that's wading when she comes near doesn't stay in the river" {

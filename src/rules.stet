@@ -15,8 +15,8 @@ spec fn same_places(before: [Relative], after: [Relative]) -> Bool {
   after.size == before.size and every i in 0..after.size { after[i].spot == before[i].spot }
 }
 
-spec fn is_within_three(call: Int, remembered: Int) -> Bool {
-  remembered - 3 <= call <= remembered + 3
+spec fn is_within_three(depth: Int, remembered: Int) -> Bool {
+  remembered - 3 <= depth <= remembered + 3
 }
 
 spec fn touches(a: Spot, b: Spot) -> Bool {
@@ -24,8 +24,8 @@ spec fn touches(a: Spot, b: Spot) -> Bool {
 }
 
 // Returns whether this relative ends a turn beside her, and knew her voice already.
-spec fn is_friend_beside(before: Relative, after: Relative, her: Spot, call: Int) -> Bool {
-  touches(after.spot, her) and is_within_three(call, before.remembered)
+spec fn is_friend_beside(before: Relative, after: Relative, her: Spot, depth: Int) -> Bool {
+  touches(after.spot, her) and is_within_three(depth, before.remembered)
 }
 
 // Returns whether one such friend was her escort, with more than these hours left to walk.
@@ -33,11 +33,11 @@ spec fn has_introducer(
   before: [Relative],
   after: [Relative],
   her: Spot,
-  call: Int,
+  depth: Int,
   hours: Int,
 ) -> Bool {
   after.size == before.size and any j in 0..after.size {
-    before[j].escort_hours_left > hours and is_friend_beside(before[j], after[j], her, call)
+    before[j].escort_hours_left > hours and is_friend_beside(before[j], after[j], her, depth)
   }
 }
 
@@ -48,9 +48,9 @@ spec fn has_any_agreed(told: [News], herd: [Relative]) -> Bool {
   any kin in herd { has_agreed(told, kin) }
 }
 
-spec fn is_free_to_ask(kin: Relative, her: Spot, call: Int) -> Bool {
+spec fn is_free_to_ask(kin: Relative, her: Spot, depth: Int) -> Bool {
   touches(kin.spot, her)
-    and is_within_three(call, kin.remembered)
+    and is_within_three(depth, kin.remembered)
     and kin.is_willing
     and kin.escort_hours_left == 0
 }
@@ -91,25 +91,25 @@ spec fn is_escorted(before: Game, after: Game) -> Bool {
   }
 }
 
-spec fn is_won_back(before: Relative, after: Relative, call: Int) -> Bool {
-  not is_within_three(call, before.remembered) and after.remembered == call
+spec fn is_won_back(before: Relative, after: Relative, depth: Int) -> Bool {
+  not is_within_three(depth, before.remembered) and after.remembered == depth
 }
 
-spec fn is_any_won_back(before: [Relative], after: [Relative], call: Int) -> Bool {
-  after.size == before.size and any i in 0..after.size { is_won_back(before[i], after[i], call) }
+spec fn is_any_won_back(before: [Relative], after: [Relative], depth: Int) -> Bool {
+  after.size == before.size and any i in 0..after.size { is_won_back(before[i], after[i], depth) }
 }
 
 spec fn are_meetings_fair(
   before: [Relative],
   after: [Relative],
   her: Spot,
-  call: Int,
+  depth: Int,
   is_introduced: Bool,
 ) -> Bool {
   after.size == before.size and every i in 0..after.size {
     if touches(after[i].spot, her)
-        and (is_introduced or is_within_three(call, before[i].remembered)) {
-      after[i].remembered == call
+        and (is_introduced or is_within_three(depth, before[i].remembered)) {
+      after[i].remembered == depth
     } else {
       after[i].remembered == before[i].remembered
     }
@@ -135,16 +135,16 @@ spec fn same_promises(before: [News], after: [News]) -> Bool {
 }
 
 spec fn is_call_of(before: Game, after: Game) -> Bool {
-  after.call is some(heard)
-    and heard.depth == before.voice()
-    and heard.answers == before.answerers()
+  after.call_outcome is some(outcome)
+    and outcome.depth == before.voice()
+    and outcome.answers == before.answerers()
     and any item in after.news {
-      item is :answered(names) and names == heard.answers.map(kin => kin.name)
+      item is :answered(names) and names == outcome.answers.map(kin => kin.name)
     }
 }
 
 spec fn answers_heard(game: Game) -> [Relative] {
-  if game.call is some(heard) { heard.answers } else { [] }
+  if game.call_outcome is some(outcome) { outcome.answers } else { [] }
 }
 
 spec fn are_fords_revealed(
@@ -313,8 +313,8 @@ spec fn is_met_in_autumn(game: Game, kin: Relative) -> Bool {
 // Within five cells, when the distance is rounded down.
 spec fn is_by_the_pass(at: Spot) -> Bool { spot.squared_distance(at, land.pass) < 6 * 6 }
 
-spec fn is_traveler(kin: Relative, call: Int) -> Bool {
-  is_by_the_pass(kin.spot) and is_within_three(call, kin.remembered)
+spec fn is_traveler(kin: Relative, depth: Int) -> Bool {
+  is_by_the_pass(kin.spot) and is_within_three(depth, kin.remembered)
 }
 
 spec fn travelers(game: Game) -> [Name] {
@@ -328,13 +328,13 @@ spec fn is_ready(game: Game) -> Bool {
     and game.herd.count(kin => is_traveler(kin, game.voice())) >= 5
 }
 
-proof fn travelers_stay(before: [Relative], after: [Relative], call: Int) {
+proof fn travelers_stay(before: [Relative], after: [Relative], depth: Int) {
   require after.size == before.size
   require every i in 0..after.size {
-    not is_traveler(before[i], call) or is_traveler(after[i], call)
+    not is_traveler(before[i], depth) or is_traveler(after[i], depth)
   }
 
-  claim after.count(kin => is_traveler(kin, call)) >= before.count(kin => is_traveler(kin, call))
+  claim after.count(kin => is_traveler(kin, depth)) >= before.count(kin => is_traveler(kin, depth))
 }
 
 spec fn have_all_roamed(before: Game, after: [Relative]) -> Bool {
@@ -349,10 +349,10 @@ spec fn heads_for_the_pass(
   before: Relative,
   after: Relative,
   her: Spot,
-  call: Int,
+  depth: Int,
   hours: Int,
 ) -> Bool {
-  if not before.is_escort() and relative.is_undisturbed(before, her, call, hours) {
+  if not before.is_escort() and relative.is_undisturbed(before, her, depth, hours) {
     steps_apart(after.spot, land.pass) <= max(steps_apart(before.spot, land.pass) - hours, 3)
   }
 }

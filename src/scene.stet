@@ -112,7 +112,7 @@ pub table food_look(food: Food) -> (Str, Rgb) {
 
 // Returns whether she has just called, and the call reached this cell.
 pub fn is_in_earshot(game: Game, here: Spot) -> Bool {
-  game.call is some(call) and game.land.call_reaches(game.spot, here, call.depth)
+  game.call_outcome is some(outcome) and game.land.call_reaches(game.spot, here, outcome.depth)
 }
 
 // A call spreads as bright rings, and leaves a faint light on all that it reached until her next

@@ -114,7 +114,7 @@ fn App.restart(edit self, seed: u32) { self = App { ..App.new(seed), screen: :pl
 
 // The last of the rings is a few cells behind the first.
 fn App.is_rippling(self) -> Bool {
-  @game.call is some(call) and @ripple < voice.open_range(call.depth) + 5
+  @game.call_outcome is some(outcome) and @ripple < voice.open_range(outcome.depth) + 5
 }
 
 // Returns false if the key is a dialog's to handle.

@@ -72,7 +72,7 @@ test "the log tells a journey's call from where she ends, and her tracks cover b
       + "You reach Bram."
   )
   expect me.tracks() == List.filled_by(24, steps => Spot { x: 36, y: 7 + steps })
-  expect screen.count("::") > 4 and me.game().call is none and not me.is_rippling()
+  expect screen.count("::") > 4 and me.game().call_outcome is none and not me.is_rippling()
 }
 
 test "a row of 0 hours calls at once, and the log counts from there" {
@@ -162,7 +162,7 @@ test "she doesn't call a second time for one that has moved on since it answered
   text = log_of(me.type_keys("g2"), may_grow: true)
   expect text.contains("with a call. You call, and Bram answers.") and text.count("You call") == 1
   expect text.ends_with("You reach the place, but can't see Bram there.")
-  expect me.game().hour == me.tracks().size + 2 and me.game().call is none
+  expect me.game().hour == me.tracks().size + 2 and me.game().call_outcome is none
 }
 
 test "she doesn't call when her belly rumbles on the step that reaches the place" {
@@ -171,7 +171,7 @@ test "she doesn't call when her belly rumbles on the step that reaches the place
     "You walk for 21 hours. You reach the place, but can't see Bram there. Your belly rumbles."
   )
   expect me.game().hour == 72 and me.game().spot.distance(Name.bram.range) == 1
-  expect me.game().call is none and me.game().relative(:bram).mark is none
+  expect me.game().call_outcome is none and me.game().relative(:bram).mark is none
 }
 
 test "she doesn't call for one who has forgotten her, or in autumn" {
@@ -180,7 +180,7 @@ test "she doesn't call for one who has forgotten her, or in autumn" {
   var me = playing(staged(hour, her: Spot { x: 17, y: 7 }, [cora], notes))
   expect log_of(me.type_keys("g3"))
     .ends_with("You walk for 5 hours. You reach the place, but can't see Cora there.")
-  expect me.game().call is none and me.game().spot == Spot { x: 12, y: 7 }
+  expect me.game().call_outcome is none and me.game().spot == Spot { x: 12, y: 7 }
   expect log_of(me.type_keys("g3")).ends_with("already at the place, but can't see Cora there.")
   expect me.game().hour == hour + 5 and not me.game().herd[0].is_migrating
 }

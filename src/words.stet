@@ -157,16 +157,16 @@ table arrival(season: Season) -> Str {
 
 // Says how she stands for the migration.
 pub fn goal(game: Game) -> Line {
-  (call, needed) = (game.voice(), migration.herd_needed)
-  known = game.herd.count(kin => kin.knows(call))
+  (depth, needed) = (game.voice(), migration.herd_needed)
+  known = game.herd.count(kin => kin.knows(depth))
   standing = "Known to {known}, and the migration needs {needed}"
   if game.ending is not none { return Line { text: "" } }
   if known < needed { return bad(standing) }
   pointer = place(land.pass, game.spot)
-  match migration.shortfall(game.season(), game.spot, call, game.herd) {
+  match migration.shortfall(game.season(), game.spot, depth, game.herd) {
     none => good("The herd is ready. Press Enter to migrate.")
     some(:too_early) => Line { text: standing }
-    some(:far_from_pass) if call < migration.grown_voice =>
+    some(:far_from_pass) if depth < migration.grown_voice =>
       warning("Eat fruit, and gather the herd at the pass, {pointer}")
     some(:far_from_pass) => warning("Gather {needed} of the herd at the pass, {pointer}")
     some(:too_small(_)) => warning("You're too small to migrate. Find fruit.")

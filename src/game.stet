@@ -127,14 +127,95 @@ pub fn Game.swim_offer(self) -> Direction? {
   if @news.first() is some(:swim_offered(direction)) { direction } else { none }
 }
 
-// Takes one turn.
+// Takes one turn. Its claims are the rules of the game, and rules.stet defines their terms under
+// the same headings.
 pub fn Game.play(edit self, action: Action) {
   claim never panics
   claim terminates
 
+  // ## Her voice
+
   // Her voice never rises, and a new season always deepens it.
   claim @voice() >= (old self).voice()
   claim if @season() != (old self).season() { @voice() > (old self).voice() }
+
+  // She grows by just her meals and the seasons.
+  claim @body.growth - old @body.growth
+    == growth_from(meal(old self, action)) + 10 * (Int(@season()) - Int((old self).season()))
+
+  // ## Food
+
+  // Food stays where it is, and known, until she eats it. She can whenever she stands on it and has
+  // room.
+  claim every at: Spot {
+    stays(old @forage, @forage, at) or (at == old @spot and meal(old self, action) is not none)
+  }
+
+  claim if meal(old self, action) is not none {
+    @forage.food_at(old @spot) is none or @season() != (old self).season()
+  }
+
+  // ## Calls and answers
+
+  // Only a call is answered, and by exactly its `answerers`, whom the news names.
+  claim if action is :call and old @ending is none {
+    is_call_of(old self, self)
+  } else {
+    @call_outcome is none
+  }
+
+  // She learns the ford nearest to each that answers and no other, and never forgets one.
+  claim identical(@land, old @land)
+  claim are_fords_revealed(@land, answers_heard(self), old @known_fords, @known_fords)
+
+  // She learns the fruit nearest to each that answers. She finds any other only from close by.
+  claim is_fruit_revealed(answers_heard(self), old @forage, @forage)
+  claim is_fruit_accounted_for(answers_heard(self), @spot, old @forage, @forage)
+
+  // ## Steps and hearts
+
+  // A step onto dry ground or a known ford is always taken, and a rest or a call doesn't move her.
+  claim if old @ending is none and action is :walk(way) | :swim(way) {
+    if is_safe(old self, (old @spot).next(way)) { @spot == (old @spot).next(way) }
+  }
+
+  claim if action is :rest | :call { @spot == old @spot }
+
+  // A rest, a call or a safe step takes time, though no more than its hours, and costs no heart if
+  // she can last that long.
+  claim if old @ending is none and calm_hours(old self, action) is some(hours) {
+    (@hour > old @hour or @ending is not none)
+      and @hour <= old @hour + hours
+      and if (old self).can_last(hours) { keeps_her_hearts(old self, self) }
+  }
+
+  // Only hunger or a swim through deep water costs her a heart, and only that swim gets her taken.
+  claim if @body.hearts < old @body.hearts {
+    @body.belly == 0 or (action is :swim(_) and not is_safe(self, @spot))
+  }
+
+  claim if old @ending is none and @ending is some(:taken) {
+    action is :swim(_) and not is_safe(self, @spot)
+  }
+
+  // She loses no heart without being told, unless that ends her year. Hunger's is told exactly when
+  // the turn outlasts her, even if a new season heals it, with the hearts that she ends the turn
+  // with.
+  claim if old @ending is none and @ending is not some(:starved | :taken) {
+    tells_of_hunger(self)
+      == (meal(old self, action) is none and @hour - old @hour > (old @body).hours_to_spare())
+  }
+
+  claim if @ending is not some(:starved | :taken) and not tells_of_hunger(self) {
+    @body.hearts
+      == min(old @body.hearts - bites(@news) + Int(@season()) - Int((old self).season()), 3)
+  }
+
+  claim every left: Size {
+    if @news.has(:hunger_took_a_heart(left)) { left == @body.hearts }
+  }
+
+  // ## Meetings
 
   // A memory changes only beside her, and to the voice that she has now. It always does if that
   // relative still knows her, and otherwise exactly when her escort introduces her, even one that
@@ -144,6 +225,8 @@ pub fn Game.play(edit self, action: Action) {
   } else {
     are_meetings_fair(old @herd, @herd, @spot, @voice(), is_escorted(old self, self))
   }
+
+  // ## Escorts
 
   // A relative agrees to walk with her only when she asks, and one does if any is free to.
   claim is_request_answered(old self, action is :ask_along and old @ending is none, @news)
@@ -185,74 +268,7 @@ pub fn Game.play(edit self, action: Action) {
     }
   }
 
-  // Only a call is answered, and by exactly its `answerers`, whom the news names.
-  claim if action is :call and old @ending is none {
-    is_call_of(old self, self)
-  } else {
-    @call_outcome is none
-  }
-
-  // She learns the ford nearest to each that answers and no other, and never forgets one.
-  claim identical(@land, old @land)
-  claim are_fords_revealed(@land, answers_heard(self), old @known_fords, @known_fords)
-
-  // She learns the fruit nearest to each that answers. She finds any other only from close by.
-  claim is_fruit_revealed(answers_heard(self), old @forage, @forage)
-  claim is_fruit_accounted_for(answers_heard(self), @spot, old @forage, @forage)
-
-  // Food stays where it is, and known, until she eats it. She can whenever she stands on it and has
-  // room, and she grows by just her meals and the seasons.
-  claim every at: Spot {
-    stays(old @forage, @forage, at) or (at == old @spot and meal(old self, action) is not none)
-  }
-
-  claim if meal(old self, action) is not none {
-    @forage.food_at(old @spot) is none or @season() != (old self).season()
-  }
-
-  claim @body.growth - old @body.growth
-    == growth_from(meal(old self, action)) + 10 * (Int(@season()) - Int((old self).season()))
-
-  // A step onto dry ground or a known ford is always taken. Only hunger or a swim through deep
-  // water costs her a heart.
-  claim if old @ending is none and action is :walk(way) | :swim(way) {
-    if is_safe(old self, (old @spot).next(way)) { @spot == (old @spot).next(way) }
-  }
-
-  claim if @body.hearts < old @body.hearts {
-    @body.belly == 0 or (action is :swim(_) and not is_safe(self, @spot))
-  }
-
-  // She loses no heart without being told, unless that ends her year. Hunger's is told exactly when
-  // the turn outlasts her, even if a new season heals it, with the hearts that she ends the turn
-  // with.
-  claim if old @ending is none and @ending is not some(:starved | :taken) {
-    tells_of_hunger(self)
-      == (meal(old self, action) is none and @hour - old @hour > (old @body).hours_to_spare())
-  }
-
-  claim if @ending is not some(:starved | :taken) and not tells_of_hunger(self) {
-    @body.hearts
-      == min(old @body.hearts - bites(@news) + Int(@season()) - Int((old self).season()), 3)
-  }
-
-  claim every left: Size {
-    if @news.has(:hunger_took_a_heart(left)) { left == @body.hearts }
-  }
-
-  // A rest, a call or a safe step takes time, though no more than its hours, and costs no heart if
-  // she can last that long.
-  claim if old @ending is none and calm_hours(old self, action) is some(hours) {
-    (@hour > old @hour or @ending is not none)
-      and @hour <= old @hour + hours
-      and if (old self).can_last(hours) { keeps_her_hearts(old self, self) }
-  }
-
-  claim if action is :rest | :call { @spot == old @spot }
-
-  claim if old @ending is none and @ending is some(:taken) {
-    action is :swim(_) and not is_safe(self, @spot)
-  }
+  // ## The migration
 
   // A relative sets out for the pass exactly when it answers her or meets her in autumn.
   claim if old @ending is none {
@@ -289,6 +305,8 @@ pub fn Game.play(edit self, action: Action) {
     @hour == 960 and not is_ready(self)
   }
 
+  // ## The turn itself
+
   @news.clear()
   @call_outcome = none
   if @ending is not none { return }
@@ -301,10 +319,16 @@ pub fn Game.play(edit self, action: Action) {
   has_deepened = @voice() != earlier_voice
   if has_deepened { @news.push(:deepened(@voice())) }
   @meet_relatives()
+  spec (met_herd, met_news) = (@herd, @news)
   @rally_those_met()
   if has_deepened { @report_who_forgets(earlier_voice) }
 
   @look_around()
+  prove same_memories(met_herd, @herd),
+    same_places(met_herd, @herd),
+    same_willingness(met_herd, @herd),
+    escorts_have_walked(met_herd, @herd, 0)
+  prove same_promises(met_news, @news), same_losses(met_news, @news)
   prove if action is :migrate and is_ready(old self) { is_ready(self) } by {
     travelers_stay(old @herd, @herd, @voice())
   }

@@ -6,7 +6,7 @@ import ./game { Game, hours_to_call, is_safe, keeps_her_hearts }
 import ./migration
 import ./news { News }
 import ./relative { Name }
-import ./spot { Spot }
+import ./spot { Direction, Spot }
 import ./way { Goal, Way }
 
 const longest_wait = calendar.hours_per_day
@@ -49,6 +49,38 @@ pub fn refusal(game: Game) -> Stop? {
   if game.is_deep(game.spot) { :in_deep_water } else { none }
 }
 
+fn fruit_found(before: Game, after: Game) -> List<Spot> {
+  after.forage.known_fruit().filter(at => before.forage.known_at(at) is none)
+}
+
+// ## Journeys
+
+// A journey that's under way.
+type Journey {
+  goal: Goal,
+  crossed: List<Spot> = [],
+  has_called: Bool = false,
+  replies: List<News> = [],
+  // The hour by which she has to arrive. Her first step sets it, and so does the first after a
+  // call.
+  deadline: Int? = none,
+  last_turn: Findings = Findings {},
+}
+
+// What a turn of a journey brought that may end it.
+data Findings {
+  has_arrived: Bool = false,
+  // The one that she called for, if it didn't answer.
+  silent: Name? = none,
+  // She stepped beside a relative's place, and can't see it from there.
+  is_place_empty: Bool = false,
+  // A call's replies don't count.
+  has_news: Bool = false,
+  has_found_fruit: Bool = false,
+}
+
+type Move = step(Direction, hours_left: Size) | call(Name) | stop(Stop)
+
 pub fn go(edit game: Game, goal: Goal) -> Trip {
   claim terminates
   claim keeps_her_hearts(old game, game)
@@ -86,70 +118,140 @@ pub fn go(edit game: Game, goal: Goal) -> Trip {
     result.hours <= hours_listed(row) + 8
   }
 
-  if refusal(game) is some(reason) { return Trip { stop: reason } }
   start = copy game
-  var crossed = List<Spot>(), replies = List<News>()
-  var stop = walk_until_stopped(edit game, goal, edit crossed)
-  was_eventful =
-    not crossed.is_empty() and not (game.news.is_empty() and fruit_found(start, game).is_empty())
-  if stop is :out_of_sight(:relative(name)) and not was_eventful and is_worth_calling(game, name) {
-    stop =
-      call_for(edit game, name, edit replies) else walk_until_stopped(edit game, goal, edit crossed)
+  var journey = Journey { goal }
+
+  // The year as it was when she set out, or else just after her call.
+  spec var counted_from = game
+  loop {
+    invariant journey.goal == goal and journey.has_called == not journey.replies.is_empty()
+    invariant Game.play(action: :call).calls.size == if journey.has_called { 1 } else { 0 }
+    invariant journey.has_called or identical(counted_from, old game)
+    invariant journey.has_called or journey.deadline is none or not journey.crossed.is_empty()
+    invariant keeps_her_hearts(old game, game) and game.hour >= old game.hour
+    invariant keeps_her_ground(old game, game) and has_same_ground(counted_from, game)
+    invariant every at in journey.crossed { is_safe(game, at) }
+    invariant game.spot == old game.spot or is_safe(game, game.spot)
+
+    // The limit of 8 hours holds after a call too, from the hours to the new mark.
+    invariant if journey.deadline is some(hour) {
+      if way.find(counted_from, goal) returns row {
+        game.hour <= hour == counted_from.hour + hours_listed(row) + 8
+      }
+    } else {
+      identical(game, counted_from)
+    }
+
+    decreases if game.ending is none { calendar.year_end + 1 - game.hour } else { 0 }
+
+    match journey.next_move(game) {
+      :step(direction, hours_left) => journey.step(edit game, direction, hours_left)
+      :call(name) => {
+        journey.call(edit game, name)
+        spec counted_from = game
+      }
+      :stop(stop) => return journey.finish(stop, start, game)
+    }
   }
-
-  fruit = fruit_found(start, game).filter(at => not leads_to(replies, at))
-  Trip { stop, hours: game.hour - start.hour, crossed, replies, fruit }
 }
 
-spec fn hours_listed(row: Way) -> Int {
-  if row is :ahead(_, hours) { hours } else { 0 }
+// These are all the reasons that a journey ends, and the first that applies is the one that's told.
+fn Journey.next_move(self, game: Game) -> Move {
+  if refusal(game) is some(reason) { return :stop(reason) }
+  if @last_turn.has_arrived { return :stop(:arrived(@goal)) }
+  if @last_turn.silent is some(name) { return :stop(:no_answer(name)) }
+  if @last_turn.is_place_empty { return @call_or_stop(game) }
+  if @last_turn.has_news { return :stop(:news) }
+  if @last_turn.has_found_fruit { return :stop(:found_fruit) }
+  match way.find(game, @goal) {
+    :here if has_arrived(game, @goal) => :stop(:arrived(@goal))
+    :here => @call_or_stop(game)
+    :no_safe_way => :stop(:no_safe_way(@goal))
+    :none_known => :stop(:none_known(@goal))
+    :ahead(step, _) if not can_last_step(game, step) => :stop(:hunger)
+    :ahead(_, hours_left) if @is_overdue(game.hour + hours_left) => :stop(:overdue(@goal))
+    :ahead(step, hours_left) => :step(step, hours_left)
+  }
 }
 
-pub fn wait(edit game: Game) -> Trip {
-  claim terminates
-  claim keeps_her_hearts(old game, game) and game.spot == old game.spot
-  claim before Game.play(_, action) { action is :rest }
-
-  if refusal(game) is some(reason) { return Trip { stop: reason } }
-  start = copy game
-  stop = rest_until_stopped(edit game)
-  Trip { stop, hours: game.hour - start.hour, fruit: fruit_found(start, game) }
+// She's at a relative's place, and it isn't.
+fn Journey.call_or_stop(self, game: Game) -> Move {
+  match @goal {
+    :relative(name) if @may_call(game, name) => if game.can_last(hours_to_call) {
+      :call(name)
+    } else {
+      :stop(:hunger)
+    }
+    else => :stop(:out_of_sight(@goal))
+  }
 }
 
-fn fruit_found(before: Game, after: Game) -> List<Spot> {
-  after.forage.known_fruit().filter(at => before.forage.known_at(at) is none)
+// In autumn a call would send the herd to the pass, so that's left to the player.
+fn Journey.may_call(self, game: Game, name: Name) -> Bool {
+  not (@has_called or @last_turn.has_news or @last_turn.has_found_fruit)
+    and game.season() is not :autumn
+    and game.relative(name).knows(game.voice())
 }
+
+fn can_last_step(game: Game, step: Direction) -> Bool {
+  game.can_last(game.hours_onto(game.spot.next(step)) else panic("the way is safe"))
+}
+
+fn Journey.is_overdue(self, arrival: Int) -> Bool { @deadline is some(hour) and arrival > hour }
+
+fn Journey.step(edit self, edit game: Game, direction: Direction, hours_left: Size) {
+  if @deadline is none { @deadline = game.hour + hours_left + longest_overrun }
+  before = copy game
+  @crossed.push(game.spot)
+  game.play(:walk(direction))
+  @last_turn = Findings {
+    has_arrived: has_arrived(game, @goal),
+    is_place_empty: is_place_empty(before, game, @goal),
+    has_news: not game.news.is_empty(),
+    has_found_fruit: not fruit_found(before, game).is_empty(),
+  }
+}
+
+fn Journey.call(edit self, edit game: Game, name: Name) {
+  game.play(:call)
+  @has_called = true
+  @replies = game.news.filter(is_reply)
+  @deadline = none
+  has_answered = @replies.any(item => item is :answered(names) and names.has(name))
+  @last_turn = Findings {
+    has_arrived: has_arrived(game, @goal),
+    silent: if has_answered { none } else { name },
+    has_news: not game.news.all(is_reply),
+  }
+}
+
+fn Journey.finish(self, stop: Stop, start: Game, game: Game) -> Trip {
+  fruit = fruit_found(start, game).filter(at => not leads_to(@replies, at))
+  Trip { stop, hours: game.hour - start.hour, crossed: @crossed, replies: @replies, fruit }
+}
+
+fn has_arrived(game: Game, goal: Goal) -> Bool {
+  match goal {
+    :relative(name) => game.relative(name).is_beside(game.spot)
+    :food(_) | :pass => way.is_end(game, goal, game.spot)
+  }
+}
+
+// The step that brings her beside an empty mark also clears it, so the place is the earlier one.
+fn is_place_empty(before: Game, after: Game, goal: Goal) -> Bool {
+  goal is :relative(name)
+    and way.is_end(before, goal, after.spot)
+    and not after.can_see(after.relative(name).spot)
+}
+
+fn is_reply(item: News) -> Bool { item is :answered(_) | :led_to_fruit(_) | :led_to_fords(_) }
 
 fn leads_to(replies: [News], fruit: Spot) -> Bool {
   replies.any(item => item is :led_to_fruit(spots) and spots.has(fruit))
 }
 
-// Each walk has its own count of hours, so the one after a call starts afresh.
-fn walk_until_stopped(edit game: Game, goal: Goal, edit crossed: List<Spot>) -> Stop {
-  proved require game.ending is none and is_safe(game, game.spot)
-  proved require every at in crossed { is_safe(game, at) }
-  claim terminates
-  claim keeps_her_hearts(old game, game) and has_same_ground(old game, game)
-  claim is_safe(game, game.spot) and every at in crossed { is_safe(game, at) }
-  claim if result is :out_of_sight(_) { game.ending is none }
-  claim crossed.size > (old crossed).size or (crossed == old crossed and identical(game, old game))
-  claim if way.find(old game, goal) returns row {
-    game.hour - old game.hour <= hours_listed(row) + 8
-  }
-
-  expected = if way.find(game, goal) is :ahead(_, hours) { hours } else { 0 }
-  deadline = game.hour + expected + longest_overrun
-  loop {
-    invariant game.ending is none and old game.hour <= game.hour <= deadline
-    invariant keeps_her_hearts(old game, game)
-    invariant has_same_ground(old game, game) and is_safe(old game, game.spot)
-    invariant every at in crossed { is_safe(old game, at) }
-    invariant crossed.size > (old crossed).size
-      or (crossed == old crossed and identical(game, old game))
-    decreases calendar.year_end - game.hour
-
-    if step_toward(edit game, goal, deadline, edit crossed) is some(stop) { return stop }
-  }
+spec fn hours_listed(row: Way) -> Int {
+  if row is :ahead(_, hours) { hours } else { 0 }
 }
 
 spec fn has_same_ground(before: Game, after: Game) -> Bool {
@@ -163,70 +265,17 @@ spec fn keeps_her_ground(before: Game, after: Game) -> Bool {
     and every ford in before.known_fords { after.known_fords.has(ford) }
 }
 
-// Takes the next step if she can. Returns why the journey ends, if it does.
-fn step_toward(edit game: Game, goal: Goal, deadline: Int, edit crossed: List<Spot>) -> Stop? {
-  (step, hours_left) = match way.find(game, goal) {
-    :ahead(direction, total) => (direction, total)
-    :here => return if has_arrived(game, goal) { :arrived(goal) } else { :out_of_sight(goal) }
-    :no_safe_way => return :no_safe_way(goal)
-    :none_known => return :none_known(goal)
-  }
+// ## Waits
 
-  hours = game.hours_onto(game.spot.next(step)) else panic("the way is safe")
-  if not game.can_last(hours) { return :hunger }
-  if game.hour + hours_left > deadline { return :overdue(goal) }
-  before = copy game
-  crossed.push(game.spot)
-  game.play(:walk(step))
-  stop_after_step(before, game, goal)
-}
+pub fn wait(edit game: Game) -> Trip {
+  claim terminates
+  claim keeps_her_hearts(old game, game) and game.spot == old game.spot
+  claim before Game.play(_, action) { action is :rest }
 
-fn stop_after_step(before: Game, after: Game, goal: Goal) -> Stop? {
-  if after.ending is not none { return :year_over }
-  if has_arrived(after, goal) { return :arrived(goal) }
-
-  // The step that brings her beside an empty mark also clears it, so the place is the earlier one.
-  if goal is :relative(name)
-      and way.is_end(before, goal, after.spot)
-      and not after.can_see(after.relative(name).spot) {
-    return :out_of_sight(goal)
-  }
-
-  if not after.news.is_empty() { return :news }
-  if fruit_found(before, after).is_empty() { none } else { :found_fruit }
-}
-
-// In autumn a call would send the herd to the pass, so that's left to the player.
-fn is_worth_calling(game: Game, name: Name) -> Bool {
-  game.season() is not :autumn and game.relative(name).knows(game.voice())
-}
-
-// Calls if she can last that long. Returns why the journey ends, if it does.
-fn call_for(edit game: Game, name: Name, edit replies: List<News>) -> Stop? {
-  proved require game.ending is none
-  claim keeps_her_hearts(old game, game) and keeps_her_ground(old game, game)
-  claim game.spot == old game.spot and (result is not none or game.ending is none)
-  claim not replies.is_empty() or (result is some(:hunger) and identical(game, old game))
-
-  if not game.can_last(hours_to_call) { return :hunger }
-  game.play(:call)
-  replies = game.news.filter(is_reply)
-  if game.ending is not none { return :year_over }
-  if has_arrived(game, :relative(name)) { return :arrived(:relative(name)) }
-  if not replies.any(item => item is :answered(names) and names.has(name)) {
-    return :no_answer(name)
-  }
-
-  if game.news.all(is_reply) { none } else { :news }
-}
-
-fn is_reply(item: News) -> Bool { item is :answered(_) | :led_to_fruit(_) | :led_to_fords(_) }
-
-fn has_arrived(game: Game, goal: Goal) -> Bool {
-  match goal {
-    :relative(name) => game.relative(name).is_beside(game.spot)
-    :food(_) | :pass => way.is_end(game, goal, game.spot)
-  }
+  if refusal(game) is some(reason) { return Trip { stop: reason } }
+  start = copy game
+  stop = rest_until_stopped(edit game)
+  Trip { stop, hours: game.hour - start.hour, fruit: fruit_found(start, game) }
 }
 
 fn rest_until_stopped(edit game: Game) -> Stop {

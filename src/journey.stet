@@ -14,25 +14,36 @@ const longest_wait = calendar.hours_per_day
 // How many hours a journey may run over its row in the list.
 const longest_overrun = 8
 
-// Why a trip ended, or didn't start.
+// Why a trip ended, or didn't start. `Journey.next_move` and `stop_after_rest` choose among these.
 pub type Stop =
-  | arrived(Goal)
-  | out_of_sight(Goal)
-  | no_answer(Name)
-  | no_safe_way(Goal)
-  | none_known(Goal)
-  | news
-  | found_fruit
-  | hunger
-  | overdue(Goal)
   | year_over
   | in_deep_water
-  | room_for(Food)
+  | arrived(Goal)
+  | no_answer(Name)
+  | out_of_sight(Goal)
+  | news
+  | found_fruit
+  | no_safe_way(Goal)
+  | none_known(Goal)
+  | hunger
+  | overdue(Goal)
+  // Only a wait ends for these.
   | ready_to_migrate
+  | room_for(Food)
   | day_over
+
+// Which turns a trip took.
+pub table Kind  | has_steps: Bool | has_call: Bool {
+  no_turn       | false           | false
+  wait          | false           | false
+  walk          | true            | false
+  call          | false           | true
+  walk_and_call | true            | true
+}
 
 // A journey or a wait.
 pub data Trip {
+  kind: Kind = :no_turn,
   stop: Stop,
   hours: Size = 0,
   // Each cell that she stepped off, in order.
@@ -58,8 +69,8 @@ fn fruit_found(before: Game, after: Game) -> List<Spot> {
 // A journey that's under way.
 type Journey {
   goal: Goal,
+  kind: Kind = :no_turn,
   crossed: List<Spot> = [],
-  has_called: Bool = false,
   replies: List<News> = [],
   // The hour by which she has to arrive. Her first step sets it, and so does the first after a
   // call.
@@ -85,11 +96,15 @@ pub fn go(edit game: Game, goal: Goal) -> Trip {
   claim terminates
   claim keeps_her_hearts(old game, game)
 
+  // The trip's kind agrees with what it lists, and with whether she called.
+  claim is_true_kind(result.kind, result.crossed, result.replies)
+  claim result.kind.has_call == Game.play(action: :call) called
+
   // She keeps to dry ground and to fords that she knows. Unless she calls, those are the ones that
   // she knew when she set out.
   claim every at in result.crossed { is_safe(game, at) }
   claim game.spot == old game.spot or is_safe(game, game.spot)
-  claim if result.replies.is_empty() {
+  claim if not result.kind.has_call {
     every at in result.crossed { is_safe(old game, at) }
       and (game.spot == old game.spot or is_safe(old game, game.spot))
   }
@@ -100,7 +115,7 @@ pub fn go(edit game: Game, goal: Goal) -> Trip {
     action is :call or (action is :walk(step) and is_safe(year, year.spot.next(step)))
   }
 
-  claim if result.crossed.is_empty() and result.replies.is_empty() { identical(game, old game) }
+  claim if result.kind is :no_turn { identical(game, old game) }
 
   // She calls at most once, before autumn, and only for a relative who still knows her voice.
   claim Game.play(action: :call).calls.size <= 1
@@ -114,7 +129,7 @@ pub fn go(edit game: Game, goal: Goal) -> Trip {
 
   // Unless she calls, it takes at most 8 hours longer than its row in the list said.
   claim result.hours == game.hour - old game.hour
-  claim if result.replies.is_empty() and way.find(old game, goal) returns row {
+  claim if not result.kind.has_call and way.find(old game, goal) returns row {
     result.hours <= hours_listed(row) + 8
   }
 
@@ -124,10 +139,10 @@ pub fn go(edit game: Game, goal: Goal) -> Trip {
   // The year as it was when she set out, or else just after her call.
   spec var counted_from = game
   loop {
-    invariant journey.goal == goal and journey.has_called == not journey.replies.is_empty()
-    invariant Game.play(action: :call).calls.size == if journey.has_called { 1 } else { 0 }
-    invariant journey.has_called or identical(counted_from, old game)
-    invariant journey.has_called or journey.deadline is none or not journey.crossed.is_empty()
+    invariant journey.goal == goal and is_true_kind(journey.kind, journey.crossed, journey.replies)
+    invariant Game.play(action: :call).calls.size == if journey.kind.has_call { 1 } else { 0 }
+    invariant journey.kind.has_call or identical(counted_from, old game)
+    invariant journey.deadline is none or journey.kind.has_steps
     invariant keeps_her_hearts(old game, game) and game.hour >= old game.hour
     invariant keeps_her_ground(old game, game) and has_same_ground(counted_from, game)
     invariant every at in journey.crossed { is_safe(game, at) }
@@ -188,7 +203,7 @@ fn Journey.call_or_stop(self, game: Game) -> Move {
 
 // In autumn a call would send the herd to the pass, so that's left to the player.
 fn Journey.may_call(self, game: Game, name: Name) -> Bool {
-  not (@has_called or @last_turn.has_news or @last_turn.has_found_fruit)
+  not (@kind.has_call or @last_turn.has_news or @last_turn.has_found_fruit)
     and game.season() is not :autumn
     and game.relative(name).knows(game.voice())
 }
@@ -200,10 +215,18 @@ fn can_last_step(game: Game, step: Direction) -> Bool {
 fn Journey.is_overdue(self, arrival: Int) -> Bool { @deadline is some(hour) and arrival > hour }
 
 fn Journey.step(edit self, edit game: Game, direction: Direction, hours_left: Size) {
+  proved require game.ending is none
+  proved require game.hours_onto(game.spot.next(direction)) is some(hours)
+    and hours <= hours_left
+    and game.can_last(hours)
+  claim keeps_her_hearts(old game, game) and has_same_ground(old game, game)
+  claim is_safe(game, game.spot) and has_taken_time(old game, game, at_most: hours_left)
+
   if @deadline is none { @deadline = game.hour + hours_left + longest_overrun }
   before = copy game
   @crossed.push(game.spot)
   game.play(:walk(direction))
+  @kind = if @kind.has_call { :walk_and_call } else { :walk }
   @last_turn = Findings {
     has_arrived: has_arrived(game, @goal),
     is_place_empty: is_place_empty(before, game, @goal),
@@ -213,8 +236,13 @@ fn Journey.step(edit self, edit game: Game, direction: Direction, hours_left: Si
 }
 
 fn Journey.call(edit self, edit game: Game, name: Name) {
+  proved require game.ending is none and game.can_last(hours_to_call)
+  claim keeps_her_hearts(old game, game) and keeps_her_ground(old game, game)
+  claim game.spot == old game.spot and has_taken_time(old game, game, at_most: hours_to_call)
+  claim not @replies.is_empty()
+
   game.play(:call)
-  @has_called = true
+  @kind = if @kind.has_steps { :walk_and_call } else { :call }
   @replies = game.news.filter(is_reply)
   @deadline = none
   has_answered = @replies.any(item => item is :answered(names) and names.has(name))
@@ -227,7 +255,14 @@ fn Journey.call(edit self, edit game: Game, name: Name) {
 
 fn Journey.finish(self, stop: Stop, start: Game, game: Game) -> Trip {
   fruit = fruit_found(start, game).filter(at => not leads_to(@replies, at))
-  Trip { stop, hours: game.hour - start.hour, crossed: @crossed, replies: @replies, fruit }
+  Trip {
+    kind: @kind,
+    stop,
+    hours: game.hour - start.hour,
+    crossed: @crossed,
+    replies: @replies,
+    fruit,
+  }
 }
 
 fn has_arrived(game: Game, goal: Goal) -> Bool {
@@ -250,8 +285,19 @@ fn leads_to(replies: [News], fruit: Spot) -> Bool {
   replies.any(item => item is :led_to_fruit(spots) and spots.has(fruit))
 }
 
+spec fn is_true_kind(kind: Kind, crossed: [Spot], replies: [News]) -> Bool {
+  kind is not :wait
+    and kind.has_steps == not crossed.is_empty()
+    and kind.has_call == not replies.is_empty()
+}
+
 spec fn hours_listed(row: Way) -> Int {
   if row is :ahead(_, hours) { hours } else { 0 }
+}
+
+spec fn has_taken_time(before: Game, after: Game, at_most: Int) -> Bool {
+  before.hour <= after.hour <= before.hour + at_most
+    and (after.hour > before.hour or after.ending is not none)
 }
 
 spec fn has_same_ground(before: Game, after: Game) -> Bool {
@@ -275,7 +321,13 @@ pub fn wait(edit game: Game) -> Trip {
   if refusal(game) is some(reason) { return Trip { stop: reason } }
   start = copy game
   stop = rest_until_stopped(edit game)
-  Trip { stop, hours: game.hour - start.hour, fruit: fruit_found(start, game) }
+  hours = game.hour - start.hour
+  Trip {
+    kind: if hours > 0 { :wait } else { :no_turn },
+    stop,
+    hours,
+    fruit: fruit_found(start, game),
+  }
 }
 
 fn rest_until_stopped(edit game: Game) -> Stop {

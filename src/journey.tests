@@ -130,6 +130,7 @@ test "she doesn't call if the step to the place finds fruit" {
   var game = moved(missing_cora(hour: 0, cells: 15), land.nest.next(:west))
   game = with_plant(game, fruit, :fruit, is_known: false)
   expect go(edit game, :relative(:cora)) == Trip {
+    kind: :walk,
     stop: :out_of_sight(:relative(:cora)),
     hours: 1,
     crossed: [land.nest.next(:west)],
@@ -159,7 +160,7 @@ test "she has arrived if the call brings that relative to her side, though the m
 test "another's answer doesn't keep the journey going" {
   var game = missing_cora(hour: 0, cells: 30, [Relative.new(:dunn, Spot { x: 26, y: 7 })])
   expect go(edit game, :relative(:cora))
-    == Trip { stop: :no_answer(:cora), hours: 2, replies: [:answered([:dunn])] }
+    == Trip { kind: :call, stop: :no_answer(:cora), hours: 2, replies: [:answered([:dunn])] }
 }
 
 test "she stops after an answer from where she has no safe way to go" {
@@ -184,15 +185,15 @@ test "fruit that an answer led to doesn't stop her as she crosses it, and other 
 
 test "a wait doesn't stop for food that fitted already" {
   var game = with_plant(meadow(), land.nest, :ferns)
-  expect wait(edit game) == Trip { stop: :day_over, hours: 24 }
+  expect wait(edit game) == Trip { kind: :wait, stop: :day_over, hours: 24 }
 }
 
 test "a wait stops for winter" {
   var game = meadow(hour: 955)
-  expect wait(edit game) == Trip { stop: :year_over, hours: 5 }
+  expect wait(edit game) == Trip { kind: :wait, stop: :year_over, hours: 5 }
 }
 
 test "a wait stops for hunger though the new season would heal the heart" {
   var game = in_thickets(hour: 236, starved: 20)
-  expect wait(edit game) == Trip { stop: :hunger, hours: 3 }
+  expect wait(edit game) == Trip { kind: :wait, stop: :hunger, hours: 3 }
 }

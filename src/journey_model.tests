@@ -81,7 +81,8 @@ fn check_journey(edit game: Game, goal: Goal) -> Trip {
   trip = go(edit game, goal)
   (crossed, has_called) = go_by_hand(edit by_hand, goal)
   expect trip.crossed == crossed and is_same_year(game, by_hand)
-  expect trip.replies.is_empty() != has_called
+  expect trip.replies.is_empty() != has_called and trip.kind.has_call == has_called
+  expect trip.kind.has_steps != crossed.is_empty() and (trip.kind is :no_turn) == (trip.hours == 0)
   expect has_called or trip.hours <= row_of(before, goal) + 8
   expect trip.hours == game.hour - before.hour and game.body.hearts >= before.body.hearts
   expect (trip.stop is :year_over) == (game.ending is not none)
@@ -111,6 +112,7 @@ fn check_wait(edit game: Game) {
 
   trip = wait(edit game)
   expect is_same_year(game, by_hand) and game.spot == before.spot
+  expect trip.kind == if game.hour > before.hour { :wait } else { :no_turn }
   expect trip.hours == game.hour - before.hour and game.body.hearts >= before.body.hearts
 }
 

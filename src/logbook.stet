@@ -28,7 +28,7 @@ pub fn Logbook.add_turn(edit self, game: Game) {
 
 // Records a journey or a wait that has just ended.
 pub fn Logbook.add_trip(edit self, trip: Trip, game: Game) {
-  told: List<News> = if trip.hours > 0 {
+  told: List<News> = if trip.kind is not :no_turn {
     // A trip tells its own call's replies, even if that call was the last turn.
     game.news.filter(item => not trip.replies.has(item))
   } else if game.swim_offer() is some(direction) {

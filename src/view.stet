@@ -152,7 +152,7 @@ fn App.take_turn(edit self, action: Action) {
 
 // A trip that took no turn leaves her tracks and a call's ripple as they are.
 fn App.end_trip(edit self, trip: Trip) {
-  if trip.hours > 0 {
+  if trip.kind is not :no_turn {
     @ripple = 0
     @tracks = trip.crossed
   }

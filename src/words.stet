@@ -82,9 +82,9 @@ fn uneaten(fruit: [Spot], game: Game) -> List<Spot> {
 // it found.
 pub fn recount(trip: Trip, game: Game) -> List<Line> {
   var lines = List<Line>()
-  if trip.hours > 0 { lines.push(Line { text: how_long(trip) }) }
+  if how_long(trip) is some(text) { lines.push(Line { text }) }
   lines += trip.replies.filter_map(reply => recall(reply, game))
-  lines.push(why(trip.stop, has_started: trip.hours > 0))
+  lines.push(why(trip.stop, has_started: trip.kind is not :no_turn))
   fruit = uneaten(trip.fruit, game)
   if not fruit.is_empty() {
     lines.push(good("You've found fruit {places(fruit, game.spot)}."))
@@ -93,13 +93,14 @@ pub fn recount(trip: Trip, game: Game) -> List<Line> {
   lines
 }
 
-fn how_long(trip: Trip) -> Text {
+fn how_long(trip: Trip) -> Text? {
   hours = duration(trip.hours)
-  match (trip.crossed.is_empty(), trip.replies.is_empty()) {
-    (true, true) => "You wait for {hours}."
-    (false, true) => "You walk for {hours}."
-    (true, false) => "Your call takes {hours}."
-    (false, false) => "Your journey takes {hours}, with a call."
+  match trip.kind {
+    :no_turn => none
+    :wait => "You wait for {hours}."
+    :walk => "You walk for {hours}."
+    :call => "Your call takes {hours}."
+    :walk_and_call => "Your journey takes {hours}, with a call."
   }
 }
 

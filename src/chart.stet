@@ -3,7 +3,7 @@ import colors { ColorSupport }
 import extra/tui { Frame, Style }
 import ./game { Game }
 import ./land { Terrain }
-import ./palette { Rgb }
+import ./palette { Hue, Rgb }
 import ./scene
 import ./spot { Spot }
 
@@ -51,7 +51,7 @@ pub fn draw(edit frame: Frame, game: Game, support: ColorSupport) {
     area,
     game.spot,
     "@",
-    palette.gold,
+    Hue.amber.bright,
     is_solid: has_shades or game.call_outcome is none,
   )
 }
@@ -91,7 +91,7 @@ table mark_of(terrain: Terrain) -> Str {
 
 fn shade(game: Game, here: Spot) -> Rgb {
   (_, paper) = palette.of_terrain(game.land.at(here), game.season())
-  if scene.is_in_earshot(game, here) { paper.toward(palette.gold, 25) } else { paper }
+  if scene.is_in_earshot(game, here) { paper.toward(Hue.amber.bright, 25) } else { paper }
 }
 
 // Writes a label with its middle on this cell.

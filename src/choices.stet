@@ -4,7 +4,7 @@ import extra/term_ui as ui
 import extra/tui { Key, Run, Style }
 import ./calendar { hours_per_season }
 import ./game { Game }
-import ./palette { Ink }
+import ./palette { Hue }
 import ./way { Goal }
 import ./words
 
@@ -50,7 +50,7 @@ fn show_row(choice: Choice, game: Game, support: ColorSupport) {
         text: "{choice.title.pad_end(6)}{cost.pad_start(11)}  ",
         style: Style { dim: hours == 0 },
       },
-      Run { text: warnings(game, hours).join(", "), style: Ink.amber.text(support) },
+      Run { text: warnings(game, hours).join(", "), style: Hue.amber.text(support) },
     ],
     wraps: false,
   )

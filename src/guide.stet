@@ -3,13 +3,13 @@ import colors { ColorSupport }
 import extra/term_ui as ui
 import extra/tui { Run, Style }
 import ./migration
-import ./palette { Ink, Rgb }
+import ./palette { Hue, Rgb }
 import ./scene
 import ./voice
 
 pub fn show(support: ColorSupport) {
   ui.column(gap: 1, padding: (2, 0), () => {
-    ui.label("A VOICE THAT KEEPS CHANGING", style: Style { ..Ink.orange.text(support), bold: true })
+    ui.label("A VOICE THAT KEEPS CHANGING", style: Style { ..Hue.orange.text(support), bold: true })
 
     ui.text(
       "You call through a hollow crest, and your call drops a note each season, or sooner if you eat well. "
@@ -21,7 +21,7 @@ pub fn show(support: ColorSupport) {
     )
     ui.text(
       "By the end of autumn, grow {migration.grown_voice} notes, call {migration.herd_needed} who still know you to the pass in the south, and leave with them.",
-      style: Ink.amber.text(support),
+      style: Hue.amber.text(support),
     )
     ui.row(() => {
       ui.column(width: :fill, () => keys())
@@ -46,11 +46,11 @@ fn keys() {
 
 fn legend() {
   (ferns, fruit) = (scene.food_look(:ferns), scene.food_look(:fruit))
-  sign("@)", palette.gold, "you")
-  sign("Am", palette.leaf, "a relative: step beside it")
+  sign("@)", Hue.amber.bright, "you")
+  sign("Am", Hue.green.bright, "a relative: step beside it")
   sign(ferns.0, ferns.1, "ferns: you hardly grow")
   sign(fruit.0, fruit.1, "fruit: you grow most of a note")
-  sign("♣♠", palette.leaf, "woods, and slow thickets")
+  sign("♣♠", Hue.green.bright, "woods, and slow thickets")
   sign(scene.ford_look.0, scene.ford_look.1, "a ford, safe from crocodiles")
   sign(scene.pass_look.0, scene.pass_look.1, "the pass")
   sign(scene.track_look.0, scene.track_look.1, "the way that you came")

@@ -1,4 +1,5 @@
-// The colors of the land, which turn with the seasons, and of the text around it.
+// The colors of the land, which turn with the seasons, and of the text around it. A character's
+// own color is its ink, and the color behind it is its paper.
 import colors { ColorSupport }
 import extra/tui { Color, Style }
 import ./calendar { Season }
@@ -8,9 +9,6 @@ import ./words { Tone }
 pub data Rgb { red: u8, green: u8, blue: u8 }
 
 pub const night = rgb(0x0a0e10)
-pub const gold = rgb(0xffd75f)
-pub const coral = rgb(0xff875f)
-pub const leaf = rgb(0x87d75f)
 pub const sand = rgb(0xb8a878)
 pub const snow = rgb(0xe4e4f0)
 pub const sprout = rgb(0xd7ffd7)
@@ -34,7 +32,7 @@ pub fn Rgb.toward(self, other: Rgb, percent: Int) -> Rgb {
 
 fn blend(from: Int, to: Int, percent: Int) -> u8 { u8(from + (to - from) * percent / 100) }
 
-// Returns the color of the terrain's marks, and of the ground behind them.
+// Returns the terrain's ink and paper.
 pub fn of_terrain(terrain: Terrain, season: Season) -> (Rgb, Rgb) {
   (ground, leaves) = season_colors(season)
   match terrain {
@@ -63,35 +61,35 @@ table season_colors(season: Season) -> (Rgb, Rgb) {
   :autumn => (rgb(0x694a26), rgb(0xe08a38))
 }
 
-// `bright` is for a map, which paints its own background. Text is on the terminal's, so `middle`
-// has a contrast of 3 to 1 with both white and black, and is one of the 256 colors. So does
-// `of_sixteen`, which rules out xterm's greens, yellows and cyans.
-pub table Ink | bright: Rgb   | middle: Rgb   | of_sixteen: Color {
-  green       | leaf          | rgb(0x008700) | :numbered(12)
-  amber       | gold          | rgb(0xaf8700) | :magenta
-  orange      | coral         | rgb(0xd75f00) | :numbered(9)
+// A color that comes in several versions. `bright` is for a map, which paints its own background.
+// Text is on the terminal's, so `middle` has a contrast of 3 to 1 with both white and black, and is
+// one of the 256 colors. So does `of_sixteen`, which rules out xterm's greens, yellows and cyans.
+pub table Hue | bright: Rgb   | middle: Rgb   | of_sixteen: Color {
+  green       | rgb(0x87d75f) | rgb(0x008700) | :numbered(12)
+  amber       | rgb(0xffd75f) | rgb(0xaf8700) | :magenta
+  orange      | rgb(0xff875f) | rgb(0xd75f00) | :numbered(9)
   red         | rgb(0xff5f5f) | rgb(0xff0000) | :numbered(9)
   gray        | rgb(0xa8a8b8) | rgb(0x808080) | :numbered(8)
 }
 
-pub fn Ink.text(self, support: ColorSupport) -> Style {
+pub fn Hue.text(self, support: ColorSupport) -> Style {
   Style { color: if support is :ansi16 { @of_sixteen } else { @middle.color() } }
 }
 
 pub fn of_tone(tone: Tone, support: ColorSupport) -> Style {
   match tone {
     :plain => Style {}
-    :good => Ink.green.text(support)
-    :warning => Ink.amber.text(support)
-    :bad => Ink.red.text(support)
+    :good => Hue.green.text(support)
+    :warning => Hue.amber.text(support)
+    :bad => Hue.red.text(support)
   }
 }
 
 // A bright color brings a dark background with it, so that it can be read anywhere.
 pub fn on_night(ink: Rgb) -> Style { Style { color: ink.color(), background: night.color() } }
 
-// The ink of a relative that will know her for this many more notes.
-pub table of_bond(notes_left: Int) -> Ink {
+// The hue of a relative that will know her for this many more notes.
+pub table of_bond(notes_left: Int) -> Hue {
   2..=3 => :green
   1     => :amber
   0     => :orange

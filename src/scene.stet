@@ -4,13 +4,13 @@ import extra/tui { Frame, Style }
 import ./body { Food }
 import ./game { Game }
 import ./land { Terrain }
-import ./palette { Rgb }
+import ./palette { Hue, Rgb }
 import ./relative { Relative }
 import ./spot { Spot }
 
 pub const ford_look: (Str, Rgb) = ("==", palette.sand)
 pub const pass_look: (Str, Rgb) = ("▼▼", palette.snow)
-pub const track_look: (Str, Rgb) = ("::", palette.gold)
+pub const track_look: (Str, Rgb) = ("::", Hue.amber.bright)
 
 // Without shades, its marks are in `flat_ink` on black.
 data Tile {
@@ -71,7 +71,10 @@ fn first_shown(center: Int, shown: Int, total: Int) -> Int {
 }
 
 fn tile_at(game: Game, here: Spot, ripple: Size, tracks: [Spot]) -> Tile {
-  if here == game.spot { return Tile { ..solid(("@)", palette.gold)), is_bold: true } }
+  if here == game.spot {
+    return Tile { ..solid(("@)", Hue.amber.bright)), is_bold: true }
+  }
+
   if game.herd.first_where(kin => kin.mark == here) is some(kin) {
     tile = rumored(kin, game)
     return if game.can_see(kin.spot) {
@@ -82,7 +85,7 @@ fn tile_at(game: Game, here: Spot, ripple: Size, tracks: [Spot]) -> Tile {
   }
 
   (unlit, light) = (ground_at(game, here, tracks), glow(game, here, ripple))
-  ground = Tile { ..unlit, paper: unlit.paper.toward(palette.gold, light), is_lit: light > 0 }
+  ground = Tile { ..unlit, paper: unlit.paper.toward(Hue.amber.bright, light), is_lit: light > 0 }
   food = game.forage.known_at(here) else return ground
   (marks, ink) = food_look(food)
   is_faded = food is :ferns and not game.can_see(here)

@@ -6,7 +6,7 @@ import ./calendar
 import ./game { Game }
 import ./land
 import ./migration
-import ./palette { Ink }
+import ./palette { Hue }
 import ./relative { Relative }
 import ./scene
 import ./spot { Spot }
@@ -34,10 +34,10 @@ pub fn draw(edit frame: Frame, game: Game, support: ColorSupport) {
 
 // Her crest sweeps back by a column for each note.
 fn portrait(edit frame: Frame, depth: Depth) {
-  skin = Style { color: palette.gold.color() }
+  skin = Style { color: Hue.amber.bright.color() }
   for row, line in ["▄▄▄▄", "██▀███▄▄▄▄", "███▀▀▀▀▀▀"] { frame.put(19, row + 1, line, skin) }
   length = min(depth + 1, 19)
-  crest = Style { color: palette.coral.color() }
+  crest = Style { color: Hue.orange.bright.color() }
   raised = length / 2
   frame.put(20 - length, 0, "▄".repeat(raised), crest)
   frame.put(20 - length + raised, 1, "▀".repeat(length - raised), crest)
@@ -47,11 +47,11 @@ fn portrait(edit frame: Frame, depth: Depth) {
 fn condition(edit frame: Frame, top: Int, her: Body, support: ColorSupport) {
   frame.put(1, top, "Voice {voice.note_name(her.voice())}", Style { bold: true })
   progress = her.growth % body.growth_per_note
-  gauge(edit frame, top, progress, body.growth_per_note, Ink.orange.text(support))
+  gauge(edit frame, top, progress, body.growth_per_note, Hue.orange.text(support))
   frame.put(23, top, "to {voice.note_name(her.voice() + 1)}", faint)
 
   frame.put(1, top + 1, "Size", Style { bold: true })
-  gauge(edit frame, top + 1, her.voice(), migration.grown_voice, Ink.amber.text(support))
+  gauge(edit frame, top + 1, her.voice(), migration.grown_voice, Hue.amber.text(support))
   size = if her.voice() < migration.grown_voice {
     "{her.voice()} of {migration.grown_voice}"
   } else {
@@ -61,10 +61,10 @@ fn condition(edit frame: Frame, top: Int, her: Body, support: ColorSupport) {
   frame.put(23, top + 1, size, faint)
 
   frame.put(1, top + 2, "Belly", Style { bold: true })
-  ink = if her.belly <= calendar.hours_per_day { Ink.red } else { Ink.green }
-  gauge(edit frame, top + 2, her.belly, body.max_belly, ink.text(support))
+  hue = if her.belly <= calendar.hours_per_day { Hue.red } else { Hue.green }
+  gauge(edit frame, top + 2, her.belly, body.max_belly, hue.text(support))
   frame.put(23, top + 2, "·".repeat(body.max_hearts), faint)
-  frame.put(23, top + 2, "♥".repeat(her.hearts), Ink.red.text(support))
+  frame.put(23, top + 2, "♥".repeat(her.hearts), Hue.red.text(support))
 }
 
 fn gauge(edit frame: Frame, row: Int, amount: Int, full: Int, style: Style) {

@@ -1,7 +1,7 @@
 // What a character looks like on an xterm, for the tests of the screen.
 import colors
 import extra/tui { Color, Style }
-import ./palette { Rgb, rgb }
+import ./palette { Hue, Rgb, rgb }
 import ./screen { Character, text_of }
 
 pub const white = rgb(0xffffff)
@@ -72,7 +72,8 @@ pub fn hard_to_read(characters: [Character]) -> Text {
 }
 
 // The maps' bright colors are too pale for text on white, which is why text has its own.
-expect [palette.snow, palette.gold, palette.leaf].map(ink => contrast(ink, white).to_fixed(1))
-  == ["1.3", "1.4", "1.8"]
+expect [palette.snow, Hue.amber.bright, Hue.green.bright].map(
+  ink => contrast(ink, white).to_fixed(1)
+) == ["1.3", "1.4", "1.8"]
 
-expect numbered(221) == palette.gold and numbered(244) == rgb(0x808080)
+expect numbered(221) == Hue.amber.bright and numbered(244) == rgb(0x808080)

@@ -5,6 +5,7 @@ import ./game { Game }
 import ./land { Terrain }
 import ./palette { Hue, Rgb }
 import ./scene
+import ./signs { Sign }
 import ./spot { Spot }
 
 // The part of the frame that the plain is drawn in.
@@ -29,10 +30,10 @@ pub fn draw(edit frame: Frame, game: Game, support: ColorSupport) {
     }
   }
 
-  for ford in game.known_fords { pin(edit frame, area, ford.middle, "===", palette.sand) }
-  pin(edit frame, area, land.pass, "▼ pass ▼", palette.snow)
+  for ford in game.known_fords { pin_sign(edit frame, area, ford.middle, :ford) }
+  pin_sign(edit frame, area, land.pass, :pass)
   for at, plant in game.forage.plants {
-    if plant.is_known and plant.food is :fruit { pin(edit frame, area, at, "●", palette.blossom) }
+    if plant.is_known and plant.food is :fruit { pin_sign(edit frame, area, at, :fruit) }
   }
 
   for kin in game.herd {
@@ -46,21 +47,14 @@ pub fn draw(edit frame: Frame, game: Game, support: ColorSupport) {
   }
 
   // Without shades, a solid sign would be lost in the light of her call.
-  pin(
-    edit frame,
-    area,
-    game.spot,
-    "@",
-    Hue.amber.bright,
-    is_solid: has_shades or game.call_outcome is none,
-  )
+  pin_sign(edit frame, area, game.spot, :her, is_solid: has_shades or game.call_outcome is none)
 }
 
 // Each cell has its own half of the character.
 fn in_shades(game: Game, upper: Spot, lower: Spot) -> (Str, Style) {
   (top, bottom) = (shade(game, upper), shade(game, lower))
   if not game.land.is_dry(upper) and top == bottom {
-    return ("~", Style { color: :cyan, background: bottom.color() })
+    return (signs.of_terrain(:river), Style { color: palette.waves, background: bottom.color() })
   }
 
   (if top == bottom { " " } else { "▀" }, Style { color: top.color(), background: bottom.color() })
@@ -71,7 +65,7 @@ fn in_marks(game: Game, upper: Spot, lower: Spot) -> (Str, Style) {
   terrain = foremost(game.land.at(upper), game.land.at(lower))
   is_lit = scene.is_in_earshot(game, upper) or scene.is_in_earshot(game, lower)
   (
-    mark_of(terrain),
+    signs.of_terrain(terrain),
     Style { ..palette.on_night(palette.of_flat_terrain(terrain)), reverse: is_lit },
   )
 }
@@ -82,16 +76,13 @@ fn foremost(top: Terrain, bottom: Terrain) -> Terrain {
   if top.foliage > bottom.foliage { top } else { bottom }
 }
 
-table mark_of(terrain: Terrain) -> Str {
-  :meadow  => "."
-  :woods   => "♣"
-  :thicket => "♠"
-  :river   => "~"
-}
-
 fn shade(game: Game, here: Spot) -> Rgb {
   (_, paper) = palette.of_terrain(game.land.at(here), game.season())
   if scene.is_in_earshot(game, here) { paper.toward(Hue.amber.bright, 25) } else { paper }
+}
+
+fn pin_sign(edit frame: Frame, area: Area, at: Spot, sign: Sign, is_solid: Bool = false) {
+  pin(edit frame, area, at, sign.label, sign.ink, is_solid)
 }
 
 // Writes a label with its middle on this cell.

@@ -3,8 +3,8 @@ import colors { ColorSupport }
 import extra/term_ui as ui
 import extra/tui { Run, Style }
 import ./migration
-import ./palette { Hue, Rgb }
-import ./scene
+import ./palette { Hue }
+import ./signs { Sign }
 import ./voice
 
 pub fn show(support: ColorSupport) {
@@ -45,18 +45,18 @@ fn keys() {
 }
 
 fn legend() {
-  (ferns, fruit) = (scene.food_look(:ferns), scene.food_look(:fruit))
-  sign("@)", Hue.amber.bright, "you")
-  sign("Am", Hue.green.bright, "a relative: step beside it")
-  sign(ferns.0, ferns.1, "ferns: you hardly grow")
-  sign(fruit.0, fruit.1, "fruit: you grow most of a note")
-  sign("♣♠", Hue.green.bright, "woods, and slow thickets")
-  sign(scene.ford_look.0, scene.ford_look.1, "a ford, safe from crocodiles")
-  sign(scene.pass_look.0, scene.pass_look.1, "the pass")
-  sign(scene.track_look.0, scene.track_look.1, "the way that you came")
+  trees = signs.of_terrain(:woods) + signs.of_terrain(:thicket)
+  sign_entry(:her, "you")
+  entry(signs.of_relative(:amma), "a relative: step beside it", palette.on_night(Hue.green.bright))
+  sign_entry(:ferns, "ferns: you hardly grow")
+  sign_entry(:fruit, "fruit: you grow most of a note")
+  entry(trees, "woods, and slow thickets", palette.on_night(Hue.green.bright))
+  sign_entry(:ford, "a ford, safe from crocodiles")
+  sign_entry(:pass, "the pass")
+  sign_entry(:tracks, "the way that you came")
 }
 
-fn sign(marks: Str, ink: Rgb, meaning: Str) { entry(marks, meaning, palette.on_night(ink)) }
+fn sign_entry(sign: Sign, meaning: Str) { entry(sign.glyphs, meaning, palette.on_night(sign.ink)) }
 
 fn entry(term: Str, meaning: Str, style: Style = Style {}) {
   ui.styled_text(

@@ -15,6 +15,9 @@ pub const sprout = rgb(0xd7ffd7)
 pub const blossom = rgb(0xff87d7)
 const water = rgb(0x6aa7d8)
 
+// The ink of open water on the whole map, which is the terminal's own cyan.
+pub const waves = Color.cyan
+
 pub fn rgb(hex: u32) -> Rgb {
   Rgb { red: u8.wrap(hex >> 16), green: u8.wrap(hex >> 8), blue: u8.wrap(hex) }
 }

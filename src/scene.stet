@@ -1,16 +1,12 @@
 // Draws the floodplain around her. A cell is two columns wide, so that it looks square.
 import colors { ColorSupport }
 import extra/tui { Frame, Style }
-import ./body { Food }
 import ./game { Game }
-import ./land { Terrain }
+import ./land
 import ./palette { Hue, Rgb }
 import ./relative { Relative }
+import ./signs { Sign }
 import ./spot { Spot }
-
-pub const ford_look: (Str, Rgb) = ("==", palette.sand)
-pub const pass_look: (Str, Rgb) = ("▼▼", palette.snow)
-pub const track_look: (Str, Rgb) = ("::", Hue.amber.bright)
 
 // Without shades, its marks are in `flat_ink` on black.
 data Tile {
@@ -71,9 +67,7 @@ fn first_shown(center: Int, shown: Int, total: Int) -> Int {
 }
 
 fn tile_at(game: Game, here: Spot, ripple: Size, tracks: [Spot]) -> Tile {
-  if here == game.spot {
-    return Tile { ..solid(("@)", Hue.amber.bright)), is_bold: true }
-  }
+  if here == game.spot { return Tile { ..solid(:her), is_bold: true } }
 
   if game.herd.first_where(kin => kin.mark == here) is some(kin) {
     tile = rumored(kin, game)
@@ -87,13 +81,13 @@ fn tile_at(game: Game, here: Spot, ripple: Size, tracks: [Spot]) -> Tile {
   (unlit, light) = (ground_at(game, here, tracks), glow(game, here, ripple))
   ground = Tile { ..unlit, paper: unlit.paper.toward(Hue.amber.bright, light), is_lit: light > 0 }
   food = game.forage.known_at(here) else return ground
-  (marks, ink) = food_look(food)
+  sign = signs.of_food(food)
   is_faded = food is :ferns and not game.can_see(here)
   Tile {
     ..ground,
-    marks,
-    ink: if is_faded { ink.toward(ground.paper, 50) } else { ink },
-    flat_ink: ink,
+    marks: sign.glyphs,
+    ink: if is_faded { sign.ink.toward(ground.paper, 50) } else { sign.ink },
+    flat_ink: sign.ink,
     is_bold: true,
   }
 }
@@ -101,16 +95,17 @@ fn tile_at(game: Game, here: Spot, ripple: Size, tracks: [Spot]) -> Tile {
 // A relative that she only believes is there is its letters on black. One in sight is the reverse.
 fn rumored(kin: Relative, game: Game) -> Tile {
   ink = palette.of_bond(kin.notes_left(game.voice())).bright
-  Tile { marks: kin.name.title[..2], ink, paper: palette.night, flat_ink: ink, is_bold: true }
+  Tile {
+    marks: signs.of_relative(kin.name),
+    ink,
+    paper: palette.night,
+    flat_ink: ink,
+    is_bold: true,
+  }
 }
 
-fn solid(look: (Str, Rgb)) -> Tile {
-  Tile { marks: look.0, ink: palette.night, paper: look.1, flat_ink: look.1 }
-}
-
-pub table food_look(food: Food) -> (Str, Rgb) {
-  :ferns => ("ψψ", palette.sprout)
-  :fruit => ("●●", palette.blossom)
+fn solid(sign: Sign) -> Tile {
+  Tile { marks: sign.glyphs, ink: palette.night, paper: sign.ink, flat_ink: sign.ink }
 }
 
 // Returns whether she has just called, and the call reached this cell.
@@ -132,8 +127,8 @@ fn glow(game: Game, here: Spot, ripple: Size) -> Int {
 
 // What's out of her sight is in shadow.
 fn ground_at(game: Game, here: Spot, tracks: [Spot]) -> Tile {
-  if game.is_ford(here) { return solid(ford_look) }
-  if here.distance(land.pass) <= 1 and here.y == land.pass.y { return solid(pass_look) }
+  if game.is_ford(here) { return solid(:ford) }
+  if here.distance(land.pass) <= 1 and here.y == land.pass.y { return solid(:pass) }
 
   terrain = game.land.at(here)
   (ink, paper) = palette.of_terrain(terrain, game.season())
@@ -142,24 +137,12 @@ fn ground_at(game: Game, here: Spot, tracks: [Spot]) -> Tile {
   // The river's pattern slides south as the hours pass.
   y = if terrain is :river { here.y - game.hour } else { here.y }
   bare = Tile {
-    marks: terrain_marks(terrain, (here.x * here.x * 7 + y * y * 3 + here.x * y).floor_mod(11)),
+    marks: signs.of_ground(terrain, (here.x * here.x * 7 + y * y * 3 + here.x * y).floor_mod(11)),
     ink: ink.toward(palette.night, shadow),
     paper: paper.toward(palette.night, shadow),
     flat_ink: palette.of_flat_terrain(terrain),
   }
 
   if not tracks.has(here) { return bare }
-  Tile { ..bare, marks: track_look.0, ink: track_look.1, flat_ink: track_look.1 }
-}
-
-// `grain` varies from cell to cell, so that the ground doesn't look ruled.
-table terrain_marks(terrain: Terrain, grain: Int) -> Str {
-  :meadow  | 1     => ". "
-  :meadow  | 5     => " ,"
-  :meadow  | _     => "  "
-  :woods   | 0..=4 => "♣ "
-  :woods   | _     => " ♣"
-  :thicket | _     => "♠♠"
-  :river   | 0..=3 => "~~"
-  :river   | _     => "~ "
+  Tile { ..bare, marks: Sign.tracks.glyphs, ink: Sign.tracks.ink, flat_ink: Sign.tracks.ink }
 }

@@ -8,7 +8,7 @@ import ./land
 import ./migration
 import ./palette { Hue }
 import ./relative { Relative }
-import ./scene
+import ./signs { Sign }
 import ./spot { Spot }
 import ./voice { Depth }
 import ./words
@@ -100,15 +100,15 @@ fn whereabouts(kin: Relative, game: Game) -> Text {
 fn leads_row(edit frame: Frame, row: Int, game: Game) {
   for column, food in [body.Food.ferns, :fruit] {
     at = game.forage.nearest(game.spot, plant => plant.is_known and plant.food == food)
-    lead(edit frame, 1 + 10 * column, row, scene.food_look(food), at, game.spot)
+    lead(edit frame, 1 + 10 * column, row, signs.of_food(food), at, game.spot)
   }
 
   ford = game.known_fords.map(each => each.middle).min_by(at => game.spot.distance(at))
-  lead(edit frame, 21, row, scene.ford_look, ford, game.spot)
+  lead(edit frame, 21, row, :ford, ford, game.spot)
 }
 
-fn lead(edit frame: Frame, column: Int, row: Int, look: (Str, palette.Rgb), at: Spot?, her: Spot) {
-  frame.put(column, row, look.0, palette.on_night(look.1))
+fn lead(edit frame: Frame, column: Int, row: Int, sign: Sign, at: Spot?, her: Spot) {
+  frame.put(column, row, sign.glyphs, palette.on_night(sign.ink))
   pointer = at.map(there => words.place(there, her)) else "?"
   frame.put(column + 3, row, pointer, Style { dim: at is none })
 }

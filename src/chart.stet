@@ -3,7 +3,7 @@ import colors { ColorSupport }
 import extra/tui { Frame, Style }
 import ./game { Game }
 import ./land { Terrain }
-import ./palette { Hue, Rgb }
+import ./palette { Flat, Hue, Rgb, Shaded }
 import ./scene
 import ./signs { Sign }
 import ./spot { Spot }
@@ -13,20 +13,20 @@ data Area { left: Int, top: Int, rows: Size }
 
 // When a crowded log takes some of its rows, it squeezes the plain into the rest.
 pub fn draw(edit frame: Frame, game: Game, support: ColorSupport) {
-  has_shades = palette.has_shades(support)
+  is_flat = palette.is_flat(support)
   rows = min(frame.rows, land.height / 2)
   area = Area { left: (frame.columns - land.width) / 2, top: (frame.rows - rows) / 2, rows }
   for row in 0..rows {
     y = row * land.height / rows
     for x in 0..land.width {
       (upper, lower) = (Spot { x, y }, Spot { x, y: y + 1 })
-      (mark, style) = if has_shades {
-        in_shades(game, upper, lower)
+      (glyph, style) = if is_flat {
+        flat_character(game, upper, lower)
       } else {
-        in_marks(game, upper, lower)
+        shaded_character(game, upper, lower)
       }
 
-      frame.put(area.left + x, area.top + row, mark, style)
+      frame.put(area.left + x, area.top + row, glyph, style)
     }
   }
 
@@ -41,33 +41,30 @@ pub fn draw(edit frame: Frame, game: Game, support: ColorSupport) {
     if kin.mark is some(mark) {
       pin(edit frame, area, mark, kin.name.title, bond)
     } else if not kin.is_migrating {
-      ink = if has_shades { bond.toward(palette.night, 35) } else { bond }
+      ink = if is_flat { bond } else { bond.toward(palette.night, 35) }
       pin(edit frame, area, kin.name.range, "{kin.name.title}?", ink)
     }
   }
 
-  // Without shades, a solid sign would be lost in the light of her call.
-  pin_sign(edit frame, area, game.spot, :her, is_solid: has_shades or game.call_outcome is none)
+  // On a flat map, a solid sign would be lost in the light of her call.
+  pin_sign(edit frame, area, game.spot, :her, is_solid: not is_flat or game.call_outcome is none)
 }
 
 // Each cell has its own half of the character.
-fn in_shades(game: Game, upper: Spot, lower: Spot) -> (Str, Style) {
+fn shaded_character(game: Game, upper: Spot, lower: Spot) -> (Str, Style) {
   (top, bottom) = (shade(game, upper), shade(game, lower))
   if not game.land.is_dry(upper) and top == bottom {
     return (signs.of_terrain(:river), Style { color: palette.waves, background: bottom.color() })
   }
 
-  (if top == bottom { " " } else { "▀" }, Style { color: top.color(), background: bottom.color() })
+  (if top == bottom { " " } else { "▀" }, Shaded { ink: top, paper: bottom }.style())
 }
 
-// Without shades, the two cells share a mark, and the light of a call is reverse video.
-fn in_marks(game: Game, upper: Spot, lower: Spot) -> (Str, Style) {
+// The two cells share a glyph, and are lit if either is.
+fn flat_character(game: Game, upper: Spot, lower: Spot) -> (Str, Style) {
   terrain = foremost(game.land.at(upper), game.land.at(lower))
   is_lit = scene.is_in_earshot(game, upper) or scene.is_in_earshot(game, lower)
-  (
-    signs.of_terrain(terrain),
-    Style { ..palette.on_night(palette.of_flat_terrain(terrain)), reverse: is_lit },
-  )
+  (signs.of_terrain(terrain), Flat { ink: palette.flat_terrain_ink(terrain), is_lit }.style())
 }
 
 // A river comes first, so that it's never broken, and then the thicker growth.
@@ -77,7 +74,7 @@ fn foremost(top: Terrain, bottom: Terrain) -> Terrain {
 }
 
 fn shade(game: Game, here: Spot) -> Rgb {
-  (_, paper) = palette.of_terrain(game.land.at(here), game.season())
+  paper = palette.shaded_terrain(game.land.at(here), game.season()).paper
   if scene.is_in_earshot(game, here) { paper.toward(Hue.amber.bright, 25) } else { paper }
 }
 

@@ -12,17 +12,17 @@ test "the map of the whole plain shows the fruit, fords and relatives that she k
   game = played_to(each(3, 100, 400, 700))
   shown = whole_map(game)
   for upper in every_spot().filter(at => at.y % 2 == 0) {
-    (mark, cells) = (shown[upper.y / 2][upper.x].mark, [upper, upper.next(:south)])
+    (glyph, cells) = (shown[upper.y / 2][upper.x].glyph, [upper, upper.next(:south)])
     has_fruit = cells.any(at => game.forage.known_at(at) == :fruit)
     has_ford = cells.any(at => game.is_ford(at))
 
     // A name, or her own sign, may be written over them.
-    is_covered = mark is 'A'..='Z' | 'a'..='z' | '?' | '@'
-    expect if mark == '●' { has_fruit } else { not has_fruit or is_covered }
-    expect if mark == '=' { has_ford } else { not has_ford or is_covered }
-    expect (mark == '@') == cells.has(game.spot)
-    if mark is 'A'..='Z' {
-      kin = game.herd.first_where(each => each.name.title.starts_with("{mark}"))
+    is_covered = glyph is 'A'..='Z' | 'a'..='z' | '?' | '@'
+    expect if glyph == '●' { has_fruit } else { not has_fruit or is_covered }
+    expect if glyph == '=' { has_ford } else { not has_ford or is_covered }
+    expect (glyph == '@') == cells.has(game.spot)
+    if glyph is 'A'..='Z' {
+      kin = game.herd.first_where(each => each.name.title.starts_with("{glyph}"))
         else panic("a name")
       believed = kin.mark else kin.name.range
       expect cells.has(Spot { x: believed.x - 2, y: believed.y })
@@ -32,7 +32,7 @@ test "the map of the whole plain shows the fruit, fords and relatives that she k
 
 // Returns the color of the upper or lower half of a character. Open water is all background.
 fn half(character: Character, y: Int) -> tui.Color {
-  is_ink = y % 2 == 0 and character.mark != '~'
+  is_ink = y % 2 == 0 and character.glyph != '~'
   if is_ink { character.style.color } else { character.style.background }
 }
 
@@ -61,18 +61,18 @@ test "without color, the whole map keeps its labels, its rivers and a call's lig
   for row in 0..rows {
     for x in 0..land.width {
       (now, later) = (called[row][x], after[row][x])
-      expect now.mark == later.mark and later.style.reverse == (later.mark == '@')
+      expect now.glyph == later.glyph and later.style.reverse == (later.glyph == '@')
       is_label = in_color[row][x].style.bold
       if is_label {
-        expect now.mark == in_color[row][x].mark and now.style.bold and not now.style.reverse
+        expect now.glyph == in_color[row][x].glyph and now.style.bold and not now.style.reverse
         continue
       }
 
       pair = [0, 1].map(down => Spot { x, y: row * land.height / rows + down })
       expect now.style.reverse
         == pair.any(at => game.land.call_reaches(game.spot, at, game.voice()))
-      expect (now.mark == '~') == pair.any(at => not game.land.is_dry(at))
-      expect (now.mark == '.') == pair.all(at => game.land.at(at) is :meadow)
+      expect (now.glyph == '~') == pair.any(at => not game.land.is_dry(at))
+      expect (now.glyph == '.') == pair.all(at => game.land.at(at) is :meadow)
     }
   }
 }

@@ -30,7 +30,7 @@ fn check_contrast(seed: u32, keys: Str, support: ColorSupport) {
     var outside = List<Character>()
     for x, each in row {
       is_map = 1 <= y <= 20 and x < map_width and each.style.background is not :usual
-      is_portrait = 1 <= y <= 4 and each.mark is '▄' | '▀' | '█'
+      is_portrait = 1 <= y <= 4 and each.glyph is '▄' | '▀' | '█'
       if not is_map and not is_portrait { outside.push(each) }
     }
 

@@ -15,7 +15,7 @@ test "without color, the close-up sets apart what her call reached, until she re
   (x, y) = locate(called, "@)")
   expect [(-2, 0), (2, 0), (0, -1), (0, 1)].all(((dx, dy)) => called[y + dy][x + dx].style.reverse)
   corner = called[19][47]
-  expect corner.mark == '♠' and not corner.style.reverse
+  expect corner.glyph == '♠' and not corner.style.reverse
   expect screen_after(7, " .").all(row => row.all(each => not each.style.reverse))
 }
 
@@ -35,7 +35,7 @@ test "without color, the close-up reads the same, and sets apart just what a cal
     for column in 0..48 {
       at = Spot { x: game.spot.x + column / 2 - x / 2, y: game.spot.y + row - y }
       shown = screen[row][column]
-      is_someone = at == game.spot or shown.mark is 'A'..='Z' | 'a'..='z'
+      is_someone = at == game.spot or shown.glyph is 'A'..='Z' | 'a'..='z'
       expect shown.style.reverse == (is_reached(game, at) and not is_someone)
     }
   }
@@ -65,12 +65,14 @@ test "without color, the whole map sets apart what her call reached" {
 test "without color, the whole map shows her clearing in the woods, and both rivers" {
   screen = screen_after(7, " m")
   (x, y) = locate(screen, "@")
-  (clearing, woods) = (screen[y][x + 1].mark, screen[y - 3][x].mark)
-  expect clearing != woods and screen[y][x - 1].mark == clearing and screen[y][x + 8].mark == woods
+  (clearing, woods) = (screen[y][x + 1].glyph, screen[y - 3][x].glyph)
+  expect clearing != woods
+    and screen[y][x - 1].glyph == clearing
+    and screen[y][x + 8].glyph == woods
 
   // A ford is written over its river.
   for row in screen[1..=20] {
-    expect [row[..40], row[40..]].all(half => half.count(each => each.mark is '~' | '=') >= 3)
+    expect [row[..40], row[40..]].all(half => half.count(each => each.glyph is '~' | '=') >= 3)
   }
 }
 
@@ -94,7 +96,7 @@ test "without color, the whole map shows each terrain, and just what a call reac
       (upper, lower) = (Spot { x: column, y: 2 * row }, Spot { x: column, y: 2 * row + 1 })
       expect shown.style.reverse == (is_reached(game, upper) or is_reached(game, lower))
       if game.land.at(upper) == game.land.at(lower) {
-        _ = looks.add((game.land.at(upper), shown.mark))
+        _ = looks.add((game.land.at(upper), shown.glyph))
       }
     }
   }

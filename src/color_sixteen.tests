@@ -33,9 +33,9 @@ fn window(screen: Screen, game: Game, rows: Size) -> List<(Spot, List<Character>
   })
 }
 
-// Returns the marks that stand out from their background.
+// Returns the glyphs that stand out from their background.
 fn legible(characters: [Character]) -> Text {
-  text_of(characters.filter(each => each.mark != ' ' and xterm.is_readable(each.style)))
+  text_of(characters.filter(each => each.glyph != ' ' and xterm.is_readable(each.style)))
 }
 
 fn paper(character: Character) -> Rgb { xterm.ink_and_paper(character.style, xterm.black).1 }
@@ -76,7 +76,7 @@ test "with 16 colors, both maps set apart what her call reached, until she rests
 
   rested = screen_after(1, "{keys} m.", :ansi16)
   expect rested[1..=19].all(
-    row => row[4..76].all(each => each.mark == '@' or dark.has(paper(each)))
+    row => row[4..76].all(each => each.glyph == '@' or dark.has(paper(each)))
   )
 }
 
@@ -88,7 +88,7 @@ fn check_sixteen_colors(seed: u32, keys: Str) {
     for x, each in screen[y] {
       is_map = each.style.background is not :usual
       if not is_map { continue }
-      expect each.mark == plain[y][x].mark and hard_to_read([each]) == ""
+      expect each.glyph == plain[y][x].glyph and hard_to_read([each]) == ""
       _ = if plain[y][x].style.reverse { lit.add(paper(each)) } else { unlit.add(paper(each)) }
     }
   }
@@ -112,6 +112,6 @@ test "with 16 colors, either map reads as it does without color, and sets the sa
   check_sixteen_colors(seed, keys)
 }
 
-test "with 16 colors, the woods' marks can be read in spring too" {
+test "with 16 colors, the woods' glyphs can be read in spring too" {
   check_sixteen_colors(0, each(" ", " m"))
 }

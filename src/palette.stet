@@ -35,23 +35,32 @@ pub fn Rgb.toward(self, other: Rgb, percent: Int) -> Rgb {
 
 fn blend(from: Int, to: Int, percent: Int) -> u8 { u8(from + (to - from) * percent / 100) }
 
-// Returns the terrain's ink and paper.
-pub fn of_terrain(terrain: Terrain, season: Season) -> (Rgb, Rgb) {
+// A map is either shaded or flat. A shaded one tells things apart by their paper as well as their
+// ink. Rounded to 16 colors, too many of those are the same, so with 16 or none a map is flat: it's
+// ink on black, and relies on its glyphs and on reverse video.
+pub fn is_flat(support: ColorSupport) -> Bool { support is not :ansi256 | :true_color }
+
+pub data Shaded { ink: Rgb, paper: Rgb }
+
+pub fn Shaded.style(self) -> Style { Style { color: @ink.color(), background: @paper.color() } }
+
+// The light of a call is reverse video.
+pub data Flat { ink: Rgb, is_lit: Bool = false }
+
+pub fn Flat.style(self) -> Style { Style { ..on_night(@ink), reverse: @is_lit } }
+
+pub fn shaded_terrain(terrain: Terrain, season: Season) -> Shaded {
   (ground, leaves) = season_colors(season)
   match terrain {
-    :meadow => (ground.toward(leaves, 45), ground)
-    :woods => (leaves, ground.toward(night, 35))
-    :thicket => (leaves.toward(night, 25), ground.toward(night, 62))
-    :river => (water, rgb(0x1d4a78))
+    :meadow => Shaded { ink: ground.toward(leaves, 45), paper: ground }
+    :woods => Shaded { ink: leaves, paper: ground.toward(night, 35) }
+    :thicket => Shaded { ink: leaves.toward(night, 25), paper: ground.toward(night, 62) }
+    :river => Shaded { ink: water, paper: rgb(0x1d4a78) }
   }
 }
 
-// Returns whether the maps can tell things apart by their shades. Rounded to 16 colors, too many of
-// those are the same, so the maps then rely on marks and reverse video, as they do without color.
-pub fn has_shades(support: ColorSupport) -> Bool { support is :ansi256 | :true_color }
-
-// The color of the terrain's marks on a map without shades, in any season.
-pub table of_flat_terrain(terrain: Terrain) -> Rgb {
+// A flat map doesn't turn with the seasons.
+pub table flat_terrain_ink(terrain: Terrain) -> Rgb {
   :meadow            => sand
   :woods or :thicket => rgb(0x00a800)
   :river             => water

@@ -3,20 +3,13 @@ import colors { ColorSupport }
 import extra/tui { Frame, Style }
 import ./game { Game }
 import ./land
-import ./palette { Hue, Rgb }
+import ./palette { Flat, Hue, Shaded }
 import ./relative { Relative }
 import ./signs { Sign }
 import ./spot { Spot }
 
-// Without shades, its marks are in `flat_ink` on black.
-data Tile {
-  marks: Text,
-  ink: Rgb,
-  paper: Rgb,
-  flat_ink: Rgb,
-  is_bold: Bool = false,
-  is_lit: Bool = false,
-}
+// A cell, with its colors for each way of drawing a map.
+data Tile { glyphs: Text, shaded: Shaded, flat: Flat, is_bold: Bool = false }
 
 // `ripple` is how far the sound of her last call has spread, in cells. `tracks` is the ground that
 // she has just crossed on a journey.
@@ -50,15 +43,9 @@ pub fn draw(
   }
 }
 
-// Without shades, the light of a call is reverse video.
 fn put_tile(edit frame: Frame, column: Int, row: Int, tile: Tile, support: ColorSupport) {
-  style = if palette.has_shades(support) {
-    Style { color: tile.ink.color(), background: tile.paper.color() }
-  } else {
-    Style { ..palette.on_night(tile.flat_ink), reverse: tile.is_lit }
-  }
-
-  frame.put(2 * column, row, tile.marks, Style { ..style, bold: tile.is_bold })
+  style = if palette.is_flat(support) { tile.flat.style() } else { tile.shaded.style() }
+  frame.put(2 * column, row, tile.glyphs, Style { ..style, bold: tile.is_bold })
 }
 
 // Keeps her in the middle of the window, until it meets the floodplain's edge.
@@ -68,44 +55,51 @@ fn first_shown(center: Int, shown: Int, total: Int) -> Int {
 
 fn tile_at(game: Game, here: Spot, ripple: Size, tracks: [Spot]) -> Tile {
   if here == game.spot { return Tile { ..solid(:her), is_bold: true } }
-
   if game.herd.first_where(kin => kin.mark == here) is some(kin) {
-    tile = rumored(kin, game)
-    return if game.can_see(kin.spot) {
-      Tile { ..tile, ink: tile.paper, paper: tile.ink }
-    } else {
-      tile
-    }
+    var tile = rumored(kin, game)
+    if game.can_see(kin.spot) { swap(edit tile.shaded.ink, edit tile.shaded.paper) }
+    return tile
   }
 
-  (unlit, light) = (ground_at(game, here, tracks), glow(game, here, ripple))
-  ground = Tile { ..unlit, paper: unlit.paper.toward(Hue.amber.bright, light), is_lit: light > 0 }
-  food = game.forage.known_at(here) else return ground
-  sign = signs.of_food(food)
-  is_faded = food is :ferns and not game.can_see(here)
-  Tile {
-    ..ground,
-    marks: sign.glyphs,
-    ink: if is_faded { sign.ink.toward(ground.paper, 50) } else { sign.ink },
-    flat_ink: sign.ink,
-    is_bold: true,
+  var tile = ground_at(game, here, tracks)
+  light = glow(game, here, ripple)
+  tile.shaded.paper = tile.shaded.paper.toward(Hue.amber.bright, light)
+  tile.flat.is_lit = light > 0
+
+  food = game.forage.known_at(here) else return tile
+  tile.write(signs.of_food(food))
+  tile.is_bold = true
+  if food is :ferns and not game.can_see(here) {
+    tile.shaded.ink = tile.shaded.ink.toward(tile.shaded.paper, 50)
   }
+
+  tile
+}
+
+// Writes a sign over the ground, and keeps its paper and its light.
+fn Tile.write(edit self, sign: Sign) {
+  @glyphs = sign.glyphs
+  @shaded.ink = sign.ink
+  @flat.ink = sign.ink
 }
 
 // A relative that she only believes is there is its letters on black. One in sight is the reverse.
 fn rumored(kin: Relative, game: Game) -> Tile {
   ink = palette.of_bond(kin.notes_left(game.voice())).bright
   Tile {
-    marks: signs.of_relative(kin.name),
-    ink,
-    paper: palette.night,
-    flat_ink: ink,
+    glyphs: signs.of_relative(kin.name),
+    shaded: Shaded { ink, paper: palette.night },
+    flat: Flat { ink },
     is_bold: true,
   }
 }
 
 fn solid(sign: Sign) -> Tile {
-  Tile { marks: sign.glyphs, ink: palette.night, paper: sign.ink, flat_ink: sign.ink }
+  Tile {
+    glyphs: sign.glyphs,
+    shaded: Shaded { ink: palette.night, paper: sign.ink },
+    flat: Flat { ink: sign.ink },
+  }
 }
 
 // Returns whether she has just called, and the call reached this cell.
@@ -131,18 +125,20 @@ fn ground_at(game: Game, here: Spot, tracks: [Spot]) -> Tile {
   if here.distance(land.pass) <= 1 and here.y == land.pass.y { return solid(:pass) }
 
   terrain = game.land.at(here)
-  (ink, paper) = palette.of_terrain(terrain, game.season())
+  Shaded { ink, paper } = palette.shaded_terrain(terrain, game.season())
   shadow = if game.can_see(here) { 0 } else { 48 }
 
   // The river's pattern slides south as the hours pass.
   y = if terrain is :river { here.y - game.hour } else { here.y }
-  bare = Tile {
-    marks: signs.of_ground(terrain, (here.x * here.x * 7 + y * y * 3 + here.x * y).floor_mod(11)),
-    ink: ink.toward(palette.night, shadow),
-    paper: paper.toward(palette.night, shadow),
-    flat_ink: palette.of_flat_terrain(terrain),
+  var tile = Tile {
+    glyphs: signs.of_ground(terrain, (here.x * here.x * 7 + y * y * 3 + here.x * y).floor_mod(11)),
+    shaded: Shaded {
+      ink: ink.toward(palette.night, shadow),
+      paper: paper.toward(palette.night, shadow),
+    },
+    flat: Flat { ink: palette.flat_terrain_ink(terrain) },
   }
 
-  if not tracks.has(here) { return bare }
-  Tile { ..bare, marks: Sign.tracks.glyphs, ink: Sign.tracks.ink, flat_ink: Sign.tracks.ink }
+  if tracks.has(here) { tile.write(:tracks) }
+  tile
 }

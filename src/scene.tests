@@ -22,16 +22,16 @@ test "the close-up shows the food, fords and relatives that she knows of, and no
   game = played_to(each(3, 100, 400, 700))
   shown = close_up(game)
   for at in every_spot() {
-    marks = "{shown[at.y][2 * at.x].mark}{shown[at.y][2 * at.x + 1].mark}"
+    glyphs = "{shown[at.y][2 * at.x].glyph}{shown[at.y][2 * at.x + 1].glyph}"
     if at == game.spot {
-      expect marks == "@)"
+      expect glyphs == "@)"
     } else if game.herd.first_where(kin => kin.mark == at) is some(kin) {
-      expect marks == kin.name.title[..2]
+      expect glyphs == kin.name.title[..2]
     } else {
-      expect not game.herd.any(kin => kin.name.title.starts_with(marks))
-      expect (marks == "●●") == (game.forage.known_at(at) == :fruit)
-      expect (marks == "ψψ") == (game.forage.known_at(at) == :ferns)
-      expect (marks == "==") == game.is_ford(at)
+      expect not game.herd.any(kin => kin.name.title.starts_with(glyphs))
+      expect (glyphs == "●●") == (game.forage.known_at(at) == :fruit)
+      expect (glyphs == "ψψ") == (game.forage.known_at(at) == :ferns)
+      expect (glyphs == "==") == game.is_ford(at)
     }
   }
 }
@@ -43,7 +43,7 @@ test "tracks mark the ground that she crossed, and hide no food, ford, relative 
   bare = close_up(game, 0, support)
   shown = close_up(game, 0, support, tracks)
   for at in every_spot() {
-    (before, now) = (bare[at.y][2 * at.x].mark, shown[at.y][2 * at.x].mark)
+    (before, now) = (bare[at.y][2 * at.x].glyph, shown[at.y][2 * at.x].glyph)
     is_ground = before is ' ' | '.' | '♣' | '♠' | '~'
     expect now == if is_ground and at.x % 3 != 1 { ':' } else { before }
   }
@@ -70,7 +70,7 @@ test "without color, the close-up sets apart the cells that it lights in color, 
   for y in 0..land.height {
     for x in 0..2 * land.width {
       expect called[y][x].style.reverse == (with_light[y][x].style != without[y][x].style)
-      expect called[y][x].mark == after[y][x].mark
+      expect called[y][x].glyph == after[y][x].glyph
       expect not after[y][x].style.reverse and not with_light[y][x].style.reverse
     }
   }

@@ -1,7 +1,7 @@
 // A screen as its characters and their styles, for the tests of the maps and of color.
 import extra/tui { Frame, Style }
 
-pub data Character { mark: Char, style: Style }
+pub data Character { glyph: Char, style: Style }
 pub type Screen = List<List<Character>>
 
 // Returns the characters by row and column.
@@ -12,7 +12,7 @@ pub fn cells(picture: Frame) -> Screen {
   // Without this edge, `runs` would leave out the blank cells at the end of a row.
   for row in 0..picture.rows { frame.put(picture.columns, row, "|", Style {}) }
   frame.runs().map(runs => runs.flat_map(run => {
-    run.text.char_list().map(mark => Character { mark, style: run.style })
+    run.text.char_list().map(glyph => Character { glyph, style: run.style })
   }))
 }
 
@@ -22,7 +22,7 @@ pub fn painted(columns: Size, rows: Size, paint: fn(edit Frame)) -> Screen {
   cells(picture)
 }
 
-pub fn text_of(row: [Character]) -> Text { row.map(each => "{each.mark}").join("") }
+pub fn text_of(row: [Character]) -> Text { row.map(each => "{each.glyph}").join("") }
 
 // Returns the column and row at which this text begins.
 pub fn locate(screen: Screen, text: Str) -> (Int, Int) {

@@ -68,7 +68,7 @@ pub fn is_readable(style: Style) -> Bool {
 
 // Returns the characters that have too little contrast.
 pub fn hard_to_read(characters: [Character]) -> Text {
-  text_of(characters.filter(each => each.mark != ' ' and not is_readable(each.style)))
+  text_of(characters.filter(each => each.glyph != ' ' and not is_readable(each.style)))
 }
 
 // The maps' bright colors are too pale for text on white, which is why text has its own.

@@ -25,17 +25,19 @@ None.
 
 ### Time, food and hearts
 - A step takes an hour, or two into a thicket, or three in deep water. Calling and eating take two, and asking for an escort takes one. An action that's refused takes none.
-- Her belly holds 144 hours of food. Ferns give 36 hours, and fruit gives 48. She can't eat what doesn't fit.
+- Her belly holds 144 hours of food. Ferns give 36 hours, and fruit gives 48. She can eat what she's standing on whenever it fits.
 - A bite comes at one stroke in four through deep water.
-- If she starves, the ending tells her so, in place of the news of a lost heart.
+- When hunger takes a heart, the news gives the hearts that she has as the turn ends, even if a new season heals one or winter comes in that turn. If she starves, the ending tells her instead.
 
 ### Calls and relatives
 - A call's range is 22 cells plus 2 for each note. Each cell of woods on the straight line takes 1.2 cells off it, and a thicket twice that. That loss falls by 0.1 for every two notes, down to 0.4.
 - Every relative starts out knowing her hatching voice.
 - Within three cells, one that has forgotten her backs away, unless she has an escort. It doesn't back into a river, and if it's wading, it finishes that first.
+- A relative is free to escort her if it knows her, isn't her escort already, and has neither agreed nor been won back this season. An escort that runs into a new season doesn't use up that season's.
 - An escort marks on her map all who have forgotten her.
 - Relatives move to new feeding grounds each season, which clears their marks. They wade rivers unharmed.
-- One that has set out, is out of her sight and isn't her escort is listed as "pass" while it's at the pass, whether or not she has seen it there, and otherwise as "to pass".
+- One that has set out still greets her, escorts her or backs away from her, so she can hold it up. Unless it's her escort or in her sight, the herd's list says "pass" whenever it's there, whether or not she has seen it there.
+- If she's ready when winter comes, she migrates without Enter. Just those at the pass who know her go with her.
 
 ### The list of places
 - It opens from either map and takes no time. Any key but its rows' and Esc does nothing there, even `q`. In deep water, `g` and `w` are refused.
@@ -53,7 +55,7 @@ None.
   6. She's at the place already, has no safe way to it, or knows of no such food.
   7. Hunger would cost a heart in the next turn, even if a new season would heal it in that turn.
   8. The hours taken and the hours left come to more than 8 over her row. The log names the relative. After a call, they count afresh from the hours to the new mark.
-- Where 4 or 6 would leave her at a relative's place without it, she calls for it instead, unless rule 13 forbids that, or this journey's step to there had news or found fruit. Hunger stops a call as it does a step. A call that starts in summer's last two hours is summer's.
+- Where the fourth or the sixth reason would leave her at a relative's place without it, she calls instead, just as Space does. She doesn't if rule 13 forbids it, or this journey's step to there had news or found fruit. Hunger stops a call as it does a step. A call that starts in summer's last two hours is summer's, and sends nobody to the pass.
 - A wait stops for the year's end, for news, for hunger as a journey does, and after 24 hours. It stops for room to eat, or for being able to migrate, only in the hour when that becomes so.
 - Until her next turn, the close-up has tracks on all the ground that a journey crossed, apart from cells that show food, a ford, a relative or the pass. A journey's call leaves its light only if it was her last turn.
 - A journey or a wait that takes no time isn't a turn, so it ends neither her tracks, a call's light nor an offer to swim. The log says why she stayed, and repeats that offer to keep it in view.
@@ -66,5 +68,5 @@ None.
 
 ### The screen
 - With 16 colors or none, the maps are flat. A call's light is then reverse video, and her sign on the whole map stops being reversed while it shows. There a character is `~` if either of its two cells is river, or else `♠` for a thicket, `♣` for woods and `.` for meadow. With 16 colors, a flat map is in color on black, and shows neither the season nor what's in her sight.
-- Good news is green, a warning amber and bad news red, or with 16 colors blue, magenta and red. The guide's keys and a dialog's frame have the terminal's own color, and a sign in the legend or the panel has its own dark background. Text's contrast of 3 to 1 is counted before any dimming.
+- Good news is green, a warning amber and bad news red, or with 16 colors blue, magenta and red. The guide's keys and a dialog's frame have the terminal's own color, and a sign in the legend or the panel has its own dark background. Contrast is counted before any dimming.
 - The game pauses while the terminal is smaller than 80 by 24, though `q` still quits.

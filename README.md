@@ -1,83 +1,116 @@
 # A Voice That Keeps Changing
 
-A terminal game. You're a young duck-billed dinosaur, and your call deepens as your crest grows. Eight relatives are scattered over a forested floodplain. Call, and their answers lead you to them, to fruit and to safe crossings. But each remembers your voice as it was when you last met, and stops answering once it has dropped more than three notes.
+This is a game for the terminal. You're a young duck-billed dinosaur, and your call deepens as your crest grows. Eight relatives are scattered over a forested floodplain. When you call, their answers lead you to them, to fruit and to safe river crossings. But each one remembers your voice as it was when you last met, and stops answering once it has dropped more than three notes.
 
-You have four seasons of ten days. By the end of autumn, grow twelve notes, call five relatives who still know you to the pass in the south, and leave with them. Keeping all eight is much harder.
+You have four seasons of ten days each. To win, you have to grow by twelve notes, gather five relatives who still know you at the pass in the south, and migrate with them before autumn ends. So you have to eat well enough to grow, and visit often enough to be remembered. Keeping all eight is much harder.
 
-## Playing
-It needs a UTF-8 terminal of at least 80 by 24, light or dark. Time passes only when you act, and a year isn't saved. With 16 colors the maps are plainer, and with `NO_COLOR=1` it plays without color.
+## Starting the game
+You need a UTF-8 terminal of at least 80 columns by 24 rows, light or dark. With 16 colors the maps are plainer, and with `NO_COLOR=1` there's no color at all.
 
     stet build
     tmp/main             # a random floodplain
-    tmp/main --seed 7    # the same one each time
+    tmp/main --seed 1    # floodplain 1, which is the same each time
+
+The build writes the program to tmp/main, but it calls itself `crest` in its help and its error messages. Time passes only when you act, and a year isn't saved.
+
+## Your first day
+Run `tmp/main --seed 1`, and press Space to close the guide. You're the `@)` on the map. Now press these keys, and read the log under the map.
+
+| Press | The log says |
+|-|-|
+| Space | You call, and Amma answers. The reply leads to fruit: 4 S. You learn where to cross safely: 17 SE. |
+| `g`, then `f` | You walk for 5 hours. You reach the fruit. |
+| `e` | You feast on the fruit, and feel your crest stretch. |
+| `g`, then `1` | You walk for 10 hours. You reach Amma. |
+| `f` | Amma will walk with you for four days, or one introduction. |
+
+The map is made of cells, and "4 S" means four cells to the south. Your next fruit will drop your voice by a note, and then you'll want to start visiting the others.
+
+## How to play
+**Eat to live and to grow.** Ferns deepen your voice by a tenth of a note, fruit by seven tenths, and each new season by a whole note. You have three hearts, and each new season heals one. Every day on an empty belly costs a heart, so the *hours that you can spare* are those that you can go without food before you'd lose one.
+
+**Cross rivers at fords.** A *ford* is a safe crossing that an answer has shown you. The rest of a river is deep water, where a crocodile's bite costs a heart.
+
+**Call to find your relatives.** Your map shows a relative at its *mark*, which is where you last saw it or heard it. It may have moved since then.
+
+**Visit them before they forget you.** A relative *knows* you while your voice is within three notes of the one that it remembers. The herd's list, beside the map, has a ♪ for each note that it will still answer to. Visit it before the last one goes, or live on ferns until you can. You *meet* it by ending a turn beside it, which means on its cell or on one of the eight around it, and it then learns your present voice.
+
+**Bring an escort to win one back.** One that has forgotten you shies away. Ask a relative who knows you to come along, and it becomes your *escort*. When you both reach the one that forgot, your escort *introduces* you, and that one knows you again.
+
+**Gather the herd in autumn.** A relative that answers you or meets you in autumn sets out for the pass. While it's out of your sight, the herd's list says "to pass", and then "pass" once it's there. Anywhere within five cells counts as being at the pass.
 
 | Key | What it does |
 |-|-|
-| arrows, or `h` `j` `k` `l` | Walk. Step beside a relative to meet it. |
-| `g` | Go somewhere. The list gives the hours to each place: `1` to `8` for a relative, `f` for fruit, `e` for ferns and `p` for the pass. Esc closes it. |
-| Space | Call. The light shows how far it carried. |
-| `e` | Eat what you're standing on. Ferns keep you alive, and fruit makes you grow. |
-| `f` | Ask the relative beside you to follow, for four days or one introduction. |
+| arrows, or `h` `j` `k` `l` | Walk one cell. |
+| `g` | List the places that you can go to. Press `1` to `8` for a relative, `f` for fruit, `e` for ferns, `p` for the pass, or Esc to stay. |
+| Space | Call. The light on the map shows how far it carried. |
+| `e` | Eat what you're standing on. |
+| `f` | Ask the relative beside you to be your escort. |
 | `.` | Rest for an hour. |
-| `w` | Wait for up to a day, or until the food you're on fits, or you can migrate. |
-| Enter | Migrate from the pass. Just after a warning of deep water, swim. |
-| `m`, `?`, `q` | Show the whole map, show the guide, and quit. |
+| `w` | Wait for up to a day. |
+| Enter | Migrate from the pass. Just after a warning of deep water, swim instead. |
+| `m` | Switch between the close-up and the whole map. |
+| `?` | Show the guide. |
+| `q` | Quit. |
 
-The list beside the map has a ♪ for each note that a relative will still answer to. Visit it before the last one goes, or live on ferns until you can. One that has forgotten you shies away, until you bring another to introduce you. In autumn the list says "to pass" for one that's on its way out of your sight, and "pass" once it's there.
+### Journeys and waits
+Each row of the list under `g` gives the hours to a place. Choosing one starts a *journey*, which takes many turns for you. It goes the quickest safe way, over dry ground and the fords that you know, and leaves tracks (`::`) behind it. If a relative isn't where you expected, the journey may call once, and go on to the new mark.
 
-A journey takes the quickest way over dry ground and the fords that you know, and leaves tracks (`::`) until your next turn. It stops when you arrive, hear news or find fruit. A wait stops for news too. Both stop before hunger costs a heart, and the log says how long they took and why they ended.
+A journey stops when you arrive, when you find fruit, and when there's *news*, which is anything that the log would tell you about a turn. It also stops if it's going to take more than 8 hours longer than its row said, as it can when a relative walks away. A *wait*, which `w` starts, stops for news too, and as soon as you have room for the food that you're on or can migrate. Both stop before hunger costs a heart, and the log says why they ended.
 
-A relative may move while you walk. Before each step, a journey adds the hours that it has taken to those that its row would give now, and stops if that's more than 8 hours over the row that you chose. Choosing the row again starts a new count. So does a journey's call, from the hours to the new mark.
+## What's proved, and what's only tested
+What's *proved* holds on every floodplain, whatever you do. What's *only tested* has been tried on chosen and random examples. The proofs are about what happens in the game, and not about the keys or the screen. They show that starting a year and taking a turn always finish without a crash, unless memory runs out, and they show the rules below.
 
-If you can't see a relative where you expected it, the journey calls, just as Space does, for two hours that the list doesn't count. So does choosing its row of 0 hours. If it answers, you go on to its new mark, unless something else happened during the call. If it doesn't, you stop. A journey calls only once, and stops without calling in autumn, for one that has forgotten you, if the step to the place had news or found fruit, or if hunger would cost a heart.
+### Your voice and your calls
+- Your voice never rises. Only meals and seasons deepen it, by the amounts above.
+- A call is answered by exactly the relatives that it reaches and that know you.
+- A deeper call reaches wherever a higher one would.
 
-## What's proved
-These hold on every floodplain, at every turn. They're about what happens in the game. Which key does what, and how things are worded and drawn, are only tested. A relative *knows* you while your voice is within three notes of the one that it remembers.
+How far a call reaches is only tested.
 
-Starting a year and taking a single turn always finish, and never crash, as long as memory doesn't run out.
+### Food and fords
+- An answer reveals the fruit and the ford that are nearest to that relative, and both are really there. You may still know no safe way to that fruit.
+- You find no ford by yourself, and you find fruit only from within two cells.
+- Food stays until you eat it. A ford goes from bank to bank, and you never forget it.
 
-**Your voice and your calls**
-- Your voice never rises. It deepens by a note at each new season, by seven tenths of a note for fruit, by a tenth for ferns, and by nothing else.
-- A call is answered by exactly the relatives that it reaches and that know you. How far it reaches is only tested.
-- Between the same two places, a deeper call reaches whenever a higher one does.
+### Your hearts
+- Only hunger and swimming cost hearts. A step onto dry ground or a ford is never refused.
+- If you lose a heart and live, that turn's news tells you.
+- That news blames hunger exactly when you ate nothing and the turn outlasted the hours that you could spare.
 
-**Food and fords**
-- An answer reveals the fruit and the ford that are nearest to that relative. You learn of no other ford, and of other fruit only from within two cells.
-- That fruit is really there, on dry ground, though you may know no safe way to it.
-- Food stays until you eat it. You can eat it whenever you stand on it, know of it and have room.
-- A ford that you learn of spans its river from bank to bank, and stays known.
-- A step onto a known ford or dry ground is never refused, and can't cost a heart unless your belly is empty.
+How fast hunger comes, and the odds of a bite, are only tested.
 
-**Your hearts**
-- You never lose a heart without that turn's news telling of hunger or a bite, unless you die in that turn.
-- If you live through a turn, its news tells of a heart lost to hunger exactly when you ate nothing and it outlasted the hours that you could spare, even if a new season healed that heart. It gives the hearts that you end the turn with.
+### Meetings and escorts
+- A relative's memory changes only when you meet, and then to your present voice.
+- One that knows you always learns your voice when you meet. One that has forgotten you learns it exactly when an escort who knows you is beside you too.
+- One that knows you comes to greet a changed voice from within four cells, even across a river.
+- When you ask, you get an escort if any relative beside you is free to come. NOTES.md says when one is.
+- Your escort stays beside you for four days, or until an introduction or your next escort. You never have two.
 
-**Meetings and escorts**
-- A relative's memory changes only when you end a turn beside it, and then to your present voice. One that knows you always learns it then. One that has forgotten you learns it exactly when your escort, who knows you, is beside you too.
-- One that knows you, and hasn't met your present voice, comes to greet you from within four cells, a step each hour, even across a river.
-- When you ask for an escort, you get one exactly if a relative beside you knows you, isn't your escort already, and is still free this season. It stops being free only by agreeing, or by being won back, and each new season frees it again, even while it's your escort.
-- The news names the one that agrees. It's your escort from that turn, and stays beside you for four days, or until an introduction or your next escort. You never have two. If it had your present voice, it introduces every stranger who ends that same turn beside you.
+Which relative agrees when several could, how relatives graze and shy away, and where they're marked are only tested.
 
-**The migration**
-- In autumn, a relative sets out for the pass exactly when it answers you or meets you. None sets out earlier, not even by answering a call that starts in summer and ends in autumn.
-- It then comes a step nearer to the pass each hour, however far it is from you, and stays once it's within three steps. That isn't proved while you could be holding it up: when it's your escort, when it's beside you as you ask for one, or when it hasn't met your present voice and starts a turn within four steps of you (six, for the longest turn). That it still gets there after greeting you is only tested.
-- A relative never stands still on its way somewhere, unless it's beside you, or has forgotten you and is on dry ground within three cells of you.
-- You migrate only in autumn, twelve notes grown, when you and at least five who know you are within five cells of the pass. Just those go with you. When all of that is so, you're never refused, and winter doesn't leave you behind.
-- The herd's list chooses the word "pass" only for a relative within five cells of the pass. That it does say "pass" or "to pass" when it should is only tested.
+### The migration
+- A relative sets out for the pass exactly when it answers an autumn call or meets you in autumn.
+- As long as you stay well clear of it, it then comes nearer every hour until it's there.
+- You migrate only in autumn, twelve notes grown, and at the pass with five or more who know you. You're never refused then, and winter doesn't leave you behind.
+- The herd's list never chooses the word "pass" for a relative that isn't there.
 
-**Journeys and waits**
-- Neither ever leaves you a heart worse off. A wait only rests. A journey only calls, and steps onto dry ground or a ford that you know by then.
-- A journey calls at most once, never starts a call in autumn, and calls only on the way to a relative who knows you.
-- The hours to a place, and the next step toward it, give away nothing that's hidden. They depend only on where you are, the terrain, the fords and food that you know, the relatives' marks, and which relatives have set out.
-- A journey without a call never takes more than 8 hours longer than the hours that were worked out for its row. That a call starts a new count is only tested.
-- A journey or a wait always ends, if only when the year does. It isn't proved that a journey gets you there, or that it doesn't give up too soon.
-- The rest is only tested: that the way is the quickest, when a journey calls, where a journey or a wait stops, and that neither crashes.
+That a relative still gets to the pass after greeting you is only tested. So is the rest of what the herd's list says.
 
-## What's only tested
-- How far a call carries, and which trees are in its way, against a separate model at every turn of whole years.
-- All that's on the screen, and that drawing it doesn't panic. Both maps are compared with the game cell by cell, for the light of a call and for what they show of food, fords and relatives. The panel's pointers, the herd's list and the log's directions are read at every turn of a year, and both views are tried under a crowded log. Without color, both maps are compared with the game as the terminal shows them, and the close-up has to read the same as it does in color. With 16 colors, both have to show the same marks as without color, at a contrast of 3 to 1, and set the same cells apart.
-- That all but the maps and the portrait has a contrast of 3 to 1 on a white terminal and on a black one, with xterm's 16 colors, 256 and full color.
-- The keys, how long each action takes, how fast hunger comes, the odds of a bite, which relative agrees when several could, the rest of how relatives move, how they're marked on the map, and the rest of the making of the floodplain.
-- The quickest way and its ties, against a separate model. Journeys and waits are compared with the same turns taken one at a time, for where they call and stop, and for the whole state of the year. The list's rows and warnings, the log's account and the tracks are read from the screen.
-- That the same floodplain and keys give the same year.
-- The balance. A scripted player that plans its visits wins each of 40 floodplains by one of two routes. One that only eats, or only visits, loses each of 10.
+### Journeys and waits
+- Both always end, and neither costs you a heart. A journey never takes you into deep water.
+- A journey calls at most once, never starts a call in autumn, and calls only for a relative who knows you.
+- A journey without a call takes at most 8 hours longer than the hours that were worked out for its row.
+- Those hours and the way there depend only on what you know, so they give away no hidden ford, food or relative.
+
+It's only tested that the way is the quickest, that a journey gets you there, that journeys and waits call and stop when they should, and that neither crashes.
+
+### The rest is only tested
+- The keys do what this page says, and the first day above goes as it's shown.
+- The maps, the panel and the log agree with the game, and drawing them doesn't crash. With 16 colors or none, the maps still show the rivers and how far a call carried.
+- All but the maps and your portrait has a contrast of at least 3 to 1 on a white terminal and on a black one, with xterm's 16 colors, 256 or full color.
+- Each action takes the time that it should, a floodplain has both forest and meadow, and the same floodplain and keys give the same year.
+- Planning wins. A scripted player that plans its visits wins each of 40 floodplains by one of two routes, and one that only eats, or only visits, loses each of 10.
+
+## Changing the game
+AGENTS.md has a tour of the code and its tests, and NOTES.md has the finer rules.

@@ -324,6 +324,8 @@ pub fn Game.play(edit self, action: Action) {
   if has_deepened { @report_who_forgets(earlier_voice) }
 
   @look_around()
+
+  // Nothing since the meetings has undone them.
   prove same_memories(met_herd, @herd),
     same_places(met_herd, @herd),
     same_willingness(met_herd, @herd),
@@ -711,6 +713,7 @@ fn Game.meet_relatives(edit self) {
     (introducer is not none) == has_introducer(old @herd, @herd, @spot, depth, 0)
 }
 
+// In autumn, each that she has just met sets out for the pass.
 fn Game.rally_those_met(edit self) {
   claim same_memories(old @herd, @herd) and same_places(old @herd, @herd)
   claim escorts_have_walked(old @herd, @herd, 0) and same_willingness(old @herd, @herd)
@@ -723,7 +726,7 @@ fn Game.rally_those_met(edit self) {
   }
 }
 
-// In autumn, each that answers her or meets her sets out for the pass.
+// Sends these relatives to the pass, and tells of those that weren't on their way already.
 fn Game.rally(edit self, names: [Name]) {
   proved require @hour >= 720
   claim same_willingness(old @herd, @herd)
@@ -755,6 +758,7 @@ fn Game.try_to_migrate(edit self) {
   }
 }
 
+// Tells who no longer knows her deeper voice, and who will know it for only this note.
 fn Game.report_who_forgets(edit self, earlier: Depth) {
   now = @voice()
   forgot = @names_where(kin => kin.knows(earlier) and not kin.knows(now))

@@ -189,7 +189,7 @@ fn Journey.next_move(self, game: Game) -> Move {
   }
 }
 
-// She's at a relative's place, and it isn't.
+// She's at a relative's place, and it isn't there.
 fn Journey.call_or_stop(self, game: Game) -> Move {
   match @goal {
     :relative(name) if @may_call(game, name) => if game.can_last(hours_to_call) {
@@ -295,6 +295,7 @@ spec fn hours_listed(row: Way) -> Int {
   if row is :ahead(_, hours) { hours } else { 0 }
 }
 
+// Time has passed, unless the year ended first, and no more than this many hours of it.
 spec fn has_taken_time(before: Game, after: Game, at_most: Int) -> Bool {
   before.hour <= after.hour <= before.hour + at_most
     and (after.hour > before.hour or after.ending is not none)

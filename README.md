@@ -56,7 +56,7 @@ The map is made of cells, and "4 S" means four cells to the south. Your next fru
 ### Journeys and waits
 Each row of the list under `g` gives the hours to a place. Choosing one starts a *journey*, which takes many turns for you. It goes the quickest safe way, over dry ground and the fords that you know, and leaves tracks (`::`) behind it. If a relative isn't where you expected, the journey may call once, and go on to the new mark.
 
-A journey stops when you arrive, when you find fruit, and when there's *news*, which is anything that the log would tell you about a turn. It also stops if it's going to take more than 8 hours longer than its row said, as it can when a relative walks away. A *wait*, which `w` starts, stops for news too, and as soon as you have room for the food that you're on or can migrate. Both stop before hunger costs a heart, and the log says why they ended.
+A journey stops when you arrive, when you find fruit, and when there's *news*, which is anything that the log would tell you about a turn. It also stops if it's going to take more than 8 hours longer than its row said, as it can when a relative walks away. A call starts that count again. A *wait*, which `w` starts, stops for news too, and as soon as you have room for the food that you're on or can migrate. Both stop before hunger costs a heart, and the log says why they ended.
 
 ## What's proved, and what's only tested
 What's *proved* holds on every floodplain, whatever you do. What's *only tested* has been tried on chosen and random examples. The proofs are about what happens in the game, and not about the keys or the screen. They show that starting a year and taking a turn always finish without a crash, unless memory runs out, and they show the rules below.
